@@ -1,0 +1,45 @@
+// An exercise in the teacher's own words, as it's sent and saved. Its parts refer to each other by
+// name, and exercise.stet checks that those names fit together.
+import json { Json }
+
+pub const max_steps = 100
+const max_areas = 100
+const max_blends = 200
+const minutes_in_a_day = 1440
+
+pub type Name = Text where 1 <= it.size <= 64
+pub type Title = Text where 1 <= it.char_count() <= 200
+pub type Minutes = Int where 0 <= it <= minutes_in_a_day
+pub type PositiveMinutes = Int where 1 <= it <= minutes_in_a_day
+pub type Layer = Int where 1 <= it <= max_steps
+
+// Touching goes both ways, so only one of two areas has to name the other.
+pub data Area { name: Name, touches: List<Name> = [] }
+
+// One coat of one color on one area.
+pub data Step {
+  name: Name,
+  area: Name,
+  color: Name,
+  minutes: PositiveMinutes,
+  drying_minutes: Minutes,    // How long the coat stays wet once it's finished.
+  wait_minutes: Minutes = 0,  // A pause before this step, in the teacher's own order.
+  layer: Layer = 1,
+}
+
+// The names of steps whose colors are meant to run together.
+pub type Blend = List<Name> where 2 <= it.size <= max_steps
+
+pub type Areas = List<Area> where 1 <= it.size <= max_areas
+pub type Steps = List<Step> where 1 <= it.size <= max_steps
+pub type Blends = List<Blend> where it.size <= max_blends
+
+pub data Description {
+  title: Title,
+  class_minutes: PositiveMinutes,
+  areas: Areas,
+  steps: Steps,
+  blends: Blends = [],
+}
+
+pub Description is Json { is_saved = true }

@@ -1,0 +1,47 @@
+import ./description { Area, Step }
+import ./samples { boat, coat, hill, lake, landscape, sky }
+
+test "areas touch both ways, and only where the teacher says" {
+  exercise = Exercise(landscape())
+  expect exercise.touch(sky, hill) and exercise.touch(hill, sky)
+  expect not exercise.touch(sky, lake) and not exercise.touch(boat, lake)
+}
+
+test "a blend lets all its steps mix, and needs those that touch to be wet together" {
+  exercise = Exercise(Description { ..landscape(), blends: [["sky", "hill", "lake"]] })
+  expect exercise.must_blend(sky, hill) and exercise.must_blend(lake, hill)
+  expect exercise.may_mix(sky, lake) and not exercise.must_blend(sky, lake)
+  expect not exercise.may_mix(boat, lake)
+}
+
+test "two blends that share a step don't let their other steps mix" {
+  exercise = Exercise(Description { ..landscape(), blends: [["sky", "hill"], ["hill", "lake"]] })
+  expect not exercise.may_mix(sky, lake)
+}
+
+test "a step lies over earlier coats on its area, and over earlier layers" {
+  var described = landscape()
+  described.steps.push(Step { ..coat("sky", "rose", 2, 5), name: "glaze" })
+  described.steps.push(Step { ..coat("boat", "black", 2, 5), name: "mast", layer: 2 })
+  exercise = Exercise(described)
+  (glaze, mast) = (4, 5)
+  expect exercise.must_precede(sky, glaze) and not exercise.must_precede(glaze, sky)
+  expect exercise.touch(sky, glaze) and not exercise.must_precede(hill, glaze)
+  expect exercise.must_precede(hill, mast) and exercise.must_precede(glaze, mast)
+}
+
+fn mistake_after(change: fn(edit Description)) -> Text {
+  var described = landscape()
+  change(edit described)
+  _ = Exercise(described) catch e { return "{e.field} {e.fault}" }
+  "none"
+}
+
+expect mistake_after(it => it.areas.push(Area { name: "sky" })) == "areas[4].name repeated_name"
+expect mistake_after(it => it.areas[2].touches = ["sea"]) == "areas[2].touches[0] unknown_area"
+expect mistake_after(it => it.steps[1].name = "sky") == "steps[1].name repeated_name"
+expect mistake_after(it => it.steps[3].area = "sea") == "steps[3].area unknown_area"
+expect mistake_after(it => it.steps[1].layer = 2) == "steps[2].layer layer_out_of_order"
+expect mistake_after(it => it.blends = [["sky", "sea"]]) == "blends[0][1] unknown_step"
+expect mistake_after(it => it.blends = [["sky", "sky"]]) == "blends[0][1] repeated_name"
+expect mistake_after(it => it.blends = [["sky", "hill", "boat"]]) == "blends[0][2] isolated_step"

@@ -109,7 +109,7 @@ fn blended_steps(described: Description, steps_by_name: Map<Text, Int>, touching
     var members = List<StepId>()
     for place, name in blend {
       field = "blends[{at}][{place}]"
-      member = steps_by_name.get(name) else fail Mistake { field, fault: :unknown_step }
+      member = StepId(steps_by_name.get(name) else fail Mistake { field, fault: :unknown_step })
       if members.has(member) { fail Mistake { field, fault: :repeated_name } }
       members.push(member)
     }

@@ -1,5 +1,7 @@
 // Exercises for the other tests to share.
-import ./description { Area, Description, Step }
+import random
+import ./description { Area, Description, Name, Step }
+import ./model
 
 // A step that is named after its area.
 pub fn coat(area: Str, color: Str, minutes: Int, drying_minutes: Int) -> Step {
@@ -31,3 +33,49 @@ pub const sky = 0
 pub const hill = 1
 pub const lake = 2
 pub const boat = 3
+
+// A valid exercise with few areas, so that its steps often touch. Some blends have three steps.
+pub fn random_exercise(seed: u64, step_count: Int) -> Description {
+  var rng = random.new(seed)
+  area_count = rng.between(step_count.ceil_div(2), step_count)
+  var areas = List<Area>()
+  for at in 0..area_count {
+    var touches = List<Name>()
+    if at > 0 {
+      for _ in 0..rng.below(3) { touches.push("area {rng.below(at)}") }
+    }
+
+    areas.push(Area { name: "area {at}", touches })
+  }
+
+  var steps = List<Step>(), layer = 1
+  for at in 0..step_count {
+    if rng.below(step_count) == 0 and at > 0 { layer += 1 }
+    steps.push(Step {
+      name: "step {at}",
+      area: "area {rng.below(area_count)}",
+      color: "color {at}",
+      minutes: rng.between(1, 4),
+      drying_minutes: rng.between(0, 14),
+      wait_minutes: if rng.chance(0.2) { rng.below(8) } else { 0 },
+      layer,
+    })
+  }
+
+  var described = Description { title: "Random", class_minutes: 4 * step_count, areas, steps }
+  for _ in 0..rng.below(step_count) {
+    var blend: List<Int> = [rng.below(step_count)]
+    for _ in 0..if rng.chance(0.3) { 2 } else { 1 } {
+      last = blend[blend.size - 1]
+      near = List.filled_by(step_count, at => at).filter(at => {
+        (at - last).abs() <= 3 and not blend.has(at) and model.touch(described, last, at)
+      })
+
+      if rng.choice(near) is some(next) { blend.push(next) }
+    }
+
+    if blend.size > 1 { described.blends.push(blend.map(at => Name("step {at}"))) }
+  }
+
+  described
+}

@@ -5,8 +5,9 @@ import json { Json }
 import keys
 import sql { Row }
 import server/auth
-import server/http { Staff }
+import server/http { SignedIn, Staff }
 import server/tables
+import server/verbs
 
 // ## Callers
 
@@ -14,6 +15,9 @@ import server/tables
 pub type Role = student | teacher | admin
 pub Role is Json
 pub Role is Row
+
+// A teacher, or the admin.
+pub type Teacher = verbs.HasRole<Text, 1>
 
 // The first migration adds this account.
 const admin_id: Str = "1"
@@ -45,6 +49,22 @@ Accounts is tables.OfMember {
   member_column = "id"
 }
 
+pub type Exercises {}
+
+Exercises is tables.OfMember {
+  name = "exercise"
+  member_column = "teacher_id"
+}
+
 pub fn accounts_for_staff(staff: Staff<Text>) -> sql.Writable<Accounts, sql.Everyone> {
   Accounts.whole().for_staff(staff)
+}
+
+pub fn own_exercises(teacher: Teacher) -> sql.Writable<Exercises> {
+  Exercises.writable(teacher.caller.owner())
+}
+
+// The whole school reads every exercise.
+pub fn all_exercises(_reader: SignedIn<Text>) -> sql.Rows<Exercises> {
+  Exercises.whole().shared().read_only()
 }

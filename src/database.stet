@@ -21,5 +21,16 @@ pub Migrations is db.Schema {
         insert into account (name, role) values ('admin', 'admin')
         """,
     ),
+    db.step(
+      "create_exercise",
+      """
+        create table exercise (
+          id bigserial primary key,
+          teacher_id bigint not null references account,
+          title text not null,
+          description jsonb not null);
+        create index exercise_by_teacher on exercise (teacher_id, id)
+        """,
+    ),
   ]
 }

@@ -4,6 +4,8 @@ import keys { FakeKeys }
 import server/db { Schema }
 import server/scenarios { TestClient, anonymous, as_user }
 import server/test_db
+import ./description { Description }
+import ./samples { landscape }
 
 with scenarios
 
@@ -43,5 +45,41 @@ test "only the admin hands out tokens, and a new token ends the last one" {
     expect admin().post("/accounts/2/token", "").status() == 201
     expect tess.post("/accounts/2/token", "").status() == 401
     expect admin().post("/accounts/3/token", "").status() == 404
+  })
+}
+
+// ## Exercises
+
+fn add_exercise(teacher: TestClient, described: Description) -> Int {
+  teacher.post("/exercises", json.encode(described)).int_at("id")
+}
+
+test "a teacher adds an exercise, everyone reads it, and only its teacher deletes it" {
+  with_server(() => {
+    (tess, tom) = (add_account("tess", "teacher"), add_account("tom", "teacher"))
+    ann = add_account("ann", "student")
+    expect ann.post("/exercises", json.encode(landscape())).status() == 403
+
+    path = "/exercises/{add_exercise(tess, landscape())}"
+    expect json.decode<Description>(ann.get(path).body) == landscape()
+    expect ann.get("/exercises").text_at("items.0.title") == "Lake at dusk"
+    expect anonymous().get(path).status() == 401
+
+    expect ann.delete(path).status() == 403 and tom.delete(path).status() == 404
+    expect tess.delete(path).status() == 204 and ann.get(path).status() == 404
+  })
+}
+
+test "a mistake in an exercise is refused, with where it is" {
+  with_server(() => {
+    tess = add_account("tess", "teacher")
+    reply =
+      tess.post("/exercises", json.encode(Description { ..landscape(), blends: [["sky", "sea"]] }))
+    expect reply.status() == 400 and reply.text_at("code") == "unknown_step"
+    expect reply.text_at("field") == "blends[0][1]"
+
+    backward = json.encode(landscape()).replace(`"drying_minutes":15`, `"drying_minutes":-1`)
+    expect tess.post("/exercises", backward).text_at("field") == "steps[0].drying_minutes"
+    expect tess.get("/exercises").int_at("items.size") == 0
   })
 }

@@ -1,0 +1,68 @@
+// The routes by which teachers add exercises, and everyone reads them. An exercise is never edited,
+// so what a student has reported always refers to the steps that they were given.
+import error
+import json { Json }
+import sql { Row }
+import server/db { Page, Tx }
+import server/http { Created, SignedIn }
+import server/owned
+import server/row
+import server/verbs { Verbs }
+import ./access { Teacher }
+import ./description { Description }
+import ./exercise { Exercise, Fault }
+
+const max_per_teacher = 1000
+
+pub fn add_routes(edit router: http.Router<Text>) {
+  router.change("POST /exercises", add_exercise)
+  router.read("GET /exercises", list_exercises)
+  router.query("GET /exercises/:id", show_exercise)
+  router.change("DELETE /exercises/:id", delete_exercise)
+}
+
+data Added is Json, Row { id: Int }
+
+fn add_exercise(teacher: Teacher, edit tx: Tx, described: Description) -> Created<Added> {
+  _ = Exercise(described) catch mistake {
+    fail error.with_field(refusal(mistake.fault), mistake.field)
+  }
+
+  own = access.own_exercises(teacher)
+  if row.required(tx.one<Int>("select count(*) from {own}")) >= max_per_teacher {
+    fail error.conflict("A teacher can keep {max_per_teacher} exercises.", code: "over_quota")
+  }
+
+  Created(row.required(tx.execute_one<Added>("""
+    insert into {own} (title, description) values ({described.title}, {json.AsText(described)})
+    returning id
+    """)))
+}
+
+fn refusal(fault: Fault) -> error.Error {
+  reason: error.Sentence = match fault {
+    :repeated_name => "is already in this list"
+    :unknown_area => "isn't the name of an area"
+    :unknown_step => "isn't the name of a step"
+    :layer_out_of_order => "is lower than the layer of the step before"
+    :isolated_step => "touches no other step of its blend"
+  }
+
+  error.bad_request(reason, code: "{fault}")
+}
+
+data Listed is Json, Row { id: Int, teacher_id: Int, title: Text }
+
+fn list_exercises(reader: SignedIn<Text>, paging: owned.Wanted<100>) -> Page<Listed> {
+  db.page<Listed>(access.all_exercises(reader), "id", paging.page())
+}
+
+data Saved is Row { id: Int, description: json.AsText<Description> }
+
+fn show_exercise(reader: SignedIn<Text>, edit tx: Tx, id: Int) -> Description {
+  error.found(tx.find<Saved>(access.all_exercises(reader), id)).description.value
+}
+
+fn delete_exercise(teacher: Teacher, edit tx: Tx, id: Int) {
+  tx.must_change("delete from {access.own_exercises(teacher)} where id = {id}")
+}

@@ -11,6 +11,8 @@ import server/verbs { Verbs }
 import ./access { Teacher }
 import ./description { Description }
 import ./exercise { Exercise, Fault }
+import ./timeline
+import ./views { Forecast }
 
 const max_per_teacher = 1000
 
@@ -18,6 +20,7 @@ pub fn add_routes(edit router: http.Router<Text>) {
   router.change("POST /exercises", add_exercise)
   router.read("GET /exercises", list_exercises)
   router.query("GET /exercises/:id", show_exercise)
+  router.read("GET /exercises/:id/forecast", show_forecast)
   router.change("DELETE /exercises/:id", delete_exercise)
 }
 
@@ -61,6 +64,17 @@ data Saved is Row { id: Int, description: json.AsText<Description> }
 
 fn show_exercise(reader: SignedIn<Text>, edit tx: Tx, id: Int) -> Description {
   error.found(tx.find<Saved>(access.all_exercises(reader), id)).description.value
+}
+
+// Fails with 404 if there's no such exercise.
+pub fn load(reader: SignedIn<Text>, edit tx: Tx, id: Int) -> Exercise {
+  described = show_exercise(reader, edit tx, id)
+  Exercise(described) catch _ { panic("an exercise is checked before it's saved") }
+}
+
+fn show_forecast(reader: SignedIn<Text>, request: http.Request, id: Int) -> Forecast {
+  exercise = db.snapshot(tx => load(reader, edit tx, id))
+  request.compute(() => Forecast(exercise, timeline.as_written(exercise)))
 }
 
 fn delete_exercise(teacher: Teacher, edit tx: Tx, id: Int) {

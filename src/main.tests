@@ -83,3 +83,24 @@ test "a mistake in an exercise is refused, with where it is" {
     expect tess.get("/exercises").int_at("items.size") == 0
   })
 }
+
+test "the forecast follows the teacher's order, and reports each unwanted path" {
+  with_server(() => {
+    tess = add_account("tess", "teacher")
+    var described = Description { ..landscape(), class_minutes: 18, blends: [["sky", "hill"]] }
+    forecast = tess.get("/exercises/{add_exercise(tess, described)}/forecast")
+    expect forecast.json_at("steps.1")
+      == `{"step":"hill","start":5,"end":10,"dry":20,"reaches":["hill","sky"],"bleeds":[]}`
+    expect forecast.int_at("steps.2.bleeds.size") == 2
+    expect forecast.json_at("steps.2.bleeds.1")
+      == `{"steps":["lake","sky"],"colors":["violet","blue"],"path":["lake","hill","sky"]}`
+    expect forecast.int_at("missed_blends.size") == 0 and forecast.int_at("overrun_minutes") == 2
+
+    // A long pause before the hill lets the sky dry.
+    described.steps[1].wait_minutes = 15
+    paused = tess.get("/exercises/{add_exercise(tess, described)}/forecast")
+    expect paused.json_at("missed_blends") == `[["sky","hill"]]`
+    expect paused.json_at("steps.2.reaches") == `["lake","hill"]`
+    expect tess.get("/exercises/99/forecast").status() == 404
+  })
+}

@@ -1,4 +1,3 @@
-import ./description { Description }
 import ./samples { boat, hill, lake, landscape, sky }
 
 // The steps along the path to each stroke that the last of these reaches.

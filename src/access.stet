@@ -56,6 +56,14 @@ Exercises is tables.OfMember {
   member_column = "teacher_id"
 }
 
+pub type Paintings {}
+
+Paintings is tables.OfMember {
+  name = "painting"
+  member_column = "student_id"
+  may_cross = ["exercise_id"]
+}
+
 pub fn accounts_for_staff(staff: Staff<Text>) -> sql.Writable<Accounts, sql.Everyone> {
   Accounts.whole().for_staff(staff)
 }
@@ -67,4 +75,9 @@ pub fn own_exercises(teacher: Teacher) -> sql.Writable<Exercises> {
 // The whole school reads every exercise.
 pub fn all_exercises(_reader: SignedIn<Text>) -> sql.Rows<Exercises> {
   Exercises.whole().shared().read_only()
+}
+
+pub fn own_paintings(student: SignedIn<Text>) -> sql.Writable<Paintings> {
+  tables.any_owner_references<Paintings>()  // A student may paint any teacher's exercise.
+  Paintings.writable(student.owner())
 }

@@ -32,5 +32,16 @@ pub Migrations is db.Schema {
         create index exercise_by_teacher on exercise (teacher_id, id)
         """,
     ),
+    db.step(
+      "create_painting",
+      """
+        create table painting (
+          id bigserial primary key,
+          student_id bigint not null references account,
+          exercise_id bigint not null references exercise);
+        create index painting_by_student on painting (student_id, id);
+        create index painting_by_exercise on painting (exercise_id)
+        """,
+    ),
   ]
 }

@@ -77,6 +77,7 @@ fn show_forecast(reader: SignedIn<Text>, request: http.Request, id: Int) -> Fore
   request.compute(() => Forecast(exercise, timeline.as_written(exercise)))
 }
 
+// While a student has a painting of it, the foreign key refuses this with 409.
 fn delete_exercise(teacher: Teacher, edit tx: Tx, id: Int) {
   tx.must_change("delete from {access.own_exercises(teacher)} where id = {id}")
 }

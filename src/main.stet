@@ -12,10 +12,12 @@ import ./access { Role }
 import ./accounts
 import ./database
 import ./exercises
+import ./paintings
 
 fn add_routes(edit router: http.Router<Text>) {
   accounts.add_routes(edit router)
   exercises.add_routes(edit router)
+  paintings.add_routes(edit router)
   router.health("/healthz", () => true)
 }
 

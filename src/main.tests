@@ -104,3 +104,31 @@ test "the forecast follows the teacher's order, and reports each unwanted path" 
     expect tess.get("/exercises/99/forecast").status() == 404
   })
 }
+
+// ## Paintings
+
+// Returns the new painting's path.
+fn start_painting(student: TestClient, exercise_id: Int) -> Text {
+  body = json.object().int("exercise_id", exercise_id).finish()
+  "/paintings/{student.post("/paintings", body).int_at("id")}"
+}
+
+test "a painting is its student's alone, and keeps its exercise from being deleted" {
+  with_server(() => {
+    tess = add_account("tess", "teacher")
+    (ann, bo) = (add_account("ann", "student"), add_account("bo", "student"))
+    exercise_id = add_exercise(tess, landscape())
+    painting = start_painting(ann, exercise_id)
+    expect ann.get("/paintings").int_at("items.0.exercise_id") == exercise_id
+    expect ann.post("/paintings", `{"exercise_id":99}`).status() == 404
+
+    for other in [bo, tess, admin()] {
+      expect other.get("/paintings").int_at("items.size") == 0
+      expect other.delete(painting).status() == 404
+    }
+
+    expect tess.delete("/exercises/{exercise_id}").status() == 409
+    expect ann.delete(painting).status() == 204
+    expect tess.delete("/exercises/{exercise_id}").status() == 204
+  })
+}

@@ -64,6 +64,14 @@ Paintings is tables.OfMember {
   may_cross = ["exercise_id"]
 }
 
+pub type Strokes {}
+
+Strokes is tables.OfParent {
+  Parent = Paintings
+  name = "stroke"
+  parent_column = "painting_id"
+}
+
 pub fn accounts_for_staff(staff: Staff<Text>) -> sql.Writable<Accounts, sql.Everyone> {
   Accounts.whole().for_staff(staff)
 }
@@ -80,4 +88,11 @@ pub fn all_exercises(_reader: SignedIn<Text>) -> sql.Rows<Exercises> {
 pub fn own_paintings(student: SignedIn<Text>) -> sql.Writable<Paintings> {
   tables.any_owner_references<Paintings>()  // A student may paint any teacher's exercise.
   Paintings.writable(student.owner())
+}
+
+pub fn own_strokes(
+  student: SignedIn<Text>,
+  painting_id: Int,
+) -> sql.Writable<Strokes, sql.Children> {
+  Strokes.under(own_paintings(student).as_parents()).writable().where("painting_id = {painting_id}")
 }

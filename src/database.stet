@@ -43,5 +43,18 @@ pub Migrations is db.Schema {
         create index painting_by_exercise on painting (exercise_id)
         """,
     ),
+    // `step` is a position in the exercise's list of steps.
+    db.step(
+      "create_stroke",
+      """
+        create table stroke (
+          painting_id bigint not null references painting on delete cascade,
+          step integer not null,
+          start_minute integer not null,
+          end_minute integer not null,
+          primary key (painting_id, step),
+          check (0 <= start_minute and start_minute < end_minute))
+        """,
+    ),
   ]
 }

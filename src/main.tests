@@ -1,8 +1,9 @@
 // These tests run the real server beside an empty database, on a simulated network and clock.
 import json
 import keys { FakeKeys }
+import tasks
 import server/db { Schema }
-import server/scenarios { TestClient, anonymous, as_user }
+import server/scenarios { Reply, TestClient, anonymous, as_user, kill, start }
 import server/test_db
 import ./description { Description }
 import ./samples { landscape }
@@ -130,5 +131,78 @@ test "a painting is its student's alone, and keeps its exercise from being delet
     expect tess.delete("/exercises/{exercise_id}").status() == 409
     expect ann.delete(painting).status() == 204
     expect tess.delete("/exercises/{exercise_id}").status() == 204
+  })
+}
+
+// Returns a student, and the path of their new painting of this exercise.
+fn student_painting(described: Description) -> (TestClient, Text) {
+  exercise_id = add_exercise(add_account("tess", "teacher"), described)
+  ann = add_account("ann", "student")
+  (ann, start_painting(ann, exercise_id))
+}
+
+fn report(student: TestClient, painting: Str, step: Str, minute: Int) -> Reply {
+  student.post("{painting}/strokes", json.object().text("step", step).int("start", minute).finish())
+}
+
+test "a student's reports show what bled, outlast a restart, and can be taken back" {
+  with_server(() => {
+    (ann, painting) = student_painting(landscape())
+    expect report(ann, painting, "sky", 0).body == `{"start":0,"end":5,"dry":20}`
+    expect ann.post("{painting}/strokes", `{"step":"hill","start":6,"end":14}`).int_at("dry") == 24
+
+    kill()
+    start([])
+    expect ann.get(painting).json_at("steps.1.bleeds.0.path") == `["hill","sky"]`
+
+    expect ann.delete("{painting}/strokes?step=hill").status() == 204
+    expect ann.delete("{painting}/strokes?step=hill").status() == 404
+    expect report(ann, painting, "hill", 20).status() == 201
+    expect ann.get(painting).int_at("steps.1.bleeds.size") == 0
+    expect ann.delete(painting).status() == 204
+  })
+}
+
+test "a report that can't be true is refused" {
+  with_server(() => {
+    (ann, painting) = student_painting(landscape())
+    expect report(ann, painting, "sky", 0).status() == 201
+    expect report(ann, painting, "sky", 30).text_at("code") == "already_painted"
+    expect report(ann, painting, "boat", 4).text_at("code") == "overlaps_another_step"
+    expect report(ann, painting, "sea", 30).text_at("field") == "step"
+    expect report(ann, painting, "boat", -1).text_at("field") == "start"
+    instant = `{"step":"boat","start":9,"end":9}`
+    expect ann.post("{painting}/strokes", instant).text_at("field") == "end"
+    expect ann.get(painting).int_at("steps.size") == 1
+  })
+}
+
+test "two paintings of one exercise keep their strokes apart" {
+  with_server(() => {
+    (ann, first) = student_painting(landscape())
+    second = start_painting(ann, 1)
+    for painting in [first, second] { expect report(ann, painting, "sky", 0).status() == 201 }
+    expect ann.delete("{first}/strokes?step=sky").status() == 204
+    expect ann.get(first).int_at("steps.size") == 0 and ann.get(second).int_at("steps.size") == 1
+  })
+}
+
+test "of the reports that are sent at once for the same minutes, only one is kept" {
+  with_server(() => {
+    (ann, painting) = student_painting(landscape())
+    steps = ["sky", "sky", "boat", "lake"]
+    statuses = tasks.map_index(steps.size, at => report(ann, painting, steps[at], at).status())
+    expect statuses.sorted() == [201, 409, 409, 409]
+    expect ann.get(painting).int_at("steps.size") == 1
+  })
+}
+
+test "a retry doesn't record a step twice, even if a reply is lost" {
+  with_server(() => {
+    (ann, painting) = student_painting(landscape())
+    retrying = ann.with_header("idempotency-key", "k")
+    _ = simulate(only: [:lost_reply], () => report(retrying, painting, "sky", 0))
+    expect report(retrying, painting, "sky", 0).status() == 201
+    expect ann.get(painting).int_at("steps.size") == 1
   })
 }

@@ -8,14 +8,22 @@ import server/owned
 import server/row
 import server/verbs { Verbs }
 import ./access
+import ./description { Name }
+import ./exercise { Exercise, StepId }
 import ./exercises
+import ./progress { Progress }
+import ./views { Forecast }
+import ./wet { Stroke }
 
 const max_per_student = 1000
 
 pub fn add_routes(edit router: http.Router<Text>) {
   router.change("POST /paintings", start_painting)
   router.read("GET /paintings", list_paintings)
+  router.read("GET /paintings/:id", show_painting)
   router.change("DELETE /paintings/:id", delete_painting)
+  router.change("POST /paintings/:id/strokes", report_stroke)
+  router.change("DELETE /paintings/:id/strokes", take_back_stroke)
 }
 
 data NewPainting is Json { exercise_id: Int }
@@ -43,4 +51,69 @@ fn list_paintings(student: SignedIn<Text>, paging: owned.Wanted<100>) -> Page<Pa
 
 fn delete_painting(student: SignedIn<Text>, edit tx: Tx, id: Int) {
   tx.must_change("delete from {access.own_paintings(student)} where id = {id}")
+}
+
+data SavedStroke is Row { step: StepId, start_minute: Int, end_minute: Int }
+
+// Fails with 404 unless the painting is this student's.
+fn load(student: SignedIn<Text>, edit tx: Tx, id: Int) -> (Exercise, Progress) {
+  painting = error.found(tx.find<Painting>(access.own_paintings(student), id))
+  exercise = exercises.load(student, edit tx, painting.exercise_id)
+  var progress = Progress()
+  for saved in tx.all<SavedStroke>("select * from {access.own_strokes(student, id)}") {
+    stroke = Stroke(exercise, saved.step, saved.start_minute, saved.end_minute)
+    progress.record(stroke) catch _ { panic("a stroke is checked before it's saved") }
+  }
+
+  (exercise, progress)
+}
+
+fn show_painting(student: SignedIn<Text>, request: http.Request, id: Int) -> Forecast {
+  (exercise, progress) = db.snapshot(tx => load(student, edit tx, id))
+  request.compute(() => Forecast(exercise, progress.strokes))
+}
+
+// A minute of the class. The limit leaves room for the slowest exercise that can be described.
+type ClassMinute = Int where 0 <= it <= 1_000_000
+
+// Without an `end`, the step took as long as the teacher says.
+data Report is Json { step: Name, start: ClassMinute, end: ClassMinute? = none }
+data Recorded is Json { start: Int, end: Int, dry: Int }
+
+fn report_stroke(
+  student: SignedIn<Text>,
+  edit tx: Tx,
+  id: Int,
+  report: Report,
+) -> Created<Recorded> {
+  (exercise, so_far) = load(student, edit tx, id)
+  step = step_named(exercise, report.step)
+  end = report.end else (report.start + exercise.steps[step].minutes)
+  if end <= report.start {
+    fail error.with_field(error.bad_request("must be after start"), "end")
+  }
+
+  stroke = Stroke(exercise, step, report.start, end)
+  var progress = so_far
+  progress.record(stroke) catch conflict { fail error.conflict(code: "{conflict}") }
+  tx.insert(access.own_strokes(student, id).under_parent(id), SavedStroke {
+    step,
+    start_minute: stroke.start,
+    end_minute: stroke.end,
+  })
+
+  Created(Recorded { start: stroke.start, end: stroke.end, dry: stroke.dry })
+}
+
+data WhichStep is http.Query { step: Name }
+
+// This is for a report that was wrong.
+fn take_back_stroke(student: SignedIn<Text>, edit tx: Tx, id: Int, which: WhichStep) {
+  (exercise, _) = load(student, edit tx, id)
+  step = step_named(exercise, which.step)
+  tx.must_change("delete from {access.own_strokes(student, id)} where step = {step}")
+}
+
+fn step_named(exercise: Exercise, name: Str) -> StepId {
+  error.check_field("step", exercise.find_step(name), "isn't the name of a step")
 }

@@ -206,3 +206,29 @@ test "a retry doesn't record a step twice, even if a reply is lost" {
     expect ann.get(painting).int_at("steps.size") == 1
   })
 }
+
+test "a student learns what's safe, what has to wait and why, and which blend is drying" {
+  with_server(() => {
+    var described = Description { ..landscape(), blends: [["sky", "hill"]] }
+    described.steps[3].layer = 2
+    (ann, painting) = student_painting(described)
+    expect ann.get("{painting}/next").int_at("safe.size") == 3
+
+    _ = report(ann, painting, "sky", 0)
+    expect ann.get("{painting}/next?minute=16").json_at("safe")
+      == `[{"step":"hill","misses_a_blend":false},{"step":"lake","misses_a_blend":true}]`
+
+    _ = report(ann, painting, "lake", 5)
+    next = ann.get("{painting}/next")
+    expect next.int_at("minute") == 10 and next.int_at("safe.size") == 0
+    expect next.text_at("wait.0.step") == "hill" and next.int_at("wait.0.safe_at") == 20
+    expect next.json_at("wait.0.bleed.path") == `["hill","lake"]`
+    expect next.json_at("later") == `[{"step":"boat","after":"hill"}]`
+    expect next.json_at("open_blends") == `[{"step":"hill","into":"sky","start_by":19}]`
+
+    late = ann.get("{painting}/next?minute=20")
+    expect late.text_at("safe.0.step") == "hill"
+    expect late.json_at("missed_blends") == `[["sky","hill"]]`
+    expect ann.get("{painting}/next?minute=9").text_at("field") == "minute"
+  })
+}

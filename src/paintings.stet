@@ -12,7 +12,8 @@ import ./description { Name }
 import ./exercise { Exercise, StepId }
 import ./exercises
 import ./progress { Progress }
-import ./views { Forecast }
+import ./timeline
+import ./views { Advice, Forecast }
 import ./wet { Stroke }
 
 const max_per_student = 1000
@@ -24,6 +25,7 @@ pub fn add_routes(edit router: http.Router<Text>) {
   router.change("DELETE /paintings/:id", delete_painting)
   router.change("POST /paintings/:id/strokes", report_stroke)
   router.change("DELETE /paintings/:id/strokes", take_back_stroke)
+  router.read("GET /paintings/:id/next", show_advice)
 }
 
 data NewPainting is Json { exercise_id: Int }
@@ -116,4 +118,23 @@ fn take_back_stroke(student: SignedIn<Text>, edit tx: Tx, id: Int, which: WhichS
 
 fn step_named(exercise: Exercise, name: Str) -> StepId {
   error.check_field("step", exercise.find_step(name), "isn't the name of a step")
+}
+
+data When is http.Query { minute: ClassMinute? = none }
+
+// If the student doesn't say what minute it is, they've just finished their last stroke.
+fn When.minute_after(self, progress: Progress) -> Int {
+  end = timeline.end_of(progress.strokes)
+  minute = @minute else return end
+  if minute < end {
+    fail error.with_field(error.bad_request("is before the last stroke ends, at {end}"), "minute")
+  }
+
+  minute
+}
+
+fn show_advice(student: SignedIn<Text>, request: http.Request, id: Int, when: When) -> Advice {
+  (exercise, progress) = db.snapshot(tx => load(student, edit tx, id))
+  minute = when.minute_after(progress)
+  request.compute(() => Advice(exercise, progress, minute))
 }

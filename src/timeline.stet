@@ -32,10 +32,9 @@ pub fn missed_blends(exercise: Exercise, strokes: [Stroke], minute: Int) -> List
   var missed = List<(StepId, StepId)>()
   for first in strokes {
     for second in exercise.step_ids() {
+      if not exercise.must_blend(first.step, second) { continue }
       start = strokes.first_where(stroke => stroke.step == second)?.start else minute
-      if exercise.must_blend(first.step, second) and first.dry <= start {
-        missed.push((first.step, second))
-      }
+      if first.dry <= start { missed.push((first.step, second)) }
     }
   }
 

@@ -1,7 +1,9 @@
 // What the replies say about a painting, with the teacher's names in place of positions.
 import json { Json }
+import ./advice
 import ./bleeds { Bleed }
 import ./exercise { Exercise, StepId }
+import ./progress { Progress }
 import ./timeline
 import ./wet { Stroke }
 
@@ -74,4 +76,55 @@ fn areas_reached(exercise: Exercise, strokes: [Stroke], stroke: Stroke) -> List<
   }
 
   areas
+}
+
+pub data SafeStep is Json { step: Text, misses_a_blend: Bool }
+pub data WaitingStep is Json { step: Text, safe_at: Int, bleed: BleedView }
+pub data LaterStep is Json { step: Text, after: Text }
+pub data OpenBlendView is Json { step: Text, into: Text, start_by: Int }
+
+// Each step that's left is in one of `safe`, `wait` and `later`.
+pub data Advice is Json {
+  minute: Int,
+  safe: List<SafeStep>,
+  wait: List<WaitingStep>,
+  later: List<LaterStep>,
+  open_blends: List<OpenBlendView>,
+  missed_blends: List<List<Text>>,
+}
+
+pub fn Advice.new(exercise: Exercise, progress: Progress, minute: Int) -> Advice {
+  var safe = List<SafeStep>(), wait = List<WaitingStep>(), later = List<LaterStep>()
+  for id in progress.remaining(exercise) {
+    step = exercise.steps[id].name
+    stroke = Stroke.starting(exercise, id, minute)
+    match advice.judge(exercise, progress, stroke) {
+      :safe => safe.push(SafeStep {
+        step,
+        misses_a_blend: advice.misses_a_blend(exercise, progress, stroke),
+      })
+      :bleeds(bleed) => wait.push(WaitingStep {
+        step,
+        safe_at: advice.clean_from(exercise, progress, id, minute),
+        bleed: BleedView(exercise, bleed),
+      })
+      :too_early(under) => later.push(LaterStep { step, after: exercise.steps[under].name })
+    }
+  }
+
+  Advice {
+    minute,
+    safe,
+    wait,
+    later,
+    open_blends: advice.open_blends(exercise, progress, minute).map(blend => OpenBlendView {
+      step: exercise.steps[blend.step].name,
+      into: exercise.steps[blend.wet.step].name,
+      start_by: blend.wet.dry - 1,
+    }),
+    missed_blends: blend_names(
+      exercise,
+      timeline.missed_blends(exercise, progress.strokes, minute),
+    ),
+  }
 }

@@ -1,0 +1,70 @@
+// What is safe for a student to paint next.
+import ./bleeds { Bleed, first_bleed, is_clean, is_real }
+import ./exercise { Exercise, StepId }
+import ./progress { Progress }
+import ./timeline
+import ./wet { Stroke }
+
+pub type Verdict =
+  | safe
+  | bleeds(Bleed)
+  | too_early(StepId)  // It lies over this step, which hasn't been painted.
+
+// Judges `stroke` as the student's next.
+pub fn judge(exercise: Exercise, progress: Progress, stroke: Stroke) -> Verdict {
+  require stroke.start < stroke.dry
+  claim match result {
+    :safe => is_clean(exercise, progress.strokes + [stroke], stroke) and every under: StepId {
+      if exercise.must_precede(under, stroke.step) { progress.has_painted(under) }
+    }
+    :bleeds(bleed) => is_real(exercise, progress.strokes + [stroke], bleed)
+    :too_early(under) =>
+      exercise.must_precede(under, stroke.step) and not progress.has_painted(under)
+  }
+
+  for under in 0..stroke.step {
+    if exercise.must_precede(under, stroke.step) and not progress.has_painted(under) {
+      return :too_early(under)
+    }
+  }
+
+  bleed = first_bleed(exercise, progress.strokes + [stroke], stroke) else return :safe
+  :bleeds(bleed)
+}
+
+// The first minute from `minute` on at which `step` wouldn't bleed, if nothing else is painted.
+pub fn clean_from(exercise: Exercise, progress: Progress, step: StepId, minute: Int) -> Int {
+  var start = minute
+  loop {
+    stroke = Stroke.starting(exercise, step, start)
+    bleed = first_bleed(exercise, (copy progress.strokes) + [stroke], stroke) else return start
+
+    // This path stays open until one of the strokes along it dries.
+    start = bleed.path.filter(other => other != stroke).map(other => other.dry).min()
+      else panic("a bleed joins two strokes")
+  }
+}
+
+// A blend that's half made: `wet` is still wet, and `step` has to begin before it dries.
+pub data OpenBlend { wet: Stroke, step: StepId }
+
+// The most urgent come first.
+pub fn open_blends(exercise: Exercise, progress: Progress, minute: Int) -> List<OpenBlend> {
+  var open = List<OpenBlend>()
+  for step in progress.remaining(exercise) {
+    for wet in progress.strokes {
+      if wet.is_wet_at(minute) and exercise.must_blend(wet.step, step) {
+        open.push(OpenBlend { wet, step })
+      }
+    }
+  }
+
+  open.sorted_by(blend => blend.wet.dry)
+}
+
+// Whether a blend that could still be made will have dried by the time that `stroke` is finished.
+pub fn misses_a_blend(exercise: Exercise, progress: Progress, stroke: Stroke) -> Bool {
+  missed_before = timeline.missed_blends(exercise, progress.strokes, stroke.start)
+  missed_after = timeline.missed_blends(exercise, progress.strokes + [stroke], stroke.end)
+  missed_after.size > missed_before.size
+}

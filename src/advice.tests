@@ -1,0 +1,58 @@
+import random
+import ./description { Description, Step }
+import ./model { Painted }
+import ./samples { boat, coat, hill, lake, landscape, random_exercise, sky }
+
+fn after(exercise: Exercise, starts: [(StepId, Int)]) -> Progress {
+  var progress = Progress()
+  for (step, start) in starts { progress.record(Stroke.starting(exercise, step, start)) }
+  progress
+}
+
+test "a step beside wet paint isn't safe until the last of it has dried" {
+  exercise = Exercise(landscape())
+  progress = after(exercise, [(sky, 0), (lake, 7)])
+  expect judge(exercise, progress, Stroke.starting(exercise, boat, 12)) is :safe
+  expect judge(exercise, progress, Stroke.starting(exercise, hill, 21)) is :bleeds(_)
+  expect clean_from(exercise, progress, hill, 12) == 22
+}
+
+test "a second coat waits for the first to be painted, and then to dry" {
+  var described = landscape()
+  described.steps.push(Step { ..coat("sky", "rose", 2, 5), name: "glaze" })
+  (exercise, glaze) = (Exercise(described), 4)
+  expect judge(exercise, Progress(), Stroke.starting(exercise, glaze, 0)) == :too_early(sky)
+  expect clean_from(exercise, after(exercise, [(sky, 0)]), glaze, 5) == 20
+}
+
+test "an open blend is missed by a step that outlasts it" {
+  exercise = Exercise(Description { ..landscape(), blends: [["sky", "hill"]] })
+  progress = after(exercise, [(sky, 0)])
+  expect open_blends(exercise, progress, 19).map(blend => blend.step) == [hill]
+  expect open_blends(exercise, progress, 20).is_empty()
+
+  expect not misses_a_blend(exercise, progress, Stroke.starting(exercise, boat, 14))
+  expect misses_a_blend(exercise, progress, Stroke.starting(exercise, boat, 15))
+  expect not misses_a_blend(exercise, progress, Stroke.starting(exercise, hill, 19))
+  expect not misses_a_blend(exercise, progress, Stroke.starting(exercise, boat, 20))
+}
+
+test "the model first bleeds when a step is judged to, and not after the wait" (seed: u64) {
+  described = random_exercise(seed, 7)
+  exercise = Exercise(described)
+  var rng = random.new(seed), progress = Progress(), painted = List<Painted>(), minute = 0
+  for step in exercise.step_ids() {
+    clean = clean_from(exercise, progress, step, minute)
+    for start in minute..=clean {
+      trial = painted + [Painted { step, start, end: start + described.steps[step].minutes }]
+      is_safe = judge(exercise, progress, Stroke.starting(exercise, step, start)) is :safe
+      expect is_safe == model.unwanted_at(described, trial, start).is_empty()
+      expect is_safe == (start == clean)
+    }
+
+    stroke = Stroke.starting(exercise, step, clean)
+    progress.record(stroke)
+    painted.push(Painted { step, start: stroke.start, end: stroke.end })
+    minute = stroke.end + rng.below(2)
+  }
+}

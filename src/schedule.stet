@@ -1,0 +1,120 @@
+// Gives each step of an order its earliest start. That isn't always the first free minute: a step
+// is held back if it would otherwise dry before its partner in a blend can be painted.
+import ./constraints { Constraints }
+import ./description { max_steps }
+import ./exercise { StepId }
+
+const unplaced = max_steps  // A position after every real one.
+
+pub type Schedule {
+  pub readonly order: List<StepId> = [],
+  pub readonly starts: [Int; max_steps] = [0; max_steps],  // By StepId, as the next two are.
+  positions: [Int; max_steps] = [unplaced; max_steps],
+  is_late: [Bool; max_steps] = [false; max_steps],
+
+  pub readonly end: Int,
+  pub readonly lateness: Int = 0,  // The minutes by which blends are missed. A usable order has 0.
+  pub readonly work: Int = 0,      // How many steps were looked at, as a measure of the time taken.
+}
+
+pub fn Schedule.new(rules: Constraints) -> Schedule { Schedule { end: rules.minute } }
+
+pub fn Schedule.of(rules: Constraints, order: [StepId]) -> Schedule {
+  var schedule = Schedule(rules)
+  for step in order { schedule.append(rules, step) }
+  schedule
+}
+
+// Lower is better. Making the blends comes before finishing early.
+pub fn Schedule.cost(self) -> (Int, Int) { (@lateness, @end) }
+
+pub fn Schedule.has(self, step: StepId) -> Bool { @positions[step] != unplaced }
+
+// Paints `step` next. If its blends can't be made, it's still added, and the lateness grows.
+pub fn Schedule.append(edit self, rules: Constraints, step: StepId) {
+  job = rules.jobs[step]
+  @positions[step] = @order.size
+  @order.push(step)
+  start = @earliest_start(rules, step)
+  @starts[step] = start
+  @end = start + job.minutes
+
+  if job.latest is some(latest) and start > latest { @lateness += start - latest }
+
+  var late_by = 0
+  for partner in job.partners {
+    if @has(partner) {
+      late_by = max(late_by, @start_to_meet(rules, partner, step) - @starts[partner])
+    }
+  }
+
+  if late_by == 0 { return }
+  starts_before = @starts
+  if not @hold_back_partners(rules) {
+    @starts = starts_before
+    @is_late[step] = true
+    @lateness += late_by
+  }
+}
+
+// The first minute at which the brush is free, and all that `step` has to stay apart from is dry.
+fn Schedule.earliest_start(edit self, rules: Constraints, step: StepId) -> Int {
+  job = rules.jobs[step]
+  position = @positions[step]
+  var start = job.earliest
+  if position > 0 {
+    previous = @order[position - 1]
+    start = max(start, @starts[previous] + rules.jobs[previous].minutes)
+  }
+
+  for other in job.apart {
+    if @positions[other] < position {
+      start = max(start, @starts[other] + rules.jobs[other].wet_minutes)
+    }
+  }
+
+  @work += 1 + job.apart.size + job.partners.size
+  start
+}
+
+// The earliest start that leaves `partner` still wet when `step` begins.
+fn Schedule.start_to_meet(self, rules: Constraints, partner: StepId, step: StepId) -> Int {
+  @starts[step] - rules.jobs[partner].wet_minutes + 1
+}
+
+// Delays earlier steps until every blend is made. Returns false if that would delay the newest step
+// too, since its partners would then chase it forever, or would miss a blend with what's painted.
+fn Schedule.hold_back_partners(edit self, rules: Constraints) -> Bool {
+  newest = @order.size - 1
+  while @delay_dry_partners(rules) is some(first_moved) {
+    for position in first_moved..=newest {
+      step = @order[position]
+      start = max(@starts[step], @earliest_start(rules, step))
+      if position == newest and start > @starts[step] { return false }
+      if rules.jobs[step].latest is some(latest) and start > latest { return false }
+      @starts[step] = start
+    }
+  }
+
+  true
+}
+
+// Delays each step that would dry before a later partner begins, and returns the first's position.
+fn Schedule.delay_dry_partners(edit self, rules: Constraints) -> Int? {
+  var first_moved = unplaced
+  for position in reverse 0..@order.size {
+    step = @order[position]
+    if @is_late[step] { continue }
+    for partner in rules.jobs[step].partners {
+      needed = @start_to_meet(rules, partner, step)
+      if @positions[partner] < position and @starts[partner] < needed {
+        @starts[partner] = needed
+        first_moved = min(first_moved, @positions[partner])
+      }
+    }
+
+    @work += 1 + rules.jobs[step].partners.size
+  }
+
+  if first_moved == unplaced { none } else { first_moved }
+}

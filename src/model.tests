@@ -46,3 +46,43 @@ pub fn unwanted_at(described: Description, painted: [Painted], minute: Int) -> S
 pub fn horizon(described: Description, painted: [Painted]) -> Int {
   painted.map(it => it.end + described.steps[it.step].drying_minutes).max() else 0
 }
+
+// Whether painting `next` now, after `painted`, keeps the layers, is in time for its blends, and
+// doesn't bleed.
+pub fn allows(described: Description, painted: [Painted], next: Painted) -> Bool {
+  step = described.steps[next.step]
+  for at, under in described.steps {
+    is_under = under.layer < step.layer or (under.area == step.area and at < next.step)
+    if is_under and not painted.any(it => it.step == at) { return false }
+  }
+
+  wet = wet_steps(described, painted, next.start)
+  for it in painted {
+    is_blend = share_a_blend(described, it.step, next.step) and touch(described, it.step, next.step)
+    if is_blend and not wet.has(it.step) { return false }
+  }
+
+  unwanted_at(described, painted + [next], next.start).is_empty()
+}
+
+// The soonest that the exercise can be finished, by trying every step at every minute.
+pub fn soonest_end(described: Description, painted: [Painted]) -> Int? {
+  free_at = painted.last()?.end else 0
+  if painted.size == described.steps.size { return free_at }
+
+  var ends = List<Int>()
+  for at, step in described.steps {
+    if painted.any(it => it.step == at) { continue }
+
+    // There's nothing to gain by waiting once everything has dried.
+    for start in free_at..=horizon(described, painted) {
+      next = Painted { step: at, start, end: start + step.minutes }
+      if allows(described, painted, next)
+          and soonest_end(described, painted + [next]) is some(end) {
+        ends.push(end)
+      }
+    }
+  }
+
+  ends.min()
+}

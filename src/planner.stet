@@ -1,0 +1,32 @@
+// Proposes an order for the steps that are left. The search isn't trusted: its answer has to pass
+// the check in plan_rules.stet.
+import ./constraints { Constraints }
+import ./exercise { Exercise, StepId }
+import ./plan_rules { is_sound }
+import ./progress { Progress }
+import ./search
+import ./timeline
+import ./wet { Stroke }
+
+pub type Proposal =
+  | planned(List<Stroke>)
+  | no_order(List<(StepId, StepId)>)  // The blends that the closest order would have missed.
+
+pub fn propose(exercise: Exercise, progress: Progress, minute: Int) -> Proposal {
+  require every stroke in progress.strokes { stroke.end <= minute }
+  claim if result is :planned(plan) { is_sound(exercise, progress.strokes, minute, plan) }
+
+  best = search.best_of_all(Constraints(exercise, progress, minute))
+  plan = best.order.map(step => Stroke.starting(exercise, step, best.starts[step]))
+  if best.lateness > 0 {
+    already_missed = timeline.missed_blends(exercise, progress.strokes, minute)
+    missed = timeline.missed_blends(exercise, progress.strokes + plan, best.end)
+    return :no_order(missed.filter(blend => not already_missed.has(blend)))
+  }
+
+  if not plan_rules.passes(exercise, progress.strokes, minute, plan) {
+    panic("the search proposed an order that breaks a rule")
+  }
+
+  :planned(plan)
+}

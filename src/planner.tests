@@ -1,0 +1,87 @@
+import random
+import ./description { Description }
+import ./model { Painted }
+import ./samples { boat, hill, lake, landscape, random_exercise, sky }
+
+fn plan_for(described: Description) -> List<Stroke>? {
+  :planned(plan) = propose(Exercise(described), Progress(), 0) else return none
+  plan
+}
+
+fn starts_for(described: Description) -> List<(StepId, Int)> {
+  (plan_for(described) else panic("no order")).map(stroke => (stroke.step, stroke.start))
+}
+
+test "other areas are painted while the sky dries" {
+  expect starts_for(landscape()) == [(sky, 0), (lake, 5), (boat, 10), (hill, 20)]
+}
+
+test "the teacher's order is kept if none is quicker" {
+  described = Description { ..landscape(), blends: [["sky", "hill", "lake"]] }
+  expect starts_for(described) == [(sky, 0), (hill, 5), (lake, 10), (boat, 15)]
+}
+
+test "a layer isn't brought forward to fill a wait" {
+  var described = landscape()
+  described.steps[boat].layer = 2
+  expect starts_for(described) == [(sky, 0), (lake, 5), (hill, 20), (boat, 25)]
+}
+
+test "a blend that no order can make is named" {
+  var described = Description { ..landscape(), blends: [["sky", "hill"]] }
+  described.steps[sky].drying_minutes = 0
+  described.steps[hill].drying_minutes = 0
+  expect propose(Exercise(described), Progress(), 0) == :no_order([(sky, hill)])
+}
+
+fn expect_model_allows(described: Description, plan: [Stroke]) {
+  var painted = List<Painted>()
+  for stroke in plan {
+    next = Painted { step: stroke.step, start: stroke.start, end: stroke.end }
+    expect model.allows(described, painted, next)
+    painted.push(next)
+  }
+
+  expect plan.map(stroke => stroke.step).sorted() == Exercise(described).step_ids()
+}
+
+test "the model allows each step of a plan" (seed: u64) {
+  described = random_exercise(seed, 6)
+  if plan_for(described) is some(plan) { expect_model_allows(described, plan) }
+}
+
+test "a plan ends as soon as the model's best, and there's one whenever the model has one" {
+  set_time_limit(120s)
+  var described = random_exercise(u64(each(0..150)), 4)
+  for edit step in described.steps { step.drying_minutes /= 2 }  // The model tries every minute.
+  expect plan_for(described).map(plan => timeline.end_of(plan)) == model.soonest_end(described, [])
+}
+
+// The planner panics if its answer breaks a rule, so this only has to ask.
+test "there's an answer whatever a student has done" (seed: u64) {
+  exercise = Exercise(random_exercise(seed, 8))
+  var rng = random.new(seed), order = exercise.step_ids(), progress = Progress(), minute = 0
+  rng.shuffle(edit order)
+  for step in order {
+    end = minute + rng.between(1, 3)
+    progress.record(Stroke(exercise, step, minute, end))
+    minute = end + rng.below(3)
+    match propose(exercise, progress, minute) {
+      :planned(plan) => expect plan.size == progress.remaining(exercise).size
+      :no_order(blends) => expect not blends.is_empty()
+    }
+  }
+}
+
+test "a student who follows the plan is always given the same end" (seed: u64) {
+  described = random_exercise(seed, 7)
+  exercise = Exercise(described)
+  var plan = plan_for(described) else return
+  var progress = Progress()
+  while plan.size > 1 {
+    progress.record(plan[0])
+    :planned(rest) = propose(exercise, progress, plan[0].end) else panic("the plan was lost")
+    expect timeline.end_of(rest) == timeline.end_of(plan)
+    plan = rest
+  }
+}

@@ -16,7 +16,7 @@ pub fn propose(exercise: Exercise, progress: Progress, minute: Int) -> Proposal 
   require every stroke in progress.strokes { stroke.end <= minute }
   claim if result is :planned(plan) { is_sound(exercise, progress.strokes, minute, plan) }
 
-  best = search.best_of_all(Constraints(exercise, progress, minute))
+  best = search.best_order(Constraints(exercise, progress, minute))
   plan = best.order.map(step => Stroke.starting(exercise, step, best.starts[step]))
   if best.lateness > 0 {
     already_missed = timeline.missed_blends(exercise, progress.strokes, minute)

@@ -1,7 +1,8 @@
 import random
-import ./description { Description }
+import ./description { Area, Description, Name }
 import ./model { Painted }
-import ./samples { boat, hill, lake, landscape, random_exercise, sky }
+import ./samples { boat, coat, hill, lake, landscape, random_exercise, sky }
+import ./schedule { Schedule }
 
 fn plan_for(described: Description) -> List<Stroke>? {
   :planned(plan) = propose(Exercise(described), Progress(), 0) else return none
@@ -84,4 +85,44 @@ test "a student who follows the plan is always given the same end" (seed: u64) {
     expect timeline.end_of(rest) == timeline.end_of(plan)
     plan = rest
   }
+}
+
+// A row of petals, each touching the next. Each tip blends into its petal, but the teacher has
+// listed all the petals first, so that their order bleeds everywhere and makes no blend.
+fn garland(petal_count: Int) -> Description {
+  var described = Description { ..landscape(), class_minutes: 180 }
+  for at in 0..petal_count {
+    neighbor: Name = if at == 0 { "boat" } else { "petal {at - 1}" }
+    described.areas.push(Area { name: "petal {at}", touches: [neighbor, "tip {at}"] })
+    described.areas.push(Area { name: "tip {at}" })
+    described.steps.push(coat("petal {at}", "rose", 2, 6))
+    described.blends.push(["petal {at}", "tip {at}"])
+  }
+
+  for at in 0..petal_count { described.steps.push(coat("tip {at}", "gold", 1, 6)) }
+  described
+}
+
+test "the largest exercise is planned with no waiting, from an order that makes no blend" {
+  set_time_limit(120s)
+  described = garland(48)
+  plan = plan_for(described) else panic("no order")
+  expect plan.size == 100 and timeline.end_of(plan) == described.steps.sum(step => step.minutes)
+}
+
+test "the model allows each step of a larger plan, which is no slower than the teacher's order" {
+  set_time_limit(120s)
+  var planned = 0
+  for seed in 0..12 {
+    var described = random_exercise(u64(seed), 25)
+    for edit step in described.steps { step.drying_minutes += 10 }
+    plan = plan_for(described) else continue
+    expect_model_allows(described, plan)
+    planned += 1
+
+    rules = Constraints(Exercise(described), Progress(), 0)
+    expect (0, timeline.end_of(plan)) <= Schedule.of(rules, rules.remaining).cost()
+  }
+
+  expect planned >= 8
 }

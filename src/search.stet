@@ -1,10 +1,24 @@
 // Looks for the order that makes every blend and ends soonest.
+import random
 import ./constraints { Constraints }
 import ./exercise { StepId }
 import ./schedule { Schedule }
 
+// With more steps than this, there are too many orders to try them all.
+const max_for_full_search = 8
+
+// How long a longer search goes on, as counted by `Schedule.work`. It isn't a time, so that the
+// same question always gets the same answer.
+const work_limit = 60_000_000
+const max_moves_per_step = 10_000
+
+pub fn best_order(rules: Constraints) -> Schedule {
+  if rules.remaining.size <= max_for_full_search { return best_of_all(rules) }
+  best_by_annealing(rules)
+}
+
 // Of the best orders, this is the one that follows the teacher's for longest.
-pub fn best_of_all(rules: Constraints) -> Schedule {
+fn best_of_all(rules: Constraints) -> Schedule {
   var best = Schedule.of(rules, rules.remaining)
   try_completions(rules, Schedule(rules), edit best)
   best
@@ -21,6 +35,53 @@ fn try_completions(rules: Constraints, begun: Schedule, edit best: Schedule) {
     longer.append(rules, step)
     try_completions(rules, longer, edit best)
   }
+}
+
+// Starts from the teacher's order, and keeps moving a few steps at random. A move that makes things
+// slightly worse is kept too, at first, so that the search can leave a dead end.
+fn best_by_annealing(rules: Constraints) -> Schedule {
+  count = rules.remaining.size
+  brush = brush_minutes(rules, rules.remaining)
+  most_tolerance = rules.remaining.sum(step => rules.jobs[step].wet_minutes).ceil_div(2 * count)
+  least_work_per_move = work_limit / (max_moves_per_step * count)
+
+  var rng = random.new(0), work_left = work_limit
+  var current = Schedule.of(rules, rules.remaining)
+  var best = current
+  while work_left > 0 and best.cost() > (0, rules.minute + brush) {
+    moved = Schedule.of(rules, with_random_move(rules, current.order, edit rng))
+    tolerance = rng.below(most_tolerance * work_left / work_limit + 2)
+    work_left -= max(moved.work, least_work_per_move)
+    if moved.cost() < best.cost() { best = moved }
+    if is_acceptable(moved, current, tolerance) { current = moved }
+  }
+
+  best
+}
+
+// Until every blend is made, nothing else counts. After that, none is given up.
+fn is_acceptable(moved: Schedule, current: Schedule, tolerance: Int) -> Bool {
+  if current.lateness > 0 { return moved.lateness <= current.lateness + tolerance }
+  moved.lateness == 0 and moved.end <= current.end + tolerance
+}
+
+// Moves a run of steps earlier or later, but never past one that it lies over or under. A run of
+// several lets the steps of a blend move together.
+fn with_random_move(rules: Constraints, order: [StepId], edit rng: random.Rng) -> List<StepId> {
+  from = rng.below(order.size)
+  size = if rng.chance(0.5) { 1 } else { rng.between(1, min(order.size - from, 8)) }
+  run = order[from..from + size]
+  rest = order[..from] + order[from + size..]
+
+  var lowest = from, highest = from
+  while lowest > 0 and can_pass(rules, run, rest[lowest - 1]) { lowest -= 1 }
+  while highest < rest.size and can_pass(rules, run, rest[highest]) { highest += 1 }
+  to = rng.between(lowest, highest)
+  rest[..to] + run + rest[to..]
+}
+
+fn can_pass(rules: Constraints, run: [StepId], other: StepId) -> Bool {
+  not run.any(step => rules.layered.has(step, other))
 }
 
 fn brush_minutes(rules: Constraints, steps: [StepId]) -> Int {

@@ -11,8 +11,9 @@ import server/verbs { Verbs }
 import ./access { Teacher }
 import ./description { Description }
 import ./exercise { Exercise, Fault }
+import ./progress { Progress }
 import ./timeline
-import ./views { Forecast }
+import ./views { Forecast, ProposalView }
 
 const max_per_teacher = 1000
 
@@ -21,6 +22,7 @@ pub fn add_routes(edit router: http.Router<Text>) {
   router.read("GET /exercises", list_exercises)
   router.query("GET /exercises/:id", show_exercise)
   router.read("GET /exercises/:id/forecast", show_forecast)
+  router.read("GET /exercises/:id/plan", show_plan)
   router.change("DELETE /exercises/:id", delete_exercise)
 }
 
@@ -75,6 +77,11 @@ pub fn load(reader: SignedIn<Text>, edit tx: Tx, id: Int) -> Exercise {
 fn show_forecast(reader: SignedIn<Text>, request: http.Request, id: Int) -> Forecast {
   exercise = db.snapshot(tx => load(reader, edit tx, id))
   request.compute(() => Forecast(exercise, timeline.as_written(exercise)))
+}
+
+fn show_plan(reader: SignedIn<Text>, request: http.Request, id: Int) -> ProposalView {
+  exercise = db.snapshot(tx => load(reader, edit tx, id))
+  request.compute(() => views.proposal(exercise, Progress(), 0))
 }
 
 // While a student has a painting of it, the foreign key refuses this with 409.

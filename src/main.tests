@@ -232,3 +232,51 @@ test "a student learns what's safe, what has to wait and why, and which blend is
     expect ann.get("{painting}/next?minute=9").text_at("field") == "minute"
   })
 }
+
+// ## Plans
+
+test "a plan fills the drying time, and says by how much it overruns the class" {
+  with_server(() => {
+    tess = add_account("tess", "teacher")
+    plan = tess.get(
+      "/exercises/{add_exercise(tess, Description { ..landscape(), class_minutes: 22 })}/plan"
+    )
+    expect plan.text_at("status") == "planned"
+    expect [0, 1, 2].map(at => plan.text_at("steps.{at}.step")) == ["sky", "lake", "boat"]
+    expect plan.json_at("steps.3")
+      == `{"step":"hill","wait_minutes":5,"start":20,"end":25,"dry":35,"blends_into":[]}`
+    expect plan.int_at("end") == 25 and plan.int_at("dry") == 35
+    expect plan.int_at("overrun_minutes") == 3
+  })
+}
+
+test "a blend that can't be made gets no plan, but its name" {
+  with_server(() => {
+    tess = add_account("tess", "teacher")
+    var described = Description { ..landscape(), blends: [["sky", "hill"]] }
+    for edit step in described.steps { step.drying_minutes = 0 }
+    expect tess.get("/exercises/{add_exercise(tess, described)}/plan").body
+      == `{"status":"no_order_found","blends":[["sky","hill"]]}`
+  })
+}
+
+test "a student's plan starts from their progress, and gives up a blend only once it has dried" {
+  with_server(() => {
+    (ann, painting) = student_painting(Description { ..landscape(), blends: [["sky", "hill"]] })
+    _ = report(ann, painting, "sky", 0)
+    in_time = ann.get("{painting}/plan?minute=19")
+    expect in_time.json_at("steps.0")
+      == `{"step":"hill","wait_minutes":0,"start":19,"end":24,"dry":34,"blends_into":["sky"]}`
+    expect in_time.int_at("steps.size") == 3 and in_time.int_at("overrun_minutes") == 9
+    expect ann.get("{painting}/plan?minute=20").json_at("steps.0.blends_into") == "[]"
+
+    // The lake keeps the hill waiting until the sky is dry.
+    _ = report(ann, painting, "lake", 5)
+    expect ann.get("{painting}/plan").text_at("status") == "no_order_found"
+    expect ann.get("{painting}/plan?minute=20").text_at("status") == "planned"
+
+    for (step, minute) in [("hill", 20), ("boat", 27)] { _ = report(ann, painting, step, minute) }
+    expect ann.get("{painting}/plan?minute=60").body
+      == `{"status":"planned","steps":[],"end":32,"dry":37,"overrun_minutes":2}`
+  })
+}

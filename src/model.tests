@@ -2,7 +2,7 @@
 // teacher's own words, a minute at a time, and calls none of the program's code.
 import ./description { Description }
 
-// A step's position, and when the brush went down and came up.
+// A step's position, and when it was begun and finished.
 pub data Painted { step: Int, start: Int, end: Int }
 
 pub fn touch(described: Description, a: Int, b: Int) -> Bool {

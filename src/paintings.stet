@@ -13,7 +13,7 @@ import ./exercise { Exercise, StepId }
 import ./exercises
 import ./progress { Progress }
 import ./timeline
-import ./views { Advice, Forecast }
+import ./views { Advice, Forecast, ProposalView }
 import ./wet { Stroke }
 
 const max_per_student = 1000
@@ -26,6 +26,7 @@ pub fn add_routes(edit router: http.Router<Text>) {
   router.change("POST /paintings/:id/strokes", report_stroke)
   router.change("DELETE /paintings/:id/strokes", take_back_stroke)
   router.read("GET /paintings/:id/next", show_advice)
+  router.read("GET /paintings/:id/plan", show_plan)
 }
 
 data NewPainting is Json { exercise_id: Int }
@@ -137,4 +138,10 @@ fn show_advice(student: SignedIn<Text>, request: http.Request, id: Int, when: Wh
   (exercise, progress) = db.snapshot(tx => load(student, edit tx, id))
   minute = when.minute_after(progress)
   request.compute(() => Advice(exercise, progress, minute))
+}
+
+fn show_plan(student: SignedIn<Text>, request: http.Request, id: Int, when: When) -> ProposalView {
+  (exercise, progress) = db.snapshot(tx => load(student, edit tx, id))
+  minute = when.minute_after(progress)
+  request.compute(() => views.proposal(exercise, progress, minute))
 }

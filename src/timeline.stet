@@ -13,7 +13,7 @@ pub fn as_written(exercise: Exercise) -> List<Stroke> {
   strokes
 }
 
-// When the brush is put down for the last time.
+// When the last stroke is finished.
 pub fn end_of(strokes: [Stroke]) -> Int { strokes.map(stroke => stroke.end).max() else 0 }
 
 pub fn all_dry_at(strokes: [Stroke]) -> Int { strokes.map(stroke => stroke.dry).max() else 0 }

@@ -3,6 +3,7 @@ import json { Json }
 import ./advice
 import ./bleeds { Bleed }
 import ./exercise { Exercise, StepId }
+import ./planner
 import ./progress { Progress }
 import ./timeline
 import ./wet { Stroke }
@@ -127,4 +128,51 @@ pub fn Advice.new(exercise: Exercise, progress: Progress, minute: Int) -> Advice
       timeline.missed_blends(exercise, progress.strokes, minute),
     ),
   }
+}
+
+pub data PlannedStep is Json {
+  step: Text,
+  wait_minutes: Int,  // How long to do nothing, before this step.
+  start: Int,
+  end: Int,
+  dry: Int,
+  blends_into: List<Text>,
+}
+
+pub data Plan is Json { steps: List<PlannedStep>, end: Int, dry: Int, overrun_minutes: Int }
+pub data NoOrder is Json { blends: List<List<Text>> }
+
+pub type ProposalView = planned(Plan) | no_order_found(NoOrder)
+pub ProposalView is Json { tag = :member("status") }
+
+// Plans what's left, from `minute` on. The totals count what's already painted too.
+pub fn proposal(exercise: Exercise, progress: Progress, minute: Int) -> ProposalView {
+  plan = match planner.propose(exercise, progress, minute) {
+    :planned(plan) => plan
+    :no_order(blends) => return :no_order_found(NoOrder { blends: blend_names(exercise, blends) })
+  }
+
+  strokes = progress.strokes + plan
+  var steps = List<PlannedStep>()
+  for stroke in plan {
+    partners = strokes.filter(other => {
+      other.is_wet_at(stroke.start) and exercise.must_blend(other.step, stroke.step)
+    })
+
+    steps.push(PlannedStep {
+      step: exercise.steps[stroke.step].name,
+      wait_minutes: stroke.start - (steps.last()?.end else minute),
+      start: stroke.start,
+      end: stroke.end,
+      dry: stroke.dry,
+      blends_into: names(exercise, partners.map(partner => partner.step)),
+    })
+  }
+
+  :planned(Plan {
+    steps,
+    end: timeline.end_of(strokes),
+    dry: timeline.all_dry_at(strokes),
+    overrun_minutes: timeline.overrun_minutes(exercise, strokes),
+  })
 }

@@ -1,7 +1,7 @@
 // Where wet paint runs. Every time here is a whole number of minutes since the class began.
 import ./exercise { Exercise, StepId }
 
-// A step as it's painted. The brush is down from `start` to `end`, and the paint is wet from
+// A step as it's painted. The brush is at work from `start` to `end`, and the paint is wet from
 // `start` to `dry`. Neither range includes its last minute.
 pub data Stroke { step: StepId, start: Int, end: Int, dry: Int }
 

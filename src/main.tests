@@ -1,7 +1,9 @@
 // These tests run the real server beside an empty database, on a simulated network and clock.
 import json
 import keys { FakeKeys }
+import sql
 import tasks
+import server/access_test { Customer }
 import server/db { Schema }
 import server/scenarios { Reply, TestClient, anonymous, as_user, kill, start }
 import server/test_db
@@ -278,5 +280,64 @@ test "a student's plan starts from their progress, and gives up a blend only onc
     for (step, minute) in [("hill", 20), ("boat", 27)] { _ = report(ann, painting, step, minute) }
     expect ann.get("{painting}/plan?minute=60").body
       == `{"status":"planned","steps":[],"end":32,"dry":37,"overrun_minutes":2}`
+  })
+}
+
+// ## Access
+
+// A teacher who also paints, so that one person can use every route.
+fn set_up_painter(name: Str) -> Customer {
+  painter = add_account(name, "teacher")
+  var spare = Description { ..landscape(), title: "Spare of {name}" }
+  spare.blends = [["sky", "hill"], ["hill", "lake"]]
+  _ = add_exercise(painter, spare)
+  exercise_id = add_exercise(painter, Description { ..landscape(), title: "Lake of {name}" })
+  for _ in 0..2 {
+    painting = start_painting(painter, exercise_id)
+    for (step, minute) in [("sky", 0), ("boat", 5)] { _ = report(painter, painting, step, minute) }
+    _ = painter.delete("{painting}/strokes?step=boat")
+  }
+
+  _ = painter.get("/paintings?after={painter.get("/paintings?limit=1").text_at("next")}")
+  Customer { people: [painter] }
+}
+
+// This finds each route by itself, and fails if one person can see or change another's data.
+test "each route keeps people apart" {
+  set_time_limit(5m)
+  access_test.run(with_server, set_up_painter, [
+    :shared("GET /exercises/*"),
+    :shared_input("POST /paintings", "exercise_id"),
+    :untested("/accounts/*"),  // Only the admin can call these, as the first tests show.
+  ])
+}
+
+// A painting shows only numbers and an exercise's names, so the test above can't tell whose it is.
+test "nobody else reads or adds to a student's progress" {
+  with_server(() => {
+    (ann, painting) = student_painting(landscape())
+    _ = report(ann, painting, "sky", 0)
+    for other in [add_account("bo", "student"), admin()] {
+      for view in ["", "/next", "/plan"] { expect other.get("{painting}{view}").status() == 404 }
+      expect report(other, painting, "boat", 5).status() == 404
+      expect other.delete("{painting}/strokes?step=sky").status() == 404
+    }
+
+    expect ann.get(painting).int_at("steps.size") == 1
+  })
+}
+
+test "a person's exercises and paintings stop at their quota" {
+  inserts: [Sql] = [
+    "insert into exercise (teacher_id, title, description) select 1, 'Old', 'null' from generate_series(1, 999)",
+    "insert into painting (student_id, exercise_id) select 1, 1 from generate_series(1, 999)",
+  ]
+  test_db.run(main, database.Migrations.steps, inserts: inserts, () => {
+    exercise_id = add_exercise(admin(), landscape())
+    expect admin().post("/exercises", json.encode(landscape())).text_at("code") == "over_quota"
+    _ = start_painting(admin(), exercise_id)
+    body = json.object().int("exercise_id", exercise_id).finish()
+    expect admin().post("/paintings", body).text_at("code") == "over_quota"
+    expect add_account("ann", "student").post("/paintings", body).status() == 201
   })
 }

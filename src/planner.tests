@@ -1,5 +1,5 @@
 import random
-import ./description { Area, Description, Name }
+import ./description { Area, Description, Name, Step }
 import ./model { Painted }
 import ./samples { boat, coat, hill, lake, landscape, random_exercise, sky }
 import ./schedule { Schedule }
@@ -125,4 +125,17 @@ test "the model allows each step of a larger plan, which is no slower than the t
   }
 
   expect planned >= 8
+}
+
+// Random moves alone took four rounds of drying here, since no one move saves a round.
+test "a row of slow-drying stripes is painted in two rounds" {
+  set_time_limit(120s)
+  var areas = List<Area>(), steps = List<Step>()
+  for at in 0..100 {
+    areas.push(Area { name: "stripe {at}", touches: if at > 0 { ["stripe {at - 1}"] } else { [] } })
+    steps.push(coat("stripe {at}", "blue", 1, 1440))
+  }
+
+  plan = plan_for(Description { ..landscape(), areas, steps }) else panic("no order")
+  expect timeline.end_of(plan) <= 1440 + 52  // The best possible is a minute less.
 }

@@ -29,16 +29,34 @@ fn try_completions(rules: Constraints, begun: Schedule, edit best: Schedule) {
   if (begun.lateness, begun.end + brush_minutes(rules, left)) >= best.cost() { return }
   if left.is_empty() { best = begun }
 
-  for at, step in left {
-    if left[..at].any(under => rules.layered.has(under, step)) { continue }
+  for step in ready_steps(rules, begun) {
     var longer = copy begun
     longer.append(rules, step)
     try_completions(rules, longer, edit best)
   }
 }
 
-// Starts from the teacher's order, and keeps moving a few steps at random. A move that makes things
-// slightly worse is kept too, at first, so that the search can leave a dead end.
+// Keeps adding whichever step can start soonest, but finishes a blend that has been begun first.
+fn soonest_first(rules: Constraints) -> Schedule {
+  var schedule = Schedule(rules)
+  while ready_steps(rules, schedule).min_by(step => rank(rules, schedule, step)) is some(next) {
+    schedule.append(rules, next)
+  }
+
+  schedule
+}
+
+fn rank(rules: Constraints, begun: Schedule, step: StepId) -> (Int, Bool, Int) {
+  job = rules.jobs[step]
+  is_awaited = job.latest is not none or job.partners.any(partner => begun.has(partner))
+  var longer = copy begun
+  longer.append(rules, step)
+  (longer.lateness, not is_awaited, longer.starts[step])
+}
+
+// Starts from the better of the teacher's order and `soonest_first`, and keeps moving a few steps
+// at random. A move that makes things slightly worse is kept too, at first, so that the search can
+// leave a dead end.
 fn best_by_annealing(rules: Constraints) -> Schedule {
   count = rules.remaining.size
   brush = brush_minutes(rules, rules.remaining)
@@ -47,6 +65,8 @@ fn best_by_annealing(rules: Constraints) -> Schedule {
 
   var rng = random.new(0), work_left = work_limit
   var current = Schedule.of(rules, rules.remaining)
+  greedy = soonest_first(rules)
+  if greedy.cost() < current.cost() { current = greedy }
   var best = current
   while work_left > 0 and best.cost() > (0, rules.minute + brush) {
     moved = Schedule.of(rules, with_random_move(rules, current.order, edit rng))
@@ -82,6 +102,12 @@ fn with_random_move(rules: Constraints, order: [StepId], edit rng: random.Rng) -
 
 fn can_pass(rules: Constraints, run: [StepId], other: StepId) -> Bool {
   not run.any(step => rules.layered.has(step, other))
+}
+
+// The steps that could come next without skipping a layer, in the teacher's order.
+fn ready_steps(rules: Constraints, begun: Schedule) -> List<StepId> {
+  left = rules.remaining.filter(step => not begun.has(step))
+  left.filter(step => not left.any(under => under < step and rules.layered.has(under, step)))
 }
 
 fn brush_minutes(rules: Constraints, steps: [StepId]) -> Int {

@@ -13,8 +13,10 @@ pub type Minutes = Int where 0 <= it <= minutes_in_a_day
 pub type PositiveMinutes = Int where 1 <= it <= minutes_in_a_day
 pub type Layer = Int where 1 <= it <= max_steps
 
+pub type Neighbors = List<Name> where it.size <= max_areas
+
 // Touching goes both ways, so only one of two areas has to name the other.
-pub data Area { name: Name, touches: List<Name> = [] }
+pub data Area { name: Name, touches: Neighbors = [] }
 
 // One coat of one color on one area.
 pub data Step {

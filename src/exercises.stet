@@ -17,12 +17,19 @@ import ./views { Forecast, ProposalView }
 
 const max_per_teacher = 1000
 
+// A search can take longer than a request's usual share. It runs beside the other requests.
+pub const planning = http.Options { cpu: 3s }
+
 pub fn add_routes(edit router: http.Router<Text>) {
-  router.change("POST /exercises", add_exercise)
+  // This has room for the largest description, even with some indentation.
+  router.with(http.Options { max_body: 4 << 20 }, large => {
+    large.change("POST /exercises", add_exercise)
+  })
+
   router.read("GET /exercises", list_exercises)
   router.query("GET /exercises/:id", show_exercise)
   router.read("GET /exercises/:id/forecast", show_forecast)
-  router.read("GET /exercises/:id/plan", show_plan)
+  router.with(planning, slow => slow.read("GET /exercises/:id/plan", show_plan))
   router.change("DELETE /exercises/:id", delete_exercise)
 }
 

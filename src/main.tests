@@ -288,10 +288,10 @@ test "a student's plan starts from their progress, and gives up a blend only onc
 // A teacher who also paints, so that one person can use every route.
 fn set_up_painter(name: Str) -> Customer {
   painter = add_account(name, "teacher")
-  var spare = Description { ..landscape(), title: "Spare of {name}" }
-  spare.blends = [["sky", "hill"], ["hill", "lake"]]
-  _ = add_exercise(painter, spare)
-  exercise_id = add_exercise(painter, Description { ..landscape(), title: "Lake of {name}" })
+  var described = Description { ..landscape(), title: "Lake of {name}" }
+  described.blends = [["sky", "hill"], ["hill", "lake"]]
+  _ = add_exercise(painter, described)  // Nobody paints this one, so it can be deleted.
+  exercise_id = add_exercise(painter, described)
   for _ in 0..2 {
     painting = start_painting(painter, exercise_id)
     for (step, minute) in [("sky", 0), ("boat", 5)] { _ = report(painter, painting, step, minute) }

@@ -26,7 +26,7 @@ pub fn add_routes(edit router: http.Router<Text>) {
   router.change("POST /paintings/:id/strokes", report_stroke)
   router.change("DELETE /paintings/:id/strokes", take_back_stroke)
   router.read("GET /paintings/:id/next", show_advice)
-  router.read("GET /paintings/:id/plan", show_plan)
+  router.with(exercises.planning, slow => slow.read("GET /paintings/:id/plan", show_plan))
 }
 
 data NewPainting is Json { exercise_id: Int }

@@ -1,0 +1,107 @@
+#!/usr/bin/env python3
+"""Sends the largest exercises that the limits allow through each route of the built server."""
+import json
+import os
+import subprocess
+import time
+import urllib.error
+import urllib.request
+from concurrent.futures import ThreadPoolExecutor
+
+TOKEN = "a token that is only for this script"
+COUNT = 100
+NAMES = [f"{at:03}".ljust(64, "x") for at in range(COUNT)]
+
+
+def call(method, path, body=None):
+    request = urllib.request.Request(
+        os.environ["URL"] + path,
+        method=method,
+        data=None if body is None else json.dumps(body).encode(),
+        headers={"authorization": f"Bearer {TOKEN}", "content-type": "application/json"},
+    )
+    began = time.monotonic()
+    with urllib.request.urlopen(request, timeout=60) as reply:
+        text = reply.read()
+    if method == "GET":
+        print(f"{path}: {len(text)} bytes in {time.monotonic() - began:.2f} s")
+    return json.loads(text) if text else None
+
+
+def exercise(touches, blends):
+    """Each area is painted once, for a minute, and stays wet for a day."""
+    return {
+        "title": "The largest",
+        "class_minutes": 120,
+        "areas": [{"name": name, "touches": touches(at)} for at, name in enumerate(NAMES)],
+        "steps": [
+            {"name": name, "area": name, "color": name, "minutes": 1, "drying_minutes": 1440}
+            for name in NAMES
+        ],
+        "blends": blends,
+    }
+
+
+def try_routes(described, bleed_count, latest_end):
+    exercise_id = call("POST", "/exercises", described)["id"]
+    path = f"/exercises/{exercise_id}"
+    assert len(call("GET", path)["steps"]) == COUNT
+    forecast = call("GET", f"{path}/forecast")
+    assert sum(len(step["bleeds"]) for step in forecast["steps"]) == bleed_count
+
+    plan = call("GET", f"{path}/plan")
+    assert sorted(step["step"] for step in plan["steps"]) == NAMES
+    assert plan["end"] <= latest_end, plan["end"]
+    assert plan["overrun_minutes"] == max(plan["end"] - 120, 0)
+
+    # A student paints the first half in the teacher's order, whatever bleeds.
+    painting = f"/paintings/{call('POST', '/paintings', {'exercise_id': exercise_id})['id']}"
+    for minute, name in enumerate(NAMES[:50]):
+        call("POST", f"{painting}/strokes", {"step": name, "start": minute})
+    assert len(call("GET", painting)["steps"]) == 50
+    advice = call("GET", f"{painting}/next")
+    assert len(advice["safe"]) + len(advice["wait"]) == 50
+    assert len(call("GET", f"{painting}/plan")["steps"]) == 50
+    return path, plan
+
+
+def wait_until_up():
+    for _ in range(300):
+        try:
+            return urllib.request.urlopen(os.environ["URL"] + "/healthz").close()
+        except urllib.error.URLError:
+            time.sleep(0.1)
+    raise SystemExit("the server didn't start")
+
+
+def main():
+    wait_until_up()
+    every_pair = COUNT * (COUNT - 1) // 2
+
+    # Everything touches, so each step waits for the last to dry.
+    try_routes(exercise(lambda at: NAMES, []), every_pair, 99 * 1441 + 1)
+
+    # Everything blends too, many times over. This is the largest body.
+    try_routes(exercise(lambda at: NAMES, [NAMES] * 200), 0, 100)
+
+    # A row has the longest paths. Every other area is painted, and then the ones between.
+    def row(at):
+        return NAMES[at + 1 : at + 2]
+
+    path, plan = try_routes(exercise(row, []), every_pair, 1441 + 51)
+
+    # A chain of blends, in which each step has to wait for the one before last to dry.
+    chain = [NAMES[at : at + 2] for at in range(COUNT - 1)]
+    try_routes(exercise(row, chain), every_pair - 99, 49 * 1441 + 2)
+
+    # A whole class asks at once, and each gets the same plan.
+    with ThreadPoolExecutor(24) as pool:
+        assert all(each == plan for each in pool.map(call, ["GET"] * 24, [f"{path}/plan"] * 24))
+
+
+server = subprocess.Popen([os.environ["PROGRAM"]], env={**os.environ, "ADMIN_TOKEN": TOKEN})
+try:
+    main()
+finally:
+    server.terminate()
+    server.wait()

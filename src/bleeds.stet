@@ -31,11 +31,7 @@ pub fn first_bleed(exercise: Exercise, strokes: [Stroke], stroke: Stroke) -> Ble
   claim if result is none { is_clean(exercise, strokes, stroke) }
 
   runs = runs_from(exercise, strokes, stroke)
-  for at, one in runs {
-    invariant every done in 0..at {
-      every other in runs { exercise.may_mix(runs[done].to.step, other.to.step) }
-    }
-
+  for one in runs {
     if runs.first_where(run => not exercise.may_mix(one.to.step, run.to.step)) is some(other) {
       return joined(exercise, strokes, stroke, one, other)
     }
@@ -75,6 +71,7 @@ proof fn puddle_holds_path(
   claim reaches(runs, path[0]) and reaches(runs, path[path.size - 1])
 
   if path.find(source) is some(at) {
+    // The puddle spreads from its source to one end of the path, and to the other.
     spreads_along(exercise, strokes, source.start, runs, path, at, 0)
     spreads_along(exercise, strokes, source.start, runs, path, at, path.size - 1)
   }

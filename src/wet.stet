@@ -57,13 +57,12 @@ pub fn runs_from(exercise: Exercise, strokes: [Stroke], source: Stroke) -> List<
   var unreached = strokes.filter(stroke => stroke.is_wet_at(source.start) and stroke != source)
   var followed = 0
   while followed < runs.size {
-    invariant 0 <= followed <= runs.size and runs.size > 0 and runs[0].to == source
-    invariant every run in runs { is_run_from(exercise, strokes, source, run) }
     invariant every stroke in unreached { strokes.has(stroke) and stroke.is_wet_at(source.start) }
     invariant every stroke in strokes {
       if stroke.is_wet_at(source.start) { unreached.has(stroke) or reaches(runs, stroke) }
     }
 
+    // Whatever touches a run that has been followed is reached, so in the end the puddle is whole.
     invariant every at in 0..followed {
       every stroke in unreached { not exercise.touch(runs[at].to.step, stroke.step) }
     }

@@ -32,6 +32,8 @@ fn try_completions(rules: Constraints, begun: Schedule, edit best: Schedule) {
   for step in ready_steps(rules, begun) {
     var longer = copy begun
     longer.append(rules, step)
+
+    // allow(may-not-terminate): each call places one more of at most `max_for_full_search` steps.
     try_completions(rules, longer, edit best)
   }
 }

@@ -24,3 +24,44 @@ SPEC.md is a short brief. These are the readings that the program takes, for the
 5. If the plan overruns the class, it says by exactly how many minutes.
 6. A step that I'm told is safe doesn't bleed, and doesn't skip a layer.
 7. Nobody else sees or changes my progress, and no step of mine is recorded twice.
+
+## Other rules
+
+### Paint
+- A step is wet from its start, and is dry `drying_minutes` after its end. A neighbor may begin then.
+- Touching goes both ways, so only one of two areas has to name the other.
+- Any two wet steps that meet are a bleed unless a blend names both, even with one color or one area.
+- A bleed is reported once for each two steps, at the step that first lets them meet.
+- A blend lets all its steps mix. Each two of them that touch have to be wet together: the second
+  begins before the first is dry.
+
+### Exercises
+- An exercise can't be edited, and can't be deleted while anyone has a painting of it (409).
+- It's refused (400, with the field) if a name is repeated or unknown, if a step's layer is lower than
+  that of the step before, or if a step of a blend touches no other step of that blend.
+
+### Plans
+- A plan has one step at a time. It ignores the teacher's `wait_minutes`, and works out its own.
+- The same question always gets the same plan. With up to eight steps left, a tie goes to the order
+  that follows the teacher's for longest. With more, the end may shift when a student asks again later.
+- A plan keeps two steps apart if blends could join them against the teacher's intent. Where two
+  blends share several steps, it may wait longer than it has to, or find no order.
+- `no_order_found` is an answer (200), not an error.
+- A student's plan gives up a blend only once its painted step has dried. Its totals count what's
+  already painted.
+
+### Progress
+- The server has no clock for the class. The student says which minute it is.
+- If `minute` is left out, it's the end of the last stroke. An earlier one is refused (400).
+- If a report has no `end`, the step took as long as the teacher says.
+- Reports may come in any order, and one that bled or skipped a layer is kept. A step that's already
+  painted, or that overlaps another in time, is refused (409).
+- "Safe" is about bleeds and layers. A safe step that would let a blend dry is marked `misses_a_blend`.
+- A step that would join wet paint in which colors have already bled isn't safe.
+- `safe_at` assumes that nothing else is painted in the meantime.
+
+### Limits
+- An exercise has up to 100 areas, 100 steps and 200 blends. A name has up to 64 bytes, a title 200
+  characters, and a duration 1,440 minutes. A reported minute is at most 1,000,000.
+- A teacher keeps up to 1,000 exercises, and a student 1,000 paintings (409 `over_quota`).
+- A request's body is at most 4 MiB for an exercise, and otherwise 64 KiB.

@@ -7,8 +7,8 @@ import server/access_test { Customer }
 import server/db { Schema }
 import server/scenarios { Reply, TestClient, anonymous, as_user, kill, start }
 import server/test_db
-import ./description { Description }
-import ./samples { landscape }
+import ./description { Area, Description, Step }
+import ./samples { coat, hill, lake, landscape }
 
 with scenarios
 
@@ -232,6 +232,92 @@ test "a student learns what's safe, what has to wait and why, and which blend is
     expect late.text_at("safe.0.step") == "hill"
     expect late.json_at("missed_blends") == `[["sky","hill"]]`
     expect ann.get("{painting}/next?minute=9").text_at("field") == "minute"
+  })
+}
+
+// ## Steps that miss a blend
+
+fn blended_landscape() -> Description { Description { ..landscape(), blends: [["sky", "hill"]] } }
+
+// Each safe step with its `misses_a_blend`, as in "hill false, lake true".
+fn marks(student: TestClient, painting: Str, minute: Int) -> Text {
+  next = student.get("{painting}/next?minute={minute}")
+  List
+    .filled_by(next.int_at("safe.size"), at => {
+      "{next.text_at("safe.{at}.step")} {next.json_at("safe.{at}.misses_a_blend")}"
+    })
+    .join(", ")
+}
+
+test "a step misses a blend if it keeps the second half waiting until the first is dry" {
+  with_server(() => {
+    (ann, painting) = student_painting(blended_landscape())
+    _ = report(ann, painting, "sky", 0)
+    expect marks(ann, painting, 5) == "hill false, lake true, boat false"
+  })
+}
+
+test "a step misses no blend if it dries with a minute to spare" {
+  with_server(() => {
+    var described = blended_landscape()
+    described.steps[lake].drying_minutes = 9
+    (ann, painting) = student_painting(described)
+    _ = report(ann, painting, "sky", 0)
+    expect marks(ann, painting, 5) == "hill false, lake false, boat false"
+    expect marks(ann, painting, 6) == "hill false, lake true, boat false"
+  })
+}
+
+test "a step misses a blend that it begins while a neighbor has too long to dry" {
+  with_server(() => {
+    var described = blended_landscape()
+    described.steps[lake].drying_minutes = 30
+    (ann, painting) = student_painting(described)
+    _ = report(ann, painting, "lake", 0)
+    for minute in [5, 15] {
+      expect marks(ann, painting, minute) == "sky true, boat false"
+    }
+
+    expect marks(ann, painting, 16) == "sky false, boat false"
+  })
+}
+
+test "a step misses a blend that it begins before the coat under the second half" {
+  with_server(() => {
+    var described = blended_landscape()
+    described.steps.insert(hill, Step { ..coat("hill", "ochre", 5, 10), name: "hill base" })
+    (ann, painting) = student_painting(described)
+    expect marks(ann, painting, 0) == "sky true, hill base false, lake false, boat false"
+  })
+}
+
+test "without a plan, a step misses only a blend that dries before it's finished" {
+  with_server(() => {
+    (ann, painting) = student_painting(blended_landscape())
+    for (step, minute) in [("sky", 0), ("lake", 5)] { _ = report(ann, painting, step, minute) }
+    for minute in [10, 15] {
+      expect ann.get("{painting}/plan?minute={minute}").text_at("status") == "no_order_found"
+    }
+
+    expect marks(ann, painting, 10) == "boat false"
+    expect marks(ann, painting, 15) == "boat true"
+    expect marks(ann, painting, 20) == "hill false, boat false"
+  })
+}
+
+test "of 99 safe steps, just the one that misses a blend is marked" {
+  set_time_limit(120s)
+  with_server(() => {
+    var described = blended_landscape(), expected = "hill false, lake true, boat false"
+    for at in 0..96 {
+      described.areas.push(Area { name: "star {at}" })
+      described.steps.push(coat("star {at}", "gold", 1, 5))
+      expected.add(", star {at} false")
+    }
+
+    (ann, painting) = student_painting(described)
+    _ = report(ann, painting, "sky", 0)
+    expect marks(ann, painting, 5) == expected
   })
 }
 

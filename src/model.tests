@@ -24,17 +24,22 @@ pub fn wet_steps(described: Description, painted: [Painted], minute: Int) -> Lis
     .map(it => it.step)
 }
 
+// Those of the `wet` steps that `source`'s color runs into, including itself.
+fn stained_by(described: Description, wet: [Int], source: Int) -> List<Int> {
+  var stained: List<Int> = [source]
+  for _ in wet {
+    stained = wet.filter(step => stained.any(from => touch(described, from, step)))
+  }
+
+  stained
+}
+
 // The pairs of steps whose colors meet in this minute without being in one blend, lower step first.
 pub fn unwanted_at(described: Description, painted: [Painted], minute: Int) -> Set<(Int, Int)> {
   wet = wet_steps(described, painted, minute)
   var pairs = Set<(Int, Int)>()
   for source in wet {
-    var stained: List<Int> = [source]
-    for _ in wet {
-      stained = wet.filter(step => stained.any(from => touch(described, from, step)))
-    }
-
-    for step in stained {
+    for step in stained_by(described, wet, source) {
       if source < step and not share_a_blend(described, source, step) { pairs.add((source, step)) }
     }
   }
@@ -48,21 +53,23 @@ pub fn horizon(described: Description, painted: [Painted]) -> Int {
 }
 
 // Whether painting `next` now, after `painted`, keeps the layers, is in time for its blends, and
-// doesn't bleed.
-pub fn allows(described: Description, painted: [Painted], next: Painted) -> Bool {
+// doesn't bleed. A blend with a step that was dry by `asked_at` is already missed, and is let off.
+pub fn allows(described: Description, painted: [Painted], next: Painted, asked_at: Int = 0) -> Bool {
   step = described.steps[next.step]
   for at, under in described.steps {
     is_under = under.layer < step.layer or (under.area == step.area and at < next.step)
     if is_under and not painted.any(it => it.step == at) { return false }
   }
 
-  wet = wet_steps(described, painted, next.start)
+  wet = wet_steps(described, painted + [next], next.start)
   for it in painted {
+    if it.end + described.steps[it.step].drying_minutes <= asked_at { continue }
     is_blend = share_a_blend(described, it.step, next.step) and touch(described, it.step, next.step)
     if is_blend and not wet.has(it.step) { return false }
   }
 
-  unwanted_at(described, painted + [next], next.start).is_empty()
+  puddle = stained_by(described, wet, next.step)
+  puddle.all(a => puddle.all(b => a == b or share_a_blend(described, a, b)))
 }
 
 // The soonest that the exercise can be finished, by trying every step at every minute.
@@ -85,4 +92,24 @@ pub fn soonest_end(described: Description, painted: [Painted]) -> Int? {
   }
 
   ends.min()
+}
+
+// Whether the rest can be painted with no bleed, with the layers kept, and making every blend that
+// wasn't already missed at `asked_at`. This too tries every step at every minute.
+pub fn can_finish(described: Description, painted: [Painted], asked_at: Int) -> Bool {
+  if painted.size == described.steps.size { return true }
+
+  free_at = max(painted.last()?.end else 0, asked_at)
+  for at, step in described.steps {
+    if painted.any(it => it.step == at) { continue }
+    for start in free_at..=max(free_at, horizon(described, painted)) {
+      next = Painted { step: at, start, end: start + step.minutes }
+      if allows(described, painted, next, asked_at)
+          and can_finish(described, painted + [next], asked_at) {
+        return true
+      }
+    }
+  }
+
+  false
 }

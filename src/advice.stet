@@ -63,7 +63,7 @@ pub fn open_blends(exercise: Exercise, progress: Progress, minute: Int) -> List<
 }
 
 // Whether a blend that could still be made will have dried by the time that `stroke` is finished.
-pub fn misses_a_blend(exercise: Exercise, progress: Progress, stroke: Stroke) -> Bool {
+pub fn outlasts_a_blend(exercise: Exercise, progress: Progress, stroke: Stroke) -> Bool {
   missed_before = timeline.missed_blends(exercise, progress.strokes, stroke.start)
   missed_after = timeline.missed_blends(exercise, progress.strokes + [stroke], stroke.end)
   missed_after.size > missed_before.size

@@ -31,10 +31,10 @@ test "an open blend is missed by a step that outlasts it" {
   expect open_blends(exercise, progress, 19).map(blend => blend.step) == [hill]
   expect open_blends(exercise, progress, 20).is_empty()
 
-  expect not misses_a_blend(exercise, progress, Stroke.starting(exercise, boat, 14))
-  expect misses_a_blend(exercise, progress, Stroke.starting(exercise, boat, 15))
-  expect not misses_a_blend(exercise, progress, Stroke.starting(exercise, hill, 19))
-  expect not misses_a_blend(exercise, progress, Stroke.starting(exercise, boat, 20))
+  expect not outlasts_a_blend(exercise, progress, Stroke.starting(exercise, boat, 14))
+  expect outlasts_a_blend(exercise, progress, Stroke.starting(exercise, boat, 15))
+  expect not outlasts_a_blend(exercise, progress, Stroke.starting(exercise, hill, 19))
+  expect not outlasts_a_blend(exercise, progress, Stroke.starting(exercise, boat, 20))
 }
 
 test "the model first bleeds when a step is judged to, and not after the wait" (seed: u64) {

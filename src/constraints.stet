@@ -15,14 +15,23 @@ pub data Job {
 
 pub data Constraints {
   minute: Int,
-  remaining: List<StepId>,  // In the teacher's order.
+  remaining: List<StepId>,  // In an order that keeps the layers. A search begins from it.
   jobs: List<Job>,          // By StepId.
   layered: Pairs,           // The pairs that have to stay in the teacher's order.
 }
 
 // For painting what's left, from `minute` on.
 pub fn Constraints.new(exercise: Exercise, progress: Progress, minute: Int) -> Constraints {
-  remaining = progress.remaining(exercise)
+  Constraints.for_steps(exercise, progress, minute, progress.remaining(exercise))
+}
+
+// For painting just these of the steps that are left.
+pub fn Constraints.for_steps(
+  exercise: Exercise,
+  progress: Progress,
+  minute: Int,
+  remaining: [StepId],
+) -> Constraints {
   wet = progress.strokes.filter(stroke => stroke.is_wet_at(minute))
   in_play = wet.map(stroke => stroke.step) + remaining
   var apart = Pairs(), layered = Pairs()

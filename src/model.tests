@@ -54,7 +54,12 @@ pub fn horizon(described: Description, painted: [Painted]) -> Int {
 
 // Whether painting `next` now, after `painted`, keeps the layers, is in time for its blends, and
 // doesn't bleed. A blend with a step that was dry by `asked_at` is already missed, and is let off.
-pub fn allows(described: Description, painted: [Painted], next: Painted, asked_at: Int = 0) -> Bool {
+pub fn allows(
+  described: Description,
+  painted: [Painted],
+  next: Painted,
+  asked_at: Int = 0,
+) -> Bool {
   step = described.steps[next.step]
   for at, under in described.steps {
     is_under = under.layer < step.layer or (under.area == step.area and at < next.step)

@@ -25,8 +25,10 @@ pub fn add_routes(edit router: http.Router<Text>) {
   router.change("DELETE /paintings/:id", delete_painting)
   router.change("POST /paintings/:id/strokes", report_stroke)
   router.change("DELETE /paintings/:id/strokes", take_back_stroke)
-  router.read("GET /paintings/:id/next", show_advice)
-  router.with(exercises.planning, slow => slow.read("GET /paintings/:id/plan", show_plan))
+  router.with(exercises.planning, slow => {
+    slow.read("GET /paintings/:id/next", show_advice)
+    slow.read("GET /paintings/:id/plan", show_plan)
+  })
 }
 
 data NewPainting is Json { exercise_id: Int }

@@ -1,16 +1,19 @@
-// Looks for the order that makes every blend and ends soonest.
+// Looks for an order that makes every blend: the one that ends soonest, or just any.
 import random
 import ./constraints { Constraints }
 import ./exercise { StepId }
 import ./schedule { Schedule }
 
 // With more steps than this, there are too many orders to try them all.
-const max_for_full_search = 8
+pub const max_for_full_search = 8
 
 // How long a longer search goes on, as counted by `Schedule.work`. It isn't a time, so that the
 // same question always gets the same answer.
 const work_limit = 60_000_000
 const max_moves_per_step = 10_000
+const work_per_copy = 50  // About what it takes to copy a Schedule.
+
+const no_deadline = Int.max_value()
 
 pub fn best_order(rules: Constraints) -> Schedule {
   if rules.remaining.size <= max_for_full_search { return best_of_all(rules) }
@@ -106,7 +109,57 @@ fn can_pass(rules: Constraints, run: [StepId], other: StepId) -> Bool {
   not run.any(step => rules.layered.has(step, other))
 }
 
-// The steps that could come next without skipping a layer, in the teacher's order.
+// Any order that makes every blend, however late it ends. If there's one, it's found unless the
+// work runs out first.
+pub fn usable_order(rules: Constraints, edit work_left: Int) -> Schedule? {
+  as_listed = Schedule.of(rules, rules.remaining)
+  work_left -= as_listed.work
+  if as_listed.lateness == 0 { return as_listed }
+  usable_completion(rules, Schedule(rules), edit work_left)
+}
+
+fn usable_completion(rules: Constraints, begun: Schedule, edit work_left: Int) -> Schedule? {
+  left = rules.remaining.filter(step => not begun.has(step))
+  if left.is_empty() { return begun }
+  work_left -= left.size * left.size  // Finding the ready steps compares each two.
+
+  // A step that would be late if it came next would be late after any others too.
+  for step in left.filter(step => deadline(rules, begun, step) != no_deadline) {
+    if work_left < 0 or extended(rules, begun, step, edit work_left).lateness > 0 { return none }
+  }
+
+  for step in ready_steps(rules, begun).sorted_by(step => deadline(rules, begun, step)) {
+    if work_left < 0 { return none }
+    longer = extended(rules, begun, step, edit work_left)
+
+    // allow(may-not-terminate): each call places one more of the steps that are left.
+    if usable_completion(rules, longer, edit work_left) is some(found) { return found }
+  }
+
+  none
+}
+
+fn extended(rules: Constraints, begun: Schedule, step: StepId, edit work_left: Int) -> Schedule {
+  var longer = copy begun
+  longer.append(rules, step)
+  work_left -= work_per_copy + longer.work - begun.work
+  longer
+}
+
+// The last start at which `step` makes its blends, if no earlier step is held back for it.
+fn deadline(rules: Constraints, begun: Schedule, step: StepId) -> Int {
+  job = rules.jobs[step]
+  var last = job.latest else no_deadline
+  for partner in job.partners {
+    if begun.has(partner) {
+      last = min(last, begun.starts[partner] + rules.jobs[partner].wet_minutes - 1)
+    }
+  }
+
+  last
+}
+
+// The steps that could come next without skipping a layer, in the order of `rules.remaining`.
 fn ready_steps(rules: Constraints, begun: Schedule) -> List<StepId> {
   left = rules.remaining.filter(step => not begun.has(step))
   left.filter(step => not left.any(under => under < step and rules.layered.has(under, step)))

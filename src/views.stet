@@ -3,6 +3,7 @@ import json { Json }
 import ./advice
 import ./bleeds { Bleed }
 import ./exercise { Exercise, StepId }
+import ./lookahead
 import ./planner
 import ./progress { Progress }
 import ./timeline
@@ -95,15 +96,12 @@ pub data Advice is Json {
 }
 
 pub fn Advice.new(exercise: Exercise, progress: Progress, minute: Int) -> Advice {
-  var safe = List<SafeStep>(), wait = List<WaitingStep>(), later = List<LaterStep>()
+  var safe = List<StepId>(), wait = List<WaitingStep>(), later = List<LaterStep>()
   for id in progress.remaining(exercise) {
     step = exercise.steps[id].name
     stroke = Stroke.starting(exercise, id, minute)
     match advice.judge(exercise, progress, stroke) {
-      :safe => safe.push(SafeStep {
-        step,
-        misses_a_blend: advice.misses_a_blend(exercise, progress, stroke),
-      })
+      :safe => safe.push(id)
       :bleeds(bleed) => wait.push(WaitingStep {
         step,
         safe_at: advice.clean_from(exercise, progress, id, minute),
@@ -113,9 +111,13 @@ pub fn Advice.new(exercise: Exercise, progress: Progress, minute: Int) -> Advice
     }
   }
 
+  costly = lookahead.costly_steps(exercise, progress, minute, safe)
   Advice {
     minute,
-    safe,
+    safe: safe.map(id => SafeStep {
+      step: exercise.steps[id].name,
+      misses_a_blend: costly.has(id),
+    }),
     wait,
     later,
     open_blends: advice.open_blends(exercise, progress, minute).map(blend => OpenBlendView {

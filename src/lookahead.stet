@@ -1,0 +1,115 @@
+// Which of the safe steps would cost a student a blend, however they went on afterward.
+import ./advice
+import ./constraints { Constraints }
+import ./exercise { Exercise, StepId }
+import ./plan_rules { is_sound }
+import ./planner
+import ./progress { Progress }
+import ./search
+import ./timeline
+import ./wet { Stroke }
+
+// What the searches for one answer may do between them, as counted by `Schedule.work`.
+const work_limit = 120_000_000
+
+// Some sound order for all that's left paints `step` at this very minute.
+spec fn keeps_every_blend(exercise: Exercise, done: [Stroke], minute: Int, step: StepId) -> Bool {
+  any order: List<Stroke> {
+    is_sound(exercise, done, minute, order) and order.has(Stroke.starting(exercise, step, minute))
+  }
+}
+
+// Those of the `safe` steps that miss a blend if they're painted at this minute. If there's a plan,
+// a step is cleared only by a whole order that begins with it and passes the plan's own check.
+pub fn costly_steps(
+  exercise: Exercise,
+  progress: Progress,
+  minute: Int,
+  safe: [StepId],
+) -> List<StepId> {
+  require every stroke in progress.strokes { stroke.end <= minute }
+  claim if planner.propose(exercise, progress, minute) is :planned(_) {
+    every step in safe {
+      result.has(step) or keeps_every_blend(exercise, progress.strokes, minute, step)
+    }
+  }
+
+  // Following the plan is never warned against.
+  claim if planner.propose(exercise, progress, minute) is :planned(proposed) {
+    every stroke in proposed {
+      if stroke.start == minute { not result.has(stroke.step) }
+    }
+  }
+
+  :planned(plan) = planner.propose(exercise, progress, minute) else {
+    // Some blend may be lost whatever is painted, so a step is only blamed for those it outlasts.
+    return safe.filter(step => {
+      advice.outlasts_a_blend(exercise, progress, Stroke.starting(exercise, step, minute))
+    })
+  }
+
+  var costly = List<StepId>()
+  for step in safe {
+    first = Stroke.starting(exercise, step, minute)
+    if plan.has(first) { continue }
+    order = order_beginning_with(exercise, progress, plan, first, work_limit / safe.size) else {
+      costly.push(step)
+      continue
+    }
+
+    if not plan_rules.passes(exercise, progress.strokes, minute, order) {
+      panic("the search proposed an order that breaks a rule")
+    }
+  }
+
+  costly
+}
+
+// Only the blends that are open after `first` need a search. Once those are made and everything
+// has dried, the other steps can be painted just as in the plan, only later.
+fn order_beginning_with(
+  exercise: Exercise,
+  progress: Progress,
+  plan: [Stroke],
+  first: Stroke,
+  work: Int,
+) -> List<Stroke>? {
+  if advice.outlasts_a_blend(exercise, progress, first) { return none }
+
+  var after = copy progress
+  after.record(first) catch _ { panic("a safe step is unpainted, and begins after the last") }
+  rest = plan.filter(stroke => stroke.step != first.step)
+  needed = needed_for_open_blends(exercise, after, first.end, rest.map(stroke => stroke.step))
+  rules = Constraints.for_steps(exercise, after, first.end, needed)
+  var work_left = if plan.size <= search.max_for_full_search { Int.max_value() } else { work }
+  schedule = try search.usable_order(rules, edit work_left)
+
+  urgent = schedule.order.map(step => Stroke.starting(exercise, step, schedule.starts[step]))
+  delay = timeline.all_dry_at(after.strokes + urgent) - first.start
+  others = rest
+    .filter(stroke => not needed.has(stroke.step))
+    .map(stroke => Stroke.starting(exercise, stroke.step, stroke.start + delay))
+  [first] + urgent + others
+}
+
+// Those of `steps` that an open blend waits for, with all that they blend with or lie over in turn.
+fn needed_for_open_blends(
+  exercise: Exercise,
+  progress: Progress,
+  minute: Int,
+  steps: [StepId],
+) -> List<StepId> {
+  var needed = Set.of(advice.open_blends(exercise, progress, minute).map(blend => blend.step))
+  var frontier = needed.keys()
+  while frontier.pop() is some(step) {
+    for other in steps {
+      if (exercise.must_blend(other, step) or exercise.must_precede(other, step))
+          and not needed.has(other) {
+        needed.add(other)
+        frontier.push(other)
+      }
+    }
+  }
+
+  steps.filter(step => needed.has(step))
+}

@@ -3,6 +3,7 @@
 import ./advice
 import ./exercise { Exercise, Pairs, StepId }
 import ./progress { Progress }
+import ./wet { Stroke }
 
 pub data Job {
   minutes: Int,
@@ -62,6 +63,32 @@ pub fn Constraints.for_steps(
   })
 
   Constraints { minute, remaining, jobs, layered }
+}
+
+// These rules without their caution: they forbid only what's sure to bleed. An order that keeps
+// them may still bleed by way of a blend.
+pub fn Constraints.loosened(self, exercise: Exercise, progress: Progress) -> Constraints {
+  var loose = copy self
+  for step in @remaining {
+    edit job = loose.jobs[step]
+    job.earliest = advice.clean_from(exercise, progress, step, @minute)
+    job.apart.retain(other => exercise.touch(step, other))
+  }
+
+  loose
+}
+
+// These rules, and that the step `later` is never wet together with the step of `earlier`.
+pub fn Constraints.keeping_apart(self, earlier: Stroke, later: StepId) -> Constraints {
+  var tighter = copy self
+  if @remaining.has(earlier.step) {
+    tighter.jobs[later].apart.push(earlier.step)
+    tighter.jobs[earlier.step].apart.push(later)
+  } else {
+    tighter.jobs[later].earliest = earlier.dry
+  }
+
+  tighter
 }
 
 // Two steps that may not mix are kept apart if they touch, or if a chain of steps that may mix with

@@ -1,6 +1,5 @@
 import ./description { Area, Description }
 import ./samples { boat, hill, lake, landscape, sky }
-import ./wet { Stroke }
 
 fn jobs_after(described: Description, starts: [(StepId, Int)], minute: Int) -> List<Job> {
   exercise = Exercise(described)

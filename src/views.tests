@@ -1,31 +1,19 @@
 import random
-import ./description { Description }
+import ./description { Area, Blends, Description, Name }
 import ./model { Painted }
-import ./samples { random_exercise }
-
-// Here the planner is cautious, so it may overlook an order.
-fn has_blends_sharing_several_steps(described: Description) -> Bool {
-  described.blends.any(one => described.blends.any(other => {
-    one != other and one.count(name => other.has(name)) > 1
-  }))
-}
+import ./samples { coat, landscape, random_exercise }
 
 // Returns how many of the safe steps would cost a blend.
 fn expect_marks_match_model(described: Description, progress: Progress, minute: Int) -> Int {
   exercise = Exercise(described)
-  :planned(plan) = planner.propose(exercise, progress, minute) else return 0
+  if planner.propose(exercise, progress, minute) is :no_order(_) { return 0 }
   painted = progress.strokes.map(it => Painted { step: it.step, start: it.start, end: it.end })
   var costly = 0
   for safe in Advice(exercise, progress, minute).safe {
     step = exercise.find_step(safe.step) else panic("no such step")
     next = Painted { step, start: minute, end: minute + described.steps[step].minutes }
-    if not model.can_finish(described, painted + [next], minute) {
-      expect safe.misses_a_blend
-      costly += 1
-    } else if not has_blends_sharing_several_steps(described)
-        or (plan[0].step == step and plan[0].start == minute) {
-      expect not safe.misses_a_blend
-    }
+    expect safe.misses_a_blend == not model.can_finish(described, painted + [next], minute)
+    if safe.misses_a_blend { costly += 1 }
   }
 
   costly
@@ -63,4 +51,56 @@ test "the marks match the model on paintings of which many have a step that cost
   var costly = 0
   for seed in 0..300 { costly += follow_a_careless_student(u64(seed), 4 + seed % 5) }
   expect costly >= 100
+}
+
+// Each step takes a minute, on an area of its own, and is given as its name, its drying time and
+// the areas that it touches.
+fn patchwork(patches: [(Str, Int, List<Name>)], blends: Blends) -> Description {
+  Description {
+    ..landscape(),
+    areas: patches.map(((name, _, touches)) => Area { name, touches }),
+    steps: patches.map(((name, drying_minutes, _)) => coat(name, name, 1, drying_minutes)),
+    blends,
+  }
+}
+
+// Paints the first `count` steps, one each minute, and gives the marks in the minute after.
+fn marks_after(described: Description, count: Int) -> List<(Text, Bool)> {
+  exercise = Exercise(described)
+  var progress = Progress()
+  for step in 0..count { progress.record(Stroke.starting(exercise, step, step)) }
+  expect planner.propose(exercise, progress, count) is :planned(_)
+  _ = expect_marks_match_model(described, progress, count)
+  Advice(exercise, progress, count).safe.map(safe => (safe.step, safe.misses_a_blend))
+}
+
+test "a blend isn't missed for a bleed elsewhere, between steps that it may mix with" {
+  described = patchwork(
+    [
+      ("dune", 0, ["sun"]),
+      ("reed", 0, ["sun"]),
+      ("sand", 9, ["dune"]),
+      ("pond", 9, ["reed", "sand"]),
+      ("halo", 2, ["sun"]),
+      ("sun", 2, []),
+    ],
+    [["sand", "dune", "sun"], ["pond", "reed", "sun"], ["halo", "sun"]],
+  )
+
+  expect marks_after(described, 4) == [("halo", false), ("sun", false)]
+}
+
+test "two steps that a chain of blends could join may be wet together, if part of it is dry" {
+  described = patchwork(
+    [
+      ("roof", 2, ["wall"]),
+      ("wall", 7, ["door", "bush"]),
+      ("door", 2, ["path"]),
+      ("path", 9, ["bush"]),
+      ("bush", 2, []),
+    ],
+    [["roof", "wall", "door"], ["door", "path"], ["path", "bush", "wall"]],
+  )
+
+  expect marks_after(described, 0).has(("door", false))
 }

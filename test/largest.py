@@ -65,6 +65,39 @@ def try_routes(described, bleed_count, latest_end):
     return path, plan
 
 
+def expect_marks(described, painted_count, cleared):
+    """Paints the first steps, a minute each. Then just the `cleared` ones miss no blend."""
+    exercise_id = call("POST", "/exercises", described)["id"]
+    painting = f"/paintings/{call('POST', '/paintings', {'exercise_id': exercise_id})['id']}"
+    for minute, name in enumerate(NAMES[:painted_count]):
+        call("POST", f"{painting}/strokes", {"step": name, "start": minute})
+
+    began = time.monotonic()
+    safe = call("GET", f"{painting}/next")["safe"]
+    assert time.monotonic() - began < 2
+    assert len(safe) == COUNT - painted_count
+    assert [each["step"] for each in safe if not each["misses_a_blend"]] == cleared
+
+
+def try_marks(row, chain):
+    # Any step can begin one wash, so each has a whole order to be checked.
+    expect_marks(exercise(row, [NAMES]), 0, NAMES)
+
+    # A chain of blends can only be begun at an end, and one of those goes against the plan.
+    expect_marks(exercise(row, chain), 0, [NAMES[0], NAMES[-1]])
+
+    # Each step dries sooner than the last, and only two stay wet for all of the others.
+    hurried = exercise(lambda at: NAMES, [NAMES])
+    for at, step in enumerate(hurried["steps"]):
+        step["drying_minutes"] = COUNT - at
+    expect_marks(hurried, 0, NAMES[:2])
+
+    # Eight drops just fit into a wet wash. After any other step, each order fails only at its end.
+    drops = exercise(lambda at: NAMES[:9] if at < 9 else [], [NAMES[:9]])
+    drops["steps"][0]["drying_minutes"] = 8
+    expect_marks(drops, 1, NAMES[1:9])
+
+
 def wait_until_up():
     for _ in range(300):
         try:
@@ -93,6 +126,8 @@ def main():
     # A chain of blends, in which each step has to wait for the one before last to dry.
     chain = [NAMES[at : at + 2] for at in range(COUNT - 1)]
     try_routes(exercise(row, chain), every_pair - 99, 49 * 1441 + 2)
+
+    try_marks(row, chain)
 
     # A whole class asks at once, and each gets the same plan.
     with ThreadPoolExecutor(24) as pool:

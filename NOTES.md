@@ -1,20 +1,7 @@
 # Notes
 
 ## Open questions
-SPEC.md is a short brief. These are the readings that the program takes, for the owner to confirm.
-
-- **What are "the teacher's layers"?** Both meanings are kept. Steps on one area stay in the order
-  listed, and if the teacher numbers the layers, a whole layer is painted before the next begins.
-- **Does a blend excuse color that runs onward?** No. If sky blends with hill, and hill with lake,
-  sky reaching lake is unwanted, unless one blend names all three.
-- **Does a wet area carry the color of a neighbor that has since dried?** No. A path counts only if
-  all of it is wet in the same minute.
-- **Must the painting be dry when the class ends?** No. The overrun counts to the end of the last
-  step. The minute at which everything is dry is given beside it.
-- **What if the blends can't all be made without a bleed?** No order is proposed, and the reply
-  names the blends that were in the way.
-- **Who may see what?** One server is one school. Everyone who is signed in reads every exercise.
-  A student's progress is theirs alone, even from the teacher.
+None.
 
 ## Rules that must always hold
 1. Color never passes through a dry area.
@@ -24,6 +11,8 @@ SPEC.md is a short brief. These are the readings that the program takes, for the
 5. If the plan overruns the class, it says by exactly how many minutes.
 6. A step that I'm told is safe doesn't bleed, and doesn't skip a layer.
 7. Nobody else sees or changes my progress, and no step of mine is recorded twice.
+8. If there's a plan, and I paint a step marked `misses_a_blend: false` at once and in the teacher's
+   time, I can still make every blend that I hadn't already missed, without a bleed.
 
 ## Other rules
 
@@ -31,11 +20,17 @@ SPEC.md is a short brief. These are the readings that the program takes, for the
 - A step is wet from its start, and is dry `drying_minutes` after its end. A neighbor may begin then.
 - Touching goes both ways, so only one of two areas has to name the other.
 - Any two wet steps that meet are a bleed unless a blend names both, even with one color or one area.
+- A path counts only if all of it is wet in the same minute, so a wet area doesn't carry the color
+  of a neighbor that has since dried.
+- A blend doesn't excuse color that runs onward. If sky blends with hill, and hill with lake, sky
+  reaching lake is unwanted, unless one blend names all three.
 - A bleed is reported once for each two steps, at the step that first lets them meet.
 - A blend lets all its steps mix. Each two of them that touch have to be wet together: the second
   begins before the first is dry.
 
 ### Exercises
+- "The teacher's layers" means two things. Steps on one area stay in the order listed, and if the
+  teacher numbers the layers, a whole layer is painted before the next begins.
 - An exercise can't be edited, and can't be deleted while anyone has a painting of it (409).
 - It's refused (400, with the field) if a name is repeated or unknown, if a step's layer is lower than
   that of the step before, or if a step of a blend touches no other step of that blend.
@@ -44,9 +39,13 @@ SPEC.md is a short brief. These are the readings that the program takes, for the
 - A plan has one step at a time. It ignores the teacher's `wait_minutes`, and works out its own.
 - The same question always gets the same plan. With up to eight steps left, a tie goes to the order
   that follows the teacher's for longest. With more, the end may shift when a student asks again later.
-- A plan keeps two steps apart if blends could join them against the teacher's intent. Where two
-  blends share several steps, it may wait longer than it has to, or find no order.
-- `no_order_found` is an answer (200), not an error.
+- A plan keeps two steps apart if blends could join them against the teacher's intent. Where blends
+  share several steps, or two steps that have bled are still wet and a third may mix with both, it
+  may wait longer than it has to, or find no order.
+- If the blends can't all be made without a bleed, no order is proposed, and the reply names the
+  blends that were in the way. `no_order_found` is an answer (200), not an error.
+- The painting needn't be dry when the class ends. The overrun counts to the end of the last step,
+  and the minute at which everything is dry is given beside it.
 - A student's plan gives up a blend only once its painted step has dried. Its totals count what's
   already painted.
 
@@ -56,12 +55,17 @@ SPEC.md is a short brief. These are the readings that the program takes, for the
 - If a report has no `end`, the step took as long as the teacher says.
 - Reports may come in any order, and one that bled or skipped a layer is kept. A step that's already
   painted, or that overlaps another in time, is refused (409).
-- "Safe" is about bleeds and layers. A safe step that would let a blend dry is marked `misses_a_blend`.
+- "Safe" is about bleeds and layers. A step may be safe and still be marked `misses_a_blend`.
 - A step that would join wet paint in which colors have already bled isn't safe.
 - `safe_at` assumes that nothing else is painted in the meantime.
+
+### Access
+- One server is one school. Everyone who is signed in reads every exercise. A student's progress is
+  theirs alone, even from the teacher.
 
 ### Limits
 - An exercise has up to 100 areas, 100 steps and 200 blends. A name has up to 64 bytes, a title 200
   characters, and a duration 1,440 minutes. A reported minute is at most 1,000,000.
 - A teacher keeps up to 1,000 exercises, and a student 1,000 paintings (409 `over_quota`).
 - A request's body is at most 4 MiB for an exercise, and otherwise 64 KiB.
+- With 100 steps, `next` answers within about two seconds.

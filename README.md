@@ -3,7 +3,7 @@
 An HTTP service, on Postgres, for watercolor classes. A teacher describes an exercise. The service
 follows the wet areas that touch at each step, reports each unwanted color path, and proposes an
 order that uses the drying time. Students report their progress, and learn what's safe to paint next.
-SPEC.md has the brief, and NOTES.md the rules and the open questions.
+SPEC.md has the brief, and NOTES.md the rules.
 
 ## Run it
 
@@ -73,6 +73,21 @@ together. A step may have a `layer` (1 if not given), and `wait_minutes`, the te
 Lists come in pages: send a page's `next` as `?after=` to get the one that follows. To retry a write
 safely, send it with an `Idempotency-Key` header.
 
+## Steps that miss a blend
+
+`next` marks each safe step with `misses_a_blend`, supposing that it's painted at that minute and in
+the teacher's time.
+
+- If the painting's plan at that minute gives an order, the mark is `false` when the rest can then
+  still be painted, waiting where needed, with no bleed, with the layers kept, and making every blend
+  that isn't already missed. Otherwise it's `true`, as it is for a step that begins a blend too soon.
+  A step that the plan starts at that very minute is always `false`.
+- The search can overlook an order with over eight steps left, or where blends share several steps.
+  There alone, a step for which no order is found may be `true` though one exists. Plans have a
+  search of their own, so after a step marked `false`, a plan can still overlook the order that's left.
+- If the plan is `no_order_found`, the mark says only whether one more blend will have dried unmade
+  by the time that the step is finished.
+
 ## What's proved, and what's tested
 
 **Proved,** given which steps touch, blend and lie over each other, and when each is wet:
@@ -82,19 +97,24 @@ safely, send it with an `Idempotency-Key` header.
   path of any length, are found (src/bleeds.stet).
 - A step that's judged safe causes no bleed and skips no layer. One that's held back has a true
   reason (src/advice.stet).
+- A step that the plan starts at the minute asked about isn't judged to miss a blend
+  (src/lookahead.stet).
 - The overrun is exactly the minutes by which the last step ends after the class (src/timeline.stet).
 - A student's progress never has a step twice, or two steps at once (src/progress.stet).
 
 **Checked on every call:** a proposed order has every step exactly once, keeps the teacher's times
 and layers, makes each blend that's still possible while both areas are wet, and causes no bleed. The
 check is proved to enforce that (src/plan_rules.stet). The search isn't, and an order that failed the
-check would be an error, not a reply.
+check would be an error, not a reply. When there's a plan, a step is judged to miss no blend only if a
+whole order that paints it at that minute has passed the same check (src/lookahead.stet).
 
 **Only tested:**
 - Working out from the teacher's description which steps touch, blend and lie over each other, and
   when each is wet. These tests compare with a minute-by-minute model (src/model.tests).
 - That the search ends, finds an order, and finds a short one. With up to eight steps left it tries
   every order. With more it's a heuristic, so there may be a shorter order, or one where it found none.
+- That a step marked `misses_a_blend: true` really has no such order, which is compared with the model
+  for up to five steps left, and the marks when there's no plan.
 - The minute at which a step becomes safe, and the lists of open and missed blends.
 - Turning the answers into replies, saving and loading, who may see what, quotas, retries, and
   requests that arrive at once.

@@ -45,3 +45,29 @@ pub data Description {
 }
 
 pub Description is Json { is_saved = true }
+
+// ## What a description means
+// Only claims use these. A step is given by its position in `steps`.
+
+// The two steps are on one area, or either one's area names the other's.
+pub spec fn Description.touch(self, a: Int, b: Int) -> Bool {
+  @steps[a].area == @steps[b].area
+    or @names_neighbor(@steps[a].area, @steps[b].area)
+    or @names_neighbor(@steps[b].area, @steps[a].area)
+}
+
+pub spec fn Description.names_neighbor(self, name: Str, neighbor: Str) -> Bool {
+  any area in @areas {
+    area.name == name and any listed in area.touches { listed == neighbor }
+  }
+}
+
+pub spec fn Description.share_a_blend(self, a: Int, b: Int) -> Bool {
+  any blend in @blends { blend.has(@steps[a].name) and blend.has(@steps[b].name) }
+}
+
+// `under` is part of a lower layer than `over`, or is an earlier coat on the same area.
+pub spec fn Description.lies_under(self, under: Int, over: Int) -> Bool {
+  @steps[under].layer < @steps[over].layer
+    or (@steps[under].area == @steps[over].area and under < over)
+}

@@ -1,5 +1,5 @@
 // An exercise whose description has been checked, and what it says about each pair of steps.
-import ./description { Description, PositiveMinutes, Steps, max_steps }
+import ./description { Areas, Blend, Description, PositiveMinutes, Steps, max_steps }
 
 // A step's position in the teacher's list.
 pub type StepId = Int where 0 <= it < max_steps
@@ -11,7 +11,15 @@ pub fn Pairs.new() -> Pairs { Pairs { cells: [[false; max_steps]; max_steps] } }
 
 pub fn Pairs.has(self, a: StepId, b: StepId) -> Bool { @cells[min(a, b)][max(a, b)] }
 
-pub fn Pairs.add(edit self, a: StepId, b: StepId) { @cells[min(a, b)][max(a, b)] = true }
+pub fn Pairs.add(edit self, a: StepId, b: StepId) {
+  claim every x: StepId {
+    every y: StepId {
+      @has(x, y) == ((old self).has(x, y) or (x == a and y == b) or (x == b and y == a))
+    }
+  }
+
+  @cells[min(a, b)][max(a, b)] = true
+}
 
 pub type Exercise {
   pub readonly class_minutes: PositiveMinutes,
@@ -47,8 +55,25 @@ pub type Fault = repeated_name | unknown_area | unknown_step | layer_out_of_orde
 // `field` is a path into the description, such as "steps[2].area".
 pub data Mistake { field: Text, fault: Fault }
 
+// The other modules' claims speak of these four relations. This ties them to the teacher's words.
+pub spec fn Exercise.is_as_described(self, described: Description) -> Bool {
+  @class_minutes == described.class_minutes
+    and @steps == described.steps
+    and every a in 0..@steps.size {
+      every b in 0..@steps.size {
+        @touch(a, b) == described.touch(a, b)
+          and @may_mix(a, b) == (a == b or described.share_a_blend(a, b))
+          and @must_blend(a, b)
+            == (a != b and described.share_a_blend(a, b) and described.touch(a, b))
+          and @must_precede(a, b) == described.lies_under(a, b)
+      }
+    }
+}
+
 // Fails with the first Mistake in the description.
 pub fn Exercise.new(described: Description) -> Exercise {
+  claim if succeeds { result.is_as_described(described) }
+
   steps_by_name = positions("steps", described.steps.map(step => step.name[..]))
   check_layers(described.steps)
   touching = touching_steps(described)
@@ -56,9 +81,20 @@ pub fn Exercise.new(described: Description) -> Exercise {
   Exercise { class_minutes: described.class_minutes, steps: described.steps, touching, blended }
 }
 
+// `index` has the position of each name, and nothing else.
+spec fn indexes(index: Map<Text, Int>, names: [Str]) -> Bool {
+  (every at, name in names { index.get(name) == at })
+    and every name, at in index { 0 <= at < names.size and names[at] == name }
+}
+
 fn positions(list_name: Str, names: [Str]) -> Map<Text, Int> {
+  claim if succeeds { indexes(result, names) }
+
   var found = Map<Text, Int>()
   for at, name in names {
+    invariant every done in 0..at { found.get(names[done]) == done }
+    invariant every key, done in found { 0 <= done < at and names[done] == key }
+
     if found.has(name) {
       fail Mistake { field: "{list_name}[{at}].name", fault: :repeated_name }
     }
@@ -71,6 +107,10 @@ fn positions(list_name: Str, names: [Str]) -> Map<Text, Int> {
 
 // With the layers listed in order, the teacher's own order always keeps them in sequence.
 fn check_layers(steps: Steps) {
+  claim succeeds == every later in 0..steps.size {
+    every earlier in 0..later { steps[earlier].layer <= steps[later].layer }
+  }
+
   for at in 1..steps.size {
     if steps[at].layer < steps[at - 1].layer {
       fail Mistake { field: "steps[{at}].layer", fault: :layer_out_of_order }
@@ -79,49 +119,178 @@ fn check_layers(steps: Steps) {
 }
 
 fn touching_steps(described: Description) -> Pairs {
-  areas_by_name = positions("areas", described.areas.map(area => area.name[..]))
-  var borders = Set<(Int, Int)>()
-  for at, area in described.areas {
-    for place, name in area.touches {
-      neighbor = areas_by_name.get(name)
-        else fail Mistake { field: "areas[{at}].touches[{place}]", fault: :unknown_area }
-      borders.add((at, neighbor))
-      borders.add((neighbor, at))
+  claim if succeeds {
+    every a in 0..described.steps.size {
+      every b in 0..described.steps.size { result.has(a, b) == described.touch(a, b) }
     }
   }
 
+  areas_by_name = positions("areas", described.areas.map(area => area.name[..]))
+  borders = named_borders(described.areas, areas_by_name)
   var touching = Pairs(), areas_of_steps = List<Int>()
   for at, step in described.steps {
+    invariant areas_of_steps.size == at
+    invariant every done in 0..at {
+      0 <= areas_of_steps[done] < described.areas.size
+        and described.areas[areas_of_steps[done]].name == described.steps[done].area
+    }
+
+    invariant every a in 0..described.steps.size {
+      every b in 0..described.steps.size {
+        touching.has(a, b) == (max(a, b) < at and described.touch(a, b))
+      }
+    }
+
     area = areas_by_name.get(step.area)
       else fail Mistake { field: "steps[{at}].area", fault: :unknown_area }
     areas_of_steps.push(area)
     for other, other_area in areas_of_steps {
-      if area == other_area or borders.has((area, other_area)) { touching.add(at, other) }
+      invariant every a in 0..described.steps.size {
+        every b in 0..described.steps.size {
+          touching.has(a, b)
+            == ((max(a, b) < at or (max(a, b) == at and min(a, b) < other))
+              and described.touch(a, b))
+        }
+      }
+
+      prove borders.has((area, other_area))
+        == described.names_neighbor(step.area, described.steps[other].area)
+      prove borders.has((other_area, area))
+        == described.names_neighbor(described.steps[other].area, step.area)
+      if area == other_area or borders.has((area, other_area)) or borders.has((other_area, area)) {
+        touching.add(at, other)
+      }
     }
   }
 
   touching
 }
 
+// Each area's position, paired with that of each neighbor that it names.
+fn named_borders(areas: Areas, areas_by_name: Map<Text, Int>) -> Set<(Int, Int)> {
+  proved require indexes(areas_by_name, areas.map(area => area.name[..]))
+  claim if succeeds {
+    every a in 0..areas.size {
+      every b in 0..areas.size { result.has((a, b)) == areas[a].touches.has(areas[b].name) }
+    }
+  }
+
+  var borders = Set<(Int, Int)>()
+  for at, area in areas {
+    invariant every a in 0..areas.size {
+      every b in 0..areas.size {
+        borders.has((a, b)) == (a < at and areas[a].touches.has(areas[b].name))
+      }
+    }
+
+    for place, name in area.touches {
+      invariant every a in 0..areas.size {
+        every b in 0..areas.size {
+          borders.has((a, b))
+            == ((a < at and areas[a].touches.has(areas[b].name))
+              or (a == at and area.touches[..place].has(areas[b].name)))
+        }
+      }
+
+      neighbor = areas_by_name.get(name)
+        else fail Mistake { field: "areas[{at}].touches[{place}]", fault: :unknown_area }
+      borders.add((at, neighbor))
+    }
+  }
+
+  borders
+}
+
 fn blended_steps(described: Description, steps_by_name: Map<Text, Int>, touching: Pairs) -> Pairs {
+  proved require indexes(steps_by_name, described.steps.map(step => step.name[..]))
+  claim if succeeds {
+    every a in 0..described.steps.size {
+      every b in 0..described.steps.size {
+        if a != b { result.has(a, b) == described.share_a_blend(a, b) }
+      }
+    }
+  }
+
   var blended = Pairs()
   for at, blend in described.blends {
-    var members = List<StepId>()
-    for place, name in blend {
-      field = "blends[{at}][{place}]"
-      member = StepId(steps_by_name.get(name) else fail Mistake { field, fault: :unknown_step })
-      if members.has(member) { fail Mistake { field, fault: :repeated_name } }
-      members.push(member)
+    invariant every a in 0..described.steps.size {
+      every b in 0..described.steps.size {
+        if a != b {
+          blended.has(a, b) == any done in 0..at {
+            described.blends[done].has(described.steps[a].name)
+              and described.blends[done].has(described.steps[b].name)
+          }
+        }
+      }
+    }
+
+    members = members_of(blend, at, steps_by_name)
+    prove every a in 0..described.steps.size {
+      members.has(a) == blend.has(described.steps[a].name)
     }
 
     for place, member in members {
       if not members.any(other => other != member and touching.has(member, other)) {
         fail Mistake { field: "blends[{at}][{place}]", fault: :isolated_step }
       }
-
-      for other in members[..place] { blended.add(member, other) }
     }
+
+    blended.add_each_two(members)
   }
 
   blended
+}
+
+// The steps of the blend that's listed at `at`.
+fn members_of(blend: Blend, at: Int, steps_by_name: Map<Text, Int>) -> List<StepId> {
+  claim if succeeds {
+    result.size == blend.size
+      and every place, name in blend { steps_by_name.get(name) == Int(result[place]) }
+  }
+
+  var members = List<StepId>()
+  for place, name in blend {
+    field = "blends[{at}][{place}]"
+    member = StepId(steps_by_name.get(name) else fail Mistake { field, fault: :unknown_step })
+    if members.has(member) { fail Mistake { field, fault: :repeated_name } }
+    members.push(member)
+  }
+
+  members
+}
+
+fn Pairs.add_each_two(edit self, steps: [StepId]) {
+  claim every a: StepId {
+    every b: StepId {
+      if a != b {
+        @has(a, b) == ((old self).has(a, b) or (steps.has(a) and steps.has(b)))
+      }
+    }
+  }
+
+  for at, step in steps {
+    invariant every a: StepId {
+      every b: StepId {
+        if a != b {
+          @has(a, b) == ((old self).has(a, b) or (steps[..at].has(a) and steps[..at].has(b)))
+        }
+      }
+    }
+
+    for place, other in steps[..at] {
+      invariant every a: StepId {
+        every b: StepId {
+          if a != b {
+            @has(a, b)
+              == ((old self).has(a, b)
+                or (steps[..at].has(a) and steps[..at].has(b))
+                or (a == step and steps[..place].has(b))
+                or (b == step and steps[..place].has(a)))
+          }
+        }
+      }
+
+      @add(step, other)
+    }
+  }
 }

@@ -71,3 +71,49 @@ pub spec fn Description.lies_under(self, under: Int, over: Int) -> Bool {
   @steps[under].layer < @steps[over].layer
     or (@steps[under].area == @steps[over].area and under < over)
 }
+
+// A description has to be accepted if this holds, and refused if it doesn't.
+pub spec fn Description.is_valid(self) -> Bool {
+  @has_valid_steps() and @has_valid_areas() and every blend in @blends { @is_valid_blend(blend) }
+}
+
+pub spec fn Description.has_valid_steps(self) -> Bool {
+  every later in 0..@steps.size {
+    every earlier in 0..later {
+      @steps[earlier].name != @steps[later].name and @steps[earlier].layer <= @steps[later].layer
+    }
+  }
+}
+
+pub spec fn Description.has_valid_areas(self) -> Bool {
+  (every later in 0..@areas.size {
+    every earlier in 0..later { @areas[earlier].name != @areas[later].name }
+  })
+    and (every area in @areas {
+      every neighbor in area.touches { has_area(@areas, neighbor) }
+    })
+    and every step in @steps { has_area(@areas, step.area) }
+}
+
+pub spec fn has_area(areas: [Area], name: Str) -> Bool {
+  any area in areas { area.name == name }
+}
+
+// It names steps, once each, and each of them touches another.
+pub spec fn Description.is_valid_blend(self, blend: Blend) -> Bool {
+  are_distinct(blend)
+    and (every name in blend {
+      any step in @steps { step.name == name }
+    })
+    and every a in 0..@steps.size {
+      if blend.has(@steps[a].name) {
+        any b in 0..@steps.size { b != a and blend.has(@steps[b].name) and @touch(a, b) }
+      }
+    }
+}
+
+pub spec fn are_distinct(names: [Str]) -> Bool {
+  every later in 0..names.size {
+    every earlier in 0..later { names[earlier] != names[later] }
+  }
+}

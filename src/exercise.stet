@@ -1,5 +1,7 @@
 // An exercise whose description has been checked, and what it says about each pair of steps.
-import ./description { Areas, Blend, Description, PositiveMinutes, Steps, max_steps }
+import ./description {
+  Areas, Blend, Description, PositiveMinutes, Steps, are_distinct, has_area, max_steps,
+}
 
 // A step's position in the teacher's list.
 pub type StepId = Int where 0 <= it < max_steps
@@ -72,6 +74,7 @@ pub spec fn Exercise.is_as_described(self, described: Description) -> Bool {
 
 // Fails with the first Mistake in the description.
 pub fn Exercise.new(described: Description) -> Exercise {
+  claim succeeds == described.is_valid()
   claim if succeeds { result.is_as_described(described) }
 
   steps_by_name = positions("steps", described.steps.map(step => step.name[..]))
@@ -88,11 +91,11 @@ spec fn indexes(index: Map<Text, Int>, names: [Str]) -> Bool {
 }
 
 fn positions(list_name: Str, names: [Str]) -> Map<Text, Int> {
+  claim succeeds == are_distinct(names)
   claim if succeeds { indexes(result, names) }
 
   var found = Map<Text, Int>()
   for at, name in names {
-    invariant every done in 0..at { found.get(names[done]) == done }
     invariant every key, done in found { 0 <= done < at and names[done] == key }
 
     if found.has(name) {
@@ -119,6 +122,7 @@ fn check_layers(steps: Steps) {
 }
 
 fn touching_steps(described: Description) -> Pairs {
+  claim succeeds == described.has_valid_areas()
   claim if succeeds {
     every a in 0..described.steps.size {
       every b in 0..described.steps.size { result.has(a, b) == described.touch(a, b) }
@@ -169,6 +173,10 @@ fn touching_steps(described: Description) -> Pairs {
 // Each area's position, paired with that of each neighbor that it names.
 fn named_borders(areas: Areas, areas_by_name: Map<Text, Int>) -> Set<(Int, Int)> {
   proved require indexes(areas_by_name, areas.map(area => area.name[..]))
+  claim succeeds == every area in areas {
+    every name in area.touches { has_area(areas, name) }
+  }
+
   claim if succeeds {
     every a in 0..areas.size {
       every b in 0..areas.size { result.has((a, b)) == areas[a].touches.has(areas[b].name) }
@@ -177,13 +185,8 @@ fn named_borders(areas: Areas, areas_by_name: Map<Text, Int>) -> Set<(Int, Int)>
 
   var borders = Set<(Int, Int)>()
   for at, area in areas {
-    invariant every a in 0..areas.size {
-      every b in 0..areas.size {
-        borders.has((a, b)) == (a < at and areas[a].touches.has(areas[b].name))
-      }
-    }
-
     for place, name in area.touches {
+      invariant every done in 0..place { has_area(areas, area.touches[done]) }
       invariant every a in 0..areas.size {
         every b in 0..areas.size {
           borders.has((a, b))
@@ -203,6 +206,11 @@ fn named_borders(areas: Areas, areas_by_name: Map<Text, Int>) -> Set<(Int, Int)>
 
 fn blended_steps(described: Description, steps_by_name: Map<Text, Int>, touching: Pairs) -> Pairs {
   proved require indexes(steps_by_name, described.steps.map(step => step.name[..]))
+  proved require every a in 0..described.steps.size {
+    every b in 0..described.steps.size { touching.has(a, b) == described.touch(a, b) }
+  }
+
+  claim succeeds == every blend in described.blends { described.is_valid_blend(blend) }
   claim if succeeds {
     every a in 0..described.steps.size {
       every b in 0..described.steps.size {
@@ -213,6 +221,7 @@ fn blended_steps(described: Description, steps_by_name: Map<Text, Int>, touching
 
   var blended = Pairs()
   for at, blend in described.blends {
+    invariant every done in 0..at { described.is_valid_blend(described.blends[done]) }
     invariant every a in 0..described.steps.size {
       every b in 0..described.steps.size {
         if a != b {
@@ -229,12 +238,12 @@ fn blended_steps(described: Description, steps_by_name: Map<Text, Int>, touching
       members.has(a) == blend.has(described.steps[a].name)
     }
 
-    for place, member in members {
-      if not members.any(other => other != member and touching.has(member, other)) {
-        fail Mistake { field: "blends[{at}][{place}]", fault: :isolated_step }
-      }
+    if isolated_member(members, touching) is some(place) {
+      prove blend.has(described.steps[members[place]].name)
+      fail Mistake { field: "blends[{at}][{place}]", fault: :isolated_step }
     }
 
+    prove described.is_valid_blend(blend)
     blended.add_each_two(members)
   }
 
@@ -243,6 +252,13 @@ fn blended_steps(described: Description, steps_by_name: Map<Text, Int>, touching
 
 // The steps of the blend that's listed at `at`.
 fn members_of(blend: Blend, at: Int, steps_by_name: Map<Text, Int>) -> List<StepId> {
+  proved require every one, a in steps_by_name {
+    every other, b in steps_by_name {
+      if a == b { one == other }
+    }
+  }
+
+  claim succeeds == (are_distinct(blend) and every name in blend { steps_by_name.has(name) })
   claim if succeeds {
     result.size == blend.size
       and every place, name in blend { steps_by_name.get(name) == Int(result[place]) }
@@ -259,6 +275,23 @@ fn members_of(blend: Blend, at: Int, steps_by_name: Map<Text, Int>) -> List<Step
   members
 }
 
+// The position of the first member that touches no other.
+fn isolated_member(members: [StepId], touching: Pairs) -> Int? {
+  claim if result is some(place) {
+    0 <= place < members.size and every other in members {
+      other == members[place] or not touching.has(members[place], other)
+    }
+  } else {
+    every member in members {
+      any other in members { other != member and touching.has(member, other) }
+    }
+  }
+
+  members.find_where(
+    member => not members.any(other => other != member and touching.has(member, other))
+  )
+}
+
 fn Pairs.add_each_two(edit self, steps: [StepId]) {
   claim every a: StepId {
     every b: StepId {
@@ -269,14 +302,6 @@ fn Pairs.add_each_two(edit self, steps: [StepId]) {
   }
 
   for at, step in steps {
-    invariant every a: StepId {
-      every b: StepId {
-        if a != b {
-          @has(a, b) == ((old self).has(a, b) or (steps[..at].has(a) and steps[..at].has(b)))
-        }
-      }
-    }
-
     for place, other in steps[..at] {
       invariant every a: StepId {
         every b: StepId {

@@ -34,8 +34,17 @@ pub fn judge(exercise: Exercise, progress: Progress, stroke: Stroke) -> Verdict 
 
 // The first minute from `minute` on at which `step` wouldn't bleed, if nothing else is painted.
 pub fn clean_from(exercise: Exercise, progress: Progress, step: StepId, minute: Int) -> Int {
+  claim result >= minute
+  claim is_clean(
+    exercise,
+    progress.strokes + [Stroke.starting(exercise, step, result)],
+    Stroke.starting(exercise, step, result),
+  )
+
   var start = minute
   loop {
+    invariant start >= minute
+
     stroke = Stroke.starting(exercise, step, start)
     bleed = first_bleed(exercise, (copy progress.strokes) + [stroke], stroke) else return start
 

@@ -16,11 +16,17 @@ pub type Progress { pub readonly strokes: List<Stroke> = [] }
 pub fn Progress.new() -> Progress { Progress {} }
 
 pub fn Progress.has_painted(self, step: StepId) -> Bool {
+  claim result == any stroke in @strokes { stroke.step == step }
+
   @strokes.any(stroke => stroke.step == step)
 }
 
 // The steps that are left, in the teacher's order.
 pub fn Progress.remaining(self, exercise: Exercise) -> List<StepId> {
+  claim every step: StepId {
+    result.has(step) == (step < exercise.steps.size and not @has_painted(step))
+  }
+
   exercise.step_ids().filter(step => not @has_painted(step))
 }
 
@@ -29,6 +35,13 @@ pub type Conflict = already_painted | overlaps_another_step
 // Strokes may be reported in any order, since a student may forget one.
 pub fn Progress.record(edit self, stroke: Stroke) {
   require stroke.start < stroke.end <= stroke.dry
+
+  // Only what can't have happened is refused, and a refusal changes nothing.
+  claim succeeds == every other in old @strokes {
+    other.step != stroke.step and (other.end <= stroke.start or stroke.end <= other.start)
+  }
+
+  claim if fails { @strokes == old @strokes }
   claim if succeeds {
     @strokes.has(stroke) and @strokes.size == (old @strokes).size + 1
   }

@@ -1,11 +1,26 @@
 // Questions about a whole painting, whose strokes are given in order of time.
 import ./exercise { Exercise, StepId }
-import ./wet { Stroke }
+import ./wet { Stroke, takes_its_time }
+
+// The strokes are the teacher's first steps, each begun after the last one and its own pause.
+pub spec fn follows_teacher(exercise: Exercise, strokes: [Stroke]) -> Bool {
+  every at, stroke in strokes {
+    stroke.step == at
+      and takes_its_time(exercise, stroke)
+      and stroke.start
+        == (if at == 0 { 0 } else { strokes[at - 1].end }) + exercise.steps[at].wait_minutes
+  }
+}
 
 // The exercise painted just as the teacher wrote it, with only the teacher's own pauses.
 pub fn as_written(exercise: Exercise) -> List<Stroke> {
+  claim result.size == exercise.steps.size and follows_teacher(exercise, result)
+
   var strokes = List<Stroke>()
-  for step in exercise.step_ids() {
+  for at, step in exercise.step_ids() {
+    invariant strokes.size == at and follows_teacher(exercise, strokes)
+    invariant every stroke in strokes { 0 <= stroke.end <= strokes[at - 1].end }
+
     start = end_of(strokes) + exercise.steps[step].wait_minutes
     strokes.push(Stroke.starting(exercise, step, start))
   }
@@ -14,9 +29,27 @@ pub fn as_written(exercise: Exercise) -> List<Stroke> {
 }
 
 // When the last stroke is finished.
-pub fn end_of(strokes: [Stroke]) -> Int { strokes.map(stroke => stroke.end).max() else 0 }
+pub fn end_of(strokes: [Stroke]) -> Int {
+  claim every stroke in strokes { stroke.end <= result }
+  claim if strokes.is_empty() {
+    result == 0
+  } else {
+    any stroke in strokes { stroke.end == result }
+  }
 
-pub fn all_dry_at(strokes: [Stroke]) -> Int { strokes.map(stroke => stroke.dry).max() else 0 }
+  strokes.map(stroke => stroke.end).max() else 0
+}
+
+pub fn all_dry_at(strokes: [Stroke]) -> Int {
+  claim every stroke in strokes { stroke.dry <= result }
+  claim if strokes.is_empty() {
+    result == 0
+  } else {
+    any stroke in strokes { stroke.dry == result }
+  }
+
+  strokes.map(stroke => stroke.dry).max() else 0
+}
 
 // How much longer the class would have to be for every stroke to be finished in it.
 pub fn overrun_minutes(exercise: Exercise, strokes: [Stroke]) -> Int {

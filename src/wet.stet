@@ -6,12 +6,24 @@ import ./exercise { Exercise, StepId }
 pub data Stroke { step: StepId, start: Int, end: Int, dry: Int }
 
 pub fn Stroke.new(exercise: Exercise, step: StepId, start: Int, end: Int) -> Stroke {
+  claim result.step == step and result.start == start and result.end == end
+  claim result.dry == end + exercise.steps[step].drying_minutes
+
   Stroke { step, start, end, dry: end + exercise.steps[step].drying_minutes }
 }
 
 // A stroke that takes as long as the teacher says.
 pub fn Stroke.starting(exercise: Exercise, step: StepId, start: Int) -> Stroke {
+  claim result.step == step and result.start == start and takes_its_time(exercise, result)
+
   Stroke(exercise, step, start, start + exercise.steps[step].minutes)
+}
+
+// The stroke takes as long to paint, and to dry, as the teacher says.
+pub spec fn takes_its_time(exercise: Exercise, stroke: Stroke) -> Bool {
+  stroke.step < exercise.steps.size
+    and stroke.end == stroke.start + exercise.steps[stroke.step].minutes
+    and stroke.dry == stroke.end + exercise.steps[stroke.step].drying_minutes
 }
 
 pub fn Stroke.is_wet_at(self, minute: Int) -> Bool { @start <= minute < @dry }

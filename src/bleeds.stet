@@ -12,6 +12,7 @@ pub spec fn has_wanted_ends(exercise: Exercise, path: [Stroke]) -> Bool {
 pub spec fn is_real(exercise: Exercise, strokes: [Stroke], bleed: Bleed) -> Bool {
   is_wet_path(exercise, strokes, bleed.minute, bleed.path)
     and not has_wanted_ends(exercise, bleed.path)
+    and any stroke in strokes { stroke.start == bleed.minute }
 }
 
 // As `stroke` is laid down, no wet path through it joins two colors that shouldn't meet.

@@ -1,9 +1,10 @@
 // What is safe for a student to paint next.
-import ./bleeds { Bleed, first_bleed, is_clean, is_real }
+import ./bleeds { Bleed, first_bleed, has_wanted_ends, is_bleed_of, is_clean, wet_since_newest }
 import ./exercise { Exercise, StepId }
+import ./plan_rules { never_bleeds }
 import ./progress { Progress }
 import ./timeline
-import ./wet { Stroke }
+import ./wet { Stroke, is_wet_path }
 
 pub type Verdict =
   | safe
@@ -17,7 +18,7 @@ pub fn judge(exercise: Exercise, progress: Progress, stroke: Stroke) -> Verdict 
     :safe => is_clean(exercise, progress.strokes + [stroke], stroke) and every under: StepId {
       if exercise.must_precede(under, stroke.step) { progress.has_painted(under) }
     }
-    :bleeds(bleed) => is_real(exercise, progress.strokes + [stroke], bleed)
+    :bleeds(bleed) => is_bleed_of(exercise, progress.strokes + [stroke], stroke, bleed)
     :too_early(under) =>
       exercise.must_precede(under, stroke.step) and not progress.has_painted(under)
   }
@@ -30,6 +31,23 @@ pub fn judge(exercise: Exercise, progress: Progress, stroke: Stroke) -> Verdict 
 
   bleed = first_bleed(exercise, progress.strokes + [stroke], stroke) else return :safe
   :bleeds(bleed)
+}
+
+// A stroke that's clean as it's laid down, after all the others, is clean for as long as it's wet.
+pub proof fn stays_clean(exercise: Exercise, done: [Stroke], stroke: Stroke) {
+  require is_clean(exercise, done + [stroke], stroke)
+  require every other in done { other.start <= stroke.start }
+  claim never_bleeds(exercise, done, [stroke])
+
+  prove every minute: Int {
+    every path: List<Stroke> {
+      if is_wet_path(exercise, done + [stroke], minute, path) and path.has(stroke) {
+        has_wanted_ends(exercise, path)
+      }
+    }
+  } by {
+    wet_since_newest(exercise, done + [stroke], minute, path)
+  }
 }
 
 // The first minute from `minute` on at which `step` wouldn't bleed, if nothing else is painted.

@@ -24,11 +24,21 @@ pub spec fn is_clean(exercise: Exercise, strokes: [Stroke], stroke: Stroke) -> B
   }
 }
 
+// The bleed runs through `stroke` as that's laid down, so it isn't just some older one.
+pub spec fn is_bleed_of(
+  exercise: Exercise,
+  strokes: [Stroke],
+  stroke: Stroke,
+  bleed: Bleed,
+) -> Bool {
+  is_real(exercise, strokes, bleed) and bleed.minute == stroke.start and bleed.path.has(stroke)
+}
+
 // Returns one reason why `stroke` isn't clean, or none if it is. A bleed of its own color comes
 // before one that it only lets through.
 pub fn first_bleed(exercise: Exercise, strokes: [Stroke], stroke: Stroke) -> Bleed? {
   require strokes.has(stroke) and stroke.start < stroke.dry
-  claim if result is some(bleed) { is_real(exercise, strokes, bleed) }
+  claim if result is some(bleed) { is_bleed_of(exercise, strokes, stroke, bleed) }
   claim if result is none { is_clean(exercise, strokes, stroke) }
 
   runs = runs_from(exercise, strokes, stroke)
@@ -55,6 +65,7 @@ fn joined(exercise: Exercise, strokes: [Stroke], source: Stroke, one: Run, other
   proved require is_run_from(exercise, strokes, source, other)
   claim result.minute == source.start and is_wet_path(exercise, strokes, source.start, result.path)
   claim result.path[0] == one.to and result.path[result.path.size - 1] == other.to
+  claim result.path.has(source)
 
   Bleed { minute: source.start, path: one.path.reversed() + other.path[1..] }
 }

@@ -15,7 +15,12 @@ const work_limit = 120_000_000
 const work_per_check = 2000  // About what it takes to copy the rules and look for a bleed.
 
 // Some sound order for all that's left paints `step` at this very minute.
-spec fn keeps_every_blend(exercise: Exercise, done: [Stroke], minute: Int, step: StepId) -> Bool {
+pub spec fn keeps_every_blend(
+  exercise: Exercise,
+  done: [Stroke],
+  minute: Int,
+  step: StepId,
+) -> Bool {
   any order: List<Stroke> {
     is_sound(exercise, done, minute, order) and order.has(Stroke.starting(exercise, step, minute))
   }

@@ -1,13 +1,14 @@
 // What the replies say about a painting, with the teacher's names in place of positions.
 import json { Json }
 import ./advice
-import ./bleeds { Bleed, has_wanted_ends, is_real }
+import ./bleeds { Bleed, has_wanted_ends, is_bleed_of, is_real }
 import ./exercise { Exercise, StepId }
-import ./lookahead
+import ./lookahead { keeps_every_blend }
+import ./plan_rules { never_bleeds }
 import ./planner
 import ./progress { Progress }
 import ./timeline
-import ./wet { Run, Stroke, is_run_from, is_wet_path }
+import ./wet { Run, Stroke, is_run_from, is_wet_path, takes_its_time }
 
 // The two steps' colors run into each other along `path`, which lists areas.
 pub data BleedView is Json { steps: List<Text>, colors: List<Text>, path: List<Text> }
@@ -199,13 +200,98 @@ pub data Advice is Json {
   missed_blends: List<List<Text>>,
 }
 
+// `stroke` paints the step of this name, which is still to do, at `minute` and in the teacher's
+// time.
+spec fn is_next(
+  exercise: Exercise,
+  progress: Progress,
+  name: Str,
+  minute: Int,
+  stroke: Stroke,
+) -> Bool {
+  takes_its_time(exercise, stroke)
+    and exercise.steps[stroke.step].name == name
+    and stroke.start == minute
+    and not progress.has_painted(stroke.step)
+}
+
+spec fn is_safe(exercise: Exercise, progress: Progress, stroke: Stroke) -> Bool {
+  never_bleeds(exercise, progress.strokes, [stroke]) and every under: StepId {
+    if exercise.must_precede(under, stroke.step) { progress.has_painted(under) }
+  }
+}
+
+// Painted at `minute`, the step would show this bleed.
+spec fn WaitingStep.is_true(self, exercise: Exercise, progress: Progress, minute: Int) -> Bool {
+  any stroke: Stroke {
+    is_next(exercise, progress, @step, minute, stroke) and any bleed: Bleed {
+      is_bleed_of(exercise, progress.strokes + [stroke], stroke, bleed)
+        and @bleed.shows(exercise, bleed.path)
+    }
+  }
+}
+
+spec fn LaterStep.is_true(self, exercise: Exercise, progress: Progress) -> Bool {
+  any over in 0..exercise.steps.size {
+    exercise.steps[over].name == @step and any under in 0..over {
+      exercise.steps[under].name == @after
+        and exercise.must_precede(under, over)
+        and not progress.has_painted(under)
+    }
+  }
+}
+
+spec fn is_held_back(wait: [WaitingStep], later: [LaterStep], name: Str) -> Bool {
+  (any shown in wait { shown.step == name }) or any shown in later { shown.step == name }
+}
+
 pub fn Advice.new(exercise: Exercise, progress: Progress, minute: Int) -> Advice {
+  require every stroke in progress.strokes { stroke.end <= minute }
+  claim result.minute == minute
+  claim result.safe.size + result.wait.size + result.later.size == progress.remaining(exercise).size
+  claim every id in progress.remaining(exercise) {
+    (any shown in result.safe { shown.step == exercise.steps[id].name })
+      or is_held_back(result.wait, result.later, exercise.steps[id].name)
+  }
+
+  claim every shown in result.wait { shown.is_true(exercise, progress, minute) }
+  claim every shown in result.later { shown.is_true(exercise, progress) }
+
+  // A safe step never bleeds, and skips no layer. If there's a plan, its mark can be trusted too.
+  claim every shown in result.safe {
+    any stroke: Stroke {
+      is_next(exercise, progress, shown.step, minute, stroke)
+        and is_safe(exercise, progress, stroke)
+        and if not shown.misses_a_blend
+            and planner.propose(exercise, progress, minute) is :planned(_) {
+              keeps_every_blend(exercise, progress.strokes, minute, stroke.step)
+            }
+    }
+  }
+
   var safe = List<StepId>(), wait = List<WaitingStep>(), later = List<LaterStep>()
-  for id in progress.remaining(exercise) {
+  remaining = progress.remaining(exercise)
+  for at, id in remaining {
+    invariant every done in 0..at {
+      safe.has(remaining[done]) or is_held_back(wait, later, exercise.steps[remaining[done]].name)
+    }
+
+    invariant safe.size + wait.size + later.size == at
+    invariant every shown in wait { shown.is_true(exercise, progress, minute) }
+    invariant every shown in later { shown.is_true(exercise, progress) }
+    invariant every each in safe {
+      each < exercise.steps.size
+        and not progress.has_painted(each)
+        and is_safe(exercise, progress, Stroke.starting(exercise, each, minute))
+    }
+
     step = exercise.steps[id].name
     stroke = Stroke.starting(exercise, id, minute)
     match advice.judge(exercise, progress, stroke) {
-      :safe => safe.push(id)
+      :safe => {
+        proof advice.stays_clean(exercise, progress.strokes, stroke)
+        safe.push(id)
+      }
       :bleeds(bleed) => wait.push(WaitingStep {
         step,
         safe_at: advice.clean_from(exercise, progress, id, minute),

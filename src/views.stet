@@ -4,7 +4,7 @@ import ./advice
 import ./bleeds { Bleed, has_wanted_ends, is_bleed_of, is_real }
 import ./exercise { Exercise, StepId }
 import ./lookahead { keeps_every_blend }
-import ./plan_rules { never_bleeds }
+import ./plan_rules { is_sound, never_bleeds }
 import ./planner
 import ./progress { Progress }
 import ./timeline
@@ -337,8 +337,36 @@ pub data NoOrder is Json { blends: List<List<Text>> }
 pub type ProposalView = planned(Plan) | no_order_found(NoOrder)
 pub ProposalView is Json { tag = :member("status") }
 
+// These are the steps of `plan`, each with the pause since the last one, or since `minute`.
+spec fn lists(shown: [PlannedStep], exercise: Exercise, minute: Int, plan: [Stroke]) -> Bool {
+  shown.size == plan.size and every at, stroke in plan {
+    stroke.step < exercise.steps.size
+      and shown[at].step == exercise.steps[stroke.step].name
+      and shown[at].start == stroke.start
+      and shown[at].end == stroke.end
+      and shown[at].dry == stroke.dry
+      and shown[at].wait_minutes == stroke.start - if at == 0 { minute } else { plan[at - 1].end }
+  }
+}
+
+spec fn Plan.has_totals_of(self, exercise: Exercise, strokes: [Stroke]) -> Bool {
+  (every stroke in strokes { stroke.end <= @end and stroke.dry <= @dry })
+    and (any stroke in strokes { stroke.end == @end })
+    and (any stroke in strokes { stroke.dry == @dry })
+    and @overrun_minutes == max(@end - exercise.class_minutes, 0)
+}
+
 // Plans what's left, from `minute` on. The totals count what's already painted too.
 pub fn proposal(exercise: Exercise, progress: Progress, minute: Int) -> ProposalView {
+  claim if planner.propose(exercise, progress, minute) is :planned(order) {
+    is_sound(exercise, progress.strokes, minute, order)
+      and result is :planned(shown)
+      and lists(shown.steps, exercise, minute, order)
+      and shown.has_totals_of(exercise, progress.strokes + order)
+  } else {
+    result is :no_order_found(_)
+  }
+
   plan = match planner.propose(exercise, progress, minute) {
     :planned(plan) => plan
     :no_order(blends) => return :no_order_found(NoOrder { blends: blend_names(exercise, blends) })
@@ -346,7 +374,9 @@ pub fn proposal(exercise: Exercise, progress: Progress, minute: Int) -> Proposal
 
   strokes = progress.strokes + plan
   var steps = List<PlannedStep>()
-  for stroke in plan {
+  for at, stroke in plan {
+    invariant lists(steps, exercise, minute, plan[..at])
+
     partners = strokes.filter(other => {
       other.is_wet_at(stroke.start) and exercise.must_blend(other.step, stroke.step)
     })

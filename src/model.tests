@@ -18,6 +18,10 @@ pub fn share_a_blend(described: Description, a: Int, b: Int) -> Bool {
   })
 }
 
+pub fn must_blend(described: Description, a: Int, b: Int) -> Bool {
+  a != b and share_a_blend(described, a, b) and touch(described, a, b)
+}
+
 pub fn wet_steps(described: Description, painted: [Painted], minute: Int) -> List<Int> {
   painted
     .filter(it => it.start <= minute and minute < it.end + described.steps[it.step].drying_minutes)
@@ -25,7 +29,7 @@ pub fn wet_steps(described: Description, painted: [Painted], minute: Int) -> Lis
 }
 
 // Those of the `wet` steps that `source`'s color runs into, including itself.
-fn stained_by(described: Description, wet: [Int], source: Int) -> List<Int> {
+pub fn stained_by(described: Description, wet: [Int], source: Int) -> List<Int> {
   var stained: List<Int> = [source]
   for _ in wet {
     stained = wet.filter(step => stained.any(from => touch(described, from, step)))
@@ -45,6 +49,42 @@ pub fn unwanted_at(described: Description, painted: [Painted], minute: Int) -> S
   }
 
   pairs
+}
+
+// Whether color can run through these areas, from first to last, in this minute.
+pub fn is_wet_route(
+  described: Description,
+  painted: [Painted],
+  minute: Int,
+  areas: [Text],
+) -> Bool {
+  wet = wet_steps(described, painted, minute)
+  var last: Int? = none
+  for area in areas {
+    step = wet.first_where(step => described.steps[step].area == area) else return false
+    if last is some(from) and (from == step or not touch(described, from, step)) { return false }
+    last = step
+  }
+
+  true
+}
+
+// The blends whose steps were never wet together, and can't be from `minute` on. The step that was
+// painted first comes first.
+pub fn missed_blends(described: Description, painted: [Painted], minute: Int) -> Set<(Int, Int)> {
+  var missed = Set<(Int, Int)>()
+  for at, first in painted {
+    for second in 0..described.steps.size {
+      if not must_blend(described, first.step, second) { continue }
+      if painted[..at].any(it => it.step == second) { continue }
+      chance = painted.first_where(it => it.step == second)?.start else minute
+      if not wet_steps(described, painted, chance).has(first.step) {
+        missed.add((first.step, second))
+      }
+    }
+  }
+
+  missed
 }
 
 // A minute by which everything has dried.
@@ -69,8 +109,7 @@ pub fn allows(
   wet = wet_steps(described, painted + [next], next.start)
   for it in painted {
     if it.end + described.steps[it.step].drying_minutes <= asked_at { continue }
-    is_blend = share_a_blend(described, it.step, next.step) and touch(described, it.step, next.step)
-    if is_blend and not wet.has(it.step) { return false }
+    if must_blend(described, it.step, next.step) and not wet.has(it.step) { return false }
   }
 
   puddle = stained_by(described, wet, next.step)

@@ -1,7 +1,10 @@
 // Exercises for the other tests to share.
 import random
 import ./description { Area, Description, Name, Step }
-import ./model
+import ./exercise { Exercise }
+import ./model { Painted }
+import ./progress { Progress }
+import ./wet { Stroke }
 
 // A step that is named after its area.
 pub fn coat(area: Str, color: Str, minutes: Int, drying_minutes: Int) -> Step {
@@ -78,4 +81,25 @@ pub fn random_exercise(seed: u64, step_count: Int) -> Description {
   }
 
   described
+}
+
+// A student paints every step, in any order and at any pace, whatever bleeds or dries.
+pub fn careless_painting(seed: u64, step_count: Int) -> List<Painted> {
+  var rng = random.new(seed), order = List.filled_by(step_count, at => at)
+  rng.shuffle(edit order)
+
+  var painted = List<Painted>(), minute = 0
+  for step in order {
+    end = minute + rng.between(1, 3)
+    painted.push(Painted { step, start: minute, end })
+    minute = end + rng.below(3)
+  }
+
+  painted
+}
+
+pub fn progress_of(exercise: Exercise, painted: [Painted]) -> Progress {
+  var progress = Progress()
+  for it in painted { progress.record(Stroke(exercise, it.step, it.start, it.end)) }
+  progress
 }

@@ -92,6 +92,29 @@ pub fn horizon(described: Description, painted: [Painted]) -> Int {
   painted.map(it => it.end + described.steps[it.step].drying_minutes).max() else 0
 }
 
+// The step at this position, begun at `start` and painted in the teacher's time.
+pub fn starting(described: Description, step: Int, start: Int) -> Painted {
+  Painted { step, start, end: start + described.steps[step].minutes }
+}
+
+pub fn steps_left(described: Description, painted: [Painted]) -> List<Int> {
+  List.filled_by(described.steps.size, at => at).filter(at => not painted.any(it => it.step == at))
+}
+
+pub fn unpainted_under(described: Description, painted: [Painted], over: Int) -> List<Int> {
+  step = described.steps[over]
+  steps_left(described, painted).filter(at => {
+    under = described.steps[at]
+    under.layer < step.layer or (under.area == step.area and at < over)
+  })
+}
+
+// Whether all the colors that `next` runs into, or lets through, may mix.
+pub fn is_clean(described: Description, painted: [Painted], next: Painted) -> Bool {
+  puddle = stained_by(described, wet_steps(described, painted + [next], next.start), next.step)
+  puddle.all(a => puddle.all(b => a == b or share_a_blend(described, a, b)))
+}
+
 // Whether painting `next` now, after `painted`, keeps the layers, is in time for its blends, and
 // doesn't bleed. A blend with a step that was dry by `asked_at` is already missed, and is let off.
 pub fn allows(
@@ -100,11 +123,7 @@ pub fn allows(
   next: Painted,
   asked_at: Int = 0,
 ) -> Bool {
-  step = described.steps[next.step]
-  for at, under in described.steps {
-    is_under = under.layer < step.layer or (under.area == step.area and at < next.step)
-    if is_under and not painted.any(it => it.step == at) { return false }
-  }
+  if not unpainted_under(described, painted, next.step).is_empty() { return false }
 
   wet = wet_steps(described, painted + [next], next.start)
   for it in painted {
@@ -112,8 +131,7 @@ pub fn allows(
     if must_blend(described, it.step, next.step) and not wet.has(it.step) { return false }
   }
 
-  puddle = stained_by(described, wet, next.step)
-  puddle.all(a => puddle.all(b => a == b or share_a_blend(described, a, b)))
+  is_clean(described, painted, next)
 }
 
 // The soonest that the exercise can be finished, by trying every step at every minute.

@@ -4,7 +4,7 @@ import ./exercise { Exercise }
 import ./model { Painted }
 import ./samples { careless_painting, progress_of, random_exercise }
 import ./timeline
-import ./views { BleedView, Forecast }
+import ./views { Advice, BleedView, Forecast, Plan }
 
 fn position(described: Description, name: Str) -> Int {
   described.steps.find_where(step => step.name == name) else panic("no such step")
@@ -86,4 +86,152 @@ test "the forecast of a painting is the model's, after each report" (seed: u64) 
     forecast = Forecast(exercise, progress_of(exercise, whole[..count]).strokes)
     expect_forecast_matches_model(described, whole[..count], forecast)
   }
+}
+
+// Asks before each stroke of a careless painting, both at once and after a pause, and at its end.
+fn ask_throughout(seed: u64, step_count: Int, ask: fn(Description, [Painted], Int)) {
+  described = Description { ..random_exercise(seed, step_count), class_minutes: 3 * step_count }
+  whole = careless_painting(seed, step_count)
+  for count in 0..=step_count {
+    for pause in [0, 4] {
+      ask(described, whole[..count], (whole[..count].last()?.end else 0) + pause)
+    }
+  }
+}
+
+// ## What to paint next
+
+fn expect_sorted_as_in_model(described: Description, painted: [Painted], advice: Advice) {
+  var safe = List<Int>(), wait = List<Int>(), later = List<Int>()
+  for step in model.steps_left(described, painted) {
+    if not model.unpainted_under(described, painted, step).is_empty() {
+      later.push(step)
+    } else if model.is_clean(described, painted, model.starting(described, step, advice.minute)) {
+      safe.push(step)
+    } else {
+      wait.push(step)
+    }
+  }
+
+  expect advice.safe.map(shown => position(described, shown.step)) == safe
+  expect advice.wait.map(shown => position(described, shown.step)) == wait
+  expect advice.later.map(shown => position(described, shown.step)) == later
+}
+
+fn expect_true_reasons(described: Description, painted: [Painted], advice: Advice) {
+  for shown in advice.later {
+    under = model.unpainted_under(described, painted, position(described, shown.step))
+    expect under.has(position(described, shown.after))
+  }
+
+  for shown in advice.wait {
+    step = position(described, shown.step)
+    now = model.starting(described, step, advice.minute)
+    _ = expect_true_bleed(described, painted + [now], advice.minute, shown.bleed)
+    expect shown.bleed.path.has(described.steps[step].area)
+
+    var start = advice.minute
+    while not model.is_clean(described, painted, model.starting(described, step, start)) {
+      start += 1
+    }
+
+    expect shown.safe_at == start
+  }
+}
+
+fn expect_blends_match_model(described: Description, painted: [Painted], advice: Advice) {
+  missed = model.missed_blends(described, painted, advice.minute)
+  expect pairs_named(described, advice.missed_blends) == missed
+
+  // Each open blend is given as the last minute at which it's open, and then its two steps.
+  var open = List<(Int, Int, Int)>()
+  for into in model.wet_steps(described, painted, advice.minute) {
+    var last = advice.minute
+    while model.wet_steps(described, painted, last + 1).has(into) { last += 1 }
+    for step in model.steps_left(described, painted) {
+      if model.must_blend(described, step, into) { open.push((last, step, into)) }
+    }
+  }
+
+  shown = advice.open_blends.map(blend => {
+    (blend.start_by, position(described, blend.step), position(described, blend.into))
+  })
+
+  expect shown.sorted() == open.sorted() and shown.map(blend => blend.0).is_sorted()
+}
+
+// views.tests compares the marks when there's a plan.
+fn expect_marks_without_a_plan(described: Description, painted: [Painted], advice: Advice) {
+  missed = model.missed_blends(described, painted, advice.minute)
+  for shown in advice.safe {
+    next = model.starting(described, position(described, shown.step), advice.minute)
+    missed_after = model.missed_blends(described, painted + [next], next.end)
+    expect shown.misses_a_blend == not missed.has_all(missed_after)
+  }
+}
+
+test "each step's place in the advice, and the reason for it, are the model's" (seed: u64) {
+  set_time_limit(120s)
+  ask_throughout(seed, 7, (described, painted, minute) => {
+    exercise = Exercise(described)
+    progress = progress_of(exercise, painted)
+    advice = Advice(exercise, progress, minute)
+    expect advice.minute == minute
+    expect_sorted_as_in_model(described, painted, advice)
+    expect_true_reasons(described, painted, advice)
+    expect_blends_match_model(described, painted, advice)
+    if views.proposal(exercise, progress, minute) is :no_order_found(_) {
+      expect_marks_without_a_plan(described, painted, advice)
+    }
+  })
+}
+
+// ## Plans
+
+fn expect_model_follows(described: Description, done: [Painted], minute: Int, plan: Plan) {
+  var painted = copy done, free_at = minute
+  for shown in plan.steps {
+    step = position(described, shown.step)
+    next = model.starting(described, step, free_at + shown.wait_minutes)
+    expect shown.wait_minutes >= 0 and shown.start == next.start and shown.end == next.end
+    expect shown.dry == next.end + described.steps[step].drying_minutes
+    expect model.steps_left(described, painted).has(step)
+    expect model.allows(described, painted, next, minute)
+
+    wet = model.wet_steps(described, painted, next.start)
+    expect shown.blends_into.map(name => position(described, name))
+      == wet.filter(other => model.must_blend(described, step, other))
+    painted.push(next)
+    free_at = next.end
+  }
+
+  expect model.steps_left(described, painted).is_empty()
+  expect plan.end == painted[painted.size - 1].end and plan.dry == model.horizon(described, painted)
+  expect plan.overrun_minutes == max(plan.end - described.class_minutes, 0)
+}
+
+// They're the teacher's blends, and none is already made or missed.
+fn expect_blends_in_the_way(
+  described: Description,
+  painted: [Painted],
+  minute: Int,
+  blends: [List<Text>],
+) {
+  (named, left) = (pairs_named(described, blends), model.steps_left(described, painted))
+  expect not named.is_empty() and not named.has_any(model.missed_blends(described, painted, minute))
+  expect named.all(
+    ((first, second)) => model.must_blend(described, first, second) and left.has(second)
+  )
+}
+
+test "the model can follow a student's plan, and gets the same blends and totals" (seed: u64) {
+  set_time_limit(120s)
+  ask_throughout(seed, 7, (described, painted, minute) => {
+    exercise = Exercise(described)
+    match views.proposal(exercise, progress_of(exercise, painted), minute) {
+      :planned(plan) => expect_model_follows(described, painted, minute, plan)
+      :no_order_found(refusal) =>
+        expect_blends_in_the_way(described, painted, minute, refusal.blends)
+    }
+  })
 }

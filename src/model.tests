@@ -134,26 +134,112 @@ pub fn allows(
   is_clean(described, painted, next)
 }
 
-// The soonest that the exercise can be finished, by trying every step at every minute.
-pub fn soonest_end(described: Description, painted: [Painted]) -> Int? {
-  free_at = painted.last()?.end else 0
-  if painted.size == described.steps.size { return free_at }
-
-  var ends = List<Int>()
-  for at, step in described.steps {
-    if painted.any(it => it.step == at) { continue }
-
-    // There's nothing to gain by waiting once everything has dried.
-    for start in free_at..=horizon(described, painted) {
-      next = Painted { step: at, start, end: start + step.minutes }
-      if allows(described, painted, next)
-          and soonest_end(described, painted + [next]) is some(end) {
-        ends.push(end)
-      }
+// The pairs that a plan never has wet together, both ways around: they may not mix, but they touch,
+// or could be joined through steps that may mix with both and are wet or still to be painted.
+pub fn kept_apart(described: Description, painted: [Painted], minute: Int) -> Set<(Int, Int)> {
+  in_play = wet_steps(described, painted, minute) + steps_left(described, painted)
+  var pairs = Set<(Int, Int)>()
+  for a in in_play {
+    for b in in_play {
+      if a == b or share_a_blend(described, a, b) { continue }
+      between = in_play.filter(
+        step => share_a_blend(described, step, a) and share_a_blend(described, step, b)
+      )
+      if stained_by(described, between + [a, b], a).has(b) { pairs.add((a, b)) }
     }
   }
 
-  ends.min()
+  pairs
+}
+
+// Nor does a plan paint a step while such a pair is wet, if the step may mix with both.
+fn is_cautious(
+  described: Description,
+  apart: Set<(Int, Int)>,
+  painted: [Painted],
+  next: Painted,
+) -> Bool {
+  wet = wet_steps(described, painted, next.start)
+  mixing = wet.filter(step => share_a_blend(described, step, next.step))
+  not wet.any(step => apart.has((step, next.step)))
+    and not mixing.any(a => mixing.any(b => apart.has((a, b))))
+}
+
+// For how many more minutes each step is wet, or none if it isn't painted. Nothing else about the
+// past matters to the rest, unless a blend has been lost.
+type Situation = List<Int?>
+
+fn situation(described: Description, painted: [Painted], minute: Int) -> Situation {
+  var wet_for: Situation = described.steps.map(_ => none)
+  for it in painted {
+    wet_for[it.step] = max(it.end + described.steps[it.step].drying_minutes - minute, 0)
+  }
+
+  wet_for
+}
+
+// Whether a step has dried since `asked_at`, while one that it has to blend with is unpainted.
+fn has_lost_a_blend(
+  described: Description,
+  painted: [Painted],
+  asked_at: Int,
+  minute: Int,
+) -> Bool {
+  left = steps_left(described, painted)
+  painted.any(it => {
+    asked_at < it.end + described.steps[it.step].drying_minutes <= minute
+      and left.any(step => must_blend(described, it.step, step))
+  })
+}
+
+// A way to paint what's left: how many minutes it takes, and the order of its steps.
+pub type Way = (Int, List<Int>)
+
+// The quickest way from `asked_at` on, and of those the first in the teacher's order. It tries
+// every step at every minute, and is cautious about the pairs in `apart`.
+pub fn quickest_way(
+  described: Description,
+  painted: [Painted],
+  asked_at: Int,
+  apart: Set<(Int, Int)> = Set(),
+) -> Way? {
+  var known = Map<Situation, Way?>()
+  quickest_from(described, painted, asked_at, apart, asked_at, edit known)
+}
+
+fn quickest_from(
+  described: Description,
+  painted: [Painted],
+  asked_at: Int,
+  apart: Set<(Int, Int)>,
+  minute: Int,
+  edit known: Map<Situation, Way?>,
+) -> Way? {
+  if painted.size == described.steps.size { return (0, []) }
+  if has_lost_a_blend(described, painted, asked_at, minute) { return none }
+  now = situation(described, painted, minute)
+  if known.get(now) is some(way) { return way }
+
+  var ways = List<Way>()
+  for step in steps_left(described, painted) {
+    next = starting(described, step, minute)
+    if allows(described, painted, next, asked_at)
+        and is_cautious(described, apart, painted, next)
+        and quickest_from(described, painted + [next], asked_at, apart, next.end, edit known)
+          is some((minutes, order)) {
+      ways.push((next.end - minute + minutes, [step] + order))
+    }
+  }
+
+  // There's nothing to gain by waiting once everything has dried.
+  if minute < horizon(described, painted)
+      and quickest_from(described, painted, asked_at, apart, minute + 1, edit known)
+        is some((minutes, order)) {
+    ways.push((1 + minutes, order))
+  }
+
+  known[now] = ways.min()
+  ways.min()
 }
 
 // Whether the rest can be painted with no bleed, with the layers kept, and making every blend that

@@ -1,7 +1,10 @@
 import random
 import ./description { Area, Description, Name, Step }
-import ./model { Painted }
-import ./samples { boat, coat, hill, lake, landscape, random_exercise, sky }
+import ./model { Painted, Way }
+import ./samples {
+  boat, careless_painting, coat, cottage, hill, lake, landscape, progress_of, random_exercise,
+  shore, sky, tangled_exercise,
+}
 import ./schedule { Schedule }
 
 fn plan_for(described: Description) -> List<Stroke>? {
@@ -55,7 +58,100 @@ test "a plan ends as soon as the model's best, and there's one whenever the mode
   set_time_limit(120s)
   var described = random_exercise(u64(each(0..150)), 4)
   for edit step in described.steps { step.drying_minutes /= 2 }  // The model tries every minute.
-  expect plan_for(described).map(plan => timeline.end_of(plan)) == model.soonest_end(described, [])
+  expect plan_for(described).map(plan => timeline.end_of(plan))
+    == model.quickest_way(described, [], 0).map(way => way.0)
+}
+
+// How long the planner's order takes from `minute`, and its steps.
+fn planned_way(described: Description, painted: [Painted], minute: Int) -> Way? {
+  exercise = Exercise(described)
+  :planned(plan) = propose(exercise, progress_of(exercise, painted), minute) else return none
+  ((plan.last()?.end else minute) - minute, plan.map(stroke => Int(stroke.step)))
+}
+
+// How long it takes, and for how many steps it follows the teacher's order.
+fn merit(way: Way?) -> (Int, Int)? {
+  (minutes, order) = try way
+  as_listed = order.sorted()
+  (
+    minutes,
+    List.filled_by(order.size, at => at).find_where(at => order[at] != as_listed[at])
+      else order.size,
+  )
+}
+
+// Whether a blend of three or more steps shares a step with another blend.
+fn is_tangled(described: Description) -> Bool {
+  described.blends.any(blend => {
+    blend.size > 2 and described.blends.count(other => other.any(name => blend.has(name))) > 1
+  })
+}
+
+// How the plans compared with the model's quickest ways.
+data Tally { quickest: Int = 0, impossible: Int = 0, slower: Int = 0, overlooked: Int = 0 }
+
+// Asks for a plan before each stroke of a careless painting, once at most `most_left` steps are
+// left.
+fn Tally.compare_plans(edit self, described: Description, seed: u64, most_left: Int) {
+  whole = careless_painting(seed, described.steps.size)
+  for count in max(whole.size - most_left, 0)..whole.size {
+    (painted, minute) = (whole[..count], whole[count].start)
+    planned = merit(planned_way(described, painted, minute))
+    apart = model.kept_apart(described, painted, minute)
+    expect planned == merit(model.quickest_way(described, painted, minute, apart))
+
+    // Caution costs nothing unless the blends are tangled.
+    best = merit(model.quickest_way(described, painted, minute))
+    expect planned == best or is_tangled(described)
+    match (planned, best) {
+      (none, none) => @impossible += 1
+      (none, some(_)) => @overlooked += 1
+      else => if planned?.0 == best?.0 { @quickest += 1 } else { @slower += 1 }
+    }
+  }
+}
+
+test "a student's plan is the model's quickest cautious order, and is found if there's one" (
+  seed: u64,
+) {
+  set_time_limit(120s)
+  var tally = Tally {}
+  tally.compare_plans(random_exercise(seed, 8), seed, 5)
+  tally.compare_plans(tangled_exercise(seed, 8), seed, 5)
+}
+
+test "plans match the model with as many as eight steps left" {
+  set_time_limit(120s)
+  var tally = Tally {}
+  for seed in 0..12 {
+    tally.compare_plans(random_exercise(u64(seed), 10), u64(seed), 8)
+    tally.compare_plans(tangled_exercise(u64(seed), 10), u64(seed), 8)
+  }
+
+  expect tally.quickest >= 100 and tally.impossible >= 20
+}
+
+test "plans match the model on tangled exercises, where caution sometimes has a cost" {
+  set_time_limit(120s)
+  var tally = Tally {}
+  for seed in 0..600 {
+    tally.compare_plans(tangled_exercise(u64(seed), 7), u64(seed), 4)
+  }
+
+  expect tally.slower >= 5 and tally.overlooked >= 5
+}
+
+// README.md gives the next two as the limits of a plan.
+test "caution can overlook the only order, through a chain of blends that's partly dry" {
+  door = [model.starting(cottage(), 2, 0)]
+  expect planned_way(cottage(), door, 1) is none
+  expect model.quickest_way(cottage(), door, 1).map(way => 1 + way.0) == 7
+}
+
+test "caution can make a plan wait, while two steps that have bled are still wet" {
+  painted = [0, 1, 2, 3].map(step => model.starting(shore(), step, step))
+  expect planned_way(shore(), painted, 4).map(way => 4 + way.0) == 13
+  expect model.quickest_way(shore(), painted, 4).map(way => 4 + way.0) == 6
 }
 
 // The planner panics if its answer breaks a rule, so this only has to ask.

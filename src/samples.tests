@@ -1,6 +1,6 @@
 // Exercises for the other tests to share.
 import random
-import ./description { Area, Description, Name, Step }
+import ./description { Area, Blends, Description, Name, Step }
 import ./exercise { Exercise }
 import ./model { Painted }
 import ./progress { Progress }
@@ -36,6 +36,46 @@ pub const sky = 0
 pub const hill = 1
 pub const lake = 2
 pub const boat = 3
+
+// Each step takes a minute, on an area of its own, and is given as its name, its drying time and
+// the areas that it touches.
+pub fn patchwork(patches: [(Str, Int, List<Name>)], blends: Blends) -> Description {
+  Description {
+    ..landscape(),
+    areas: patches.map(((name, _, touches)) => Area { name, touches }),
+    steps: patches.map(((name, drying_minutes, _)) => coat(name, name, 1, drying_minutes)),
+    blends,
+  }
+}
+
+// The sand and the pond touch and may not mix, though each may mix with the sun.
+pub fn shore() -> Description {
+  patchwork(
+    [
+      ("dune", 0, ["sun"]),
+      ("reed", 0, ["sun"]),
+      ("sand", 9, ["dune"]),
+      ("pond", 9, ["reed", "sand"]),
+      ("halo", 2, ["sun"]),
+      ("sun", 2, []),
+    ],
+    [["sand", "dune", "sun"], ["pond", "reed", "sun"], ["halo", "sun"]],
+  )
+}
+
+// Its three blends make a ring, by way of the wall, the door and the path.
+pub fn cottage() -> Description {
+  patchwork(
+    [
+      ("roof", 2, ["wall"]),
+      ("wall", 7, ["door", "bush"]),
+      ("door", 2, ["path"]),
+      ("path", 9, ["bush"]),
+      ("bush", 2, []),
+    ],
+    [["roof", "wall", "door"], ["door", "path"], ["path", "bush", "wall"]],
+  )
+}
 
 // A valid exercise with few areas, so that its steps often touch. Some blends have three steps.
 pub fn random_exercise(seed: u64, step_count: Int) -> Description {
@@ -78,6 +118,32 @@ pub fn random_exercise(seed: u64, step_count: Int) -> Description {
     }
 
     if blend.size > 1 { described.blends.push(blend.map(at => Name("step {at}"))) }
+  }
+
+  described
+}
+
+// A valid exercise in one layer, whose blends have up to four steps and often share some.
+pub fn tangled_exercise(seed: u64, step_count: Int) -> Description {
+  var rng = random.new(seed), patches = List<(Text, Int, List<Name>)>()
+  for at in 0..step_count {
+    touches = List.filled_by(min(at, rng.between(1, 2)), _ => Name("step {rng.below(at)}"))
+    patches.push(("step {at}", rng.between(0, 9), touches))
+  }
+
+  var described =
+    patchwork(patches.map(((name, drying, touches)) => (name[..], drying, touches)), [])
+  for _ in 0..step_count / 2 {
+    var blend: List<Int> = [rng.below(step_count)]
+    for _ in 0..rng.between(1, 3) {
+      near = List.filled_by(step_count, at => at).filter(at => {
+        not blend.has(at) and blend.any(member => model.touch(described, member, at))
+      })
+
+      if rng.choice(near) is some(next) { blend.push(next) }
+    }
+
+    described.blends.push(blend.map(at => Name("step {at}")))
   }
 
   described

@@ -1,7 +1,7 @@
 import random
-import ./description { Area, Blends, Description, Name }
+import ./description { Description }
 import ./model { Painted }
-import ./samples { coat, landscape, random_exercise }
+import ./samples { cottage, random_exercise, shore }
 
 // Returns how many of the safe steps would cost a blend.
 fn expect_marks_match_model(described: Description, progress: Progress, minute: Int) -> Int {
@@ -53,17 +53,6 @@ test "the marks match the model on paintings of which many have a step that cost
   expect costly >= 100
 }
 
-// Each step takes a minute, on an area of its own, and is given as its name, its drying time and
-// the areas that it touches.
-fn patchwork(patches: [(Str, Int, List<Name>)], blends: Blends) -> Description {
-  Description {
-    ..landscape(),
-    areas: patches.map(((name, _, touches)) => Area { name, touches }),
-    steps: patches.map(((name, drying_minutes, _)) => coat(name, name, 1, drying_minutes)),
-    blends,
-  }
-}
-
 // Paints the first `count` steps, one each minute, and gives the marks in the minute after.
 fn marks_after(described: Description, count: Int) -> List<(Text, Bool)> {
   exercise = Exercise(described)
@@ -75,32 +64,9 @@ fn marks_after(described: Description, count: Int) -> List<(Text, Bool)> {
 }
 
 test "a blend isn't missed for a bleed elsewhere, between steps that it may mix with" {
-  described = patchwork(
-    [
-      ("dune", 0, ["sun"]),
-      ("reed", 0, ["sun"]),
-      ("sand", 9, ["dune"]),
-      ("pond", 9, ["reed", "sand"]),
-      ("halo", 2, ["sun"]),
-      ("sun", 2, []),
-    ],
-    [["sand", "dune", "sun"], ["pond", "reed", "sun"], ["halo", "sun"]],
-  )
-
-  expect marks_after(described, 4) == [("halo", false), ("sun", false)]
+  expect marks_after(shore(), 4) == [("halo", false), ("sun", false)]
 }
 
 test "two steps that a chain of blends could join may be wet together, if part of it is dry" {
-  described = patchwork(
-    [
-      ("roof", 2, ["wall"]),
-      ("wall", 7, ["door", "bush"]),
-      ("door", 2, ["path"]),
-      ("path", 9, ["bush"]),
-      ("bush", 2, []),
-    ],
-    [["roof", "wall", "door"], ["door", "path"], ["path", "bush", "wall"]],
-  )
-
-  expect marks_after(described, 0).has(("door", false))
+  expect marks_after(cottage(), 0).has(("door", false))
 }

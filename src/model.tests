@@ -244,20 +244,38 @@ fn quickest_from(
 
 // Whether the rest can be painted with no bleed, with the layers kept, and making every blend that
 // wasn't already missed at `asked_at`. This too tries every step at every minute.
-pub fn can_finish(described: Description, painted: [Painted], asked_at: Int) -> Bool {
-  if painted.size == described.steps.size { return true }
-
+pub fn can_finish(
+  described: Description,
+  painted: [Painted],
+  asked_at: Int,
+  apart: Set<(Int, Int)> = Set(),
+) -> Bool {
+  var tried = Set<Situation>()
   free_at = max(painted.last()?.end else 0, asked_at)
-  for at, step in described.steps {
-    if painted.any(it => it.step == at) { continue }
-    for start in free_at..=max(free_at, horizon(described, painted)) {
-      next = Painted { step: at, start, end: start + step.minutes }
-      if allows(described, painted, next, asked_at)
-          and can_finish(described, painted + [next], asked_at) {
-        return true
-      }
+  can_finish_from(described, painted, asked_at, apart, free_at, edit tried)
+}
+
+fn can_finish_from(
+  described: Description,
+  painted: [Painted],
+  asked_at: Int,
+  apart: Set<(Int, Int)>,
+  minute: Int,
+  edit tried: Set<Situation>,
+) -> Bool {
+  if painted.size == described.steps.size { return true }
+  now = situation(described, painted, minute)
+  if has_lost_a_blend(described, painted, asked_at, minute) or tried.has(now) { return false }
+  tried.add(now)
+
+  for step in steps_left(described, painted) {
+    next = starting(described, step, minute)
+    if allows(described, painted, next, asked_at)
+        and is_cautious(described, apart, painted, next)
+        and can_finish_from(described, painted + [next], asked_at, apart, next.end, edit tried) {
+      return true
     }
   }
 
-  false
+  can_finish_from(described, painted, asked_at, apart, minute + 1, edit tried)
 }

@@ -1,7 +1,9 @@
 import random
-import ./description { Description }
+import ./description { Area, Description, Name, Step }
 import ./model { Painted }
-import ./samples { cottage, random_exercise, shore }
+import ./samples {
+  careless_painting, cottage, landscape, progress_of, random_exercise, shore, tangled_exercise,
+}
 
 // Returns how many of the safe steps would cost a blend.
 fn expect_marks_match_model(described: Description, progress: Progress, minute: Int) -> Int {
@@ -52,6 +54,141 @@ test "the marks match the model on paintings of which many have a step that cost
   for seed in 0..300 { costly += follow_a_careless_student(u64(seed), 4 + seed % 5) }
   expect costly >= 100
 }
+
+test "the marks match the model with six to eight steps left, however tangled the blends" {
+  set_time_limit(120s)
+  var costly = 0
+  for seed in 0..150 {
+    for described in [random_exercise(u64(seed), 10), tangled_exercise(u64(seed), 10)] {
+      whole = careless_painting(u64(seed), 10)
+      for count in 2..=4 {
+        progress = progress_of(Exercise(described), whole[..count])
+        costly += expect_marks_match_model(described, progress, whole[count].start)
+      }
+    }
+  }
+
+  expect costly >= 400
+}
+
+// ## Over eight steps left
+// The search has a limit on its work here, so it may overlook an order. These tests have fixed
+// seeds, on which it overlooks none.
+
+// How many safe steps had each mark, and how many of the costly ones only caution ruled out.
+data Tally { cleared: Int = 0, costly: Int = 0, needless: Int = 0 }
+
+fn Tally.compare_marks(edit self, described: Description, painted: [Painted], minute: Int) {
+  exercise = Exercise(described)
+  progress = progress_of(exercise, painted)
+  if planner.propose(exercise, progress, minute) is :no_order(_) { return }
+  for safe in Advice(exercise, progress, minute).safe {
+    step = exercise.find_step(safe.step) else panic("no such step")
+    next = model.starting(described, step, minute)
+    can_finish = model.can_finish(described, painted + [next], minute)
+    if not safe.misses_a_blend {
+      expect can_finish
+      @cleared += 1
+      continue
+    }
+
+    @costly += 1
+    if can_finish {
+      apart = model.kept_apart(described, painted + [next], next.end)
+      expect not model.can_finish(described, painted + [next], minute, apart)
+      @needless += 1
+    }
+  }
+}
+
+test "the marks match the model with 9 to 12 steps left" {
+  set_time_limit(240s)
+  var tally = Tally {}
+  for seed in 0..60 {
+    (whole, count) = (careless_painting(u64(seed), 12), seed % 4)
+    tally.compare_marks(random_exercise(u64(seed), 12), whole[..count], whole[count].start)
+  }
+
+  expect tally.needless == 0 and tally.cleared >= 100 and tally.costly >= 10
+}
+
+test "with nine left and tangled blends, a step is costly only if there's no cautious order" {
+  set_time_limit(240s)
+  var tally = Tally {}
+  for seed in 0..40 {
+    (whole, count) = (careless_painting(u64(seed), 11), 2)
+    tally.compare_marks(tangled_exercise(u64(seed), 11), whole[..count], whole[count].start)
+  }
+
+  expect tally.cleared >= 50 and tally.costly >= 20
+}
+
+// Puts `part` beside what's there, touching none of it. Its names all begin with `prefix`.
+fn add_beside(edit whole: Description, part: Description, prefix: Str) {
+  for area in part.areas {
+    touches = area.touches.map(name => Name(prefix + name))
+    whole.areas.push(Area { name: prefix + area.name, touches })
+  }
+
+  for step in part.steps {
+    whole.steps.push(Step { ..step, name: prefix + step.name, area: prefix + step.area })
+  }
+
+  for blend in part.blends { whole.blends.push(blend.map(name => Name(prefix + name))) }
+}
+
+// An exercise of 100 steps, and the model's marks for its first step. The model can't try so many.
+// But parts that don't touch can be painted one after another, so a step has the mark that it would
+// have if its part were the whole exercise.
+fn separate_parts(first_seed: Int) -> (Description, List<(Text, Bool)>) {
+  var whole = landscape(), seed = first_seed
+  var expected = whole.steps.map(step => (Text(step.name), false))
+  while whole.steps.size < 100 {
+    seed += 1
+    var part = random_exercise(u64(seed), 6)
+    for edit step in part.steps { step.layer = 1 }
+    if not model.can_finish(part, [], 0) { continue }
+
+    var marks = List<(Text, Bool)>()
+    for at, step in part.steps {
+      if model.unpainted_under(part, [], at).is_empty() {
+        is_costly = not model.can_finish(part, [model.starting(part, at, 0)], 0)
+        marks.push(("{seed} {step.name}", is_costly))
+      }
+    }
+
+    // Few random parts have a costly step, so just those are used.
+    if marks.any(((_, is_costly)) => is_costly) {
+      add_beside(edit whole, part, "{seed} ")
+      expected.append(marks)
+    }
+  }
+
+  (whole, expected)
+}
+
+test "the marks of 100 steps match the model's for each of their separate parts" {
+  set_time_limit(240s)
+  (whole, expected) = separate_parts(each(0, 2000, 4000))
+  advice = Advice(Exercise(whole), Progress(), 0)
+  expect advice.safe.map(safe => (safe.step, safe.misses_a_blend)) == expected
+}
+
+// README.md gives this as a limit of plans: each part has an order, so the whole has one too.
+test "with 100 steps the planner can overlook every order, and the marks are those for no plan" {
+  set_time_limit(240s)
+  (whole, expected) = separate_parts(each(1000, 3000))
+  exercise = Exercise(whole)
+  expect planner.propose(exercise, Progress(), 0) is :no_order(_)
+  safe = Advice(exercise, Progress(), 0).safe
+  expect safe.map(shown => shown.step) == expected.map(((name, _)) => name)
+  for shown in safe {
+    next = model.starting(whole, exercise.find_step(shown.step) else panic("no such step"), 0)
+    expect shown.misses_a_blend == not model.missed_blends(whole, [next], next.end).is_empty()
+  }
+}
+
+// ## Orders that the planner's caution rules out
 
 // Paints the first `count` steps, one each minute, and gives the marks in the minute after.
 fn marks_after(described: Description, count: Int) -> List<(Text, Bool)> {

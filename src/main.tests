@@ -7,7 +7,8 @@ import server/access_test { Customer }
 import server/db { Schema }
 import server/scenarios { Reply, TestClient, anonymous, as_user, kill, start }
 import server/test_db
-import ./description { Area, Description, Step }
+import server/two_worlds
+import ./description { Area, Description, Name, Step }
 import ./samples { coat, hill, lake, landscape }
 
 with scenarios
@@ -376,12 +377,19 @@ fn set_up_painter(name: Str) -> Customer {
   painter = add_account(name, "teacher")
   var described = Description { ..landscape(), title: "Lake of {name}" }
   described.blends = [["sky", "hill"], ["hill", "lake"]]
+
+  // The test knows a leak by this name, which each view of a painting then shows.
+  for edit step in described.steps { step.name = "{step.name} of {name}" }
+  described.blends = described.blends.map(blend => blend.map(step => Name("{step} of {name}")))
   _ = add_exercise(painter, described)  // Nobody paints this one, so it can be deleted.
   exercise_id = add_exercise(painter, described)
   for _ in 0..2 {
     painting = start_painting(painter, exercise_id)
-    for (step, minute) in [("sky", 0), ("boat", 5)] { _ = report(painter, painting, step, minute) }
-    _ = painter.delete("{painting}/strokes?step=boat")
+    for (step, minute) in [("sky", 0), ("boat", 5)] {
+      _ = report(painter, painting, "{step} of {name}", minute)
+    }
+
+    _ = painter.delete("{painting}/strokes?step=boat%20of%20{name}")
   }
 
   _ = painter.get("/paintings?after={painter.get("/paintings?limit=1").text_at("next")}")
@@ -398,19 +406,89 @@ test "each route keeps people apart" {
   ])
 }
 
-// A painting shows only numbers and an exercise's names, so the test above can't tell whose it is.
-test "nobody else reads or adds to a student's progress" {
+// The test above doesn't try a teacher on a painting of their own exercise, or the admin.
+test "nobody else reads or changes a student's progress, not even the exercise's teacher" {
   with_server(() => {
-    (ann, painting) = student_painting(landscape())
+    (tess, ann) = (add_account("tess", "teacher"), add_account("ann", "student"))
+    painting = start_painting(ann, add_exercise(tess, landscape()))
     _ = report(ann, painting, "sky", 0)
-    for other in [add_account("bo", "student"), admin()] {
-      for view in ["", "/next", "/plan"] { expect other.get("{painting}{view}").status() == 404 }
-      expect report(other, painting, "boat", 5).status() == 404
-      expect other.delete("{painting}/strokes?step=sky").status() == 404
+    before = ann.get(painting).body
+
+    classmate = add_account("bo", "student")
+    _ = start_painting(classmate, 1)
+    for (other, status) in [(classmate, 404), (tess, 404), (admin(), 404), (anonymous(), 401)] {
+      for view in ["", "/next", "/plan", "/next?minute=1", "/plan?minute=1"] {
+        expect other.get("{painting}{view}").status() == status
+      }
+
+      for step in ["boat", "sky", "sea"] {
+        expect report(other, painting, step, 5).status() == status
+        expect other.delete("{painting}/strokes?step={step}").status() == status
+      }
+
+      expect other.delete(painting).status() == status
     }
 
-    expect ann.get(painting).int_at("steps.size") == 1
+    expect ann.get(painting).body == before and ann.get(painting).int_at("steps.size") == 1
   })
+}
+
+// Returns Ann, and everyone else: the exercise's teacher, a classmate who is painting it too, the
+// admin and a stranger.
+fn set_up_class() -> (TestClient, List<TestClient>) {
+  (tess, bo) = (add_account("tess", "teacher"), add_account("bo", "student"))
+  exercise_id = add_exercise(tess, blended_landscape())
+  for painter in [tess, bo] {
+    _ = report(painter, start_painting(painter, exercise_id), "lake", 0)
+  }
+
+  (add_account("ann", "student"), [tess, bo, admin(), anonymous()])
+}
+
+// A minute that's before the last stroke ends is refused, and that mustn't give a stroke away.
+const early_questions: List<Text> = ["/paintings/3/next?minute=1", "/paintings/3/plan?minute=1"]
+
+test "no reply to anyone else depends on whether a student has painted a step" {
+  set_time_limit(5m)
+  two_worlds.run(with_server, worlds => {
+    (ann, outsiders) = set_up_class()
+    painting = start_painting(ann, 1)
+    _ = worlds.secretly(owner: ann, outsiders: outsiders, () => report(ann, painting, "sky", 0))
+    worlds.also_get(early_questions)
+  })
+}
+
+test "nor on which step it was, or when" {
+  set_time_limit(5m)
+  two_worlds.run(with_server, worlds => {
+    (ann, outsiders) = set_up_class()
+    painting = start_painting(ann, 1)
+    _ = worlds.secretly_either(
+      owner: ann,
+      outsiders: outsiders,
+      () => report(ann, painting, "sky", 0),
+      () => report(ann, painting, "boat", 30),
+    )
+    worlds.also_get(early_questions)
+  })
+}
+
+// Paintings are numbered in turn, so the id of a new one shows how many others have been started.
+test "someone else's painting can't be told from one that doesn't exist" {
+  set_time_limit(5m)
+  two_worlds.run(
+    with_server,
+    worlds => {
+      (ann, outsiders) = set_up_class()
+      _ = worlds.secretly(
+        owner: ann,
+        outsiders: outsiders,
+        () => ann.post("/paintings", `{"exercise_id":1}`),
+      )
+      worlds.also_get(early_questions)
+    },
+    except: ["POST /paintings"],
+  )
 }
 
 test "a person's exercises and paintings stop at their quota" {

@@ -1,6 +1,7 @@
 // These tests run the real server beside an empty database, on a simulated network and clock.
 import json
 import keys { FakeKeys }
+import random
 import sql
 import tasks
 import server/access_test { Customer }
@@ -9,7 +10,12 @@ import server/scenarios { Reply, TestClient, anonymous, as_user, kill, start }
 import server/test_db
 import server/two_worlds
 import ./description { Area, Description, Name, Step }
-import ./samples { coat, hill, lake, landscape }
+import ./exercise { Exercise }
+import ./model { Painted }
+import ./progress { Progress }
+import ./samples { coat, hill, lake, landscape, progress_of, random_exercise, tangled_exercise }
+import ./timeline
+import ./views { Advice, Forecast }
 
 with scenarios
 
@@ -370,6 +376,101 @@ test "a student's plan starts from their progress, and gives up a blend only onc
   })
 }
 
+// ## The server against a plain list
+
+// Sends a report, or takes one back, and does the same to `painted` unless that has to be refused.
+fn act_at_random(
+  student: TestClient,
+  painting: Str,
+  described: Description,
+  edit painted: List<Painted>,
+  edit rng: random.Rng,
+) {
+  step = rng.below(described.steps.size)
+  name = described.steps[step].name
+  is_painted = painted.any(it => it.step == step)
+  if rng.chance(0.2) {
+    reply = student.delete("{painting}/strokes?step={name.percent_encode()}")
+    expect reply.status() == if is_painted { 204 } else { 404 }
+    painted.retain(it => it.step != step)
+    return
+  }
+
+  var next = model.starting(described, step, rng.below(25))
+  var body = json.object().text("step", name).int("start", next.start)
+  if rng.chance(0.5) {
+    next.end = next.start + rng.between(1, 6)
+    body = body.int("end", next.end)
+  }
+
+  is_refused = is_painted or painted.any(it => max(it.start, next.start) < min(it.end, next.end))
+  expect student.post("{painting}/strokes", body.finish()).status()
+    == if is_refused { 409 } else { 201 }
+  if not is_refused { painted = (painted + [next]).sorted_by(it => it.start) }
+}
+
+// replies.tests compares these views with the model. This shows that the routes send them.
+fn expect_views_of(
+  student: TestClient,
+  painting: Str,
+  described: Description,
+  painted: [Painted],
+  pause: Int,
+) {
+  exercise = Exercise(described)
+  progress = progress_of(exercise, painted)
+  end = painted.last()?.end else 0
+  expect student.get(painting).body == json.encode(Forecast(exercise, progress.strokes))
+
+  query = if pause == 0 { "" } else { "?minute={end + pause}" }
+  expect student.get("{painting}/next{query}").body
+    == json.encode(Advice(exercise, progress, end + pause))
+  expect student.get("{painting}/plan{query}").body
+    == json.encode(views.proposal(exercise, progress, end + pause))
+}
+
+test "each painting's replies are about just the reports that its student has kept" {
+  set_time_limit(120s)
+  seed = u64(each(0..6))
+  with_server(() => {
+    tess = add_account("tess", "teacher")
+    exercises = [random_exercise(seed, 6), tangled_exercise(seed, 6)]
+    for at, described in exercises {
+      expect add_exercise(tess, described) == at + 1
+      exercise = Exercise(described)
+      expect tess.get("/exercises/{at + 1}/forecast").body
+        == json.encode(Forecast(exercise, timeline.as_written(exercise)))
+      expect tess.get("/exercises/{at + 1}/plan").body
+        == json.encode(views.proposal(exercise, Progress(), 0))
+    }
+
+    // Each student paints both exercises.
+    students = [add_account("ann", "student"), add_account("bo", "student")]
+    paintings = [0, 1, 2, 3].map(at => start_painting(students[at / 2], at % 2 + 1))
+    var rng = random.new(seed), kept = List.filled(4, List<Painted>())
+    for turn in 0..48 {
+      at = rng.below(4)
+      (student, described) = (students[at / 2], exercises[at % 2])
+      act_at_random(student, paintings[at], described, edit kept[at], edit rng)
+      if turn == 24 {
+        kill()
+        start([])
+      }
+
+      expect_views_of(student, paintings[at], described, kept[at], rng.below(3))
+    }
+  })
+}
+
+// No route can reach this constraint, so nothing else would notice a migration that dropped it.
+test "the database itself allows one row for each step of a painting" {
+  with_server(() => {
+    constraints: Sql =
+      "select pg_get_constraintdef(oid) from pg_constraint where conrelid = 'stroke'::regclass"
+    expect test_db.rows(constraints).any(row => row[0] == "PRIMARY KEY (painting_id, step)")
+  })
+}
+
 // ## Access
 
 // A teacher who also paints, so that one person can use every route.
@@ -430,6 +531,15 @@ test "nobody else reads or changes a student's progress, not even the exercise's
     }
 
     expect ann.get(painting).body == before and ann.get(painting).int_at("steps.size") == 1
+  })
+}
+
+test "someone who repeats a student's request and its idempotency key isn't sent their reply" {
+  with_server(() => {
+    (ann, painting) = student_painting(landscape())
+    expect report(ann.with_header("idempotency-key", "k"), painting, "sky", 0).status() == 201
+    bo = add_account("bo", "student").with_header("idempotency-key", "k")
+    expect report(bo, painting, "sky", 0).status() == 404
   })
 }
 

@@ -39,6 +39,7 @@ pub proof fn stays_clean(exercise: Exercise, done: [Stroke], stroke: Stroke) {
   require every other in done { other.start <= stroke.start }
   claim never_bleeds(exercise, done, [stroke])
 
+  // It's the newest stroke on any path through it, so that path was already wet at its start.
   prove every minute: Int {
     every path: List<Stroke> {
       if is_wet_path(exercise, done + [stroke], minute, path) and path.has(stroke) {
@@ -61,8 +62,6 @@ pub fn clean_from(exercise: Exercise, progress: Progress, step: StepId, minute: 
 
   var start = minute
   loop {
-    invariant start >= minute
-
     stroke = Stroke.starting(exercise, step, start)
     bleed = first_bleed(exercise, (copy progress.strokes) + [stroke], stroke) else return start
 

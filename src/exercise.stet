@@ -186,7 +186,6 @@ fn named_borders(areas: Areas, areas_by_name: Map<Text, Int>) -> Set<(Int, Int)>
   var borders = Set<(Int, Int)>()
   for at, area in areas {
     for place, name in area.touches {
-      invariant every done in 0..place { has_area(areas, area.touches[done]) }
       invariant every a in 0..areas.size {
         every b in 0..areas.size {
           borders.has((a, b))
@@ -221,7 +220,6 @@ fn blended_steps(described: Description, steps_by_name: Map<Text, Int>, touching
 
   var blended = Pairs()
   for at, blend in described.blends {
-    invariant every done in 0..at { described.is_valid_blend(described.blends[done]) }
     invariant every a in 0..described.steps.size {
       every b in 0..described.steps.size {
         if a != b {

@@ -17,10 +17,7 @@ pub fn as_written(exercise: Exercise) -> List<Stroke> {
   claim result.size == exercise.steps.size and follows_teacher(exercise, result)
 
   var strokes = List<Stroke>()
-  for at, step in exercise.step_ids() {
-    invariant strokes.size == at and follows_teacher(exercise, strokes)
-    invariant every stroke in strokes { 0 <= stroke.end <= strokes[at - 1].end }
-
+  for step in exercise.step_ids() {
     start = end_of(strokes) + exercise.steps[step].wait_minutes
     strokes.push(Stroke.starting(exercise, step, start))
   }

@@ -177,8 +177,6 @@ fn areas_reached(exercise: Exercise, strokes: [Stroke], stroke: Stroke) -> List<
 
   var areas = List<Text>()
   for run in wet.runs_from(exercise, strokes, stroke) {
-    invariant every area in areas { runs_into(exercise, strokes, stroke, area) }
-
     areas.push_unique(exercise.steps[run.to.step].area)
   }
 
@@ -277,7 +275,6 @@ pub fn Advice.new(exercise: Exercise, progress: Progress, minute: Int) -> Advice
     }
 
     invariant safe.size + wait.size + later.size == at
-    invariant every shown in wait { shown.is_true(exercise, progress, minute) }
     invariant every shown in later { shown.is_true(exercise, progress) }
     invariant every each in safe {
       each < exercise.steps.size

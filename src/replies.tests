@@ -2,7 +2,7 @@
 import ./description { Description }
 import ./exercise { Exercise }
 import ./model { Painted }
-import ./samples { careless_painting, progress_of, random_exercise }
+import ./samples { careless_painting, progress_of, random_exercise, tangled_exercise }
 import ./timeline
 import ./views { Advice, BleedView, Forecast, Plan }
 
@@ -80,7 +80,8 @@ test "the forecast of the teacher's order is the model's" (seed: u64) {
 }
 
 test "the forecast of a painting is the model's, after each report" (seed: u64) {
-  described = Description { ..random_exercise(seed, 9), class_minutes: 15 }
+  var described = each(random_exercise(seed, 9), tangled_exercise(seed, 9))
+  described.class_minutes = 15
   (exercise, whole) = (Exercise(described), careless_painting(seed, 9))
   for count in 0..=whole.size {
     forecast = Forecast(exercise, progress_of(exercise, whole[..count]).strokes)
@@ -90,7 +91,8 @@ test "the forecast of a painting is the model's, after each report" (seed: u64) 
 
 // Asks before each stroke of a careless painting, both at once and after a pause, and at its end.
 fn ask_throughout(seed: u64, step_count: Int, ask: fn(Description, [Painted], Int)) {
-  described = Description { ..random_exercise(seed, step_count), class_minutes: 3 * step_count }
+  var described = each(random_exercise(seed, step_count), tangled_exercise(seed, step_count))
+  described.class_minutes = 3 * step_count
   whole = careless_painting(seed, step_count)
   for count in 0..=step_count {
     for pause in [0, 4] {

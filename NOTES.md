@@ -1,7 +1,9 @@
 # Notes
 
 ## Open questions
-None.
+- Does rule 7 have to hold against the admin? They can't reach a painting with their own token. But
+  they can give any account a new token, which ends the student's own, and then sign in with it. For
+  now, the admin is trusted not to.
 
 ## Rules that must always hold
 1. Color never passes through a dry area.
@@ -39,9 +41,6 @@ None.
 - A plan has one step at a time. It ignores the teacher's `wait_minutes`, and works out its own.
 - The same question always gets the same plan. With up to eight steps left, a tie goes to the order
   that follows the teacher's for longest. With more, the end may shift when a student asks again later.
-- A plan keeps two steps apart if blends could join them against the teacher's intent. Where blends
-  share several steps, or two steps that have bled are still wet and a third may mix with both, it
-  may wait longer than it has to, or find no order.
 - If the blends can't all be made without a bleed, no order is proposed, and the reply names the
   blends that were in the way. `no_order_found` is an answer (200), not an error.
 - The painting needn't be dry when the class ends. The overrun counts to the end of the last step,
@@ -62,6 +61,8 @@ None.
 ### Access
 - One server is one school. Everyone who is signed in reads every exercise. A student's progress is
   theirs alone, even from the teacher.
+- Others can tell that paintings exist, but not whose they are or what's in them: paintings are
+  numbered in turn, and an exercise that has one can't be deleted.
 
 ### Limits
 - An exercise has up to 100 areas, 100 steps and 200 blends. A name has up to 64 bytes, a title 200

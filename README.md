@@ -73,6 +73,25 @@ together. A step may have a `layer` (1 if not given), and `wait_minutes`, the te
 Lists come in pages: send a page's `next` as `?after=` to get the one that follows. To retry a write
 safely, send it with an `Idempotency-Key` header.
 
+## How good a plan is
+
+Every plan can be painted as it stands. But it isn't always the shortest, and `no_order_found` doesn't
+always mean that there's no order. Call the blends *tangled* if one that has three or more steps shares
+a step with another.
+
+- **With up to eight steps left, and blends that aren't tangled,** the plan is the shortest, and is
+  found if there is one.
+- **With up to eight left and tangled blends,** that's only so among *cautious* orders. These never
+  have two steps wet together that may not mix, if steps that may mix with both could join them, even
+  when some of those would be dry at the time. And while a student has left two such steps wet, they
+  paint nothing that may mix with both. So a plan may wait needlessly, or not be found. In
+  src/samples.tests, once the cottage's door is painted from 0 to 1, the plan is `no_order_found`,
+  though an order ends at 7. Once the shore's first four steps are painted from 0 to 4, the plan ends
+  at 13, though an order ends at 6.
+- **With more than eight left,** the search is cautious too, and is a heuristic. There may be a
+  shorter order, or one where it found none. It finds none for two of the five exercises of 100 steps
+  in src/views.tests, though each is made of separate parts of up to six steps that all have an order.
+
 ## Steps that miss a blend
 
 `next` marks each safe step with `misses_a_blend`, supposing that it's painted at that minute and in
@@ -82,7 +101,7 @@ the teacher's time.
   still be painted, waiting where needed, with no bleed, with the layers kept, and making every blend
   that isn't already missed. Otherwise it's `true`, as it is for a step that begins a blend too soon.
   A step that the plan starts at that very minute is always `false`.
-- The search can overlook an order with over eight steps left, or where blends share several steps.
+- The search can overlook an order with over eight steps left, or where the blends are tangled.
   There alone, a step for which no order is found may be `true` though one exists. Plans have a
   search of their own, so after a step marked `false`, a plan can still overlook the order that's left.
 - If the plan is `no_order_found`, the mark says only whether one more blend will have dried unmade
@@ -90,31 +109,55 @@ the teacher's time.
 
 ## What's proved, and what's tested
 
-**Proved,** given which steps touch, blend and lie over each other, and when each is wet:
+**Proved,** from the teacher's description and the reported strokes to the records that are sent as
+replies. The proofs cover the calls that return, so they don't rule out an error in place of a reply.
+- A description that's within the limits is accepted exactly when its names, layers and blends are
+  valid. Which steps touch, may mix, have to blend and lie over each other is then just what it says
+  (src/exercise.stet, against the definitions at the end of src/description.stet).
+- A step is wet from its start until the teacher's drying time after its end. The teacher's own order
+  is timed with just the teacher's pauses (src/wet.stet, src/timeline.stet).
 - Color never passes through a dry area, and reaches every wet area that it has a wet path to
-  (src/wet.stet).
-- Each bleed that's found is real, and any two colors that meet unintended, in any minute and by a
-  path of any length, are found (src/bleeds.stet).
-- A step that's judged safe causes no bleed and skips no layer. One that's held back has a true
-  reason (src/advice.stet).
+  (src/wet.stet). Each area in a step's `reaches` has such a path. That none is left out of that list
+  is only tested.
+- Any two colors that meet unintended, in any minute and by a path of any length, are listed in the
+  forecast. Each bleed that's listed has the right steps and colors, and a path of areas that's wet as
+  the step that it's listed under begins (src/bleeds.stet, src/views.stet). That it's listed once, and
+  under the first such step, is only tested.
+- `next` puts each step that's left in one of `safe`, `wait` and `later`. A safe step skips no layer,
+  and doesn't bleed if it's painted at that minute and nothing else is. A waiting step would be on the
+  bleed that's shown, and a later step lies over the unpainted one that's named (src/advice.stet,
+  src/views.stet).
 - A step that the plan starts at the minute asked about isn't judged to miss a blend
   (src/lookahead.stet).
-- The overrun is exactly the minutes by which the last step ends after the class (src/timeline.stet).
-- A student's progress never has a step twice, or two steps at once (src/progress.stet).
+- A plan's reply has the steps, times and pauses of the order that was checked. In a plan or a
+  forecast, `end` and `dry` count all that's painted, and the overrun is exactly the minutes by which
+  the last step ends after the class (src/views.stet).
+- A student's progress never has a step twice, or two steps at once, and it takes any other stroke
+  (src/progress.stet).
 
-**Checked on every call:** a proposed order has every step exactly once, keeps the teacher's times
-and layers, makes each blend that's still possible while both areas are wet, and causes no bleed. The
-check is proved to enforce that (src/plan_rules.stet). The search isn't, and an order that failed the
-check would be an error, not a reply. When there's a plan, a step is judged to miss no blend only if a
-whole order that paints it at that minute has passed the same check (src/lookahead.stet).
+**Checked on every call:**
+- A proposed order has every step exactly once, keeps the teacher's times and layers, makes each blend
+  that's still possible while both areas are wet, and causes no bleed. The check is proved to enforce
+  that (src/plan_rules.stet). The search isn't, and an order that failed the check would be an error,
+  not a reply.
+- When there's a plan, a step is marked `misses_a_blend: false` only if a whole order that paints it at
+  that minute has passed the same check (src/lookahead.stet, src/views.stet).
+- The database refuses a second row for one step of a painting.
 
-**Only tested:**
-- Working out from the teacher's description which steps touch, blend and lie over each other, and
-  when each is wet. These tests compare with a minute-by-minute model (src/model.tests).
-- That the search ends, finds an order, and finds a short one. With up to eight steps left it tries
-  every order. With more it's a heuristic, so there may be a shorter order, or one where it found none.
-- That a step marked `misses_a_blend: true` really has no such order, which is compared with the model
-  for up to five steps left, and the marks when there's no plan.
-- The minute at which a step becomes safe, and the lists of open and missed blends.
-- Turning the answers into replies, saving and loading, who may see what, quotas, retries, and
-  requests that arrive at once.
+**Only tested,** against a minute-by-minute model that calls none of the program (src/model.tests):
+- Each part of a forecast, of `next` and of a plan, on random exercises and careless paintings
+  (src/replies.tests). That includes `safe_at`, `blends_into`, the open and missed blends, and the marks
+  when there's no plan. The blends that `no_order_found` names are tested to be real and still unmade,
+  but not to be the fewest.
+- What "How good a plan is" says about up to eight steps left, and which of two equal orders is chosen
+  (src/planner.tests). With more, a few plans are compared with a full search or a known best.
+- That a step marked `misses_a_blend: true` really has no such order (src/views.tests). That's compared
+  on random paintings with up to five steps left, and on fixed ones with six to 12, and with 100 in
+  separate parts. With over eight left and tangled blends, only a cautious order has to be found.
+
+**Only tested,** on the running server (src/main.tests, test/largest.py):
+- That progress is private. Scenes are played twice, with a student's stroke and with none or another,
+  and the exercise's teacher, a classmate, the admin and a stranger get the same replies from every
+  route. How long a reply takes isn't compared, and NOTES.md says what others can still tell.
+- That the routes save and load the right strokes, and send the right records as JSON.
+- Roles, quotas, retries, requests that arrive at once, and that the searches end in time.

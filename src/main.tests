@@ -13,7 +13,9 @@ import ./description { Area, Description, Name, Step }
 import ./exercise { Exercise }
 import ./model { Painted }
 import ./progress { Progress }
-import ./samples { coat, hill, lake, landscape, progress_of, random_exercise, tangled_exercise }
+import ./samples {
+  coat, hill, lake, landscape, progress_of, random_exercise, seascape, tangled_exercise,
+}
 import ./timeline
 import ./views { Advice, Forecast }
 
@@ -342,6 +344,19 @@ test "a plan fills the drying time, and says by how much it overruns the class" 
       == `{"step":"hill","wait_minutes":5,"start":20,"end":25,"dry":35,"blends_into":[]}`
     expect plan.int_at("end") == 25 and plan.int_at("dry") == 35
     expect plan.int_at("overrun_minutes") == 3
+  })
+}
+
+test "an exercise that fits the class as it's written isn't planned to overrun" {
+  with_server(() => {
+    tess = add_account("tess", "teacher")
+    path = "/exercises/{add_exercise(tess, seascape())}"
+    forecast = tess.get("{path}/forecast")
+    expect [0, 1, 2, 3].all(at => forecast.int_at("steps.{at}.bleeds.size") == 0)
+    expect forecast.int_at("missed_blends.size") == 0 and forecast.int_at("end") == 20
+
+    plan = tess.get("{path}/plan")
+    expect plan.int_at("end") == 20 and plan.int_at("overrun_minutes") == 0
   })
 }
 

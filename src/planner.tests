@@ -141,16 +141,15 @@ test "plans match the model on tangled exercises, where caution sometimes has a 
   expect tally.slower >= 5 and tally.overlooked >= 5
 }
 
-// README.md gives the next two as the limits of a plan.
-test "caution can overlook the only order, through a chain of blends that's partly dry" {
+test "the only order is found, though it needs a chain of blends to be partly dry" {
   door = [model.starting(cottage(), 2, 0)]
-  expect planned_way(cottage(), door, 1) is none
+  expect planned_way(cottage(), door, 1).map(way => 1 + way.0) == 7
   expect model.quickest_way(cottage(), door, 1).map(way => 1 + way.0) == 7
 }
 
-test "caution can make a plan wait, while two steps that have bled are still wet" {
+test "a plan doesn't wait for two steps that have bled, if it can't reach them" {
   painted = [0, 1, 2, 3].map(step => model.starting(shore(), step, step))
-  expect planned_way(shore(), painted, 4).map(way => 4 + way.0) == 13
+  expect planned_way(shore(), painted, 4).map(way => 4 + way.0) == 6
   expect model.quickest_way(shore(), painted, 4).map(way => 4 + way.0) == 6
 }
 

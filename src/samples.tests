@@ -77,6 +77,28 @@ pub fn cottage() -> Description {
   )
 }
 
+// Four bands in a row. The sky and the sea dry slowly and may not mix, but they needn't wait for
+// each other, since the haze between them is dry before the sea begins.
+pub fn seascape() -> Description {
+  Description {
+    title: "Seascape",
+    class_minutes: 30,
+    areas: [
+      Area { name: "sky", touches: ["haze"] },
+      Area { name: "haze", touches: ["shore"] },
+      Area { name: "shore", touches: ["sea"] },
+      Area { name: "sea" },
+    ],
+    steps: [
+      coat("sky", "blue", 5, 60),
+      coat("haze", "gray", 5, 5),
+      coat("shore", "ochre", 5, 5),
+      coat("sea", "green", 5, 60),
+    ],
+    blends: [["sky", "haze", "shore"], ["haze", "shore", "sea"]],
+  }
+}
+
 // A valid exercise with few areas, so that its steps often touch. Some blends have three steps.
 pub fn random_exercise(seed: u64, step_count: Int) -> Description {
   var rng = random.new(seed)

@@ -80,15 +80,9 @@ fn merit(way: Way?) -> (Int, Int)? {
   )
 }
 
-// Whether a blend of three or more steps shares a step with another blend.
-fn is_tangled(described: Description) -> Bool {
-  described.blends.any(blend => {
-    blend.size > 2 and described.blends.count(other => other.any(name => blend.has(name))) > 1
-  })
-}
-
-// How the plans compared with the model's quickest ways.
-data Tally { quickest: Int = 0, impossible: Int = 0, slower: Int = 0, overlooked: Int = 0 }
+// How many plans there were, how often there was none, and how many were quicker than any order
+// that's cautious.
+data Tally { planned: Int = 0, impossible: Int = 0, incautious: Int = 0 }
 
 // Asks for a plan before each stroke of a careless painting, once at most `most_left` steps are
 // left.
@@ -96,24 +90,16 @@ fn Tally.compare_plans(edit self, described: Description, seed: u64, most_left: 
   whole = careless_painting(seed, described.steps.size)
   for count in max(whole.size - most_left, 0)..whole.size {
     (painted, minute) = (whole[..count], whole[count].start)
-    planned = merit(planned_way(described, painted, minute))
-    apart = model.kept_apart(described, painted, minute)
-    expect planned == merit(model.quickest_way(described, painted, minute, apart))
+    best = model.quickest_way(described, painted, minute)
+    expect merit(planned_way(described, painted, minute)) == merit(best)
+    if best is none { @impossible += 1 } else { @planned += 1 }
 
-    // Caution costs nothing unless the blends are tangled.
-    best = merit(model.quickest_way(described, painted, minute))
-    expect planned == best or is_tangled(described)
-    match (planned, best) {
-      (none, none) => @impossible += 1
-      (none, some(_)) => @overlooked += 1
-      else => if planned?.0 == best?.0 { @quickest += 1 } else { @slower += 1 }
-    }
+    apart = model.kept_apart(described, painted, minute)
+    if model.quickest_way(described, painted, minute, apart)?.0 != best?.0 { @incautious += 1 }
   }
 }
 
-test "a student's plan is the model's quickest cautious order, and is found if there's one" (
-  seed: u64,
-) {
+test "a student's plan is the model's quickest order, and is found if there's one" (seed: u64) {
   set_time_limit(120s)
   var tally = Tally {}
   tally.compare_plans(random_exercise(seed, 8), seed, 5)
@@ -128,17 +114,17 @@ test "plans match the model with as many as eight steps left" {
     tally.compare_plans(tangled_exercise(u64(seed), 10), u64(seed), 8)
   }
 
-  expect tally.quickest >= 100 and tally.impossible >= 20
+  expect tally.planned >= 100 and tally.impossible >= 20
 }
 
-test "plans match the model on tangled exercises, where caution sometimes has a cost" {
+test "plans match the model on tangled exercises, where caution would sometimes have a cost" {
   set_time_limit(120s)
   var tally = Tally {}
   for seed in 0..600 {
     tally.compare_plans(tangled_exercise(u64(seed), 7), u64(seed), 4)
   }
 
-  expect tally.slower >= 5 and tally.overlooked >= 5
+  expect tally.incautious >= 10
 }
 
 test "the only order is found, though it needs a chain of blends to be partly dry" {

@@ -1,6 +1,5 @@
 // Which of the safe steps would cost a student a blend, however they went on afterward.
 import ./advice
-import ./bleeds { first_bleed }
 import ./constraints { Constraints }
 import ./exercise { Exercise, StepId }
 import ./plan_rules { is_sound }
@@ -8,11 +7,11 @@ import ./planner
 import ./progress { Progress }
 import ./search
 import ./timeline
+import ./untangle
 import ./wet { Stroke }
 
 // What the searches for one answer may do between them, as counted by `Schedule.work`.
 const work_limit = 120_000_000
-const work_per_check = 2000  // About what it takes to copy the rules and look for a bleed.
 
 // Some sound order for all that's left paints `step` at this very minute.
 pub spec fn keeps_every_blend(
@@ -91,53 +90,19 @@ fn order_beginning_with(
 
   // With few steps left, every order is tried, and the share of work only limits the second search.
   var work_left = work, unlimited = Int.max_value()
-  urgent = try if plan.size > search.max_for_full_search {
-    usable_strokes(exercise, rules, edit work_left)
+  schedule = try if plan.size > search.max_for_full_search {
+    search.usable_order(rules, edit work_left)
   } else {
-    usable_strokes(exercise, rules, edit unlimited)
-      else clean_strokes(exercise, after, rules.loosened(exercise, after), edit work_left)
+    search.usable_order(rules, edit unlimited)
+      else untangle.usable_order(exercise, after, rules.loosened(exercise, after), edit work_left)
   }
 
+  urgent = schedule.strokes(exercise)
   delay = timeline.all_dry_at(after.strokes + urgent) - first.start
   others = rest
     .filter(stroke => not needed.has(stroke.step))
     .map(stroke => Stroke.starting(exercise, stroke.step, stroke.start + delay))
   [first] + urgent + others
-}
-
-fn usable_strokes(exercise: Exercise, rules: Constraints, edit work_left: Int) -> List<Stroke>? {
-  schedule = try search.usable_order(rules, edit work_left)
-  schedule.order.map(step => Stroke.starting(exercise, step, schedule.starts[step]))
-}
-
-// Finds the orders that the planner's caution rules out, from `loose` rules that may let one bleed.
-// A bleed's path only closes if some pair on it is never wet together, so it tries each pair.
-fn clean_strokes(
-  exercise: Exercise,
-  progress: Progress,
-  loose: Constraints,
-  edit work_left: Int,
-) -> List<Stroke>? {
-  if work_left < 0 { return none }
-  order = try usable_strokes(exercise, loose, edit work_left)
-  strokes = (copy progress.strokes) + order
-  work_left -= work_per_check + order.size * strokes.size * strokes.size
-  bleed = order
-      .filter_map(stroke => first_bleed(exercise, strokes, stroke))
-      .min_by(bleed => bleed.path.size)
-    else return order
-
-  for later in order.filter(stroke => bleed.path.has(stroke)) {
-    for earlier in bleed.path.filter(stroke => stroke.start < later.start) {
-      if exercise.must_blend(earlier.step, later.step) { continue }
-      tighter = loose.keeping_apart(earlier, later.step)
-
-      // allow(may-not-terminate): each call uses up some of the work that's left.
-      if clean_strokes(exercise, progress, tighter, edit work_left) is some(found) { return found }
-    }
-  }
-
-  none
 }
 
 // Those of `steps` that an open blend waits for, with all that they blend with or lie over in turn.

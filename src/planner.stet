@@ -17,7 +17,7 @@ pub fn propose(exercise: Exercise, progress: Progress, minute: Int) -> Proposal 
   claim if result is :planned(plan) { is_sound(exercise, progress.strokes, minute, plan) }
 
   best = search.best_order(Constraints(exercise, progress, minute))
-  plan = best.order.map(step => Stroke.starting(exercise, step, best.starts[step]))
+  plan = best.strokes(exercise)
   if best.lateness > 0 {
     already_missed = timeline.missed_blends(exercise, progress.strokes, minute)
     missed = timeline.missed_blends(exercise, progress.strokes + plan, best.end)

@@ -2,7 +2,8 @@
 // is held back if it would otherwise dry before its partner in a blend can be painted.
 import ./constraints { Constraints }
 import ./description { max_steps }
-import ./exercise { StepId }
+import ./exercise { Exercise, StepId }
+import ./wet { Stroke }
 
 const unplaced = max_steps  // A position after every real one.
 
@@ -29,6 +30,10 @@ pub fn Schedule.of(rules: Constraints, order: [StepId]) -> Schedule {
 pub fn Schedule.cost(self) -> (Int, Int) { (@lateness, @end) }
 
 pub fn Schedule.has(self, step: StepId) -> Bool { @positions[step] != unplaced }
+
+pub fn Schedule.strokes(self, exercise: Exercise) -> List<Stroke> {
+  @order.map(step => Stroke.starting(exercise, step, @starts[step]))
+}
 
 // Paints `step` next. If its blends can't be made, it's still added, and the lateness grows.
 pub fn Schedule.append(edit self, rules: Constraints, step: StepId) {

@@ -79,16 +79,11 @@ Every plan can be painted as it stands. But it isn't always the shortest, and `n
 always mean that there's no order. Call the blends *tangled* if one that has three or more steps shares
 a step with another.
 
-- **With up to eight steps left, and blends that aren't tangled,** the plan is the shortest, and is
-  found if there is one.
-- **With up to eight left and tangled blends,** that's only so among *cautious* orders. These never
-  have two steps wet together that may not mix, if steps that may mix with both could join them, even
-  when some of those would be dry at the time. And while a student has left two such steps wet, they
-  paint nothing that may mix with both. So a plan may wait needlessly, or not be found. In
-  src/samples.tests, once the cottage's door is painted from 0 to 1, the plan is `no_order_found`,
-  though an order ends at 7. Once the shore's first four steps are painted from 0 to 4, the plan ends
-  at 13, though an order ends at 6.
-- **With more than eight left,** the search is cautious too, and is a heuristic. There may be a
+- **With up to eight steps left,** the plan is the shortest, and is found if there is one. If the
+  blends are tangled, the search has a limit on its work, which about one in a thousand densely
+  tangled exercises reaches. The plan is then the best that was found.
+- **With more than eight left,** the search is a heuristic, and only tries *cautious* orders. These
+  never have two steps wet together if they may not mix and blends could join them. There may be a
   shorter order, or one where it found none. It finds none for two of the five exercises of 100 steps
   in src/views.tests, though each is made of separate parts of up to six steps that all have an order.
 

@@ -26,23 +26,65 @@ pub fn Constraints.new(exercise: Exercise, progress: Progress, minute: Int) -> C
   Constraints.for_steps(exercise, progress, minute, progress.remaining(exercise))
 }
 
-// For painting just these of the steps that are left.
+// For painting just these of the steps that are left. The rules are cautious: no order that keeps
+// them bleeds, but they may rule out some that wouldn't.
 pub fn Constraints.for_steps(
   exercise: Exercise,
   progress: Progress,
   minute: Int,
   remaining: [StepId],
 ) -> Constraints {
-  wet = progress.strokes.filter(stroke => stroke.is_wet_at(minute))
-  in_play = wet.map(stroke => stroke.step) + remaining
-  var apart = Pairs(), layered = Pairs()
-  for at, a in in_play {
-    for b in in_play[..at] {
-      if must_stay_apart(exercise, in_play, a, b) { apart.add(a, b) }
-      if exercise.must_precede(b, a) { layered.add(a, b) }
+  in_play = steps_in_play(progress, minute, remaining)
+  apart = pairs_where(in_play, (a, b) => could_bleed(exercise, in_play, a, b))
+  var rules = Constraints.with_apart(exercise, progress, minute, remaining, apart)
+
+  // A student may have left two steps wet that should have been apart. Nothing that could join them
+  // is painted until one has dried.
+  for step in remaining {
+    edit job = rules.jobs[step]
+    mixing = progress.strokes.filter(stroke => exercise.may_mix(stroke.step, step))
+    for one in mixing {
+      for other in mixing {
+        if apart.has(one.step, other.step) {
+          job.earliest = max(job.earliest, min(one.dry, other.dry))
+        }
+      }
     }
   }
 
+  rules
+}
+
+// These rules without their caution: they forbid only what's sure to bleed. An order that keeps
+// them may still bleed by way of a blend. They're the same unless the blends are tangled.
+pub fn Constraints.loosened(self, exercise: Exercise, progress: Progress) -> Constraints {
+  in_play = steps_in_play(progress, @minute, @remaining)
+  apart = pairs_where(in_play, (a, b) => is_sure_to_bleed(exercise, in_play, a, b))
+  Constraints.with_apart(exercise, progress, @minute, @remaining, apart)
+}
+
+// These rules, and that the step `later` is never wet together with the step of `earlier`.
+pub fn Constraints.keeping_apart(self, earlier: Stroke, later: StepId) -> Constraints {
+  var tighter = copy self
+  if @remaining.has(earlier.step) {
+    tighter.jobs[later].apart.push(earlier.step)
+    tighter.jobs[earlier.step].apart.push(later)
+  } else {
+    tighter.jobs[later].earliest = earlier.dry
+  }
+
+  tighter
+}
+
+// The rules under which no pair in `apart` is wet together, unless both are already painted.
+fn Constraints.with_apart(
+  exercise: Exercise,
+  progress: Progress,
+  minute: Int,
+  remaining: [StepId],
+  apart: Pairs,
+) -> Constraints {
+  wet = progress.strokes.filter(stroke => stroke.is_wet_at(minute))
   jobs = exercise.step_ids().map(id => {
     step = exercise.steps[id]
     Job {
@@ -62,39 +104,46 @@ pub fn Constraints.for_steps(
     }
   })
 
+  layered = pairs_where(remaining, (a, b) => exercise.must_precede(a, b))
   Constraints { minute, remaining, jobs, layered }
 }
 
-// These rules without their caution: they forbid only what's sure to bleed. An order that keeps
-// them may still bleed by way of a blend.
-pub fn Constraints.loosened(self, exercise: Exercise, progress: Progress) -> Constraints {
-  var loose = copy self
-  for step in @remaining {
-    edit job = loose.jobs[step]
-    job.earliest = advice.clean_from(exercise, progress, step, @minute)
-    job.apart.retain(other => exercise.touch(step, other))
+fn earliest_start(
+  exercise: Exercise,
+  progress: Progress,
+  apart: Pairs,
+  step: StepId,
+  minute: Int,
+) -> Int {
+  var start = advice.clean_from(exercise, progress, step, minute)
+  for stroke in progress.strokes {
+    if apart.has(stroke.step, step) { start = max(start, stroke.dry) }
   }
 
-  loose
+  start
 }
 
-// These rules, and that the step `later` is never wet together with the step of `earlier`.
-pub fn Constraints.keeping_apart(self, earlier: Stroke, later: StepId) -> Constraints {
-  var tighter = copy self
-  if @remaining.has(earlier.step) {
-    tighter.jobs[later].apart.push(earlier.step)
-    tighter.jobs[earlier.step].apart.push(later)
-  } else {
-    tighter.jobs[later].earliest = earlier.dry
+// The steps that are wet at this minute, and then those that are still to be painted.
+fn steps_in_play(progress: Progress, minute: Int, remaining: [StepId]) -> List<StepId> {
+  progress.strokes.filter(stroke => stroke.is_wet_at(minute)).map(stroke => stroke.step) + remaining
+}
+
+// Asks about each two of `steps`, in the order in which they're listed.
+fn pairs_where(steps: [StepId], is_pair: fn(StepId, StepId) -> Bool) -> Pairs {
+  var pairs = Pairs()
+  for at, second in steps {
+    for first in steps[..at] {
+      if is_pair(first, second) { pairs.add(first, second) }
+    }
   }
 
-  tighter
+  pairs
 }
 
-// Two steps that may not mix are kept apart if they touch, or if a chain of steps that may mix with
-// both could join them. That's enough: on any path that bleeds, the nearest two strokes that may
-// not mix are such a pair. It asks for more than is needed only if two blends share several steps.
-fn must_stay_apart(exercise: Exercise, in_play: [StepId], a: StepId, b: StepId) -> Bool {
+// The two may not mix, but they touch, or a chain of steps that may mix with both could join them.
+// It's enough to keep these apart: on any path that bleeds, the nearest two strokes that may not
+// mix are such a pair.
+fn could_bleed(exercise: Exercise, in_play: [StepId], a: StepId, b: StepId) -> Bool {
   if exercise.may_mix(a, b) { return false }
 
   var bridges = in_play.filter(step => exercise.may_mix(step, a) and exercise.may_mix(step, b))
@@ -108,26 +157,10 @@ fn must_stay_apart(exercise: Exercise, in_play: [StepId], a: StepId, b: StepId) 
   false
 }
 
-fn earliest_start(
-  exercise: Exercise,
-  progress: Progress,
-  apart: Pairs,
-  step: StepId,
-  minute: Int,
-) -> Int {
-  var start = advice.clean_from(exercise, progress, step, minute)
-  for one in progress.strokes {
-    if apart.has(one.step, step) { start = max(start, one.dry) }
-    if not exercise.may_mix(one.step, step) { continue }
-
-    // A student may have left two steps wet that should have been apart. Nothing that could join
-    // them is painted until one has dried.
-    for other in progress.strokes {
-      if apart.has(one.step, other.step) and exercise.may_mix(other.step, step) {
-        start = max(start, min(one.dry, other.dry))
-      }
-    }
-  }
-
-  start
+// The two may not mix, but they touch, or one step has to be wet with each. If they were wet
+// together too, there'd be a minute in which all three are.
+fn is_sure_to_bleed(exercise: Exercise, in_play: [StepId], a: StepId, b: StepId) -> Bool {
+  not exercise.may_mix(a, b)
+    and (exercise.touch(a, b)
+      or in_play.any(step => exercise.must_blend(step, a) and exercise.must_blend(step, b)))
 }

@@ -1,5 +1,5 @@
 import ./description { Area, Description }
-import ./samples { boat, hill, lake, landscape, sky }
+import ./samples { boat, hill, lake, landscape, seascape, sky }
 
 fn jobs_after(described: Description, starts: [(StepId, Int)], minute: Int) -> List<Job> {
   exercise = Exercise(described)
@@ -36,4 +36,15 @@ test "two steps don't bridge wet areas that the student should have kept apart" 
   described.blends = [["sky", "hill", "lake"], ["hill", "lake", "boat"]]
   jobs = jobs_after(described, [(sky, 0), (boat, 5)], 10)
   expect jobs[hill].earliest == 15 and jobs[lake].earliest == 15
+}
+
+test "loose rules keep two steps apart only if they'd be sure to bleed" {
+  chained = Exercise(Description { ..landscape(), blends: [["sky", "hill"], ["hill", "lake"]] })
+  cautious = Constraints(chained, Progress(), 0)
+  expect cautious.loosened(chained, Progress()) == cautious
+
+  tangled = Exercise(seascape())
+  rules = Constraints(tangled, Progress(), 0)
+  expect rules.jobs[sky].apart.size == 1
+  expect rules.loosened(tangled, Progress()).jobs[sky].apart.is_empty()
 }

@@ -134,8 +134,9 @@ pub fn allows(
   is_clean(described, painted, next)
 }
 
-// The pairs that a plan never has wet together, both ways around: they may not mix, but they touch,
-// or could be joined through steps that may mix with both and are wet or still to be painted.
+// The pairs that a cautious order never has wet together, both ways around: they may not mix, but
+// they touch, or could be joined through steps that may mix with both and are wet or still to be
+// painted.
 pub fn kept_apart(described: Description, painted: [Painted], minute: Int) -> Set<(Int, Int)> {
   in_play = wet_steps(described, painted, minute) + steps_left(described, painted)
   var pairs = Set<(Int, Int)>()
@@ -152,7 +153,7 @@ pub fn kept_apart(described: Description, painted: [Painted], minute: Int) -> Se
   pairs
 }
 
-// Nor does a plan paint a step while such a pair is wet, if the step may mix with both.
+// Nor does it paint a step while such a pair is wet, if the step may mix with both.
 fn is_cautious(
   described: Description,
   apart: Set<(Int, Int)>,

@@ -4,9 +4,14 @@ import ./constraints { Constraints }
 import ./exercise { Exercise, StepId }
 import ./plan_rules { is_sound }
 import ./progress { Progress }
+import ./schedule { Schedule }
 import ./search
 import ./timeline
+import ./untangle
 import ./wet { Stroke }
+
+// What may be done after the first search, as counted by `Schedule.work`.
+const work_limit = 100_000_000
 
 pub type Proposal =
   | planned(List<Stroke>)
@@ -16,7 +21,7 @@ pub fn propose(exercise: Exercise, progress: Progress, minute: Int) -> Proposal 
   require every stroke in progress.strokes { stroke.end <= minute }
   claim if result is :planned(plan) { is_sound(exercise, progress.strokes, minute, plan) }
 
-  best = search.best_order(Constraints(exercise, progress, minute))
+  best = best_schedule(exercise, progress, minute)
   plan = best.strokes(exercise)
   if best.lateness > 0 {
     already_missed = timeline.missed_blends(exercise, progress.strokes, minute)
@@ -29,4 +34,17 @@ pub fn propose(exercise: Exercise, progress: Progress, minute: Int) -> Proposal 
   }
 
   :planned(plan)
+}
+
+fn best_schedule(exercise: Exercise, progress: Progress, minute: Int) -> Schedule {
+  cautious = Constraints(exercise, progress, minute)
+  var best = search.best_order(cautious), work_left = work_limit
+  if cautious.remaining.size <= search.max_for_full_search {
+    loose = cautious.loosened(exercise, progress)
+    if loose != cautious {
+      untangle.improve(exercise, progress, loose, edit best, edit work_left)
+    }
+  }
+
+  best
 }

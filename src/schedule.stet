@@ -29,6 +29,11 @@ pub fn Schedule.of(rules: Constraints, order: [StepId]) -> Schedule {
 // Lower is better. Making the blends comes before finishing early.
 pub fn Schedule.cost(self) -> (Int, Int) { (@lateness, @end) }
 
+// Of two orders that cost the same, the better one follows the teacher's for longer.
+pub fn Schedule.is_better_than(self, other: Schedule) -> Bool {
+  @cost() < other.cost() or (@cost() == other.cost() and @order < other.order)
+}
+
 pub fn Schedule.has(self, step: StepId) -> Bool { @positions[step] != unplaced }
 
 pub fn Schedule.strokes(self, exercise: Exercise) -> List<Stroke> {

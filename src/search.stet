@@ -20,24 +20,34 @@ pub fn best_order(rules: Constraints) -> Schedule {
   best_by_annealing(rules)
 }
 
-// Of the best orders, this is the one that follows the teacher's for longest.
 fn best_of_all(rules: Constraints) -> Schedule {
-  var best = Schedule.of(rules, rules.remaining)
-  try_completions(rules, Schedule(rules), edit best)
-  best
+  as_listed = Schedule.of(rules, rules.remaining)
+  var unlimited = Int.max_value()
+  better_order(rules, as_listed, edit unlimited) else as_listed
 }
 
-fn try_completions(rules: Constraints, begun: Schedule, edit best: Schedule) {
+// Tries every order of a few steps, and returns the best if it's better than `rival`. It counts its
+// work, but doesn't stop for it.
+pub fn better_order(rules: Constraints, rival: Schedule, edit work_left: Int) -> Schedule? {
+  var best = copy rival
+  try_completions(rules, Schedule(rules), edit best, edit work_left)
+  if best.is_better_than(rival) { best } else { none }
+}
+
+fn try_completions(rules: Constraints, begun: Schedule, edit best: Schedule, edit work_left: Int) {
   left = rules.remaining.filter(step => not begun.has(step))
-  if (begun.lateness, begun.end + brush_minutes(rules, left)) >= best.cost() { return }
+  least_cost = (begun.lateness, begun.end + brush_minutes(rules, left))
+  if least_cost > best.cost() or (least_cost == best.cost() and begun.order >= best.order) {
+    return
+  }
+
   if left.is_empty() { best = begun }
 
   for step in ready_steps(rules, begun) {
-    var longer = copy begun
-    longer.append(rules, step)
+    longer = extended(rules, begun, step, edit work_left)
 
     // allow(may-not-terminate): each call places one more of at most `max_for_full_search` steps.
-    try_completions(rules, longer, edit best)
+    try_completions(rules, longer, edit best, edit work_left)
   }
 }
 

@@ -31,6 +31,29 @@ pub fn usable_order(
   none
 }
 
+// Replaces `best` with the best order of a few steps that makes every blend and doesn't bleed, or
+// with the best that it has found when the work runs out.
+pub fn improve(
+  exercise: Exercise,
+  progress: Progress,
+  loose: Constraints,
+  edit best: Schedule,
+  edit work_left: Int,
+) {
+  if work_left < 0 { return }
+  schedule = search.better_order(loose, best, edit work_left) else return
+  if schedule.lateness > 0 { return }
+  pairs = pairs_on_a_bleed(exercise, progress, schedule, edit work_left) else {
+    best = schedule
+    return
+  }
+
+  for (earlier, later) in pairs {
+    // allow(may-not-terminate): each call uses up some of the work that's left.
+    improve(exercise, progress, loose.keeping_apart(earlier, later), edit best, edit work_left)
+  }
+}
+
 // Returns none if `schedule` doesn't bleed. Otherwise it returns the pairs along one bleed that
 // could be kept apart. That path only closes if one of them is never wet together.
 fn pairs_on_a_bleed(

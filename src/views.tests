@@ -174,18 +174,14 @@ test "the marks of 100 steps match the model's for each of their separate parts"
   expect advice.safe.map(safe => (safe.step, safe.misses_a_blend)) == expected
 }
 
-// README.md gives this as a limit of plans: each part has an order, so the whole has one too.
-test "with 100 steps the planner can overlook every order, and the marks are those for no plan" {
+// Each part has an order, so the whole has one too.
+test "100 steps in separate parts have a plan, though no few moves lead to one" {
   set_time_limit(240s)
   (whole, expected) = separate_parts(each(1000, 3000))
   exercise = Exercise(whole)
-  expect planner.propose(exercise, Progress(), 0) is :no_order(_)
-  safe = Advice(exercise, Progress(), 0).safe
-  expect safe.map(shown => shown.step) == expected.map(((name, _)) => name)
-  for shown in safe {
-    next = model.starting(whole, exercise.find_step(shown.step) else panic("no such step"), 0)
-    expect shown.misses_a_blend == not model.missed_blends(whole, [next], next.end).is_empty()
-  }
+  expect planner.propose(exercise, Progress(), 0) is :planned(_)
+  advice = Advice(exercise, Progress(), 0)
+  expect advice.safe.map(safe => (safe.step, safe.misses_a_blend)) == expected
 }
 
 // ## Orders that the planner's caution rules out

@@ -3,7 +3,7 @@ import ./description { Area, Description, Name, Step }
 import ./model { Painted, Way }
 import ./samples {
   boat, careless_painting, coat, cottage, hill, lake, landscape, progress_of, random_exercise,
-  shore, sky, tangled_exercise,
+  relisted, shore, sky, tangled_exercise, working_exercise,
 }
 import ./schedule { Schedule }
 
@@ -219,4 +219,11 @@ test "a row of slow-drying stripes is painted in two rounds" {
 
   plan = plan_for(Description { ..landscape(), areas, steps }) else panic("no order")
   expect timeline.end_of(plan) <= 1440 + 52  // The best possible is a minute less.
+}
+
+test "an exercise that can be painted has a plan, in whatever order its steps are listed" {
+  set_time_limit(240s)
+  seed = u64(each(0..8))
+  described = relisted(working_exercise(seed, each(30, 100)), seed)
+  expect_model_allows(described, plan_for(described) else panic("no order"))
 }

@@ -171,6 +171,55 @@ pub fn tangled_exercise(seed: u64, step_count: Int) -> Description {
   described
 }
 
+// An exercise that works as it's written, and just fits its class. Each step either pauses until
+// it's clear of wet paint, or is given a blend with the few steps that it runs into.
+pub fn working_exercise(seed: u64, step_count: Int) -> Description {
+  var rng = random.new(seed), described = random_exercise(seed, step_count)
+  described.blends = []
+  var painted = List<Painted>(), free_at = 0
+  for step in 0..step_count {
+    described.steps[step].drying_minutes = rng.between(2, 20)
+    if step > 0 and rng.chance(0.7) { move_beside_last(edit described, step, edit rng) }
+    largest_puddle = if rng.chance(0.8) { rng.between(2, 4) } else { 1 }
+    var next = model.starting(described, step, free_at)
+    while puddle_of(described, painted, next).size > largest_puddle {
+      next = model.starting(described, step, next.start + 1)
+    }
+
+    puddle = puddle_of(described, painted, next)
+    if puddle.size > 1 { described.blends.push(puddle.map(at => described.steps[at].name)) }
+    described.steps[step].wait_minutes = next.start - free_at
+    painted.push(next)
+    free_at = next.end
+  }
+
+  Description { ..described, class_minutes: free_at }
+}
+
+fn move_beside_last(edit described: Description, step: Int, edit rng: random.Rng) {
+  near = List.filled_by(described.steps.size, at => at).filter(at => {
+    model.touch(described, step - 1, at)
+  })
+
+  described.steps[step].area = described.steps[near[rng.below(near.size)]].area
+}
+
+fn puddle_of(described: Description, painted: [Painted], next: Painted) -> List<Int> {
+  model.stained_by(described, model.wet_steps(described, painted + [next], next.start), next.step)
+}
+
+// The same exercise, with its steps listed in any order that means the same layers.
+pub fn relisted(described: Description, seed: u64) -> Description {
+  var rng = random.new(seed), listed = List<Painted>()
+  while rng.choice(model.steps_left(described, listed).filter(step => {
+    model.unpainted_under(described, listed, step).is_empty()
+  })) is some(step) {
+    listed.push(model.starting(described, step, 0))
+  }
+
+  Description { ..described, steps: listed.map(it => described.steps[it.step]) }
+}
+
 // A student paints every step, in any order and at any pace, whatever bleeds or dries.
 pub fn careless_painting(seed: u64, step_count: Int) -> List<Painted> {
   var rng = random.new(seed), order = List.filled_by(step_count, at => at)

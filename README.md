@@ -82,10 +82,11 @@ a step with another.
 - **With up to eight steps left,** the plan is the shortest, and is found if there is one. If the
   blends are tangled, the search has a limit on its work, which about one in a thousand densely
   tangled exercises reaches. The plan is then the best that was found.
-- **With more than eight left,** the search is a heuristic, and only tries *cautious* orders. These
-  never have two steps wet together if they may not mix and blends could join them. There may be a
-  shorter order, or one where it found none. It finds none for two of the five exercises of 100 steps
-  in src/views.tests, though each is made of separate parts of up to six steps that all have an order.
+- **With more than eight left,** the search is a heuristic, so there may be a shorter order. It
+  begins with *cautious* orders, which never have two steps wet together if they may not mix and
+  blends could join them. If it finds none, it looks for any order for each group of steps that blends
+  and layers tie together, and then shortens the whole. That too has a limit on its work, so it can
+  overlook the order of a large group.
 
 ## Steps that miss a blend
 

@@ -63,6 +63,40 @@ pub fn Constraints.loosened(self, exercise: Exercise, progress: Progress) -> Con
   Constraints.with_apart(exercise, progress, @minute, @remaining, apart)
 }
 
+// Rules that begin from `order`, which paints all that's left without a bleed. They allow it, and
+// like the cautious rules they allow nothing that bleeds. Where it has two steps wet together that
+// could bleed, they keep apart whichever steps it does, of those two and the ones between them.
+pub fn Constraints.around(
+  exercise: Exercise,
+  progress: Progress,
+  minute: Int,
+  order: [Stroke],
+) -> Constraints {
+  var together = Pairs()
+  strokes = progress.strokes + order
+  for one in strokes {
+    for other in strokes.filter(other => other.is_wet_at(one.start)) {
+      together.add(one.step, other.step)
+    }
+  }
+
+  remaining = order.map(stroke => stroke.step)
+  in_play = steps_in_play(progress, minute, remaining)
+  var apart = Pairs()
+  for at, b in in_play {
+    for a in in_play[..at].filter(a => could_bleed(exercise, in_play, a, b)) {
+      steps = if together.has(a, b) { [a, b] + bridges(exercise, in_play, a, b) } else { [a, b] }
+      for one in steps {
+        for other in steps {
+          if not together.has(one, other) { apart.add(one, other) }
+        }
+      }
+    }
+  }
+
+  Constraints.with_apart(exercise, progress, minute, remaining, apart)
+}
+
 // These rules, and that the step `later` is never wet together with the step of `earlier`.
 pub fn Constraints.keeping_apart(self, earlier: Stroke, later: StepId) -> Constraints {
   var tighter = copy self
@@ -146,15 +180,19 @@ fn pairs_where(steps: [StepId], is_pair: fn(StepId, StepId) -> Bool) -> Pairs {
 fn could_bleed(exercise: Exercise, in_play: [StepId], a: StepId, b: StepId) -> Bool {
   if exercise.may_mix(a, b) { return false }
 
-  var bridges = in_play.filter(step => exercise.may_mix(step, a) and exercise.may_mix(step, b))
+  var unreached = bridges(exercise, in_play, a, b)
   var frontier: List<StepId> = [a]
   while frontier.pop() is some(step) {
     if exercise.touch(step, b) { return true }
-    frontier.append(bridges.filter(bridge => exercise.touch(step, bridge)))
-    bridges.retain(bridge => not exercise.touch(step, bridge))
+    frontier.append(unreached.filter(bridge => exercise.touch(step, bridge)))
+    unreached.retain(bridge => not exercise.touch(step, bridge))
   }
 
   false
+}
+
+fn bridges(exercise: Exercise, in_play: [StepId], a: StepId, b: StepId) -> List<StepId> {
+  in_play.filter(step => exercise.may_mix(step, a) and exercise.may_mix(step, b))
 }
 
 // The two may not mix, but they touch, or one step has to be wet with each. If they were wet

@@ -2,6 +2,7 @@
 import ./advice
 import ./constraints { Constraints }
 import ./exercise { Exercise, StepId }
+import ./groups
 import ./plan_rules { is_sound }
 import ./planner
 import ./progress { Progress }
@@ -85,7 +86,8 @@ fn order_beginning_with(
   var after = copy progress
   after.record(first) catch _ { panic("a safe step is unpainted, and begins after the last") }
   rest = plan.filter(stroke => stroke.step != first.step)
-  needed = needed_for_open_blends(exercise, after, first.end, rest.map(stroke => stroke.step))
+  needed =
+    groups.needed_for_open_blends(exercise, after, first.end, rest.map(stroke => stroke.step))
   rules = Constraints.for_steps(exercise, after, first.end, needed)
 
   // With few steps left, every order is tried, and the share of work only limits the second search.
@@ -103,26 +105,4 @@ fn order_beginning_with(
     .filter(stroke => not needed.has(stroke.step))
     .map(stroke => Stroke.starting(exercise, stroke.step, stroke.start + delay))
   [first] + urgent + others
-}
-
-// Those of `steps` that an open blend waits for, with all that they blend with or lie over in turn.
-fn needed_for_open_blends(
-  exercise: Exercise,
-  progress: Progress,
-  minute: Int,
-  steps: [StepId],
-) -> List<StepId> {
-  var needed = Set.of(advice.open_blends(exercise, progress, minute).map(blend => blend.step))
-  var frontier = needed.keys()
-  while frontier.pop() is some(step) {
-    for other in steps {
-      if (exercise.must_blend(other, step) or exercise.must_precede(other, step))
-          and not needed.has(other) {
-        needed.add(other)
-        frontier.push(other)
-      }
-    }
-  }
-
-  steps.filter(step => needed.has(step))
 }

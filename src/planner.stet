@@ -2,6 +2,7 @@
 // the check in plan_rules.stet.
 import ./constraints { Constraints }
 import ./exercise { Exercise, StepId }
+import ./groups
 import ./plan_rules { is_sound }
 import ./progress { Progress }
 import ./schedule { Schedule }
@@ -44,6 +45,9 @@ fn best_schedule(exercise: Exercise, progress: Progress, minute: Int) -> Schedul
     if loose != cautious {
       untangle.improve(exercise, progress, loose, edit best, edit work_left)
     }
+  } else if best.lateness > 0
+      and groups.one_by_one(exercise, progress, minute, edit work_left) is some(order) {
+    best = search.best_order(Constraints.around(exercise, progress, minute, order))
   }
 
   best

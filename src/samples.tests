@@ -187,7 +187,10 @@ pub fn working_exercise(seed: u64, step_count: Int) -> Description {
     }
 
     puddle = puddle_of(described, painted, next)
-    if puddle.size > 1 { described.blends.push(puddle.map(at => described.steps[at].name)) }
+    if puddle.size > 1 {
+      described.blends.push(puddle.map(at => described.steps[at].name))
+    }
+
     described.steps[step].wait_minutes = next.start - free_at
     painted.push(next)
     free_at = next.end
@@ -197,9 +200,9 @@ pub fn working_exercise(seed: u64, step_count: Int) -> Description {
 }
 
 fn move_beside_last(edit described: Description, step: Int, edit rng: random.Rng) {
-  near = List.filled_by(described.steps.size, at => at).filter(at => {
-    model.touch(described, step - 1, at)
-  })
+  near = List
+    .filled_by(described.steps.size, at => at)
+    .filter(at => { model.touch(described, step - 1, at) })
 
   described.steps[step].area = described.steps[near[rng.below(near.size)]].area
 }
@@ -211,9 +214,9 @@ fn puddle_of(described: Description, painted: [Painted], next: Painted) -> List<
 // The same exercise, with its steps listed in any order that means the same layers.
 pub fn relisted(described: Description, seed: u64) -> Description {
   var rng = random.new(seed), listed = List<Painted>()
-  while rng.choice(model.steps_left(described, listed).filter(step => {
-    model.unpainted_under(described, listed, step).is_empty()
-  })) is some(step) {
+  while rng.choice(model.steps_left(described, listed)
+        .filter(step => { model.unpainted_under(described, listed, step).is_empty() }))
+      is some(step) {
     listed.push(model.starting(described, step, 0))
   }
 

@@ -169,17 +169,9 @@ fn separate_parts(first_seed: Int) -> (Description, List<(Text, Bool)>) {
 
 test "the marks of 100 steps match the model's for each of their separate parts" {
   set_time_limit(240s)
-  (whole, expected) = separate_parts(each(0, 2000, 4000))
-  advice = Advice(Exercise(whole), Progress(), 0)
-  expect advice.safe.map(safe => (safe.step, safe.misses_a_blend)) == expected
-}
-
-// Each part has an order, so the whole has one too.
-test "100 steps in separate parts have a plan, though no few moves lead to one" {
-  set_time_limit(240s)
-  (whole, expected) = separate_parts(each(1000, 3000))
+  (whole, expected) = separate_parts(each(0, 1000, 2000, 3000, 4000))
   exercise = Exercise(whole)
-  expect planner.propose(exercise, Progress(), 0) is :planned(_)
+  expect planner.propose(exercise, Progress(), 0) is :planned(_)  // Each part has an order.
   advice = Advice(exercise, Progress(), 0)
   expect advice.safe.map(safe => (safe.step, safe.misses_a_blend)) == expected
 }

@@ -348,15 +348,22 @@ test "a plan fills the drying time, and says by how much it overruns the class" 
 }
 
 test "an exercise that fits the class as it's written isn't planned to overrun" {
+  stars = each(0, 5)  // With five, there are too many steps to try every order.
   with_server(() => {
     tess = add_account("tess", "teacher")
-    path = "/exercises/{add_exercise(tess, seascape())}"
+    var described = seascape()
+    for at in 0..stars {
+      described.areas.push(Area { name: "star {at}" })
+      described.steps.push(coat("star {at}", "gold", 1, 5))
+    }
+
+    path = "/exercises/{add_exercise(tess, described)}"
     forecast = tess.get("{path}/forecast")
     expect [0, 1, 2, 3].all(at => forecast.int_at("steps.{at}.bleeds.size") == 0)
-    expect forecast.int_at("missed_blends.size") == 0 and forecast.int_at("end") == 20
+    expect forecast.int_at("missed_blends.size") == 0 and forecast.int_at("end") == 20 + stars
 
     plan = tess.get("{path}/plan")
-    expect plan.int_at("end") == 20 and plan.int_at("overrun_minutes") == 0
+    expect plan.int_at("end") == 20 + stars and plan.int_at("overrun_minutes") == 0
   })
 }
 

@@ -3,7 +3,7 @@ import ./description { Area, Description, Name, Step }
 import ./model { Painted, Way }
 import ./samples {
   boat, careless_painting, coat, cottage, hill, lake, landscape, progress_of, random_exercise,
-  relisted, shore, sky, tangled_exercise, working_exercise,
+  relisted, shore, sky, tangled_exercise, working_bands, working_exercise,
 }
 import ./schedule { Schedule }
 
@@ -226,4 +226,21 @@ test "an exercise that can be painted has a plan, in whatever order its steps ar
   seed = u64(each(0..8))
   described = relisted(working_exercise(seed, each(30, 100)), seed)
   expect_model_allows(described, plan_for(described) else panic("no order"))
+}
+
+test "while a student keeps to a teacher's order that works, no plan ends later than it does" {
+  set_time_limit(240s)
+  seed = u64(each(0..20))
+  described = working_bands(seed, 14)
+  var written = List<Painted>()
+  for at, step in described.steps {
+    start = (written.last()?.end else 0) + step.wait_minutes
+    written.push(model.starting(described, at, start))
+  }
+
+  for count in [0, 3, 6] {
+    minute = written[count].start
+    (minutes, _) = planned_way(described, written[..count], minute) else panic("no order")
+    expect minute + minutes <= written[written.size - 1].end
+  }
 }

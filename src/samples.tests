@@ -211,6 +211,36 @@ fn puddle_of(described: Description, painted: [Painted], next: Painted) -> List<
   model.stained_by(described, model.wet_steps(described, painted + [next], next.start), next.step)
 }
 
+// A row of bands that works as it's written, in which each three in turn are a blend. If a band
+// can't be painted, it and the two before it are drawn again.
+pub fn working_bands(seed: u64, step_count: Int) -> Description {
+  var rng = random.new(seed), described = Description { ..landscape(), blends: [] }
+  bands = List.filled_by(step_count, at => Name("band {at}"))
+  described.areas = List.filled_by(step_count, at => {
+    Area { name: bands[at], touches: bands[max(at - 1, 0)..at] }
+  })
+
+  described.steps = bands.map(band => coat(band, "blue", 1, 0))
+  for at in 2..step_count { described.blends.push(bands[at - 2..=at]) }
+
+  var painted = List<Painted>()
+  while painted.size < step_count {
+    at = painted.size
+    described.steps[at].minutes = rng.between(1, 4)
+    described.steps[at].drying_minutes = rng.between(1, if rng.chance(0.4) { 40 } else { 6 })
+    described.steps[at].wait_minutes = rng.below(3)
+    start = (painted.last()?.end else 0) + described.steps[at].wait_minutes
+    next = model.starting(described, at, start)
+    if model.allows(described, painted, next) {
+      painted.push(next)
+    } else {
+      painted.truncate(max(at - 2, 0))
+    }
+  }
+
+  described
+}
+
 // The same exercise, with its steps listed in any order that means the same layers.
 pub fn relisted(described: Description, seed: u64) -> Description {
   var rng = random.new(seed), listed = List<Painted>()

@@ -38,7 +38,7 @@
   that of the step before, or if a step of a blend touches no other step of that blend.
 
 ### Plans
-- A plan has one step at a time. It ignores the teacher's `wait_minutes`, and works out its own.
+- A plan has one step at a time. It needn't keep the teacher's `wait_minutes`, and works out its own.
 - The same question always gets the same plan. With up to eight steps left, a tie goes to the order
   that follows the teacher's for longest. With more, the end may shift when a student asks again later.
 - If the blends can't all be made without a bleed, no order is proposed, and the reply names the

@@ -75,9 +75,10 @@ safely, send it with an `Idempotency-Key` header.
 
 ## How good a plan is
 
-Every plan can be painted as it stands. But it isn't always the shortest, and `no_order_found` doesn't
-always mean that there's no order. Call the blends *tangled* if one that has three or more steps shares
-a step with another.
+Every plan can be painted as it stands. If the teacher's own order works, there's a plan that ends no
+later, for the exercise and for a student who has kept to that order's times. But a plan isn't always
+the shortest, and `no_order_found` doesn't always mean that there's no order. Call the blends *tangled*
+if one that has three or more steps shares a step with another.
 
 - **With up to eight steps left,** the plan is the shortest, and is found if there is one. If the
   blends are tangled, the search has a limit on its work, which about one in a thousand densely

@@ -37,9 +37,18 @@ pub fn propose(exercise: Exercise, progress: Progress, minute: Int) -> Proposal 
   :planned(plan)
 }
 
+// The cautious search is quick, and is usually all that's needed. The others make up for what it
+// can overlook.
 fn best_schedule(exercise: Exercise, progress: Progress, minute: Int) -> Schedule {
   cautious = Constraints(exercise, progress, minute)
   var best = search.best_order(cautious), work_left = work_limit
+
+  if rest_as_written(exercise, progress, minute) is some(order)
+      and (0, timeline.end_of(order)) < best.cost()
+      and plan_rules.passes(exercise, progress.strokes, minute, order) {
+    best = search.best_order(Constraints.around(exercise, progress, minute, order))
+  }
+
   if cautious.remaining.size <= search.max_for_full_search {
     loose = cautious.loosened(exercise, progress)
     if loose != cautious {
@@ -51,4 +60,11 @@ fn best_schedule(exercise: Exercise, progress: Progress, minute: Int) -> Schedul
   }
 
   best
+}
+
+// The steps that are left, at the teacher's own times, or as much later as the student is behind.
+fn rest_as_written(exercise: Exercise, progress: Progress, minute: Int) -> List<Stroke>? {
+  rest = timeline.as_written(exercise).filter(stroke => not progress.has_painted(stroke.step))
+  delay = max(minute - (try rest.first()).start, 0)
+  rest.map(stroke => Stroke.starting(exercise, stroke.step, stroke.start + delay))
 }

@@ -267,6 +267,16 @@ pub fn Advice.new(exercise: Exercise, progress: Progress, minute: Int) -> Advice
     }
   }
 
+  // The step that the plan starts at this minute is never warned against.
+  claim if planner.propose(exercise, progress, minute) is :planned(plan) {
+    every shown in result.safe {
+      any stroke: Stroke {
+        is_next(exercise, progress, shown.step, minute, stroke)
+          and not (shown.misses_a_blend and plan.has(stroke))
+      }
+    }
+  }
+
   var safe = List<StepId>(), wait = List<WaitingStep>(), later = List<LaterStep>()
   remaining = progress.remaining(exercise)
   for at, id in remaining {

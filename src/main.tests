@@ -92,6 +92,10 @@ test "a mistake in an exercise is refused, with where it is" {
 
     backward = json.encode(landscape()).replace(`"drying_minutes":15`, `"drying_minutes":-1`)
     expect tess.post("/exercises", backward).text_at("field") == "steps[0].drying_minutes"
+
+    // Postgres can't store this character.
+    unstorable = json.encode(landscape()).replace("violet", `\u0000`)
+    expect tess.post("/exercises", unstorable).status() == 400
     expect tess.get("/exercises").int_at("items.size") == 0
   })
 }

@@ -65,16 +65,32 @@ def try_routes(described, bleed_count, latest_end):
     return path, plan
 
 
-def expect_marks(described, painted_count, cleared):
-    """Paints the first steps, a minute each. Then just the `cleared` ones miss no blend."""
+def begin_painting(described, painted_count):
+    """Paints the first steps, a minute each, and returns the painting's path."""
     exercise_id = call("POST", "/exercises", described)["id"]
     painting = f"/paintings/{call('POST', '/paintings', {'exercise_id': exercise_id})['id']}"
     for minute, name in enumerate(NAMES[:painted_count]):
         call("POST", f"{painting}/strokes", {"step": name, "start": minute})
+    return painting
 
+
+def next_in_time(painting):
     began = time.monotonic()
-    safe = call("GET", f"{painting}/next")["safe"]
+    advice = call("GET", f"{painting}/next")
     assert time.monotonic() - began < 2
+    return advice
+
+
+def plan_in_time(described, painted_count):
+    """`next` makes the plan too, so it's the one that's timed."""
+    painting = begin_painting(described, painted_count)
+    next_in_time(painting)
+    return call("GET", f"{painting}/plan")
+
+
+def expect_marks(described, painted_count, cleared):
+    """After the first steps, just the `cleared` ones miss no blend."""
+    safe = next_in_time(begin_painting(described, painted_count))["safe"]
     assert len(safe) == COUNT - painted_count
     assert [each["step"] for each in safe if not each["misses_a_blend"]] == cleared
 
@@ -96,6 +112,19 @@ def try_marks(row, chain):
     drops = exercise(lambda at: NAMES[:9] if at < 9 else [], [NAMES[:9]])
     drops["steps"][0]["drying_minutes"] = 8
     expect_marks(drops, 1, NAMES[1:9])
+
+
+def try_later_searches(row):
+    # Every third band dries slowly, and each three in turn are a blend. It works as it's written.
+    bands = exercise(row, [NAMES[at : at + 3] for at in range(COUNT - 2)])
+    for at, step in enumerate(bands["steps"]):
+        step["drying_minutes"] = 1 if at % 3 else 1440
+    assert plan_in_time(bands, 0)["end"] == COUNT
+
+    # The wash dries too soon for all of its drops, so the search of their group runs out of work.
+    drops = exercise(lambda at: NAMES, [NAMES])
+    drops["steps"][0]["drying_minutes"] = 40
+    assert plan_in_time(drops, 1)["status"] == "no_order_found"
 
 
 def wait_until_up():
@@ -128,6 +157,7 @@ def main():
     try_routes(exercise(row, chain), every_pair - 99, 49 * 1441 + 2)
 
     try_marks(row, chain)
+    try_later_searches(row)
 
     # A whole class asks at once, and each gets the same plan.
     with ThreadPoolExecutor(24) as pool:

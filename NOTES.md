@@ -4,6 +4,20 @@
 - Does rule 7 have to hold against the admin? They can't reach a painting with their own token. But
   they can give any account a new token, which ends the student's own, and then sign in with it. For
   now, the admin is trusted not to.
+- Does rule 7 cover the fact that a painting exists? For now it doesn't (see Access). Random ids
+  would hide how many there are. Hiding the 409 would mean letting a teacher delete an exercise that's
+  being painted.
+- Should a new `ADMIN_TOKEN` lock out whoever had the old one? For now it doesn't. Any token that they
+  gave to an admin's account, including account 1, works until that account is given another, and no
+  route lists or removes accounts.
+- What should a student be told once they've painted over a step that they skipped? For now it's
+  still to be done, so it can be `safe` and is in their plan, though it then lands on top of a later
+  layer. It could be marked, or be given up as a dried blend is.
+- How good do plans for over eight steps have to be? If one long run of overlapping blends is listed
+  in an order that doesn't work, the plan can take three times as long as it needs to (at 12 steps) or
+  not be found (often, from 40). Even if it's listed well, the end can slip by over half as a student
+  follows the plan and asks again. A longer search would help the first, at the cost of the two
+  seconds, and saving each student's last plan would mend the second.
 
 ## Rules that must always hold
 1. Color never passes through a dry area.
@@ -67,6 +81,7 @@
 ### Limits
 - An exercise has up to 100 areas, 100 steps and 200 blends. A name has up to 64 bytes, a title 200
   characters, and a duration 1,440 minutes. A reported minute is at most 1,000,000.
+- A name or a title with the character U+0000 is refused (400), since Postgres can't store it.
 - A teacher keeps up to 1,000 exercises, and a student 1,000 paintings (409 `over_quota`).
 - A request's body is at most 4 MiB for an exercise, and otherwise 64 KiB.
 - With 100 steps, `next` answers within about two seconds.

@@ -124,8 +124,8 @@ replies. The proofs cover the calls that return, so they don't rule out an error
   and doesn't bleed if it's painted at that minute and nothing else is. A waiting step would be on the
   bleed that's shown, and a later step lies over the unpainted one that's named (src/advice.stet,
   src/views.stet).
-- A step that the plan starts at the minute asked about isn't judged to miss a blend
-  (src/lookahead.stet).
+- A step that the plan starts at the minute asked about is never marked as missing a blend
+  (src/lookahead.stet, src/views.stet).
 - A plan's reply has the steps, times and pauses of the order that was checked. In a plan or a
   forecast, `end` and `dry` count all that's painted, and the overrun is exactly the minutes by which
   the last step ends after the class (src/views.stet).
@@ -133,10 +133,11 @@ replies. The proofs cover the calls that return, so they don't rule out an error
   (src/progress.stet).
 
 **Checked on every call:**
-- A proposed order has every step exactly once, keeps the teacher's times and layers, makes each blend
-  that's still possible while both areas are wet, and causes no bleed. The check is proved to enforce
-  that (src/plan_rules.stet). The search isn't, and an order that failed the check would be an error,
-  not a reply.
+- A proposed order has every step exactly once, keeps the teacher's times, keeps the layers among the
+  steps that are left, makes each blend that's still possible while both areas are wet, and causes no
+  bleed. The check is proved to enforce that (src/plan_rules.stet). The search isn't, and an order that
+  failed the check would be an error, not a reply. Nothing checks a `no_order_found`, or that a plan is
+  short.
 - When there's a plan, a step is marked `misses_a_blend: false` only if a whole order that paints it at
   that minute has passed the same check (src/lookahead.stet, src/views.stet).
 - The database refuses a second row for one step of a painting.
@@ -148,6 +149,9 @@ replies. The proofs cover the calls that return, so they don't rule out an error
   but not to be the fewest.
 - What "How good a plan is" says about up to eight steps left, and which of two equal orders is chosen
   (src/planner.tests). With more, a few plans are compared with a full search or a known best.
+- That a plan ends no later than a teacher's order that works, on exercises of 14 steps, and that it's
+  found for exercises of 30 and 100 steps that were drawn around an order (src/planner.tests). That the
+  groups have an order just when the whole does is compared with up to seven left (src/groups.tests).
 - That a step marked `misses_a_blend: true` really has no such order (src/views.tests). That's compared
   on random paintings with up to five steps left, and on fixed ones with six to 12, and with 100 in
   separate parts. With over eight left and tangled blends, only a cautious order has to be found.

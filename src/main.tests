@@ -14,7 +14,8 @@ import ./exercise { Exercise }
 import ./model { Painted }
 import ./progress { Progress }
 import ./samples {
-  coat, hill, lake, landscape, progress_of, random_exercise, seascape, tangled_exercise,
+  coat, hill, lake, landscape, progress_of, random_exercise, row_of_bands, seascape,
+  tangled_exercise,
 }
 import ./timeline
 import ./views { Advice, Forecast }
@@ -399,6 +400,69 @@ test "a student's plan starts from their progress, and gives up a blend only onc
     for (step, minute) in [("hill", 20), ("boat", 27)] { _ = report(ann, painting, step, minute) }
     expect ann.get("{painting}/plan?minute=60").body
       == `{"status":"planned","steps":[],"end":32,"dry":37,"overrun_minutes":2}`
+  })
+}
+
+// ## Keeping to the plan
+
+fn timed_bands(minutes: [Int], drying_minutes: [Int], wait_minutes: [Int]) -> Description {
+  var described = row_of_bands(minutes.size)
+  for at, edit step in described.steps {
+    step.minutes = minutes[at]
+    step.drying_minutes = drying_minutes[at]
+    step.wait_minutes = wait_minutes[at]
+  }
+
+  described
+}
+
+// Each step of a plan with its start, as in "sky 0, hill 5".
+fn starts(plan: Reply) -> Text {
+  List
+    .filled_by(plan.int_at("steps.size"), at => {
+      "{plan.text_at("steps.{at}.step")} {plan.int_at("steps.{at}.start")}"
+    })
+    .join(", ")
+}
+
+test "a student who keeps painting their plan's first step is always given the exercise's end" {
+  with_server(() => {
+    (ann, painting) = student_painting(
+      timed_bands(
+        [3, 4, 3, 3, 2, 3, 1, 3, 3, 3],
+        [3, 3, 35, 1, 2, 5, 3, 40, 11, 2],
+        [2, 1, 2, 0, 0, 0, 0, 0, 0, 2],
+      )
+    )
+
+    var plan = ann.get("/exercises/1/plan")
+    expect starts(plan) == "b1 0, b2 3, b3 7, b4 10, b5 13, b6 15, b7 18, b8 19, b9 22, b10 25"
+    expect plan.int_at("end") == 28
+    for _ in 0..10 {
+      first = report(ann, painting, plan.text_at("steps.0.step"), plan.int_at("steps.0.start"))
+      expect first.status() == 201
+      plan = ann.get("{painting}/plan")
+      expect plan.int_at("end") == 28 and plan.int_at("overrun_minutes") == 0
+    }
+  })
+}
+
+test "the exercise's end is kept after a restart, for a student who hasn't asked before" {
+  with_server(() => {
+    (ann, painting) = student_painting(
+      timed_bands(
+        [3, 3, 4, 1, 3, 3, 3, 4, 3, 1],
+        [27, 5, 24, 1, 3, 35, 3, 39, 4, 6],
+        [0, 1, 1, 0, 0, 0, 0, 1, 0, 0],
+      )
+    )
+
+    plan = ann.get("/exercises/1/plan")
+    expect starts(plan).starts_with("b2 0, b3 3, b1 7, ") and plan.int_at("end") == 28
+    _ = report(ann, painting, "b2", 0)
+    kill()
+    start([])
+    expect ann.get("{painting}/plan").int_at("end") == 28
   })
 }
 

@@ -211,19 +211,23 @@ fn puddle_of(described: Description, painted: [Painted], next: Painted) -> List<
   model.stained_by(described, model.wet_steps(described, painted + [next], next.start), next.step)
 }
 
-// A row of bands that works as it's written, in which each three in turn are a blend. If a band
-// can't be painted, it and the two before it are drawn again.
-pub fn working_bands(seed: u64, step_count: Int) -> Description {
-  var rng = random.new(seed), described = Description { ..landscape(), blends: [] }
-  bands = List.filled_by(step_count, at => Name("band {at}"))
+// A row of bands, b1 and onward, in which each three in turn are a blend.
+pub fn row_of_bands(step_count: Int) -> Description {
+  var described = landscape()
+  bands = List.filled_by(step_count, at => Name("b{at + 1}"))
   described.areas = List.filled_by(step_count, at => {
     Area { name: bands[at], touches: bands[max(at - 1, 0)..at] }
   })
 
   described.steps = bands.map(band => coat(band, "blue", 1, 0))
   for at in 2..step_count { described.blends.push(bands[at - 2..=at]) }
+  described
+}
 
-  var painted = List<Painted>()
+// A row of bands that works as it's written. If a band can't be painted, it and the two before it
+// are drawn again.
+pub fn working_bands(seed: u64, step_count: Int) -> Description {
+  var rng = random.new(seed), described = row_of_bands(step_count), painted = List<Painted>()
   while painted.size < step_count {
     at = painted.size
     described.steps[at].minutes = rng.between(1, 4)

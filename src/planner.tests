@@ -244,3 +244,49 @@ test "while a student keeps to a teacher's order that works, no plan ends later 
     expect minute + minutes <= written[written.size - 1].end
   }
 }
+
+// ## Keeping to the plan
+
+// The student paints by the last plan that they were given, or goes back to the exercise's while
+// that still fits. Between two steps they may ask several times, or not at all.
+fn keep_to_the_plan(described: Description, seed: u64, asking_chance: F64) {
+  exercise = Exercise(described)
+  original = plan_for(described) else return
+  var rng = random.new(seed), followed = copy original, progress = Progress()
+  for count in 0..original.size {
+    var minute = timeline.end_of(progress.strokes)
+    while rng.chance(asking_chance) {
+      minute = rng.between(minute, followed[count].start)
+      :planned(rest) = propose(exercise, progress, minute) else panic("the plan was lost")
+      expect timeline.end_of(rest) <= timeline.end_of(original)
+      followed = progress.strokes + rest
+    }
+
+    if progress.strokes == original[..count]
+        and minute <= original[count].start
+        and rng.chance(0.3) {
+      followed = original
+    }
+
+    progress.record(followed[count])
+  }
+}
+
+test "a student who keeps to the plan always has one, and it's never later than the exercise's" {
+  set_time_limit(240s)
+  seed = u64(each(0..10))
+  described = each(
+    working_bands(seed, 14),
+    relisted(working_bands(seed, 12), seed),
+    relisted(working_exercise(seed, 14), seed),
+    tangled_exercise(seed, 10),
+  )
+  keep_to_the_plan(described, seed, 0.6)
+}
+
+test "that holds for 100 steps too" {
+  set_time_limit(240s)
+  seed = u64(each(0..2))
+  described = each(working_bands(seed, 100), relisted(working_exercise(seed, 100), seed))
+  keep_to_the_plan(described, seed, 0.1)
+}

@@ -13,11 +13,6 @@
 - What should a student be told once they've painted over a step that they skipped? For now it's
   still to be done, so it can be `safe` and is in their plan, though it then lands on top of a later
   layer. It could be marked, or be given up as a dried blend is.
-- How good do plans for over eight steps have to be? If one long run of overlapping blends is listed
-  in an order that doesn't work, the plan can take three times as long as it needs to (at 12 steps) or
-  not be found (often, from 40). Even if it's listed well, the end can slip by over half as a student
-  follows the plan and asks again. A longer search would help the first, at the cost of the two
-  seconds, and saving each student's last plan would mend the second.
 
 ## Rules that must always hold
 1. Color never passes through a dry area.
@@ -29,6 +24,8 @@
 7. Nobody else sees or changes my progress, and no step of mine is recorded twice.
 8. If there's a plan, and I paint a step marked `misses_a_blend: false` at once and in the teacher's
    time, I can still make every blend that I hadn't already missed, without a bleed.
+9. If I keep to the plan from the start, I'm never left without one, and never given a later end than
+   the exercise's.
 
 ## Other rules
 
@@ -54,7 +51,9 @@
 ### Plans
 - A plan has one step at a time. It needn't keep the teacher's `wait_minutes`, and works out its own.
 - The same question always gets the same plan. With up to eight steps left, a tie goes to the order
-  that follows the teacher's for longest. With more, the end may shift when a student asks again later.
+  that follows the teacher's for longest.
+- With over eight steps left, rule 9 is all that's asked. A plan may be longer than the best, or be
+  overlooked, and the end may shift for a student who has strayed.
 - If the blends can't all be made without a bleed, no order is proposed, and the reply names the
   blends that were in the way. `no_order_found` is an answer (200), not an error.
 - The painting needn't be dry when the class ends. The overrun counts to the end of the last step,

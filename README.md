@@ -82,12 +82,25 @@ if one that has three or more steps shares a step with another.
 
 - **With up to eight steps left,** the plan is the shortest, and is found if there is one. If the
   blends are tangled, the search has a limit on its work, which about one in a thousand densely
-  tangled exercises reaches. The plan is then the best that was found.
+  tangled exercises reaches. The plan is then the best that was found. And with tangled blends, a
+  student who keeps to the plan may, very rarely, be held to it though a quicker order exists.
 - **With more than eight left,** the search is a heuristic, so there may be a shorter order. It
   begins with *cautious* orders, which never have two steps wet together if they may not mix and
   blends could join them. If it finds none, it looks for any order for each group of steps that blends
   and layers tie together, and then shortens the whole. That too has a limit on its work, so it can
-  overlook the order of a large group.
+  overlook the order of a large group. If one long run of overlapping blends is listed in an order
+  that doesn't work, the plan can take three times as long as it needs to, or not be found.
+
+## Keeping to the plan
+
+A student *keeps to the plan* if, from their first step, they paint at just the times of the exercise's
+plan, or of the last plan that they were given. Whenever they ask, from the end of one step up to the
+planned start of the next, they get a plan, and it ends no later than the exercise's. With over eight
+steps left, it's the rest of the exercise's plan. After that, its order may differ, and it may end
+sooner. No plan is saved, so it makes no difference whether they've asked before.
+
+A student who has strayed, even by a minute, is planned for afresh each time. Their end may shift from
+one question to the next, even if they follow each new plan.
 
 ## Steps that miss a blend
 
@@ -152,6 +165,8 @@ replies. The proofs cover the calls that return, so they don't rule out an error
 - That a plan ends no later than a teacher's order that works, on exercises of 14 steps, and that it's
   found for exercises of 30 and 100 steps that were drawn around an order (src/planner.tests). That the
   groups have an order just when the whole does is compared with up to seven left (src/groups.tests).
+- That a student who keeps to the plan keeps its end, on exercises of 10 to 100 steps
+  (src/planner.tests).
 - That a step marked `misses_a_blend: true` really has no such order (src/views.tests). That's compared
   on random paintings with up to five steps left, and on fixed ones with six to 12, and with 100 in
   separate parts. With over eight left and tangled blends, only a cautious order has to be found.

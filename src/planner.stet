@@ -22,19 +22,100 @@ pub fn propose(exercise: Exercise, progress: Progress, minute: Int) -> Proposal 
   require every stroke in progress.strokes { stroke.end <= minute }
   claim if result is :planned(plan) { is_sound(exercise, progress.strokes, minute, plan) }
 
-  best = best_schedule(exercise, progress, minute)
-  plan = best.strokes(exercise)
-  if best.lateness > 0 {
-    already_missed = timeline.missed_blends(exercise, progress.strokes, minute)
-    missed = timeline.missed_blends(exercise, progress.strokes + plan, best.end)
-    return :no_order(missed.filter(blend => not already_missed.has(blend)))
+  proposal = if plan_to_keep(exercise, progress, minute) is some(whole) {
+    Proposal.planned(copy whole[progress.strokes.size..])
+  } else {
+    afresh(exercise, progress, minute)
   }
 
-  if not plan_rules.passes(exercise, progress.strokes, minute, plan) {
+  if proposal is :planned(plan)
+      and not plan_rules.passes(exercise, progress.strokes, minute, plan) {
     panic("the search proposed an order that breaks a rule")
   }
 
-  :planned(plan)
+  proposal
+}
+
+// ## Keeping to the plan
+// A search needn't find an order twice, and no plan is saved. So a student who keeps to the plan is
+// only given one that can be worked out again from their strokes: the exercise's own, which is
+// called the original here, or a detour from it in the last few steps.
+
+// The whole plan, with what's already painted, or none for a student who has strayed.
+fn plan_to_keep(exercise: Exercise, progress: Progress, minute: Int) -> List<Stroke>? {
+  done = progress.strokes
+  if done.is_empty() and minute == 0 { return none }  // This asks for the original itself.
+
+  // This spares many who have strayed the search for the original.
+  if done.any(it => it != Stroke.starting(exercise, it.step, it.start)) { return none }
+
+  original = try searched_after(exercise, [], 0)
+  if not keeps_to(original, done, minute) {
+    taken = try detour(exercise, original, try fork_from(original, done))
+    return if keeps_to(taken, done, minute) { taken } else { none }
+  }
+
+  // With few steps left, a new search may do better. What's offered is the detour from its fork.
+  if original.size - done.size <= search.max_for_full_search
+      and searched_after(exercise, done, minute) is some(found)
+      and fork_from(original, found) is some(fork)
+      and detour(exercise, original, fork) is some(offered)
+      and fork_from(original, offered) == fork {
+    return offered
+  }
+
+  original
+}
+
+// The strokes that are `done` are the first of `whole`, and it isn't too late for the next.
+fn keeps_to(whole: [Stroke], done: [Stroke], minute: Int) -> Bool {
+  done.size <= whole.size
+    and whole[..done.size] == done
+    and (done.size == whole.size or minute <= whole[done.size].start)
+}
+
+// Where a painting parts from the original: after how many strokes, and at which minute it either
+// began another or let the original's go by.
+data Fork { shared: Int, minute: Int }
+
+// Returns none if the strokes don't part from it in its last few steps.
+fn fork_from(original: [Stroke], strokes: [Stroke]) -> Fork? {
+  for shared, due in original {
+    if strokes.get(shared) == due { continue }
+    if original.size - shared > search.max_for_full_search { return none }
+    return Fork { shared, minute: min(due.start, strokes.get(shared)?.start else due.start) }
+  }
+
+  none
+}
+
+// What a search from the fork finds, unless that ends later than the original.
+fn detour(exercise: Exercise, original: [Stroke], fork: Fork) -> List<Stroke>? {
+  whole = try searched_after(exercise, original[..fork.shared], fork.minute)
+  if timeline.end_of(whole) <= timeline.end_of(original) { whole } else { none }
+}
+
+// The strokes that are `done`, and then those that a search finds for the rest.
+fn searched_after(exercise: Exercise, done: [Stroke], minute: Int) -> List<Stroke>? {
+  var progress = Progress()
+  for stroke in done {
+    progress.record(stroke) catch _ { panic("a plan has each step once, one at a time") }
+  }
+
+  :planned(rest) = afresh(exercise, progress, minute) else return none
+  (copy done) + rest
+}
+
+// ## Searching
+
+fn afresh(exercise: Exercise, progress: Progress, minute: Int) -> Proposal {
+  best = best_schedule(exercise, progress, minute)
+  plan = best.strokes(exercise)
+  if best.lateness == 0 { return :planned(plan) }
+
+  already_missed = timeline.missed_blends(exercise, progress.strokes, minute)
+  missed = timeline.missed_blends(exercise, progress.strokes + plan, best.end)
+  :no_order(missed.filter(blend => not already_missed.has(blend)))
 }
 
 // The cautious search is quick, and is usually all that's needed. The others make up for what it

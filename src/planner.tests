@@ -290,3 +290,21 @@ test "that holds for 100 steps too" {
   described = each(working_bands(seed, 100), relisted(working_exercise(seed, 100), seed))
   keep_to_the_plan(described, seed, 0.1)
 }
+
+test "the last eight steps still get the quickest order, where the exercise's plan has another" {
+  set_time_limit(240s)
+  var detours = 0
+  for seed in 0..6 {
+    for described in [random_exercise(u64(seed), 10), tangled_exercise(u64(seed), 10)] {
+      original = plan_for(described) else continue
+      painted = original.map(it => Painted { step: it.step, start: it.start, end: it.end })
+      for (count, minute) in [(2, painted[1].end), (5, painted[5].start)] {
+        way = planned_way(described, painted[..count], minute)
+        expect merit(way) == merit(model.quickest_way(described, painted[..count], minute))
+        if way?.1 != painted[count..].map(it => it.step) { detours += 1 }
+      }
+    }
+  }
+
+  expect detours >= 5
+}

@@ -74,9 +74,9 @@ def begin_painting(described, painted_count):
     return painting
 
 
-def next_in_time(painting):
+def next_in_time(painting, minute=""):
     began = time.monotonic()
-    advice = call("GET", f"{painting}/next")
+    advice = call("GET", f"{painting}/next?minute={minute}")
     assert time.monotonic() - began < 2
     return advice
 
@@ -127,6 +127,23 @@ def try_later_searches(row):
     assert plan_in_time(drops, 1)["status"] == "no_order_found"
 
 
+def try_keeping_to_the_plan(row):
+    """Each three in turn are a blend, and the last steps have a search of their own."""
+    bands = exercise(row, [NAMES[at : at + 3] for at in range(COUNT - 2)])
+    for at, step in enumerate(bands["steps"]):
+        step["drying_minutes"] = [3, 40, 2, 7, 25][at % 5]
+    painting = begin_painting(bands, 0)
+    original = plan = call("GET", f"{painting}/plan")
+    for count in range(1, COUNT):
+        first = plan["steps"].pop(0)
+        call("POST", f"{painting}/strokes", {"step": first["step"], "start": first["start"]})
+        if count in (1, 50, 92, 95):
+            next_in_time(painting)
+            next_in_time(painting, plan["steps"][0]["start"] + 1)  # This student has strayed.
+            plan = call("GET", f"{painting}/plan")
+            assert plan["end"] <= original["end"], (plan["end"], original["end"])
+
+
 def wait_until_up():
     for _ in range(300):
         try:
@@ -158,6 +175,7 @@ def main():
 
     try_marks(row, chain)
     try_later_searches(row)
+    try_keeping_to_the_plan(row)
 
     # A whole class asks at once, and each gets the same plan.
     with ThreadPoolExecutor(24) as pool:

@@ -142,6 +142,9 @@ replies. The proofs cover the calls that return, so they don't rule out an error
 - A plan's reply has the steps, times and pauses of the order that was checked. In a plan or a
   forecast, `end` and `dry` count all that's painted, and the overrun is exactly the minutes by which
   the last step ends after the class (src/views.stet).
+- A student who keeps to the plan is given one whenever they ask in time, and it ends no later than the
+  exercise's, whatever the searches find (src/planner.stet). That the reply isn't an error is only tested,
+  on exercises of 10 to 100 steps (src/planner.tests).
 - A student's progress never has a step twice, or two steps at once, and it takes any other stroke
   (src/progress.stet).
 
@@ -165,8 +168,6 @@ replies. The proofs cover the calls that return, so they don't rule out an error
 - That a plan ends no later than a teacher's order that works, on exercises of 14 steps, and that it's
   found for exercises of 30 and 100 steps that were drawn around an order (src/planner.tests). That the
   groups have an order just when the whole does is compared with up to seven left (src/groups.tests).
-- That a student who keeps to the plan keeps its end, on exercises of 10 to 100 steps
-  (src/planner.tests).
 - That a step marked `misses_a_blend: true` really has no such order (src/views.tests). That's compared
   on random paintings with up to five steps left, and on fixed ones with six to 12, and with 100 in
   separate parts. With over eight left and tangled blends, only a cautious order has to be found.

@@ -466,6 +466,84 @@ test "the exercise's end is kept after a restart, for a student who hasn't asked
   })
 }
 
+// ## Steps that belong under what's painted
+
+fn dusk() -> Description {
+  Description {
+    title: "Dusk",
+    class_minutes: 40,
+    areas: [Area { name: "sky", touches: ["hill"] }, Area { name: "hill" }, Area { name: "boat" }],
+    steps: [
+      Step { ..coat("sky", "blue", 5, 10), name: "wash" },
+      Step { ..coat("sky", "gray", 3, 5), name: "clouds" },
+      coat("hill", "green", 5, 10),
+      coat("boat", "red", 5, 5),
+      Step { ..coat("sky", "black", 2, 3), name: "birds", layer: 2 },
+    ],
+  }
+}
+
+// Each step in one of a reply's lists with its `belongs_under`, as in `wash ["clouds"], hill []`.
+fn under(reply: Reply, list: Str) -> Text {
+  List
+    .filled_by(reply.int_at("{list}.size"), at => {
+      "{reply.text_at("{list}.{at}.step")} {reply.json_at("{list}.{at}.belongs_under")}"
+    })
+    .join(", ")
+}
+
+test "a skipped step keeps its place, and names the later coat that it would cover, wet or dry" {
+  with_server(() => {
+    (ann, painting) = student_painting(dusk())
+    _ = report(ann, painting, "clouds", 0)
+    next = ann.get("{painting}/next?minute=3")
+    expect under(next, "safe") == "boat []" and under(next, "wait") == `wash ["clouds"], hill []`
+    expect next.int_at("wait.0.safe_at") == 8 and next.int_at("wait.1.safe_at") == 8
+    expect next.json_at("later") == `[{"step":"birds","after":"wash"}]`
+
+    expect under(ann.get("{painting}/next?minute=8"), "safe") == `wash ["clouds"], hill [], boat []`
+    plan = ann.get("{painting}/plan?minute=8")
+    expect starts(plan) == "wash 8, hill 23, boat 28, birds 38"
+    expect under(plan, "steps") == `wash ["clouds"], hill [], boat [], birds []`
+  })
+}
+
+test "higher layers are named too, in the teacher's order, until they're taken back" {
+  with_server(() => {
+    (ann, painting) = student_painting(dusk())
+    for (step, minute) in [("birds", 0), ("clouds", 5)] { _ = report(ann, painting, step, minute) }
+    (next, plan) = ("{painting}/next?minute=13", "{painting}/plan?minute=13")
+    expect under(ann.get(next), "safe") == `wash ["clouds","birds"], hill ["birds"], boat ["birds"]`
+    expect starts(ann.get(plan)) == "wash 13, boat 18, hill 28"
+    expect under(ann.get(plan), "steps")
+      == `wash ["clouds","birds"], boat ["birds"], hill ["birds"]`
+
+    _ = ann.delete("{painting}/strokes?step=birds")
+    expect under(ann.get(next), "safe") == `wash ["clouds"], hill [], boat []`
+
+    _ = ann.delete("{painting}/strokes?step=clouds")
+    expect under(ann.get(next), "safe") == "wash [], hill [], boat []"
+    for path in [plan, "/exercises/1/plan"] {
+      reply = ann.get(path)
+      expect [0, 1, 2, 3, 4].all(at => reply.json_at("steps.{at}.belongs_under") == "[]")
+    }
+  })
+}
+
+test "a step may both blend into a later coat and belong under it" {
+  with_server(() => {
+    (ann, painting) = student_painting(Description { ..dusk(), blends: [["wash", "clouds"]] })
+    _ = report(ann, painting, "clouds", 0)
+    expect ann.get("{painting}/next?minute=3").json_at("safe.0")
+      == `{"step":"wash","misses_a_blend":false,"belongs_under":["clouds"]}`
+
+    plan = ann.get("{painting}/plan?minute=3")
+    expect starts(plan).starts_with("wash 3, ")
+    expect plan.json_at("steps.0.blends_into") == `["clouds"]`
+    expect plan.json_at("steps.0.belongs_under") == `["clouds"]`
+  })
+}
+
 // ## The server against a plain list
 
 // Sends a report, or takes one back, and does the same to `painted` unless that has to be refused.

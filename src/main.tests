@@ -232,7 +232,7 @@ test "a student learns what's safe, what has to wait and why, and which blend is
 
     _ = report(ann, painting, "sky", 0)
     expect ann.get("{painting}/next?minute=16").json_at("safe")
-      == `[{"step":"hill","misses_a_blend":false},{"step":"lake","misses_a_blend":true}]`
+      == `[{"step":"hill","misses_a_blend":false,"belongs_under":[]},{"step":"lake","misses_a_blend":true,"belongs_under":[]}]`
 
     _ = report(ann, painting, "lake", 5)
     next = ann.get("{painting}/next")
@@ -346,7 +346,7 @@ test "a plan fills the drying time, and says by how much it overruns the class" 
     expect plan.text_at("status") == "planned"
     expect [0, 1, 2].map(at => plan.text_at("steps.{at}.step")) == ["sky", "lake", "boat"]
     expect plan.json_at("steps.3")
-      == `{"step":"hill","wait_minutes":5,"start":20,"end":25,"dry":35,"blends_into":[]}`
+      == `{"step":"hill","wait_minutes":5,"start":20,"end":25,"dry":35,"blends_into":[],"belongs_under":[]}`
     expect plan.int_at("end") == 25 and plan.int_at("dry") == 35
     expect plan.int_at("overrun_minutes") == 3
   })
@@ -388,7 +388,7 @@ test "a student's plan starts from their progress, and gives up a blend only onc
     _ = report(ann, painting, "sky", 0)
     in_time = ann.get("{painting}/plan?minute=19")
     expect in_time.json_at("steps.0")
-      == `{"step":"hill","wait_minutes":0,"start":19,"end":24,"dry":34,"blends_into":["sky"]}`
+      == `{"step":"hill","wait_minutes":0,"start":19,"end":24,"dry":34,"blends_into":["sky"],"belongs_under":[]}`
     expect in_time.int_at("steps.size") == 3 and in_time.int_at("overrun_minutes") == 9
     expect ann.get("{painting}/plan?minute=20").json_at("steps.0.blends_into") == "[]"
 

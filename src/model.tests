@@ -109,6 +109,18 @@ pub fn unpainted_under(described: Description, painted: [Painted], over: Int) ->
   })
 }
 
+// The names of the painted steps that are later on the same area, or in a higher layer.
+pub fn painted_over(described: Description, painted: [Painted], under: Int) -> List<Text> {
+  step = described.steps[under]
+  var names = List<Text>()
+  for at, over in described.steps {
+    is_after = (over.area == step.area and at > under) or over.layer > step.layer
+    if is_after and painted.any(it => it.step == at) { names.push(over.name) }
+  }
+
+  names
+}
+
 // Whether all the colors that `next` runs into, or lets through, may mix.
 pub fn is_clean(described: Description, painted: [Painted], next: Painted) -> Bool {
   puddle = stained_by(described, wet_steps(described, painted + [next], next.start), next.step)

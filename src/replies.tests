@@ -141,6 +141,18 @@ fn expect_true_reasons(described: Description, painted: [Painted], advice: Advic
   }
 }
 
+fn expect_later_work_named(described: Description, painted: [Painted], advice: Advice) {
+  for shown in advice.safe {
+    expect shown.belongs_under
+      == model.painted_over(described, painted, position(described, shown.step))
+  }
+
+  for shown in advice.wait {
+    expect shown.belongs_under
+      == model.painted_over(described, painted, position(described, shown.step))
+  }
+}
+
 fn expect_blends_match_model(described: Description, painted: [Painted], advice: Advice) {
   missed = model.missed_blends(described, painted, advice.minute)
   expect pairs_named(described, advice.missed_blends) == missed
@@ -181,6 +193,7 @@ test "each step's place in the advice, and the reason for it, are the model's" (
     expect advice.minute == minute
     expect_sorted_as_in_model(described, painted, advice)
     expect_true_reasons(described, painted, advice)
+    expect_later_work_named(described, painted, advice)
     expect_blends_match_model(described, painted, advice)
     if views.proposal(exercise, progress, minute) is :no_order_found(_) {
       expect_marks_without_a_plan(described, painted, advice)
@@ -203,6 +216,7 @@ fn expect_model_follows(described: Description, done: [Painted], minute: Int, pl
     wet = model.wet_steps(described, painted, next.start)
     expect shown.blends_into.map(name => position(described, name))
       == wet.filter(other => model.must_blend(described, step, other))
+    expect shown.belongs_under == model.painted_over(described, done, step)
     painted.push(next)
     free_at = next.end
   }

@@ -183,8 +183,25 @@ fn areas_reached(exercise: Exercise, strokes: [Stroke], stroke: Stroke) -> List<
   areas
 }
 
-pub data SafeStep is Json { step: Text, misses_a_blend: Bool }
-pub data WaitingStep is Json { step: Text, safe_at: Int, bleed: BleedView }
+// `listed` names all of the student's work that the layers put after `step`, and nothing else.
+spec fn names_work_over(
+  listed: [Text],
+  exercise: Exercise,
+  progress: Progress,
+  step: StepId,
+) -> Bool {
+  (every over in progress.strokes {
+    if exercise.must_precede(step, over.step) { listed.has(exercise.steps[over.step].name) }
+  })
+    and every name in listed {
+      any over in progress.strokes {
+        exercise.must_precede(step, over.step) and exercise.steps[over.step].name == name
+      }
+    }
+}
+
+pub data SafeStep is Json { step: Text, misses_a_blend: Bool, belongs_under: List<Text> }
+pub data WaitingStep is Json { step: Text, safe_at: Int, bleed: BleedView, belongs_under: List<Text> }
 pub data LaterStep is Json { step: Text, after: Text }
 pub data OpenBlendView is Json { step: Text, into: Text, start_by: Int }
 
@@ -267,6 +284,21 @@ pub fn Advice.new(exercise: Exercise, progress: Progress, minute: Int) -> Advice
     }
   }
 
+  // No step is offered, now or after a wait, without all the work that it would cover.
+  claim every shown in result.safe {
+    any id in progress.remaining(exercise) {
+      shown.step == exercise.steps[id].name
+        and names_work_over(shown.belongs_under, exercise, progress, id)
+    }
+  }
+
+  claim every shown in result.wait {
+    any id in progress.remaining(exercise) {
+      shown.step == exercise.steps[id].name
+        and names_work_over(shown.belongs_under, exercise, progress, id)
+    }
+  }
+
   // The step that the plan starts at this minute is never warned against.
   claim if planner.propose(exercise, progress, minute) is :planned(plan) {
     every shown in result.safe {
@@ -303,6 +335,7 @@ pub fn Advice.new(exercise: Exercise, progress: Progress, minute: Int) -> Advice
         step,
         safe_at: advice.clean_from(exercise, progress, id, minute),
         bleed: BleedView(exercise, bleed),
+        belongs_under: [],
       })
       :too_early(under) => later.push(LaterStep { step, after: exercise.steps[under].name })
     }
@@ -314,6 +347,7 @@ pub fn Advice.new(exercise: Exercise, progress: Progress, minute: Int) -> Advice
     safe: safe.map(id => SafeStep {
       step: exercise.steps[id].name,
       misses_a_blend: costly.has(id),
+      belongs_under: [],
     }),
     wait,
     later,
@@ -336,6 +370,7 @@ pub data PlannedStep is Json {
   end: Int,
   dry: Int,
   blends_into: List<Text>,
+  belongs_under: List<Text>,
 }
 
 pub data Plan is Json { steps: List<PlannedStep>, end: Int, dry: Int, overrun_minutes: Int }
@@ -374,6 +409,16 @@ pub fn proposal(exercise: Exercise, progress: Progress, minute: Int) -> Proposal
     result is :no_order_found(_)
   }
 
+  // No step is planned without all the work that it would cover.
+  claim if result is :planned(reply) {
+    every shown in reply.steps {
+      any id in exercise.step_ids() {
+        shown.step == exercise.steps[id].name
+          and names_work_over(shown.belongs_under, exercise, progress, id)
+      }
+    }
+  }
+
   plan = match planner.propose(exercise, progress, minute) {
     :planned(plan) => plan
     :no_order(blends) => return :no_order_found(NoOrder { blends: blend_names(exercise, blends) })
@@ -395,6 +440,7 @@ pub fn proposal(exercise: Exercise, progress: Progress, minute: Int) -> Proposal
       end: stroke.end,
       dry: stroke.dry,
       blends_into: names(exercise, partners.map(partner => partner.step)),
+      belongs_under: [],
     })
   }
 

@@ -10,9 +10,6 @@
 - Should a new `ADMIN_TOKEN` lock out whoever had the old one? For now it doesn't. Any token that they
   gave to an admin's account, including account 1, works until that account is given another, and no
   route lists or removes accounts.
-- What should a student be told once they've painted over a step that they skipped? For now it's
-  still to be done, so it can be `safe` and is in their plan, though it then lands on top of a later
-  layer. It could be marked, or be given up as a dried blend is.
 
 ## Rules that must always hold
 1. Color never passes through a dry area.
@@ -26,6 +23,8 @@
    time, I can still make every blend that I hadn't already missed, without a bleed.
 9. If I keep to the plan from the start, I'm never left without one, and never given a later end than
    the exercise's.
+10. I'm never told to paint a step, or that it's safe to, without being told of all my work that it
+    belongs under.
 
 ## Other rules
 
@@ -68,6 +67,8 @@
 - Reports may come in any order, and one that bled or skipped a layer is kept. A step that's already
   painted, or that overlaps another in time, is refused (409).
 - "Safe" is about bleeds and layers. A step may be safe and still be marked `misses_a_blend`.
+- A step that was skipped and then painted over is still to be done. It keeps its place and its times
+  in `next` and in the plan, so it may be safe, and `belongs_under` names what it would cover.
 - A step that would join wet paint in which colors have already bled isn't safe.
 - `safe_at` assumes that nothing else is painted in the meantime.
 

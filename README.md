@@ -117,6 +117,13 @@ the teacher's time.
 - If the plan is `no_order_found`, the mark says only whether one more blend will have dried unmade
   by the time that the step is finished.
 
+## Steps that belong under what's painted
+
+Each entry of `safe` and `wait`, and each step of a plan, has `belongs_under`. It names the reported
+steps that the teacher's layers put after this one: later on the same area, or in a higher layer. They
+come in the teacher's order, whether they're wet or dry. The list is empty unless the student has
+skipped the step and painted over it.
+
 ## What's proved, and what's tested
 
 **Proved,** from the teacher's description and the reported strokes to the records that are sent as
@@ -137,6 +144,8 @@ replies. The proofs cover the calls that return, so they don't rule out an error
   and doesn't bleed if it's painted at that minute and nothing else is. A waiting step would be on the
   bleed that's shown, and a later step lies over the unpainted one that's named (src/advice.stet,
   src/views.stet).
+- Each `belongs_under` names all of the student's work that the layers put after its step, and nothing
+  else (src/views.stet). That each comes once, and in the teacher's order, is only tested.
 - A step that the plan starts at the minute asked about is never marked as missing a blend
   (src/lookahead.stet, src/views.stet).
 - A plan's reply has the steps, times and pauses of the order that was checked. In a plan or a

@@ -200,8 +200,26 @@ spec fn names_work_over(
     }
 }
 
+// The painted steps that `step` would cover, in the teacher's order.
+fn work_over(exercise: Exercise, progress: Progress, step: StepId) -> List<Text> {
+  claim names_work_over(result, exercise, progress, step)
+
+  names(
+    exercise,
+    exercise.step_ids()
+      .filter(over => exercise.must_precede(step, over) and progress.has_painted(over)),
+  )
+}
+
 pub data SafeStep is Json { step: Text, misses_a_blend: Bool, belongs_under: List<Text> }
-pub data WaitingStep is Json { step: Text, safe_at: Int, bleed: BleedView, belongs_under: List<Text> }
+
+pub data WaitingStep is Json {
+  step: Text,
+  safe_at: Int,
+  bleed: BleedView,
+  belongs_under: List<Text>,
+}
+
 pub data LaterStep is Json { step: Text, after: Text }
 pub data OpenBlendView is Json { step: Text, into: Text, start_by: Int }
 
@@ -335,7 +353,7 @@ pub fn Advice.new(exercise: Exercise, progress: Progress, minute: Int) -> Advice
         step,
         safe_at: advice.clean_from(exercise, progress, id, minute),
         bleed: BleedView(exercise, bleed),
-        belongs_under: [],
+        belongs_under: work_over(exercise, progress, id),
       })
       :too_early(under) => later.push(LaterStep { step, after: exercise.steps[under].name })
     }
@@ -347,7 +365,7 @@ pub fn Advice.new(exercise: Exercise, progress: Progress, minute: Int) -> Advice
     safe: safe.map(id => SafeStep {
       step: exercise.steps[id].name,
       misses_a_blend: costly.has(id),
-      belongs_under: [],
+      belongs_under: work_over(exercise, progress, id),
     }),
     wait,
     later,
@@ -440,7 +458,7 @@ pub fn proposal(exercise: Exercise, progress: Progress, minute: Int) -> Proposal
       end: stroke.end,
       dry: stroke.dry,
       blends_into: names(exercise, partners.map(partner => partner.step)),
-      belongs_under: [],
+      belongs_under: work_over(exercise, progress, stroke.step),
     })
   }
 

@@ -1,15 +1,7 @@
 # Notes
 
 ## Open questions
-- Does rule 7 have to hold against the admin? They can't reach a painting with their own token. But
-  they can give any account a new token, which ends the student's own, and then sign in with it. For
-  now, the admin is trusted not to.
-- Does rule 7 cover the fact that a painting exists? For now it doesn't (see Access). Random ids
-  would hide how many there are. Hiding the 409 would mean letting a teacher delete an exercise that's
-  being painted.
-- Should a new `ADMIN_TOKEN` lock out whoever had the old one? For now it doesn't. Any token that they
-  gave to an admin's account, including account 1, works until that account is given another, and no
-  route lists or removes accounts.
+None.
 
 ## Rules that must always hold
 1. Color never passes through a dry area.
@@ -75,7 +67,10 @@
 ### Access
 - One server is one school. Everyone who is signed in reads every exercise. A student's progress is
   theirs alone, even from the teacher.
-- Others can tell that paintings exist, but not whose they are or what's in them: paintings are
+- Rule 7 needn't hold against the admin, who runs the school's accounts and is trusted. They can't
+  reach a painting with their own token, but can give its student's account a new one, and use that.
+- A new `ADMIN_TOKEN` ends only the old `ADMIN_TOKEN`, and no token that was issued to an account.
+- Others may tell that paintings exist, but not whose they are or what's in them: paintings are
   numbered in turn, and an exercise that has one can't be deleted.
 
 ### Limits

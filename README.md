@@ -17,6 +17,12 @@ That serves 127.0.0.1:8080 from a development database. In production, set `DATA
 14 or later) and run `tmp/main` itself. `HOST` and `PORT` say where it listens, and `HOSTS` lists the
 names that it answers to.
 
+To change the admin's token, restart with a new `ADMIN_TOKEN`. That ends only the old `ADMIN_TOKEN`.
+**Tokens that were issued to accounts outlive it,** even those of admins, including account 1. To end
+one, give its account another with `POST /accounts/:id/token`. If the old `ADMIN_TOKEN` leaked, there may
+be accounts that you don't know of, and no route lists them. So end every account's token at once, by
+running `update account set token_hash = null` on the database, and then hand out new ones.
+
 ## Try it
 
 Times are whole minutes since the class began. The admin, who stands in for a teacher and a student
@@ -184,6 +190,7 @@ replies. The proofs cover the calls that return, so they don't rule out an error
 **Only tested,** on the running server (src/main.tests, test/largest.py):
 - That progress is private. Scenes are played twice, with a student's stroke and with none or another,
   and the exercise's teacher, a classmate, the admin and a stranger get the same replies from every
-  route. How long a reply takes isn't compared, and NOTES.md says what others can still tell.
+  route. How long a reply takes isn't compared, and NOTES.md says what others can still tell,
+  and what the admin is trusted not to do.
 - That the routes save and load the right strokes, and send the right records as JSON.
 - Roles, quotas, retries, requests that arrive at once, and that the searches end in time.

@@ -61,6 +61,20 @@ test "only the admin hands out tokens, and a new token ends the last one" {
   })
 }
 
+test "a new ADMIN_TOKEN ends only the old one, and an account's token lasts until it's replaced" {
+  with_server(() => {
+    deputy = with_token("deputy", admin().post("/accounts/1/token", "").text_at("token"))
+    Keys.put("ADMIN_TOKEN", "the admin's second token".bytes)
+    start([])
+    expect admin().get("/exercises").status() == 401
+    expect deputy.post("/accounts", `{"name":"ann","role":"student"}`).status() == 201
+
+    renewed = with_token("admin", "the admin's second token")
+    expect renewed.post("/accounts/1/token", "").status() == 201
+    expect deputy.get("/exercises").status() == 401 and renewed.get("/exercises").status() == 200
+  })
+}
+
 // ## Exercises
 
 fn add_exercise(teacher: TestClient, described: Description) -> Int {

@@ -144,6 +144,17 @@ def try_keeping_to_the_plan(row):
             assert plan["end"] <= original["end"], (plan["end"], original["end"])
 
 
+def try_skipping_a_layer():
+    """Half of the steps each belong under all of the other half, which makes the longest lists."""
+    described = exercise(lambda at: [], [])
+    for step in described["steps"][:50]:
+        step["layer"] = 2
+    described["steps"].reverse()
+    painting = begin_painting(described, 50)
+    shown = next_in_time(painting)["safe"] + call("GET", f"{painting}/plan")["steps"]
+    assert [each["belongs_under"] for each in shown] == [NAMES[49::-1]] * 100
+
+
 def wait_until_up():
     for _ in range(300):
         try:
@@ -176,6 +187,7 @@ def main():
     try_marks(row, chain)
     try_later_searches(row)
     try_keeping_to_the_plan(row)
+    try_skipping_a_layer()
 
     # A whole class asks at once, and each gets the same plan.
     with ThreadPoolExecutor(24) as pool:

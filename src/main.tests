@@ -75,6 +75,18 @@ test "a new ADMIN_TOKEN ends only the old one, and an account's token lasts unti
   })
 }
 
+test "the statement that README.md gives ends every account's token, and not the ADMIN_TOKEN" {
+  with_server(() => {
+    deputy = add_account("deputy", "admin")
+    expect deputy.get("/exercises").status() == 200
+    with db.Pool = db.new_pool(), db.Db = test_db.of_scene() {
+      db.transaction(tx => { _ = tx.execute("update account set token_hash = null") })
+    }
+
+    expect deputy.get("/exercises").status() == 401 and admin().get("/exercises").status() == 200
+  })
+}
+
 // ## Exercises
 
 fn add_exercise(teacher: TestClient, described: Description) -> Int {

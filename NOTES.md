@@ -1,27 +1,36 @@
 # Notes
 
 ## Open questions
-None.
+1. Should a painting's forecast count a blend as missed once a check shows that its first half has
+   dried, though no stroke has been reported since? For now it doesn't. Its `missed_blends` are still as
+   of the last stroke's end, since the second half may be under way. `next` does count it.
 
 ## Rules that must always hold
+In a painting, each of these holds by its student's own dry minutes.
+
 1. Color never passes through a dry area.
 2. If my color will run somewhere that the teacher didn't intend, however far, I'm told.
 3. A proposed order has every step exactly once, and keeps the teacher's layers in sequence.
 4. A proposed order makes each intended blend while both areas are wet, and lets nothing else mix.
 5. If the plan overruns the class, it says by exactly how many minutes.
 6. A step that I'm told is safe doesn't bleed, and doesn't skip a layer.
-7. Nobody else sees or changes my progress, and no step of mine is recorded twice.
+7. Nobody else sees or changes my progress, my percent or my checks, and no step of mine is recorded
+   twice.
 8. If there's a plan, and I paint a step marked `misses_a_blend: false` at once and in the teacher's
    time, I can still make every blend that I hadn't already missed, without a bleed.
 9. If I keep to the plan from the start, I'm never left without one, and never given a later end than
-   the exercise's.
+   the exercise's at my percent. While any dry minute is moved by checks, I count as having strayed.
 10. I'm never told to paint a step, or that it's safe to, without being told of all my work that it
     belongs under.
+11. If all that a safe step's `check_first` names is really dry, the step doesn't bleed, however slowly
+    the rest of what I haven't found dry is drying.
+12. Paint is never taken as dry in a minute when I found it wet, or as wet once I've found it dry.
 
 ## Other rules
 
 ### Paint
-- A step is wet from its start, and is dry `drying_minutes` after its end. A neighbor may begin then.
+- A step is wet from its start until its dry minute, and a neighbor may begin then. Unless checks move
+  it, that's its drying time after its end: `drying_percent` of the teacher's, rounded up.
 - Touching goes both ways, so only one of two areas has to name the other.
 - Any two wet steps that meet are a bleed unless a blend names both, even with one color or one area.
 - A path counts only if all of it is wet in the same minute, so a wet area doesn't carry the color
@@ -54,7 +63,9 @@ None.
 
 ### Progress
 - The server has no clock for the class. The student says which minute it is.
-- If `minute` is left out, it's the end of the last stroke. An earlier one is refused (400).
+- If `minute` is left out, it's the later of the last stroke's end and the latest check, even one that
+  moved no dry minute. An earlier one is refused (400).
+- A painting's percent is set when it's started, and can't be changed.
 - If a report has no `end`, the step took as long as the teacher says.
 - Reports may come in any order, and one that bled or skipped a layer is kept. A step that's already
   painted, or that overlaps another in time, is refused (409).
@@ -63,6 +74,17 @@ None.
   in `next` and in the plan, so it may be safe, and `belongs_under` names what it would cover.
 - A step that would join wet paint in which colors have already bled isn't safe.
 - `safe_at` assumes that nothing else is painted in the meantime.
+
+### Checks
+- A wet check puts a step's dry minute at least three minutes after it. A dry check puts it no later
+  than its own minute, and wins over those three minutes. That goes for the past too.
+- A check is refused for the first of these: a bad field (400), a step that isn't reported (409
+  `not_painted`), a minute before the step's end (400), and having the step wet at or after a minute at
+  which it was found dry (409 `contradicts_a_check`).
+- A step's checks are taken back all together, or with its stroke. An unknown step is 400 there too.
+- Checks that move no dry minute don't change the plan for a given minute.
+- A step stays in `check_first` until it's found dry, however long ago it was painted, and even if its
+  drying time is 0 or it may mix with the safe step.
 
 ### Access
 - One server is one school. Everyone who is signed in reads every exercise. A student's progress is
@@ -76,6 +98,7 @@ None.
 ### Limits
 - An exercise has up to 100 areas, 100 steps and 200 blends. A name has up to 64 bytes, a title 200
   characters, and a duration 1,440 minutes. A reported minute is at most 1,000,000.
+- `drying_percent` is a whole number from 25 to 400, and may take a drying time past 1,440 minutes.
 - A name or a title with the character U+0000 is refused (400), since Postgres can't store it.
 - A teacher keeps up to 1,000 exercises, and a student 1,000 paintings (409 `over_quota`).
 - A request's body is at most 4 MiB for an exercise, and otherwise 64 KiB.

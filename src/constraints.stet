@@ -123,7 +123,7 @@ fn Constraints.with_apart(
     step = exercise.steps[id]
     Job {
       minutes: step.minutes,
-      wet_minutes: step.minutes + step.drying_minutes,
+      wet_minutes: step.minutes + exercise.drying_time(id),
       earliest: if remaining.has(id) {
         earliest_start(exercise, progress, apart, id, minute)
       } else {

@@ -23,11 +23,22 @@ pub fn Pairs.add(edit self, a: StepId, b: StepId) {
   @cells[min(a, b)][max(a, b)] = true
 }
 
+// How long paint takes to dry in some room, as a percent of the teacher's times.
+pub type DryingPercent = Int where 25 <= it <= 400
+
 pub type Exercise {
   pub readonly class_minutes: PositiveMinutes,
-  pub readonly steps: Steps,
+  pub readonly steps: Steps,  // With the teacher's drying times. `drying_time` has the room's.
+  pub readonly drying_percent: DryingPercent,
   touching: Pairs,
   blended: Pairs,
+}
+
+// How many minutes the step stays wet in this room, once it's finished.
+pub fn Exercise.drying_time(self, step: StepId) -> Int {
+  claim 100 * (result - 1) < @steps[step].drying_minutes * @drying_percent <= 100 * result
+
+  (@steps[step].drying_minutes * @drying_percent).ceil_div(100)
 }
 
 // Whether the two steps are on one area, or on areas that touch.
@@ -73,15 +84,22 @@ pub spec fn Exercise.is_as_described(self, described: Description) -> Bool {
 }
 
 // Fails with the first Mistake in the description.
-pub fn Exercise.new(described: Description) -> Exercise {
+pub fn Exercise.new(described: Description, drying_percent: DryingPercent = 100) -> Exercise {
   claim succeeds == described.is_valid()
   claim if succeeds { result.is_as_described(described) }
+  claim if succeeds { result.drying_percent == drying_percent }
 
   steps_by_name = positions("steps", described.steps.map(step => step.name[..]))
   check_layers(described.steps)
   touching = touching_steps(described)
   blended = blended_steps(described, steps_by_name, touching)
-  Exercise { class_minutes: described.class_minutes, steps: described.steps, touching, blended }
+  Exercise {
+    class_minutes: described.class_minutes,
+    steps: described.steps,
+    drying_percent,
+    touching,
+    blended,
+  }
 }
 
 // `index` has the position of each name, and nothing else.

@@ -30,6 +30,14 @@ test "a step lies over earlier coats on its area, and over earlier layers" {
   expect exercise.must_precede(hill, mast) and exercise.must_precede(glaze, mast)
 }
 
+test "a drying time is the room's percent of the teacher's, rounded up, even past a day" {
+  (written, percent, expected) =
+    each((15, 100, 15), (15, 150, 23), (10, 150, 15), (1, 25, 1), (0, 400, 0), (1440, 400, 5760))
+  var described = landscape()
+  described.steps[sky].drying_minutes = written
+  expect Exercise(described, percent).drying_time(sky) == expected
+}
+
 fn mistake_after(change: fn(edit Description)) -> Text {
   var described = landscape()
   change(edit described)

@@ -10,7 +10,7 @@ import server/row
 import server/verbs { Verbs }
 import ./access { Teacher }
 import ./description { Description }
-import ./exercise { Exercise, Fault }
+import ./exercise { DryingPercent, Exercise, Fault }
 import ./progress { Progress }
 import ./timeline
 import ./views { Forecast, ProposalView }
@@ -76,18 +76,25 @@ fn show_exercise(reader: SignedIn<Text>, edit tx: Tx, id: Int) -> Description {
 }
 
 // Fails with 404 if there's no such exercise.
-pub fn load(reader: SignedIn<Text>, edit tx: Tx, id: Int) -> Exercise {
+pub fn load(
+  reader: SignedIn<Text>,
+  edit tx: Tx,
+  id: Int,
+  drying_percent: DryingPercent,
+) -> Exercise {
   described = show_exercise(reader, edit tx, id)
-  Exercise(described) catch _ { panic("an exercise is checked before it's saved") }
+  Exercise(described, drying_percent) catch _ { panic("an exercise is checked before it's saved") }
 }
 
-fn show_forecast(reader: SignedIn<Text>, request: http.Request, id: Int) -> Forecast {
-  exercise = db.snapshot(tx => load(reader, edit tx, id))
+data Room is http.Query { drying_percent: DryingPercent = 100 }
+
+fn show_forecast(reader: SignedIn<Text>, request: http.Request, id: Int, room: Room) -> Forecast {
+  exercise = db.snapshot(tx => load(reader, edit tx, id, room.drying_percent))
   request.compute(() => Forecast(exercise, timeline.as_written(exercise)))
 }
 
-fn show_plan(reader: SignedIn<Text>, request: http.Request, id: Int) -> ProposalView {
-  exercise = db.snapshot(tx => load(reader, edit tx, id))
+fn show_plan(reader: SignedIn<Text>, request: http.Request, id: Int, room: Room) -> ProposalView {
+  exercise = db.snapshot(tx => load(reader, edit tx, id, room.drying_percent))
   request.compute(() => views.proposal(exercise, Progress(), 0))
 }
 

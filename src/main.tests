@@ -570,6 +570,61 @@ test "a step may both blend into a later coat and belong under it" {
   })
 }
 
+// ## The room
+
+// This is the exercise that the cases for percents and checks call Shore.
+fn lakeshore() -> Description { Description { ..landscape(), class_minutes: 25 } }
+
+test "an exercise's forecast and plan allow for the room" {
+  with_server(() => {
+    tess = add_account("tess", "teacher")
+    path = "/exercises/{add_exercise(tess, lakeshore())}"
+    usual = tess.get("{path}/plan")
+    expect starts(usual) == "sky 0, lake 5, boat 10, hill 20" and usual.int_at("end") == 25
+
+    damp = tess.get("{path}/plan?drying_percent=150")
+    expect starts(damp) == "hill 0, boat 5, sky 20, lake 25"
+    expect damp.int_at("end") == 30 and damp.int_at("overrun_minutes") == 5
+
+    forecast = tess.get("{path}/forecast?drying_percent=150")
+    expect [0, 1, 2, 3].map(at => forecast.int_at("steps.{at}.dry")) == [28, 25, 30, 28]
+    expect json.decode<Description>(tess.get(path).body) == lakeshore()
+  })
+}
+
+test "they answer as if the teacher had written the room's times" {
+  set_time_limit(120s)
+  with_server(() => {
+    tess = add_account("tess", "teacher")
+    for percent in [25, 33, 99, 101, 150, 400] {
+      for described in [random_exercise(u64(percent), 10), tangled_exercise(u64(percent), 7)] {
+        id = add_exercise(tess, described)
+        rewritten = add_exercise(tess, model.in_room(described, percent))
+        for view in ["forecast", "plan"] {
+          reply = tess.get("/exercises/{id}/{view}?drying_percent={percent}")
+          expect reply.status() == 200
+          expect reply.body == tess.get("/exercises/{rewritten}/{view}").body
+        }
+      }
+    }
+  })
+}
+
+test "a percent has to be a whole number from 25 to 400" {
+  with_server(() => {
+    (ann, _) = student_painting(lakeshore())
+    for percent in ["24", "401", "1.5", "100.5", "-100"] {
+      for view in ["forecast", "plan"] {
+        expect_bad_field(ann.get("/exercises/1/{view}?drying_percent={percent}"), "drying_percent")
+      }
+    }
+  })
+}
+
+fn expect_bad_field(reply: Reply, field: Str) {
+  expect reply.status() == 400 and reply.text_at("field") == field
+}
+
 // ## The server against a plain list
 
 // Sends a report, or takes one back, and does the same to `painted` unless that has to be refused.

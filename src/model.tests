@@ -5,6 +5,18 @@ import ./description { Description }
 // A step's position, and when it was begun and finished.
 pub data Painted { step: Int, start: Int, end: Int }
 
+// The exercise as if the teacher had written this percent of each drying time, rounded up.
+pub fn in_room(described: Description, percent: Int) -> Description {
+  var rewritten = copy described
+  for edit step in rewritten.steps {
+    var minutes = 0
+    while 100 * minutes < percent * step.drying_minutes { minutes += 1 }
+    step.drying_minutes = minutes
+  }
+
+  rewritten
+}
+
 pub fn touch(described: Description, a: Int, b: Int) -> Bool {
   (one, other) = (described.steps[a].area, described.steps[b].area)
   one == other or described.areas.any(area => {

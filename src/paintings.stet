@@ -35,7 +35,7 @@ data NewPainting is Json { exercise_id: Int }
 data Painting is Json, Row { id: Int, exercise_id: Int }
 
 fn start_painting(student: SignedIn<Text>, edit tx: Tx, new: NewPainting) -> Created<Painting> {
-  _ = exercises.load(student, edit tx, new.exercise_id)
+  _ = exercises.load(student, edit tx, new.exercise_id, 100)
   own = access.own_paintings(student)
   if row.required(tx.one<Int>("select count(*) from {own}")) >= max_per_student {
     fail error.conflict("A student can keep {max_per_student} paintings.", code: "over_quota")
@@ -63,7 +63,7 @@ data SavedStroke is Row { step: StepId, start_minute: Int, end_minute: Int }
 // Fails with 404 unless the painting is this student's.
 fn load(student: SignedIn<Text>, edit tx: Tx, id: Int) -> (Exercise, Progress) {
   painting = error.found(tx.find<Painting>(access.own_paintings(student), id))
-  exercise = exercises.load(student, edit tx, painting.exercise_id)
+  exercise = exercises.load(student, edit tx, painting.exercise_id, 100)
   var progress = Progress()
   for saved in tx.all<SavedStroke>("select * from {access.own_strokes(student, id)}") {
     stroke = Stroke(exercise, saved.step, saved.start_minute, saved.end_minute)

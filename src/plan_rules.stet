@@ -16,13 +16,13 @@ pub spec fn has_each_step_once(exercise: Exercise, strokes: [Stroke]) -> Bool {
   every step in 0..exercise.steps.size { strokes.count(stroke => stroke.step == step) == 1 }
 }
 
-// From `minute` on, one stroke follows another, and each takes the times that the teacher gave.
+// From `minute` on, one stroke follows another, and each takes the exercise's times.
 pub spec fn keeps_time(exercise: Exercise, minute: Int, plan: [Stroke]) -> Bool {
   (every at in 1..plan.size { plan[at - 1].end <= plan[at].start }) and every stroke in plan {
     stroke.step < exercise.steps.size
       and stroke.start >= minute
       and stroke.end == stroke.start + exercise.steps[stroke.step].minutes
-      and stroke.dry == stroke.end + exercise.steps[stroke.step].drying_minutes
+      and stroke.dry == stroke.end + exercise.drying_time(stroke.step)
   }
 }
 

@@ -7,9 +7,9 @@ pub data Stroke { step: StepId, start: Int, end: Int, dry: Int }
 
 pub fn Stroke.new(exercise: Exercise, step: StepId, start: Int, end: Int) -> Stroke {
   claim result.step == step and result.start == start and result.end == end
-  claim result.dry == end + exercise.steps[step].drying_minutes
+  claim result.dry == end + exercise.drying_time(step)
 
-  Stroke { step, start, end, dry: end + exercise.steps[step].drying_minutes }
+  Stroke { step, start, end, dry: end + exercise.drying_time(step) }
 }
 
 // A stroke that takes as long as the teacher says.
@@ -19,11 +19,11 @@ pub fn Stroke.starting(exercise: Exercise, step: StepId, start: Int) -> Stroke {
   Stroke(exercise, step, start, start + exercise.steps[step].minutes)
 }
 
-// The stroke takes as long to paint, and to dry, as the teacher says.
+// The stroke takes as long to paint as the teacher says, and as long to dry as the room does.
 pub spec fn takes_its_time(exercise: Exercise, stroke: Stroke) -> Bool {
   stroke.step < exercise.steps.size
     and stroke.end == stroke.start + exercise.steps[stroke.step].minutes
-    and stroke.dry == stroke.end + exercise.steps[stroke.step].drying_minutes
+    and stroke.dry == stroke.end + exercise.drying_time(stroke.step)
 }
 
 pub fn Stroke.is_wet_at(self, minute: Int) -> Bool { @start <= minute < @dry }

@@ -56,5 +56,12 @@ pub Migrations is db.Schema {
           check (0 <= start_minute and start_minute < end_minute))
         """,
     ),
+    db.step(
+      "add_painting_drying_percent",
+      """
+        alter table painting add column drying_percent integer not null default 100
+          check (drying_percent between 25 and 400)
+        """,
+    ),
   ]
 }

@@ -15,7 +15,7 @@ import ./model { Painted }
 import ./progress { Progress }
 import ./samples {
   coat, hill, lake, landscape, progress_of, random_exercise, row_of_bands, seascape,
-  tangled_exercise,
+  tangled_exercise, working_bands,
 }
 import ./timeline
 import ./views { Advice, Forecast }
@@ -492,6 +492,24 @@ test "the exercise's end is kept after a restart, for a student who hasn't asked
   })
 }
 
+test "keeping to the plan means the exercise's plan at the student's own percent" {
+  set_time_limit(120s)
+  percent = each(60, 150)
+  with_server(() => {
+    (ann, _) = student_painting(working_bands(1, 12))
+    painting = "/paintings/{start_in_room(ann, 1, percent).int_at("id")}"
+    original = ann.get("/exercises/1/plan?drying_percent={percent}")
+    for count in 1..=3 {
+      step = original.text_at("steps.{count - 1}.step")
+      _ = report(ann, painting, step, original.int_at("steps.{count - 1}.start"))
+      rest = ann.get("{painting}/plan")
+      for at in count..12 {
+        expect rest.json_at("steps.{at - count}") == original.json_at("steps.{at}")
+      }
+    }
+  })
+}
+
 // ## Steps that belong under what's painted
 
 fn dusk() -> Description {
@@ -610,14 +628,53 @@ test "they answer as if the teacher had written the room's times" {
   })
 }
 
+fn start_in_room(student: TestClient, exercise_id: Int, percent: Int) -> Reply {
+  body = json.object().int("exercise_id", exercise_id).int("drying_percent", percent).finish()
+  student.post("/paintings", body)
+}
+
+test "a painting shows its percent, and dries and is planned by it" {
+  with_server(() => {
+    (ann, usual) = student_painting(lakeshore())
+    damp = `{"id":2,"exercise_id":1,"drying_percent":150}`
+    expect start_in_room(ann, 1, 150).body == damp
+    kill()
+    start([])
+    expect ann.get("/paintings").json_at("items.1") == damp
+    expect ann.get("/paintings").int_at("items.0.drying_percent") == 100
+
+    expect ann.get("/paintings/2/plan").body == ann.get("/exercises/1/plan?drying_percent=150").body
+    expect report(ann, "/paintings/2", "hill", 0).int_at("dry") == 20
+    expect ann.get("/paintings/2/plan").int_at("end") == 30
+    expect report(ann, usual, "hill", 0).int_at("dry") == 15
+  })
+}
+
+test "a painting from before there were percents is at 100" {
+  inserts: [Sql] = [
+    `insert into exercise (teacher_id, title, description) values (1, 'Old', '{"title":"Old","class_minutes":9,"areas":[{"name":"sky"}],"steps":[{"name":"sky","area":"sky","color":"blue","minutes":5,"drying_minutes":15}]}')`,
+    "insert into painting (student_id, exercise_id) values (1, 1)",
+    "insert into stroke values (1, 0, 0, 5)",
+  ]
+  test_db.run(main, database.Migrations.steps[..6], inserts: inserts, () => {
+    expect admin().get("/paintings").int_at("items.0.drying_percent") == 100
+    expect admin().get("/paintings/1").int_at("steps.0.dry") == 20
+  })
+}
+
 test "a percent has to be a whole number from 25 to 400" {
   with_server(() => {
     (ann, _) = student_painting(lakeshore())
     for percent in ["24", "401", "1.5", "100.5", "-100"] {
+      body = `{"exercise_id":1,"drying_percent":N}`.replace("N", percent)
+      expect_bad_field(ann.post("/paintings", body), "drying_percent")
       for view in ["forecast", "plan"] {
         expect_bad_field(ann.get("/exercises/1/{view}?drying_percent={percent}"), "drying_percent")
       }
     }
+
+    expect ann.get("/paintings").int_at("items.size") == 1
+    for percent in [25, 400] { expect start_in_room(ann, 1, percent).status() == 201 }
   })
 }
 
@@ -829,6 +886,19 @@ test "nor on which step it was, or when" {
       () => report(ann, painting, "boat", 30),
     )
     worlds.also_get(early_questions)
+  })
+}
+
+test "nor on a student's percent" {
+  set_time_limit(5m)
+  two_worlds.run(with_server, worlds => {
+    (ann, outsiders) = set_up_class()
+    _ = worlds.secretly_either(
+      owner: ann,
+      outsiders: outsiders,
+      () => start_in_room(ann, 1, 100),
+      () => start_in_room(ann, 1, 250),
+    )
   })
 }
 

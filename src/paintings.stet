@@ -9,7 +9,7 @@ import server/row
 import server/verbs { Verbs }
 import ./access
 import ./description { Name }
-import ./exercise { Exercise, StepId }
+import ./exercise { DryingPercent, Exercise, StepId }
 import ./exercises
 import ./progress { Progress }
 import ./timeline
@@ -31,23 +31,20 @@ pub fn add_routes(edit router: http.Router<Text>) {
   })
 }
 
-data NewPainting is Json { exercise_id: Int }
-data Painting is Json, Row { id: Int, exercise_id: Int }
+data NewPainting is Json { exercise_id: Int, drying_percent: DryingPercent = 100 }
+data Painting is Json, Row { id: Int, exercise_id: Int, drying_percent: DryingPercent }
 
 fn start_painting(student: SignedIn<Text>, edit tx: Tx, new: NewPainting) -> Created<Painting> {
-  _ = exercises.load(student, edit tx, new.exercise_id, 100)
+  _ = exercises.load(student, edit tx, new.exercise_id, new.drying_percent)
   own = access.own_paintings(student)
   if row.required(tx.one<Int>("select count(*) from {own}")) >= max_per_student {
     fail error.conflict("A student can keep {max_per_student} paintings.", code: "over_quota")
   }
 
-  Created(
-    row.required(
-      tx.execute_one<Painting>(
-        "insert into {own} (exercise_id) values ({new.exercise_id}) returning *"
-      )
-    )
-  )
+  Created(row.required(tx.execute_one<Painting>("""
+    insert into {own} (exercise_id, drying_percent)
+    values ({new.exercise_id}, {new.drying_percent}) returning *
+    """)))
 }
 
 fn list_paintings(student: SignedIn<Text>, paging: owned.Wanted<100>) -> Page<Painting> {
@@ -63,7 +60,7 @@ data SavedStroke is Row { step: StepId, start_minute: Int, end_minute: Int }
 // Fails with 404 unless the painting is this student's.
 fn load(student: SignedIn<Text>, edit tx: Tx, id: Int) -> (Exercise, Progress) {
   painting = error.found(tx.find<Painting>(access.own_paintings(student), id))
-  exercise = exercises.load(student, edit tx, painting.exercise_id, 100)
+  exercise = exercises.load(student, edit tx, painting.exercise_id, painting.drying_percent)
   var progress = Progress()
   for saved in tx.all<SavedStroke>("select * from {access.own_strokes(student, id)}") {
     stroke = Stroke(exercise, saved.step, saved.start_minute, saved.end_minute)

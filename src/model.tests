@@ -2,8 +2,31 @@
 // teacher's own words, a minute at a time, and calls none of the program's code.
 import ./description { Description }
 
-// A step's position, and when it was begun and finished.
-pub data Painted { step: Int, start: Int, end: Int }
+// A step's position, when it was begun and finished, and the minutes of its checks.
+pub data Painted {
+  step: Int,
+  start: Int,
+  end: Int,
+  found_wet: List<Int> = [],
+  found_dry: List<Int> = [],
+}
+
+pub fn dry_at(described: Description, it: Painted) -> Int {
+  var dry = it.end + described.steps[it.step].drying_minutes
+  for minute in it.found_wet {
+    if minute + 3 > dry { dry = minute + 3 }
+  }
+
+  for minute in it.found_dry {
+    if minute < dry { dry = minute }
+  }
+
+  dry
+}
+
+pub fn is_contradictory(it: Painted) -> Bool {
+  it.found_wet.any(wet => it.found_dry.any(dry => wet >= dry))
+}
 
 // The exercise as if the teacher had written this percent of each drying time, rounded up.
 pub fn in_room(described: Description, percent: Int) -> Description {
@@ -35,9 +58,7 @@ pub fn must_blend(described: Description, a: Int, b: Int) -> Bool {
 }
 
 pub fn wet_steps(described: Description, painted: [Painted], minute: Int) -> List<Int> {
-  painted
-    .filter(it => it.start <= minute and minute < it.end + described.steps[it.step].drying_minutes)
-    .map(it => it.step)
+  painted.filter(it => it.start <= minute and minute < dry_at(described, it)).map(it => it.step)
 }
 
 // Those of the `wet` steps that `source`'s color runs into, including itself.
@@ -101,7 +122,7 @@ pub fn missed_blends(described: Description, painted: [Painted], minute: Int) ->
 
 // A minute by which everything has dried.
 pub fn horizon(described: Description, painted: [Painted]) -> Int {
-  painted.map(it => it.end + described.steps[it.step].drying_minutes).max() else 0
+  painted.map(it => dry_at(described, it)).max() else 0
 }
 
 // The step at this position, begun at `start` and painted in the teacher's time.
@@ -151,7 +172,7 @@ pub fn allows(
 
   wet = wet_steps(described, painted + [next], next.start)
   for it in painted {
-    if it.end + described.steps[it.step].drying_minutes <= asked_at { continue }
+    if dry_at(described, it) <= asked_at { continue }
     if must_blend(described, it.step, next.step) and not wet.has(it.step) { return false }
   }
 
@@ -196,9 +217,7 @@ type Situation = List<Int?>
 
 fn situation(described: Description, painted: [Painted], minute: Int) -> Situation {
   var wet_for: Situation = described.steps.map(_ => none)
-  for it in painted {
-    wet_for[it.step] = max(it.end + described.steps[it.step].drying_minutes - minute, 0)
-  }
+  for it in painted { wet_for[it.step] = max(dry_at(described, it) - minute, 0) }
 
   wet_for
 }
@@ -212,7 +231,7 @@ fn has_lost_a_blend(
 ) -> Bool {
   left = steps_left(described, painted)
   painted.any(it => {
-    asked_at < it.end + described.steps[it.step].drying_minutes <= minute
+    asked_at < dry_at(described, it) <= minute
       and left.any(step => must_blend(described, it.step, step))
   })
 }

@@ -1,9 +1,10 @@
 import random
+import ./checks { Check }
 import ./description { Area, Description, Name, Step }
 import ./model { Painted, Way }
 import ./samples {
   boat, careless_painting, coat, cottage, hill, lake, landscape, progress_of, random_exercise,
-  relisted, shore, sky, tangled_exercise, working_bands, working_exercise,
+  relisted, shore, sky, tangled_exercise, with_checks, working_bands, working_exercise,
 }
 import ./schedule { Schedule }
 
@@ -104,6 +105,18 @@ test "a student's plan is the model's quickest order, and is found if there's on
   var tally = Tally {}
   tally.compare_plans(random_exercise(seed, 8), seed, 5)
   tally.compare_plans(tangled_exercise(seed, 8), seed, 5)
+}
+
+test "that holds by a student's own dry minutes too" (seed: u64) {
+  set_time_limit(120s)
+  (described, whole) =
+    (each(random_exercise(seed, 8), tangled_exercise(seed, 8)), careless_painting(seed, 8))
+  for count in 3..8 {
+    minute = whole[count].start
+    painted = with_checks(whole[..count], minute, seed)
+    expect merit(planned_way(described, painted, minute))
+      == merit(model.quickest_way(described, painted, minute))
+  }
 }
 
 test "plans match the model with as many as eight steps left" {
@@ -307,4 +320,38 @@ test "the last eight steps still get the quickest order, where the exercise's pl
   }
 
   expect detours >= 5
+}
+
+test "checks that move no dry minute don't change the plan, and any that does is straying" {
+  set_time_limit(240s)
+  seed = u64(each(0..3))
+  described = relisted(working_exercise(seed, 12), seed)
+  exercise = Exercise(described)
+  original = plan_for(described) else panic("no order")
+  count = each(2, 6)
+  var progress = Progress()
+  for stroke in original[..count] { progress.record(stroke) }
+  minute = original[count].start
+  before = propose(exercise, progress, minute)
+
+  for stroke in original[..count] {
+    if stroke.dry <= minute {
+      _ = progress.record_check(exercise, Check { step: stroke.step, minute, found: :dry })
+    }
+
+    if stroke.end + 3 <= stroke.dry {
+      _ = progress.record_check(exercise, Check {
+        step: stroke.step,
+        minute: stroke.end,
+        found: :wet,
+      })
+    }
+  }
+
+  expect not progress.checks.is_empty() and propose(exercise, progress, minute) == before
+
+  last = original[count - 1]
+  sooner = Check { step: last.step, minute: last.dry - 1, found: :dry }
+  _ = progress.record_check(exercise, sooner)
+  expect plan_to_keep(exercise, progress, minute) is none
 }

@@ -2,7 +2,7 @@
 import ./description { Description }
 import ./exercise { Exercise }
 import ./model { Painted }
-import ./samples { careless_painting, progress_of, random_exercise, tangled_exercise }
+import ./samples { careless_painting, progress_of, random_exercise, tangled_exercise, with_checks }
 import ./timeline
 import ./views { Advice, BleedView, Forecast, Plan }
 
@@ -43,7 +43,7 @@ fn expect_forecast_matches_model(described: Description, painted: [Painted], for
   for at, it in painted {
     (step, shown) = (described.steps[it.step], forecast.steps[at])
     expect shown.step == step.name and shown.start == it.start and shown.end == it.end
-    expect shown.dry == it.end + step.drying_minutes
+    expect shown.dry == model.dry_at(described, it)
 
     puddle = model.stained_by(described, model.wet_steps(described, painted, it.start), it.step)
     areas = Set.of(puddle.map(other => Text(described.steps[other].area)))
@@ -84,19 +84,24 @@ test "the forecast of a painting is the model's, after each report" (seed: u64) 
   described.class_minutes = 15
   (exercise, whole) = (Exercise(described), careless_painting(seed, 9))
   for count in 0..=whole.size {
-    forecast = Forecast(exercise, progress_of(exercise, whole[..count]).strokes)
-    expect_forecast_matches_model(described, whole[..count], forecast)
+    for painted in [copy whole[..count], with_checks(whole[..count], 50, seed)] {
+      forecast = Forecast(exercise, progress_of(exercise, painted).strokes)
+      expect_forecast_matches_model(described, painted, forecast)
+    }
   }
 }
 
 // Asks before each stroke of a careless painting, both at once and after a pause, and at its end.
+// Each time, it asks again as a student who has been checking the paper.
 fn ask_throughout(seed: u64, step_count: Int, ask: fn(Description, [Painted], Int)) {
   var described = each(random_exercise(seed, step_count), tangled_exercise(seed, step_count))
   described.class_minutes = 3 * step_count
   whole = careless_painting(seed, step_count)
   for count in 0..=step_count {
     for pause in [0, 4] {
-      ask(described, whole[..count], (whole[..count].last()?.end else 0) + pause)
+      minute = (whole[..count].last()?.end else 0) + pause
+      ask(described, whole[..count], minute)
+      ask(described, with_checks(whole[..count], minute, seed), minute)
     }
   }
 }

@@ -1,5 +1,6 @@
 // Exercises for the other tests to share.
 import random
+import ./checks { Check }
 import ./description { Area, Blends, Description, Name, Step }
 import ./exercise { Exercise }
 import ./model { Painted }
@@ -272,8 +273,32 @@ pub fn careless_painting(seed: u64, step_count: Int) -> List<Painted> {
   painted
 }
 
+// The same painting, on which the student has touched the paper now and then, up to `minute`.
+pub fn with_checks(painted: [Painted], minute: Int, seed: u64) -> List<Painted> {
+  var rng = random.new(seed), checked = copy painted
+  for edit it in checked {
+    really_dry = it.end + rng.below(18)
+    for _ in 0..rng.below(4) {
+      touched = rng.between(it.end, minute)
+      if touched < really_dry { it.found_wet.push(touched) } else { it.found_dry.push(touched) }
+    }
+  }
+
+  checked
+}
+
 pub fn progress_of(exercise: Exercise, painted: [Painted]) -> Progress {
   var progress = Progress()
-  for it in painted { progress.record(Stroke(exercise, it.step, it.start, it.end)) }
+  for it in painted {
+    progress.record(Stroke(exercise, it.step, it.start, it.end))
+    for minute in it.found_dry {
+      _ = progress.record_check(exercise, Check { step: it.step, minute, found: :dry })
+    }
+
+    for minute in it.found_wet {
+      _ = progress.record_check(exercise, Check { step: it.step, minute, found: :wet })
+    }
+  }
+
   progress
 }

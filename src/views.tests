@@ -3,6 +3,7 @@ import ./description { Area, Description, Name, Step }
 import ./model { Painted }
 import ./samples {
   careless_painting, cottage, landscape, progress_of, random_exercise, shore, tangled_exercise,
+  with_checks,
 }
 
 // Returns how many of the safe steps would cost a blend.
@@ -69,6 +70,20 @@ test "the marks match the model with six to eight steps left, however tangled th
   }
 
   expect costly >= 400
+}
+
+test "the marks match the model by a student's own dry minutes" {
+  set_time_limit(120s)
+  var tally = Tally {}
+  for seed in 0..300 {
+    (whole, count) = (careless_painting(u64(seed), 8), 2 + seed % 4)
+    painted = with_checks(whole[..count], whole[count].start, u64(seed))
+    for described in [random_exercise(u64(seed), 8), tangled_exercise(u64(seed), 8)] {
+      tally.compare_marks(described, painted, whole[count].start)
+    }
+  }
+
+  expect tally.needless == 0 and tally.cleared >= 300 and tally.costly >= 50
 }
 
 // ## Over eight steps left

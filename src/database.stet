@@ -63,5 +63,16 @@ pub Migrations is db.Schema {
           check (drying_percent between 25 and 400)
         """,
     ),
+    // Of a step's checks only these three can matter, so repeating one takes no more room.
+    db.step(
+      "add_stroke_checks",
+      """
+        alter table stroke
+          add column last_found_wet integer check (last_found_wet >= end_minute),
+          add column first_found_dry integer check (first_found_dry >= end_minute),
+          add column last_found_dry integer,
+          add check (last_found_wet < first_found_dry)
+        """,
+    ),
   ]
 }

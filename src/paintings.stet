@@ -8,6 +8,7 @@ import server/owned
 import server/row
 import server/verbs { Verbs }
 import ./access
+import ./checks { Check, Found }
 import ./description { Name }
 import ./exercise { DryingPercent, Exercise, StepId }
 import ./exercises
@@ -25,6 +26,8 @@ pub fn add_routes(edit router: http.Router<Text>) {
   router.change("DELETE /paintings/:id", delete_painting)
   router.change("POST /paintings/:id/strokes", report_stroke)
   router.change("DELETE /paintings/:id/strokes", take_back_stroke)
+  router.change("POST /paintings/:id/checks", report_check)
+  router.change("DELETE /paintings/:id/checks", take_back_checks)
   router.with(exercises.planning, slow => {
     slow.read("GET /paintings/:id/next", show_advice)
     slow.read("GET /paintings/:id/plan", show_plan)
@@ -55,7 +58,23 @@ fn delete_painting(student: SignedIn<Text>, edit tx: Tx, id: Int) {
   tx.must_change("delete from {access.own_paintings(student)} where id = {id}")
 }
 
-data SavedStroke is Row { step: StepId, start_minute: Int, end_minute: Int }
+data SavedStroke is Row {
+  step: StepId,
+  start_minute: Int,
+  end_minute: Int,
+  last_found_wet: Int? = none,
+  first_found_dry: Int? = none,
+  last_found_dry: Int? = none,  // This moves no dry minute, but it may be the latest check.
+}
+
+fn SavedStroke.checks(self) -> List<Check> {
+  saved: [(Found, Int?)] = [
+    (:wet, @last_found_wet),
+    (:dry, @first_found_dry),
+    (:dry, @last_found_dry),
+  ]
+  saved.filter_map(((found, minute)) => Check { step: @step, minute: try minute, found })
+}
 
 // Fails with 404 unless the painting is this student's.
 fn load(student: SignedIn<Text>, edit tx: Tx, id: Int) -> (Exercise, Progress) {
@@ -65,6 +84,9 @@ fn load(student: SignedIn<Text>, edit tx: Tx, id: Int) -> (Exercise, Progress) {
   for saved in tx.all<SavedStroke>("select * from {access.own_strokes(student, id)}") {
     stroke = Stroke(exercise, saved.step, saved.start_minute, saved.end_minute)
     progress.record(stroke) catch _ { panic("a stroke is checked before it's saved") }
+    for check in saved.checks() {
+      _ = progress.record_check(exercise, check) catch _ { panic("a refused check isn't saved") }
+    }
   }
 
   (exercise, progress)
@@ -109,11 +131,58 @@ fn report_stroke(
 
 data WhichStep is http.Query { step: Name }
 
-// This is for a report that was wrong.
+// This is for a report that was wrong. The step's checks go with it.
 fn take_back_stroke(student: SignedIn<Text>, edit tx: Tx, id: Int, which: WhichStep) {
   (exercise, _) = load(student, edit tx, id)
   step = step_named(exercise, which.step)
   tx.must_change("delete from {access.own_strokes(student, id)} where step = {step}")
+}
+
+data CheckReport is Json { step: Name, minute: ClassMinute, found: Found }
+data Checked is Json { dry: Int }
+
+fn report_check(
+  student: SignedIn<Text>,
+  edit tx: Tx,
+  id: Int,
+  report: CheckReport,
+) -> Created<Checked> {
+  (exercise, so_far) = load(student, edit tx, id)
+  check = Check {
+    step: step_named(exercise, report.step),
+    minute: report.minute,
+    found: report.found,
+  }
+
+  var progress = so_far
+  dry = progress.record_check(exercise, check) catch refusal {
+    fail match refusal {
+      :before_its_end => error.with_field(error.bad_request("is before that step ends"), "minute")
+      :not_painted | :contradicts_a_check => error.conflict(code: "{refusal}")
+    }
+  }
+
+  // `least` and `greatest` pass over a null.
+  changes: sql.Assign<access.Strokes> = match check.found {
+    :wet => "last_found_wet = greatest(last_found_wet, {check.minute})"
+    :dry => """
+      first_found_dry = least(first_found_dry, {check.minute}),
+      last_found_dry = greatest(last_found_dry, {check.minute})
+      """
+  }
+
+  tx.must_change("update {access.own_strokes(student, id)} set {changes} where step = {check.step}")
+  Created(Checked { dry })
+}
+
+fn take_back_checks(student: SignedIn<Text>, edit tx: Tx, id: Int, which: WhichStep) {
+  (exercise, _) = load(student, edit tx, id)
+  step = step_named(exercise, which.step)
+  tx.must_change("""
+    update {access.own_strokes(student, id)}
+    set last_found_wet = null, first_found_dry = null, last_found_dry = null
+    where step = {step} and (last_found_wet is not null or first_found_dry is not null)
+    """)
 }
 
 fn step_named(exercise: Exercise, name: Str) -> StepId {
@@ -122,12 +191,19 @@ fn step_named(exercise: Exercise, name: Str) -> StepId {
 
 data When is http.Query { minute: ClassMinute? = none }
 
-// If the student doesn't say what minute it is, they've just finished their last stroke.
+// If the student doesn't say what minute it is, they've just finished their last stroke or check.
 fn When.minute_after(self, progress: Progress) -> Int {
   end = timeline.end_of(progress.strokes)
-  minute = @minute else return end
-  if minute < end {
-    fail error.with_field(error.bad_request("is before the last stroke ends, at {end}"), "minute")
+  latest = max(end, progress.last_checked() else end)
+  minute = @minute else return latest
+  if minute < latest {
+    reason: error.Sentence = if latest == end {
+      "is before the last stroke ends, at {end}"
+    } else {
+      "is before the latest check, at {latest}"
+    }
+
+    fail error.with_field(error.bad_request(reason), "minute")
   }
 
   minute

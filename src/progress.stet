@@ -46,6 +46,18 @@ pub fn Progress.remaining(self, exercise: Exercise) -> List<StepId> {
   exercise.step_ids().filter(step => not @has_painted(step))
 }
 
+// The minute of the latest check, if there are any.
+pub fn Progress.last_checked(self) -> Int? {
+  claim if result is some(last) {
+    (every check in @checks { check.minute <= last })
+      and any check in @checks { check.minute == last }
+  } else {
+    @checks.is_empty()
+  }
+
+  @checks.map(check => check.minute).max()
+}
+
 pub type Conflict = already_painted | overlaps_another_step
 
 // Strokes may be reported in any order, since a student may forget one.

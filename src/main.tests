@@ -884,6 +884,38 @@ fn act_at_random(
   if not is_refused { painted = (painted + [next]).sorted_by(it => it.start) }
 }
 
+// The same for a check, or for taking a step's checks back. `painted` keeps every one.
+fn check_at_random(
+  student: TestClient,
+  painting: Str,
+  described: Description,
+  edit painted: List<Painted>,
+  edit rng: random.Rng,
+) {
+  step = rng.below(described.steps.size)
+  (name, place) = (described.steps[step].name, painted.find_where(it => it.step == step))
+  if rng.chance(0.15) {
+    has_checks = painted.any(it => it.step == step and it.found_wet.size + it.found_dry.size > 0)
+    reply = student.delete("{painting}/checks?step={name.percent_encode()}")
+    expect reply.status() == if has_checks { 204 } else { 404 }
+    if place is some(at) {
+      painted[at] = Painted { ..painted[at], found_wet: [], found_dry: [] }
+    }
+
+    return
+  }
+
+  (minute, is_wet) = (rng.below(45), rng.chance(0.5))
+  reply = touch(student, painting, name, if is_wet { "wet" } else { "dry" }, minute)
+  at = place else return expect_conflict(reply, "not_painted")
+  var checked = copy painted[at]
+  if is_wet { checked.found_wet.push(minute) } else { checked.found_dry.push(minute) }
+  if minute < checked.end { return expect_bad_field(reply, "minute") }
+  if model.is_contradictory(checked) { return expect_conflict(reply, "contradicts_a_check") }
+  expect_dry(reply, model.dry_at(described, checked))
+  painted[at] = checked
+}
+
 // replies.tests compares these views with the model. This shows that the routes send them.
 fn expect_views_of(
   student: TestClient,
@@ -894,7 +926,7 @@ fn expect_views_of(
 ) {
   exercise = Exercise(described)
   progress = progress_of(exercise, painted)
-  end = painted.last()?.end else 0
+  end = painted.flat_map(it => it.found_wet + it.found_dry + [it.end]).max() else 0
   expect student.get(painting).body == json.encode(Forecast(exercise, progress.strokes))
 
   query = if pause == 0 { "" } else { "?minute={end + pause}" }
@@ -933,6 +965,36 @@ test "each painting's replies are about just the reports that its student has ke
       }
 
       expect_views_of(student, paintings[at], described, kept[at], rng.below(3))
+    }
+  })
+}
+
+test "they go by its own percent, and by just the checks that its student has kept" {
+  set_time_limit(120s)
+  seed = u64(each(0..6))
+  with_server(() => {
+    described = if seed % 2 == 0 { random_exercise(seed, 5) } else { tangled_exercise(seed, 5) }
+    _ = add_exercise(add_account("tess", "teacher"), described)
+    students = [add_account("ann", "student"), add_account("bo", "student")]
+    percents = [100, 45, 170]
+    paintings = [0, 1, 2].map(
+      at => "/paintings/{start_in_room(students[at / 2], 1, percents[at]).int_at("id")}"
+    )
+    var rng = random.new(seed), kept = List.filled(3, List<Painted>())
+    for turn in 0..36 {
+      at = rng.below(3)
+      (student, in_room) = (students[at / 2], model.in_room(described, percents[at]))
+      act_at_random(student, paintings[at], in_room, edit kept[at], edit rng)
+      for _ in 0..4 {
+        check_at_random(student, paintings[at], in_room, edit kept[at], edit rng)
+      }
+
+      if turn == 18 {
+        kill()
+        start([])
+      }
+
+      expect_views_of(student, paintings[at], in_room, kept[at], rng.below(3))
     }
   })
 }
@@ -1014,6 +1076,33 @@ test "nobody else reads or changes a student's progress, not even the exercise's
   })
 }
 
+test "nobody else adds or takes back a student's checks, or is told anything new after them" {
+  with_server(() => {
+    (tess, ann) = (add_account("tess", "teacher"), add_account("ann", "student"))
+    painting = start_painting(ann, add_exercise(tess, lakeshore()))
+    bo = add_account("bo", "student")
+    beside = start_painting(bo, 1)
+    _ = report(ann, painting, "sky", 0)
+    _ = report(bo, beside, "sky", 0)
+    shown = ["/exercises/1/plan", "/exercises/1/forecast", "{beside}/next", "{beside}/plan"]
+    before = shown.map(path => bo.get(path).body)
+
+    expect_dry(touch(ann, painting, "sky", "wet", 20), 23)
+    for (other, status) in [(bo, 404), (tess, 404), (admin(), 404), (anonymous(), 401)] {
+      for step in ["sky", "boat", "sea"] {
+        for minute in [1, 20, 21] {
+          expect touch(other, painting, step, "dry", minute).status() == status
+        }
+
+        expect other.delete("{painting}/checks?step={step}").status() == status
+      }
+    }
+
+    expect ann.get(painting).int_at("steps.0.dry") == 23
+    expect shown.map(path => bo.get(path).body) == before
+  })
+}
+
 test "someone who repeats a student's request and its idempotency key isn't sent their reply" {
   with_server(() => {
     (ann, painting) = student_painting(landscape())
@@ -1060,6 +1149,21 @@ test "nor on which step it was, or when" {
       () => report(ann, painting, "boat", 30),
     )
     worlds.also_get(early_questions)
+  })
+}
+
+test "nor on whether a student has checked the paper" {
+  set_time_limit(5m)
+  two_worlds.run(with_server, worlds => {
+    (ann, outsiders) = set_up_class()
+    painting = start_painting(ann, 1)
+    _ = report(ann, painting, "lake", 0)
+    _ = worlds.secretly(
+      owner: ann,
+      outsiders: outsiders,
+      () => touch(ann, painting, "lake", "wet", 30),
+    )
+    worlds.also_get(["/paintings/3/next?minute=9", "/paintings/3/plan?minute=9"])
   })
 }
 

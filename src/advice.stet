@@ -4,7 +4,7 @@ import ./exercise { Exercise, StepId }
 import ./plan_rules { never_bleeds }
 import ./progress { Progress }
 import ./timeline
-import ./wet { Stroke, is_wet_path }
+import ./wet { Stroke, is_wet_path, runs_from }
 
 pub type Verdict =
   | safe
@@ -69,6 +69,21 @@ pub fn clean_from(exercise: Exercise, progress: Progress, step: StepId, minute: 
     start = bleed.path.filter(other => other != stroke).map(other => other.dry).min()
       else panic("a bleed joins two strokes")
   }
+}
+
+// The steps that are only supposed to be dry, and that `stroke`'s color would run into if they
+// weren't. They're in the teacher's order.
+pub fn steps_to_check(exercise: Exercise, progress: Progress, stroke: Stroke) -> List<StepId> {
+  require stroke.start < stroke.dry
+
+  puddle = runs_from(exercise, progress.strokes + [stroke], stroke)
+  unsure = progress.strokes.filter(other => {
+    other.dry <= stroke.start
+      and not progress.has_found_dry(other.step)
+      and puddle.any(run => exercise.touch(run.to.step, other.step))
+  })
+
+  unsure.map(other => other.step).sorted()
 }
 
 // A blend that's half made: `wet` is still wet, and `step` has to begin before it dries.

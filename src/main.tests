@@ -258,7 +258,7 @@ test "a student learns what's safe, what has to wait and why, and which blend is
 
     _ = report(ann, painting, "sky", 0)
     expect ann.get("{painting}/next?minute=16").json_at("safe")
-      == `[{"step":"hill","misses_a_blend":false,"belongs_under":[]},{"step":"lake","misses_a_blend":true,"belongs_under":[]}]`
+      == `[{"step":"hill","misses_a_blend":false,"belongs_under":[],"check_first":[]},{"step":"lake","misses_a_blend":true,"belongs_under":[],"check_first":[]}]`
 
     _ = report(ann, painting, "lake", 5)
     next = ann.get("{painting}/next")
@@ -579,7 +579,7 @@ test "a step may both blend into a later coat and belong under it" {
     (ann, painting) = student_painting(Description { ..dusk(), blends: [["wash", "clouds"]] })
     _ = report(ann, painting, "clouds", 0)
     expect ann.get("{painting}/next?minute=3").json_at("safe.0")
-      == `{"step":"wash","misses_a_blend":false,"belongs_under":["clouds"]}`
+      == `{"step":"wash","misses_a_blend":false,"belongs_under":["clouds"],"check_first":[]}`
 
     plan = ann.get("{painting}/plan?minute=3")
     expect starts(plan).starts_with("wash 3, ")
@@ -848,6 +848,66 @@ test "of the checks that are sent at once and agree, none is lost" {
       tasks.map_index(4, at => touch(ann, painting, "sky", sent[at].0, sent[at].1).status())
     expect statuses == [201, 201, 201, 201] and ann.get(painting).int_at("steps.0.dry") == 32
     expect ann.get("{painting}/next").int_at("minute") == 50
+  })
+}
+
+// ## What to touch
+
+// Each safe step with its `check_first`, as in `hill ["sky"], boat []`.
+fn to_touch(student: TestClient, painting: Str, minute: Int) -> Text {
+  next = student.get("{painting}/next?minute={minute}")
+  List
+    .filled_by(next.int_at("safe.size"), at => {
+      "{next.text_at("safe.{at}.step")} {next.json_at("safe.{at}.check_first")}"
+    })
+    .join(", ")
+}
+
+test "a safe step names its neighbors, until each has been found dry" {
+  with_server(() => {
+    (ann, painting) = student_painting(lakeshore())
+    for (step, minute) in [("sky", 0), ("lake", 5), ("boat", 10)] {
+      _ = report(ann, painting, step, minute)
+    }
+
+    expect to_touch(ann, painting, 20) == `hill ["sky","lake"]`
+    _ = touch(ann, painting, "lake", "dry", 20)
+    _ = touch(ann, painting, "sky", "wet", 20)
+    expect to_touch(ann, painting, 23) == `hill ["sky"]`
+    _ = touch(ann, painting, "sky", "dry", 22)
+    expect to_touch(ann, painting, 22) == "hill []"
+  })
+}
+
+test "paint that's found dry early needn't be touched again" {
+  with_server(() => {
+    (ann, painting) = student_painting(lakeshore())
+    _ = report(ann, painting, "sky", 0)
+    for (found, minute) in [("wet", 6), ("dry", 8)] {
+      _ = touch(ann, painting, "sky", found, minute)
+    }
+
+    expect to_touch(ann, painting, 8) == "hill [], lake [], boat []"
+  })
+}
+
+test "a safe step also names what touches the wet paint that it blends into" {
+  with_server(() => {
+    (ann, painting) = student_painting(blended_lakeshore())
+    for (step, minute) in [("sky", 0), ("hill", 20)] { _ = report(ann, painting, step, minute) }
+    expect to_touch(ann, painting, 25) == `lake ["sky"], boat []`
+
+    _ = touch(ann, painting, "sky", "wet", 25)
+    next = ann.get("{painting}/next")
+    expect next.text_at("wait.0.step") == "lake" and next.int_at("wait.0.safe_at") == 28
+  })
+}
+
+test "it names a coat on its own area, and goes by the teacher's order" {
+  with_server(() => {
+    (ann, painting) = student_painting(dusk())
+    for (step, minute) in [("hill", 0), ("wash", 15)] { _ = report(ann, painting, step, minute) }
+    expect to_touch(ann, painting, 30) == `clouds ["wash","hill"], boat []`
   })
 }
 

@@ -160,6 +160,20 @@ pub fn is_clean(described: Description, painted: [Painted], next: Painted) -> Bo
   puddle.all(a => puddle.all(b => a == b or share_a_blend(described, a, b)))
 }
 
+// The names of the steps that are taken to be dry but haven't been found so, and that touch `next`
+// or a wet step that its color reaches.
+pub fn check_first(described: Description, painted: [Painted], next: Painted) -> List<Text> {
+  wet = wet_steps(described, painted + [next], next.start)
+  reached = stained_by(described, wet, next.step)
+  var names = List<Text>()
+  for at, step in described.steps {
+    is_unsure = not wet.has(at) and painted.any(it => it.step == at and it.found_dry.is_empty())
+    if is_unsure and reached.any(other => touch(described, at, other)) { names.push(step.name) }
+  }
+
+  names
+}
+
 // Whether painting `next` now, after `painted`, keeps the layers, is in time for its blends, and
 // doesn't bleed. A blend with a step that was dry by `asked_at` is already missed, and is let off.
 pub fn allows(

@@ -46,6 +46,12 @@ pub fn Progress.remaining(self, exercise: Exercise) -> List<StepId> {
   exercise.step_ids().filter(step => not @has_painted(step))
 }
 
+pub fn Progress.has_found_dry(self, step: StepId) -> Bool {
+  claim result == any check in @checks { check.step == step and check.found == :dry }
+
+  @checks.any(check => check.step == step and check.found == :dry)
+}
+
 // The minute of the latest check, if there are any.
 pub fn Progress.last_checked(self) -> Int? {
   claim if result is some(last) {

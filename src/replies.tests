@@ -158,6 +158,23 @@ fn expect_later_work_named(described: Description, painted: [Painted], advice: A
   }
 }
 
+fn expect_true_steps_to_check(described: Description, painted: [Painted], advice: Advice) {
+  for shown in advice.safe {
+    next = model.starting(described, position(described, shown.step), advice.minute)
+    expect shown.check_first == model.check_first(described, painted, next)
+
+    // The step is clean even if all that isn't named, and hasn't been found dry, is still wet.
+    var at_worst = copy painted
+    for edit it in at_worst {
+      if not shown.check_first.has(described.steps[it.step].name) and it.found_dry.is_empty() {
+        it.found_wet.push(advice.minute)
+      }
+    }
+
+    expect model.is_clean(described, at_worst, next)
+  }
+}
+
 fn expect_blends_match_model(described: Description, painted: [Painted], advice: Advice) {
   missed = model.missed_blends(described, painted, advice.minute)
   expect pairs_named(described, advice.missed_blends) == missed
@@ -199,6 +216,7 @@ test "each step's place in the advice, and the reason for it, are the model's" (
     expect_sorted_as_in_model(described, painted, advice)
     expect_true_reasons(described, painted, advice)
     expect_later_work_named(described, painted, advice)
+    expect_true_steps_to_check(described, painted, advice)
     expect_blends_match_model(described, painted, advice)
     if views.proposal(exercise, progress, minute) is :no_order_found(_) {
       expect_marks_without_a_plan(described, painted, advice)

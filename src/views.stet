@@ -211,7 +211,17 @@ fn work_over(exercise: Exercise, progress: Progress, step: StepId) -> List<Text>
   )
 }
 
-pub data SafeStep is Json { step: Text, misses_a_blend: Bool, belongs_under: List<Text> }
+// What the student should touch before painting `stroke`.
+fn to_check(exercise: Exercise, progress: Progress, stroke: Stroke) -> List<Text> {
+  names(exercise, advice.steps_to_check(exercise, progress, stroke))
+}
+
+pub data SafeStep is Json {
+  step: Text,
+  misses_a_blend: Bool,
+  belongs_under: List<Text>,
+  check_first: List<Text>,
+}
 
 pub data WaitingStep is Json {
   step: Text,
@@ -366,6 +376,7 @@ pub fn Advice.new(exercise: Exercise, progress: Progress, minute: Int) -> Advice
       step: exercise.steps[id].name,
       misses_a_blend: costly.has(id),
       belongs_under: work_over(exercise, progress, id),
+      check_first: to_check(exercise, progress, Stroke.starting(exercise, id, minute)),
     }),
     wait,
     later,

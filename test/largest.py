@@ -65,10 +65,10 @@ def try_routes(described, bleed_count, latest_end):
     return path, plan
 
 
-def begin_painting(described, painted_count):
+def begin_painting(described, painted_count, percent=100):
     """Paints the first steps, a minute each, and returns the painting's path."""
-    exercise_id = call("POST", "/exercises", described)["id"]
-    painting = f"/paintings/{call('POST', '/paintings', {'exercise_id': exercise_id})['id']}"
+    new = {"exercise_id": call("POST", "/exercises", described)["id"], "drying_percent": percent}
+    painting = f"/paintings/{call('POST', '/paintings', new)['id']}"
     for minute, name in enumerate(NAMES[:painted_count]):
         call("POST", f"{painting}/strokes", {"step": name, "start": minute})
     return painting
@@ -155,6 +155,48 @@ def try_skipping_a_layer():
     assert [each["belongs_under"] for each in shown] == [NAMES[49::-1]] * 100
 
 
+def try_the_dampest_room():
+    """Everything touches, and each step stays wet for four days."""
+    described = exercise(lambda at: NAMES, [])
+    path = f"/exercises/{call('POST', '/exercises', described)['id']}"
+    assert call("GET", f"{path}/forecast?drying_percent=400")["dry"] == COUNT + 5760
+    plan = call("GET", f"{path}/plan?drying_percent=400")
+    assert plan["end"] == 99 * 5761 + 1
+
+    painting = begin_painting(described, 0, 400)
+    next_in_time(painting)
+    assert call("GET", f"{painting}/plan") == plan
+
+
+def try_checks():
+    """All of it is one wash, so that every step touches each of the others and may mix with it."""
+    painting = begin_painting(exercise(lambda at: NAMES, [NAMES]), 50, 400)
+
+    def check(name, found, minute):
+        body = {"step": name, "minute": minute, "found": found}
+        return call("POST", f"{painting}/checks", body)["dry"]
+
+    def to_touch(minute):
+        return [each["check_first"] for each in next_in_time(painting, minute)["safe"]]
+
+    # These are the longest lists, and then the largest puddles that have something to name.
+    assert to_touch(6000) == [NAMES[:50]] * 50
+    for name in NAMES[1:50]:
+        assert check(name, "wet", 6000) == 6003
+    assert to_touch("") == [NAMES[:1]] * 50
+
+    # Every step is painted, and has all the checks that are kept.
+    for minute, name in enumerate(NAMES[50:], 50):
+        call("POST", f"{painting}/strokes", {"step": name, "start": minute})
+    for name in NAMES:
+        sent = [("wet", 999_998), ("dry", 1_000_000), ("dry", 999_999)]
+        assert [check(name, *each) for each in sent] == [1_000_001, 1_000_000, 999_999]
+    assert next_in_time(painting)["minute"] == 1_000_000
+    assert call("GET", painting)["dry"] == call("GET", f"{painting}/plan")["dry"] == 999_999
+    call("DELETE", f"{painting}/checks?step={NAMES[0]}")
+    assert call("GET", painting)["steps"][0]["dry"] == 5761
+
+
 def wait_until_up():
     for _ in range(300):
         try:
@@ -188,6 +230,8 @@ def main():
     try_later_searches(row)
     try_keeping_to_the_plan(row)
     try_skipping_a_layer()
+    try_the_dampest_room()
+    try_checks()
 
     # A whole class asks at once, and each gets the same plan.
     with ThreadPoolExecutor(24) as pool:

@@ -36,6 +36,11 @@ pub fn propose(exercise: Exercise, progress: Progress, minute: Int) -> Proposal 
     }
   }
 
+  // With no strokes there are no checks either, so the search is the one for the original.
+  prove if progress.strokes.is_empty() {
+    progress.checks.first() is none and progress == Progress()
+  }
+
   proposal = if plan_to_keep(exercise, progress, minute) is some(whole) {
     Proposal.planned(copy whole[progress.strokes.size..])
   } else {

@@ -4,7 +4,7 @@ import ./exercise { Exercise, StepId }
 import ./plan_rules { never_bleeds }
 import ./progress { Progress }
 import ./timeline
-import ./wet { Stroke, is_wet_path, runs_from }
+import ./wet { Run, Stroke, is_run_from, is_wet_path, is_whole_puddle, reaches, runs_from }
 
 pub type Verdict =
   | safe
@@ -71,10 +71,57 @@ pub fn clean_from(exercise: Exercise, progress: Progress, step: StepId, minute: 
   }
 }
 
+// `other` is taken to be dry as `stroke` is laid down, though it hasn't been found so. It touches
+// `stroke`, or wet paint that `stroke`'s color reaches.
+pub spec fn is_worth_checking(
+  exercise: Exercise,
+  progress: Progress,
+  stroke: Stroke,
+  other: Stroke,
+) -> Bool {
+  other.dry <= stroke.start and not progress.has_found_dry(other.step) and any run: Run {
+    is_run_from(exercise, progress.strokes + [stroke], stroke, run)
+      and exercise.touch(run.to.step, other.step)
+  }
+}
+
+// `path` runs through `stroke`, and all of it could really be wet, whatever the dry minutes say:
+// none of it has been found dry, or is `known_dry`.
+pub spec fn could_be_wet_path(
+  exercise: Exercise,
+  progress: Progress,
+  stroke: Stroke,
+  known_dry: [StepId],
+  path: [Stroke],
+) -> Bool {
+  path.has(stroke)
+    and (every at in 1..path.size { exercise.touch(path[at - 1].step, path[at].step) })
+    and every other in path {
+      other == stroke
+        or (progress.strokes.has(other)
+          and not progress.has_found_dry(other.step)
+          and not known_dry.has(other.step))
+    }
+}
+
 // The steps that are only supposed to be dry, and that `stroke`'s color would run into if they
 // weren't. They're in the teacher's order.
 pub fn steps_to_check(exercise: Exercise, progress: Progress, stroke: Stroke) -> List<StepId> {
   require stroke.start < stroke.dry
+    and every other in progress.strokes { other.start <= stroke.start }
+  claim result.is_sorted()
+  claim every step in result {
+    any other in progress.strokes {
+      other.step == step and is_worth_checking(exercise, progress, stroke, other)
+    }
+  }
+
+  // If those are dry, its color has no path but the ones that are already taken to be wet.
+  claim every path: List<Stroke> {
+    if could_be_wet_path(exercise, progress, stroke, result, path) {
+      is_wet_path(exercise, progress.strokes + [stroke], stroke.start, path)
+    }
+  }
 
   puddle = runs_from(exercise, progress.strokes + [stroke], stroke)
   unsure = progress.strokes.filter(other => {
@@ -83,7 +130,54 @@ pub fn steps_to_check(exercise: Exercise, progress: Progress, stroke: Stroke) ->
       and puddle.any(run => exercise.touch(run.to.step, other.step))
   })
 
-  unsure.map(other => other.step).sorted()
+  steps = unsure.map(other => other.step).sorted()
+  prove every path: List<Stroke> {
+    if could_be_wet_path(exercise, progress, stroke, steps, path) {
+      is_wet_path(exercise, progress.strokes + [stroke], stroke.start, path)
+    }
+  } by {
+    if path.find(stroke) is some(from) {
+      prove every to in 0..path.size { reaches(puddle, path[to]) } by {
+        stays_in_puddle(exercise, progress, stroke, puddle, steps, path, from, to)
+      }
+    }
+  }
+
+  steps
+}
+
+// A path can only leave the puddle by a step that's been found dry, or that's to be checked.
+proof fn stays_in_puddle(
+  exercise: Exercise,
+  progress: Progress,
+  stroke: Stroke,
+  puddle: [Run],
+  to_check: [StepId],
+  path: [Stroke],
+  from: Int,
+  to: Int,
+) {
+  require is_whole_puddle(exercise, progress.strokes + [stroke], stroke.start, puddle)
+  require reaches(puddle, stroke)
+  require every other in progress.strokes {
+    other.start <= stroke.start and every run in puddle {
+      if other.dry <= stroke.start
+          and not progress.has_found_dry(other.step)
+          and exercise.touch(run.to.step, other.step) {
+        to_check.has(other.step)
+      }
+    }
+  }
+
+  require could_be_wet_path(exercise, progress, stroke, to_check, path)
+  require 0 <= from < path.size and 0 <= to < path.size and reaches(puddle, path[from])
+  claim reaches(puddle, path[to])
+  decreases (to - from).abs()
+
+  if from != to {
+    next = if from < to { from + 1 } else { from - 1 }
+    stays_in_puddle(exercise, progress, stroke, puddle, to_check, path, next, to)
+  }
 }
 
 // A blend that's half made: `wet` is still wet, and `step` has to begin before it dries.

@@ -1,6 +1,6 @@
 // What the replies say about a painting, with the teacher's names in place of positions.
 import json { Json }
-import ./advice
+import ./advice { could_be_wet_path, is_worth_checking }
 import ./bleeds { Bleed, has_wanted_ends, is_bleed_of, is_real }
 import ./exercise { Exercise, StepId }
 import ./lookahead { keeps_every_blend }
@@ -211,8 +211,49 @@ fn work_over(exercise: Exercise, progress: Progress, step: StepId) -> List<Text>
   )
 }
 
+// If the `listed` steps are really dry, `stroke` doesn't bleed, however slowly anything else that
+// hasn't been found dry is drying.
+spec fn is_enough_to_check(
+  listed: [Text],
+  exercise: Exercise,
+  progress: Progress,
+  stroke: Stroke,
+) -> Bool {
+  any steps: List<StepId> {
+    (every step in steps {
+      step < exercise.steps.size and listed.has(exercise.steps[step].name)
+    })
+      and every path: List<Stroke> {
+        if could_be_wet_path(exercise, progress, stroke, steps, path) {
+          has_wanted_ends(exercise, path)
+        }
+      }
+  }
+}
+
+spec fn names_nothing_needless(
+  listed: [Text],
+  exercise: Exercise,
+  progress: Progress,
+  stroke: Stroke,
+) -> Bool {
+  every name in listed {
+    any other in progress.strokes {
+      other.step < exercise.steps.size
+        and exercise.steps[other.step].name == name
+        and is_worth_checking(exercise, progress, stroke, other)
+    }
+  }
+}
+
 // What the student should touch before painting `stroke`.
 fn to_check(exercise: Exercise, progress: Progress, stroke: Stroke) -> List<Text> {
+  claim if is_safe(exercise, progress, stroke) {
+    is_enough_to_check(result, exercise, progress, stroke)
+  }
+
+  claim names_nothing_needless(result, exercise, progress, stroke)
+
   names(exercise, advice.steps_to_check(exercise, progress, stroke))
 }
 
@@ -290,6 +331,7 @@ spec fn is_held_back(wait: [WaitingStep], later: [LaterStep], name: Str) -> Bool
 
 pub fn Advice.new(exercise: Exercise, progress: Progress, minute: Int) -> Advice {
   require every stroke in progress.strokes { stroke.end <= minute }
+  require every check in progress.checks { check.minute <= minute }  // What was found dry is dry.
   claim result.minute == minute
   claim result.safe.size + result.wait.size + result.later.size == progress.remaining(exercise).size
   claim every id in progress.remaining(exercise) {
@@ -309,6 +351,15 @@ pub fn Advice.new(exercise: Exercise, progress: Progress, minute: Int) -> Advice
             and planner.propose(exercise, progress, minute) is :planned(_) {
               keeps_every_blend(exercise, progress.strokes, minute, stroke.step)
             }
+    }
+  }
+
+  // Nor does it bleed on paper that's drying more slowly, if all that `check_first` names is dry.
+  claim every shown in result.safe {
+    any stroke: Stroke {
+      is_next(exercise, progress, shown.step, minute, stroke)
+        and is_enough_to_check(shown.check_first, exercise, progress, stroke)
+        and names_nothing_needless(shown.check_first, exercise, progress, stroke)
     }
   }
 

@@ -47,6 +47,7 @@ pub proof fn stays_clean(exercise: Exercise, done: [Stroke], stroke: Stroke) {
       }
     }
   } by {
+    // This finds the path's newest stroke, which is the one that was judged.
     wet_since_newest(exercise, done + [stroke], minute, path)
   }
 }

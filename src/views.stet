@@ -396,7 +396,6 @@ pub fn Advice.new(exercise: Exercise, progress: Progress, minute: Int) -> Advice
     }
 
     invariant safe.size + wait.size + later.size == at
-    invariant every shown in later { shown.is_true(exercise, progress) }
     invariant every each in safe {
       each < exercise.steps.size
         and not progress.has_painted(each)

@@ -99,6 +99,7 @@ In a painting, each of these holds by its student's own dry minutes.
 - An exercise has up to 100 areas, 100 steps and 200 blends. A name has up to 64 bytes, a title 200
   characters, and a duration 1,440 minutes. A reported minute is at most 1,000,000.
 - `drying_percent` is a whole number from 25 to 400, and may take a drying time past 1,440 minutes.
+  A null or an empty one is refused (400).
 - A name or a title with the character U+0000 is refused (400), since Postgres can't store it.
 - A teacher keeps up to 1,000 exercises, and a student 1,000 paintings (409 `over_quota`).
 - A request's body is at most 4 MiB for an exercise, and otherwise 64 KiB.

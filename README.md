@@ -2,8 +2,8 @@
 
 An HTTP service, on Postgres, for watercolor classes. A teacher describes an exercise. The service
 follows the wet areas that touch at each step, reports each unwanted color path, and proposes an
-order that uses the drying time. Students report their progress, and learn what's safe to paint next.
-SPEC.md has the brief, and NOTES.md the rules.
+order that uses the drying time. Students report their progress and how their paper is drying, and
+learn what's safe to paint next. SPEC.md has the brief, and NOTES.md the rules.
 
 ## Run it
 
@@ -65,13 +65,15 @@ together. A step may have a `layer` (1 if not given), and `wait_minutes`, the te
 | `POST /exercises` | teacher | Adds an exercise. |
 | `DELETE /exercises/:id` | its teacher | Deletes it. |
 | `GET /exercises`, `GET /exercises/:id` | any account | Lists them, or shows one. |
-| `GET /exercises/:id/forecast` | any account | Follows the teacher's order: bleeds, missed blends and overrun. |
-| `GET /exercises/:id/plan` | any account | Proposes an order, with its overrun, or says `no_order_found`. |
-| `POST /paintings`, `GET /paintings` | any account | Starts a painting of `{exercise_id}`, or lists one's own. |
+| `GET /exercises/:id/forecast?drying_percent=` | any account | Follows the teacher's order: bleeds, missed blends and overrun. |
+| `GET /exercises/:id/plan?drying_percent=` | any account | Proposes an order, with its overrun, or says `no_order_found`. |
+| `POST /paintings`, `GET /paintings` | any account | Starts a painting of `{exercise_id, drying_percent}`, or lists one's own. |
 | `GET /paintings/:id` | its student | Gives the forecast of what has been reported. |
 | `DELETE /paintings/:id` | its student | Deletes it. |
 | `POST /paintings/:id/strokes` | its student | Reports `{step, start, end}`. `end` may be left out. |
-| `DELETE /paintings/:id/strokes?step=` | its student | Takes a report back. |
+| `DELETE /paintings/:id/strokes?step=` | its student | Takes a report back, with its checks. |
+| `POST /paintings/:id/checks` | its student | Reports `{step, minute, found}`, and gives the step's `dry` minute. |
+| `DELETE /paintings/:id/checks?step=` | its student | Takes back all of that step's checks. |
 | `GET /paintings/:id/next?minute=` | its student | Sorts the steps that are left into `safe`, `wait` and `later`. |
 | `GET /paintings/:id/plan?minute=` | its student | Proposes an order for them. |
 | `GET /healthz` | anyone | Says that the server is up. |
@@ -79,12 +81,45 @@ together. A step may have a `layer` (1 if not given), and `wait_minutes`, the te
 Lists come in pages: send a page's `next` as `?after=` to get the one that follows. To retry a write
 safely, send it with an `Idempotency-Key` header.
 
+## Going by your own paper
+
+The teacher's drying times are guesses, and a plan starts a neighbor in the very minute that the guess
+runs out. So allow for the room, and touch the paper before you paint beside it.
+
+```sh
+call GET '/exercises/1/plan?drying_percent=150'  # Hill at 0, boat at 5, sky at 20, lake at 25.
+call POST /paintings '{"exercise_id": 1, "drying_percent": 150}'
+call POST /paintings/2/strokes '{"step": "hill", "start": 0}'  # It should be dry at 20.
+call POST /paintings/2/strokes '{"step": "boat", "start": 5}'
+call GET '/paintings/2/next?minute=20'  # The sky is safe, with "check_first": ["hill"].
+
+call POST /paintings/2/checks '{"step": "hill", "minute": 20, "found": "wet"}'  # {"dry": 23}
+call GET /paintings/2/next              # At minute 20, the sky has to wait until 23.
+call POST /paintings/2/checks '{"step": "hill", "minute": 22, "found": "dry"}'  # {"dry": 22}
+call GET /paintings/2/next              # At minute 22 it's safe, with "check_first": [].
+```
+
+**The room.** `drying_percent` is a whole number from 25 to 400, and is 100 if it's left out. Each
+drying time is that percent of the teacher's, rounded up.
+
+**Checks.** A step's dry minute starts as its end plus that drying time. If it was found `"wet"`, it's
+three minutes after the latest such check, if that's later. Then if it was found `"dry"`, it's the
+earliest such check, if that's sooner. **The three minutes are a guess,** so touch it again. The
+painting's forecast, `next` and plan all go by these minutes, for the past too, so a check can reveal a
+bleed, reopen a blend or lose one.
+
+**What to touch.** Each entry of `safe` has `check_first`, in the teacher's order. It names the reported
+steps that are taken to be dry but haven't been found so, and that touch this step or any wet step that
+its color would reach. If all of those are really dry, the step doesn't bleed, however slowly the rest
+is drying. That only guards against bleeds: **a blend can still dry sooner than forecast.**
+
 ## How good a plan is
 
 Every plan can be painted as it stands. If the teacher's own order works, there's a plan that ends no
-later, for the exercise and for a student who has kept to that order's times. But a plan isn't always
-the shortest, and `no_order_found` doesn't always mean that there's no order. Call the blends *tangled*
-if one that has three or more steps shares a step with another.
+later, for the exercise and for a student who has kept to that order's times, at that percent and with
+no dry minute moved. But a plan isn't always the shortest, and `no_order_found` doesn't always mean
+that there's no order. Call the blends *tangled* if one that has three or more steps shares a step with
+another.
 
 - **With up to eight steps left,** the plan is the shortest, and is found if there is one. If the
   blends are tangled, the search has a limit on its work, which about one in a thousand densely
@@ -100,13 +135,14 @@ if one that has three or more steps shares a step with another.
 ## Keeping to the plan
 
 A student *keeps to the plan* if, from their first step, they paint at just the times of the exercise's
-plan, or of the last plan that they were given. Whenever they ask, from the end of one step up to the
-planned start of the next, they get a plan, and it ends no later than the exercise's. With over eight
-steps left, it's the rest of the exercise's plan. After that, its order may differ, and it may end
-sooner. No plan is saved, so it makes no difference whether they've asked before.
+plan at their own percent, or of the last plan that they were given. Whenever they ask, from the end of
+one step up to the planned start of the next, they get a plan, and it ends no later than the exercise's.
+With over eight steps left, it's the rest of the exercise's plan. After that, its order may differ, and
+it may end sooner. No plan is saved, so it makes no difference whether they've asked before.
 
 A student who has strayed, even by a minute, is planned for afresh each time. Their end may shift from
-one question to the next, even if they follow each new plan.
+one question to the next, even if they follow each new plan. While checks have moved any dry minute, a
+student counts as having strayed. Checks that move none don't change the plan for a given minute.
 
 ## Steps that miss a blend
 
@@ -132,13 +168,20 @@ skipped the step and painted over it.
 
 ## What's proved, and what's tested
 
-**Proved,** from the teacher's description and the reported strokes to the records that are sent as
-replies. The proofs cover the calls that return, so they don't rule out an error in place of a reply.
+**Proved,** from the teacher's description, the percent and the reported strokes and checks to the
+records that are sent as replies. The proofs cover the calls that return, so they don't rule out an
+error in place of a reply.
 - A description that's within the limits is accepted exactly when its names, layers and blends are
   valid. Which steps touch, may mix, have to blend and lie over each other is then just what it says
   (src/exercise.stet, against the definitions at the end of src/description.stet).
-- A step is wet from its start until the teacher's drying time after its end. The teacher's own order
-  is timed with just the teacher's pauses (src/wet.stet, src/timeline.stet).
+- Without checks, a step is wet from its start until its drying time after its end, which is the
+  percent of the teacher's, rounded up. The teacher's own order is timed with just the teacher's pauses
+  (src/exercise.stet, src/wet.stet, src/timeline.stet).
+- A check puts its step's dry minute just where "Checks" says, and moves no other. So paint is never
+  taken as dry in a minute when it was found wet, or as wet once it's been found dry. A check is refused
+  just if its step isn't reported, if it's before that step's end, or if it contradicts another, in that
+  order, and then it changes nothing (src/checks.stet, src/progress.stet). The other rules here are
+  proved for any dry minutes.
 - Color never passes through a dry area, and reaches every wet area that it has a wet path to
   (src/wet.stet). Each area in a step's `reaches` has such a path. That none is left out of that list
   is only tested.
@@ -150,6 +193,10 @@ replies. The proofs cover the calls that return, so they don't rule out an error
   and doesn't bleed if it's painted at that minute and nothing else is. A waiting step would be on the
   bleed that's shown, and a later step lies over the unpainted one that's named (src/advice.stet,
   src/views.stet).
+- If all that a safe step's `check_first` names is dry, the step doesn't bleed, even if everything else
+  that hasn't been found dry is still wet. Each step that it names is one that "What to touch" describes
+  (src/advice.stet, src/views.stet). That it names every such step, once and in the teacher's order, is
+  only tested.
 - Each `belongs_under` names all of the student's work that the layers put after its step, and nothing
   else (src/views.stet). That each comes once, and in the teacher's order, is only tested.
 - A step that the plan starts at the minute asked about is never marked as missing a blend
@@ -158,8 +205,8 @@ replies. The proofs cover the calls that return, so they don't rule out an error
   forecast, `end` and `dry` count all that's painted, and the overrun is exactly the minutes by which
   the last step ends after the class (src/views.stet).
 - A student who keeps to the plan is given one whenever they ask in time, and it ends no later than the
-  exercise's, whatever the searches find (src/planner.stet). That the reply isn't an error is only tested,
-  on exercises of 10 to 100 steps (src/planner.tests).
+  exercise's, whatever the searches find (src/planner.stet). That the reply isn't an error is only
+  tested, on exercises of 10 to 100 steps (src/planner.tests).
 - A student's progress never has a step twice, or two steps at once, and it takes any other stroke
   (src/progress.stet).
 
@@ -174,10 +221,10 @@ replies. The proofs cover the calls that return, so they don't rule out an error
 - The database refuses a second row for one step of a painting.
 
 **Only tested,** against a minute-by-minute model that calls none of the program (src/model.tests):
-- Each part of a forecast, of `next` and of a plan, on random exercises and careless paintings
-  (src/replies.tests). That includes `safe_at`, `blends_into`, the open and missed blends, and the marks
-  when there's no plan. The blends that `no_order_found` names are tested to be real and still unmade,
-  but not to be the fewest.
+- Each part of a forecast, of `next` and of a plan, on random exercises and careless paintings, with
+  checks and without (src/replies.tests). That includes `safe_at`, `blends_into`, the open and missed
+  blends, and the marks when there's no plan. The blends that `no_order_found` names are tested to be
+  real and still unmade, but not to be the fewest.
 - What "How good a plan is" says about up to eight steps left, and which of two equal orders is chosen
   (src/planner.tests). With more, a few plans are compared with a full search or a known best.
 - That a plan ends no later than a teacher's order that works, on exercises of 14 steps, and that it's
@@ -187,10 +234,17 @@ replies. The proofs cover the calls that return, so they don't rule out an error
   on random paintings with up to five steps left, and on fixed ones with six to 12, and with 100 in
   separate parts. With over eight left and tangled blends, only a cautious order has to be found.
 
+**Only tested,** on a few plans: that checks which move no dry minute don't change the plan, and that a
+moved one counts as straying (src/planner.tests).
+
 **Only tested,** on the running server (src/main.tests, test/largest.py):
-- That progress is private. Scenes are played twice, with a student's stroke and with none or another,
-  and the exercise's teacher, a classmate, the admin and a stranger get the same replies from every
-  route. How long a reply takes isn't compared, and NOTES.md says what others can still tell,
-  and what the admin is trusted not to do.
-- That the routes save and load the right strokes, and send the right records as JSON.
+- That progress, percents and checks are private. Scenes are played twice, with a student's stroke,
+  percent or check and with none or another, and the exercise's teacher, a classmate, the admin and a
+  stranger get the same replies from every route. How long a reply takes isn't compared, and NOTES.md
+  says what others can still tell, and what the admin is trusted not to do.
+- That the routes save and load the right strokes, percents and checks, and send the right records as
+  JSON. Of a step's checks, only the latest wet one and the earliest and latest dry ones are saved, and
+  the replies are compared with those for the whole list.
+- Which minute is asked about if none is given, and that an earlier one is refused.
+- That an exercise's forecast and plan at a percent are those of one that's written with such times.
 - Roles, quotas, retries, requests that arrive at once, and that the searches end in time.

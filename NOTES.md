@@ -1,9 +1,9 @@
 # Notes
 
 ## Open questions
-1. Should a painting's forecast count a blend as missed once a check shows that its first half has
-   dried, though no stroke has been reported since? For now it doesn't. Its `missed_blends` are still as
-   of the last stroke's end, since the second half may be under way. `next` does count it.
+1. May `now` have one more field than its ticket lists? It tells a student to paint a step, so by rule
+   10 it has to name the work that the step would cover. For now, `paint` and `wait` have
+   `belongs_under` just when there is such work. Otherwise they're exactly as the ticket gives them.
 
 ## Rules that must always hold
 In a painting, each of these holds by its student's own dry minutes.
@@ -14,8 +14,8 @@ In a painting, each of these holds by its student's own dry minutes.
 4. A proposed order makes each intended blend while both areas are wet, and lets nothing else mix.
 5. If the plan overruns the class, it says by exactly how many minutes.
 6. A step that I'm told is safe doesn't bleed, and doesn't skip a layer.
-7. Nobody else sees or changes my progress, my percent or my checks, and no step of mine is recorded
-   twice.
+7. Nobody else sees or changes my progress, my percent or my checks, or can ask `now` about my
+   painting. No step of mine is recorded twice.
 8. If there's a plan, and I paint a step marked `misses_a_blend: false` at once and in the teacher's
    time, I can still make every blend that I hadn't already missed, without a bleed.
 9. If I keep to the plan from the start, I'm never left without one, and never given a later end than
@@ -25,6 +25,9 @@ In a painting, each of these holds by its student's own dry minutes.
 11. If all that a safe step's `check_first` names is really dry, the step doesn't bleed, however slowly
     the rest of what I haven't found dry is drying.
 12. Paint is never taken as dry in a minute when I found it wet, or as wet once I've found it dry.
+13. `now` gives the same step, start, end and overrun as my plan for that minute.
+14. If I paint the step that `now` gives at its `start`, and all that its `check_first` names is really
+    dry, it doesn't bleed.
 
 ## Other rules
 
@@ -81,10 +84,19 @@ In a painting, each of these holds by its student's own dry minutes.
 - A check is refused for the first of these: a bad field (400), a step that isn't reported (409
   `not_painted`), a minute before the step's end (400), and having the step wet at or after a minute at
   which it was found dry (409 `contradicts_a_check`).
+- A painting's forecast gives `missed_blends` as of the last stroke's end, even after a later check. So
+  a blend whose first half was found dry since then is missed in `next`, and not yet in the forecast.
 - A step's checks are taken back all together, or with its stroke. An unknown step is 400 there too.
 - Checks that move no dry minute don't change the plan for a given minute.
 - A step stays in `check_first` until it's found dry, however long ago it was painted, and even if its
   drying time is 0 or it may mix with the safe step.
+
+### The one thing to do now
+- `now` takes `minute` as the painting's plan does, goes by the plan for that minute, and changes nothing.
+- It's `paint` if the plan's first step starts at that minute, `wait` if it starts later, `done` if
+  every step is reported, and `no_order_found` (200) if the plan is.
+- Its `end` and `overrun_minutes` are the whole plan's. Its `check_first` is what `next` would give for
+  the step at its `start`, if nothing more were reported, so a `wait` may name paint that's still wet.
 
 ### Access
 - One server is one school. Everyone who is signed in reads every exercise. A student's progress is
@@ -103,4 +115,4 @@ In a painting, each of these holds by its student's own dry minutes.
 - A name or a title with the character U+0000 is refused (400), since Postgres can't store it.
 - A teacher keeps up to 1,000 exercises, and a student 1,000 paintings (409 `over_quota`).
 - A request's body is at most 4 MiB for an exercise, and otherwise 64 KiB.
-- With 100 steps, `next` answers within about two seconds.
+- With 100 steps, `next` and `now` each answer within about two seconds.

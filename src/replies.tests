@@ -4,7 +4,7 @@ import ./exercise { Exercise }
 import ./model { Painted }
 import ./samples { careless_painting, progress_of, random_exercise, tangled_exercise, with_checks }
 import ./timeline
-import ./views { Advice, BleedView, Forecast, Plan }
+import ./views { Advice, BleedView, Finished, FirstStep, Forecast, Instruction, Plan, Unplanned }
 
 fn position(described: Description, name: Str) -> Int {
   described.steps.find_where(step => step.name == name) else panic("no such step")
@@ -158,20 +158,29 @@ fn expect_later_work_named(described: Description, painted: [Painted], advice: A
   }
 }
 
+fn expect_true_check_first(
+  described: Description,
+  painted: [Painted],
+  next: Painted,
+  check_first: [Text],
+) {
+  expect check_first == model.check_first(described, painted, next)
+
+  // The step is clean even if all that isn't named, and hasn't been found dry, is still wet.
+  var at_worst = copy painted
+  for edit it in at_worst {
+    if not check_first.has(described.steps[it.step].name) and it.found_dry.is_empty() {
+      it.found_wet.push(next.start)
+    }
+  }
+
+  expect model.is_clean(described, at_worst, next)
+}
+
 fn expect_true_steps_to_check(described: Description, painted: [Painted], advice: Advice) {
   for shown in advice.safe {
     next = model.starting(described, position(described, shown.step), advice.minute)
-    expect shown.check_first == model.check_first(described, painted, next)
-
-    // The step is clean even if all that isn't named, and hasn't been found dry, is still wet.
-    var at_worst = copy painted
-    for edit it in at_worst {
-      if not shown.check_first.has(described.steps[it.step].name) and it.found_dry.is_empty() {
-        it.found_wet.push(advice.minute)
-      }
-    }
-
-    expect model.is_clean(described, at_worst, next)
+    expect_true_check_first(described, painted, next, shown.check_first)
   }
 }
 
@@ -271,6 +280,52 @@ test "the model can follow a student's plan, and gets the same blends and totals
       :planned(plan) => expect_model_follows(described, painted, minute, plan)
       :no_order_found(refusal) =>
         expect_blends_in_the_way(described, painted, minute, refusal.blends)
+    }
+  })
+}
+
+// ## The one thing to do now
+
+// What a student would work out by reading the plan, and then asking `next` about its first step.
+fn by_plan_and_next(described: Description, painted: [Painted], minute: Int) -> Instruction {
+  exercise = Exercise(described)
+  progress = progress_of(exercise, painted)
+  proposal = views.proposal(exercise, progress, minute)
+  if model.steps_left(described, painted).is_empty() {
+    :planned(plan) = proposal else panic("a finished painting has a plan")
+    return :done(Finished { minute, end: plan.end, overrun_minutes: plan.overrun_minutes })
+  }
+
+  :planned(plan) = proposal else return :no_order_found(Unplanned { minute })
+  first = plan.steps[0]
+  advice = Advice(exercise, progress, first.start)
+  safe = advice.safe.first_where(it => it.step == first.step) else panic("a planned step is safe")
+  shown = FirstStep {
+    minute,
+    step: first.step,
+    start: first.start,
+    belongs_under: if first.belongs_under.is_empty() { none } else { first.belongs_under },
+    check_first: safe.check_first,
+    end: plan.end,
+    overrun_minutes: plan.overrun_minutes,
+  }
+
+  if first.wait_minutes == 0 { :paint(shown) } else { :wait(shown) }
+}
+
+test "the instruction is what the plan and `next` come to, and the model can follow it" (
+  seed: u64,
+) {
+  set_time_limit(120s)
+  ask_throughout(seed, 7, (described, painted, minute) => {
+    exercise = Exercise(described)
+    instruction = views.instruction(exercise, progress_of(exercise, painted), minute)
+    expect instruction == by_plan_and_next(described, painted, minute)
+    if instruction is :paint(shown) | :wait(shown) {
+      next = model.starting(described, position(described, shown.step), shown.start)
+      expect model.allows(described, painted, next, minute)
+      expect_true_check_first(described, painted, next, shown.check_first)
+      expect (shown.belongs_under else []) == model.painted_over(described, painted, next.step)
     }
   })
 }

@@ -530,3 +530,48 @@ pub fn proposal(exercise: Exercise, progress: Progress, minute: Int) -> Proposal
     overrun_minutes: timeline.overrun_minutes(exercise, strokes),
   })
 }
+
+// The plan's first step, and the whole plan's totals.
+pub data FirstStep is Json {
+  minute: Int,
+  step: Text,
+  start: Int,
+  belongs_under: List<Text>?,  // It's read at a glance, so an empty list is left out.
+  check_first: List<Text>,
+  end: Int,
+  overrun_minutes: Int,
+}
+
+pub data Finished is Json { minute: Int, end: Int, overrun_minutes: Int }
+pub data Unplanned is Json { minute: Int }
+
+pub type Instruction =
+  | paint(FirstStep)
+  | wait(FirstStep)
+  | done(Finished)
+  | no_order_found(Unplanned)
+
+pub Instruction is Json { tag = :member("status") }
+
+// The one thing to do at `minute`, by the plan for that minute.
+pub fn instruction(exercise: Exercise, progress: Progress, minute: Int) -> Instruction {
+  :planned(plan) =
+    planner.propose(exercise, progress, minute) else return :no_order_found(Unplanned { minute })
+  strokes = progress.strokes + plan
+  end = timeline.end_of(strokes)
+  overrun_minutes = timeline.overrun_minutes(exercise, strokes)
+  first = plan.first() else return :done(Finished { minute, end, overrun_minutes })
+
+  covered = work_over(exercise, progress, first.step)
+  shown = FirstStep {
+    minute,
+    step: exercise.steps[first.step].name,
+    start: first.start,
+    belongs_under: if covered.is_empty() { none } else { covered },
+    check_first: to_check(exercise, progress, first),
+    end,
+    overrun_minutes,
+  }
+
+  if first.start == minute { :paint(shown) } else { :wait(shown) }
+}

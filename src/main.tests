@@ -911,6 +911,107 @@ test "it names a coat on its own area, and goes by the teacher's order" {
   })
 }
 
+// ## The one thing to do now
+
+// Returns a student who has painted all of the lakeshore but its hill, and the painting's path.
+fn all_but_the_hill() -> (TestClient, Text) {
+  (ann, painting) = student_painting(lakeshore())
+  for (step, minute) in [("sky", 0), ("lake", 5), ("boat", 10)] {
+    _ = report(ann, painting, step, minute)
+  }
+
+  (ann, painting)
+}
+
+test "`now` begins with the first step of the plan at the student's own percent" {
+  with_server(() => {
+    (ann, painting) = student_painting(lakeshore())
+    expect ann.get("{painting}/now").body
+      == `{"status":"paint","minute":0,"step":"sky","start":0,"check_first":[],"end":25,"overrun_minutes":0}`
+    expect ann.get("/paintings/{start_in_room(ann, 1, 150).int_at("id")}/now").body
+      == `{"status":"paint","minute":0,"step":"hill","start":0,"check_first":[],"end":30,"overrun_minutes":5}`
+  })
+}
+
+test "`now` says to wait until the step starts, and what to touch then" {
+  with_server(() => {
+    (ann, painting) = all_but_the_hill()
+    waiting = `{"status":"wait","minute":15,"step":"hill","start":20,"check_first":["sky","lake"],"end":25,"overrun_minutes":0}`
+    expect ann.get("{painting}/now").body == waiting
+    expect ann.get("{painting}/now?minute=20").body
+      == `{"status":"paint","minute":20,"step":"hill","start":20,"check_first":["sky","lake"],"end":25,"overrun_minutes":0}`
+    expect ann.get("{painting}/now?minute=22").body
+      == `{"status":"paint","minute":22,"step":"hill","start":22,"check_first":["sky","lake"],"end":27,"overrun_minutes":2}`
+    expect ann.get("{painting}/now").body == waiting  // Asking has changed nothing.
+  })
+}
+
+test "`now` goes by the student's checks" {
+  with_server(() => {
+    (ann, painting) = all_but_the_hill()
+    _ = touch(ann, painting, "lake", "dry", 20)
+    _ = touch(ann, painting, "sky", "wet", 20)
+    expect ann.get("{painting}/now").body
+      == `{"status":"wait","minute":20,"step":"hill","start":23,"check_first":["sky"],"end":28,"overrun_minutes":3}`
+    expect_bad_field(ann.get("{painting}/now?minute=19"), "minute")
+
+    _ = touch(ann, painting, "sky", "dry", 22)
+    expect ann.get("{painting}/now").body
+      == `{"status":"paint","minute":22,"step":"hill","start":22,"check_first":[],"end":27,"overrun_minutes":2}`
+  })
+}
+
+test "`now` is done once every step is reported" {
+  with_server(() => {
+    (ann, painting) = all_but_the_hill()
+    _ = report(ann, painting, "hill", 22)
+    expect ann.get("{painting}/now?minute=40").body
+      == `{"status":"done","minute":40,"end":27,"overrun_minutes":2}`
+    expect ann.get("{painting}/now").body
+      == `{"status":"done","minute":27,"end":27,"overrun_minutes":2}`
+  })
+}
+
+test "`now` finds no order until the blend that's in the way is given up" {
+  with_server(() => {
+    (ann, painting) = student_painting(blended_lakeshore())
+    for (step, minute) in [("sky", 0), ("lake", 5)] { _ = report(ann, painting, step, minute) }
+    stuck = ann.get("{painting}/now")
+    expect stuck.status() == 200 and stuck.body == `{"status":"no_order_found","minute":10}`
+    expect ann.get("{painting}/now?minute=20").body
+      == `{"status":"paint","minute":20,"step":"hill","start":20,"check_first":["sky","lake"],"end":30,"overrun_minutes":5}`
+  })
+}
+
+test "`now` refuses a minute just as the plan does, and a painting that doesn't exist" {
+  with_server(() => {
+    (ann, painting) = all_but_the_hill()
+    for minute in ["-1", "1.5", "14", "1000001"] {
+      refusal = ann.get("{painting}/now?minute={minute}")
+      expect_bad_field(refusal, "minute")
+      expect refusal.body == ann.get("{painting}/plan?minute={minute}").body
+    }
+
+    expect ann.get("/paintings/99/now").status() == 404
+  })
+}
+
+test "`now` never gives a skipped step without the work that it would cover" {
+  with_server(() => {
+    (ann, painting) = student_painting(dusk())
+    for (step, minute) in [("birds", 0), ("clouds", 5), ("boat", 8)] {
+      _ = report(ann, painting, step, minute)
+    }
+
+    expect ann.get("{painting}/now").body
+      == `{"status":"paint","minute":13,"step":"wash","start":13,"belongs_under":["clouds","birds"],"check_first":["clouds","birds"],"end":33,"overrun_minutes":0}`
+
+    _ = report(ann, painting, "wash", 13)
+    expect ann.get("{painting}/now").body
+      == `{"status":"wait","minute":18,"step":"hill","start":28,"belongs_under":["birds"],"check_first":["wash","clouds","birds"],"end":33,"overrun_minutes":0}`
+  })
+}
+
 // ## The server against a plain list
 
 // Sends a report, or takes one back, and does the same to `painted` unless that has to be refused.
@@ -994,6 +1095,8 @@ fn expect_views_of(
     == json.encode(Advice(exercise, progress, end + pause))
   expect student.get("{painting}/plan{query}").body
     == json.encode(views.proposal(exercise, progress, end + pause))
+  expect student.get("{painting}/now{query}").body
+    == json.encode(views.instruction(exercise, progress, end + pause))
 }
 
 test "each painting's replies are about just the reports that its student has kept" {
@@ -1120,7 +1223,9 @@ test "nobody else reads or changes a student's progress, not even the exercise's
     classmate = add_account("bo", "student")
     _ = start_painting(classmate, 1)
     for (other, status) in [(classmate, 404), (tess, 404), (admin(), 404), (anonymous(), 401)] {
-      for view in ["", "/next", "/plan", "/next?minute=1", "/plan?minute=1"] {
+      for view in [
+        "", "/next", "/plan", "/now", "/next?minute=1", "/plan?minute=1", "/now?minute=1",
+      ] {
         expect other.get("{painting}{view}").status() == status
       }
 
@@ -1185,7 +1290,9 @@ fn set_up_class() -> (TestClient, List<TestClient>) {
 }
 
 // A minute that's before the last stroke ends is refused, and that mustn't give a stroke away.
-const early_questions: List<Text> = ["/paintings/3/next?minute=1", "/paintings/3/plan?minute=1"]
+const early_questions: List<Text> = [
+  "/paintings/3/next?minute=1", "/paintings/3/plan?minute=1", "/paintings/3/now?minute=1",
+]
 
 test "no reply to anyone else depends on whether a student has painted a step" {
   set_time_limit(5m)
@@ -1223,7 +1330,9 @@ test "nor on whether a student has checked the paper" {
       outsiders: outsiders,
       () => touch(ann, painting, "lake", "wet", 30),
     )
-    worlds.also_get(["/paintings/3/next?minute=9", "/paintings/3/plan?minute=9"])
+    worlds.also_get([
+      "/paintings/3/next?minute=9", "/paintings/3/plan?minute=9", "/paintings/3/now?minute=9",
+    ])
   })
 }
 

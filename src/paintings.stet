@@ -14,7 +14,7 @@ import ./exercise { DryingPercent, Exercise, StepId }
 import ./exercises
 import ./progress { Progress }
 import ./timeline
-import ./views { Advice, Forecast, ProposalView }
+import ./views { Advice, Forecast, Instruction, ProposalView }
 import ./wet { Stroke }
 
 const max_per_student = 1000
@@ -31,6 +31,7 @@ pub fn add_routes(edit router: http.Router<Text>) {
   router.with(exercises.planning, slow => {
     slow.read("GET /paintings/:id/next", show_advice)
     slow.read("GET /paintings/:id/plan", show_plan)
+    slow.read("GET /paintings/:id/now", show_instruction)
   })
 }
 
@@ -219,4 +220,15 @@ fn show_plan(student: SignedIn<Text>, request: http.Request, id: Int, when: When
   (exercise, progress) = db.snapshot(tx => load(student, edit tx, id))
   minute = when.minute_after(progress)
   request.compute(() => views.proposal(exercise, progress, minute))
+}
+
+fn show_instruction(
+  student: SignedIn<Text>,
+  request: http.Request,
+  id: Int,
+  when: When,
+) -> Instruction {
+  (exercise, progress) = db.snapshot(tx => load(student, edit tx, id))
+  minute = when.minute_after(progress)
+  request.compute(() => views.instruction(exercise, progress, minute))
 }

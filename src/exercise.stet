@@ -20,7 +20,18 @@ pub fn Pairs.add(edit self, a: StepId, b: StepId) {
     }
   }
 
-  @cells[min(a, b)][max(a, b)] = true
+  @cells[a][b] = true
+  @cells[b][a] = true  // So a row has all that its step is paired with.
+}
+
+// By StepId, whether a step is in a pair with any of these.
+pub fn Pairs.paired_with(self, steps: [StepId]) -> [Bool; max_steps] {
+  var paired = [false; max_steps]
+  for step in steps {
+    for other in 0..max_steps { paired[other] |= @cells[step][other] }
+  }
+
+  paired
 }
 
 // How long paint takes to dry in some room, as a percent of the teacher's times.

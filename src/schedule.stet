@@ -1,5 +1,6 @@
 // Gives each step of an order its earliest start. That isn't always the first free minute: a step
 // is held back if it would otherwise dry before its partner in a blend can be painted.
+import hint
 import ./constraints { Constraints }
 import ./description { max_steps }
 import ./exercise { Exercise, StepId }
@@ -22,6 +23,7 @@ pub fn Schedule.new(rules: Constraints) -> Schedule { Schedule { end: rules.minu
 
 pub fn Schedule.of(rules: Constraints, order: [StepId]) -> Schedule {
   var schedule = Schedule(rules)
+  schedule.order.reserve(order.size)
   for step in order { schedule.append(rules, step) }
   schedule
 }
@@ -41,18 +43,23 @@ pub fn Schedule.strokes(self, exercise: Exercise) -> List<Stroke> {
 }
 
 // Paints `step` next. If its blends can't be made, it's still added, and the lateness grows.
-pub fn Schedule.append(edit self, rules: Constraints, step: StepId) {
+pub inline fn Schedule.append(edit self, rules: Constraints, step: StepId) {
   job = rules.jobs[step]
   @positions[step] = @order.size
   @order.push(step)
-  start = @earliest_start(rules, step)
+  start = @earliest_start(rules, step, @end)
   @starts[step] = start
   @end = start + job.minutes
 
   if job.latest is some(latest) and start > latest { @lateness += start - latest }
+  if not job.partners.is_empty() { @meet_partners(rules, step) }
+}
 
+// Makes the newest step's blends with those before it, or else counts it as late.
+fn Schedule.meet_partners(edit self, rules: Constraints, step: StepId) {
+  hint.no_inline()  // A search appends millions of steps, and most have no partner.
   var late_by = 0
-  for partner in job.partners {
+  for partner in rules.jobs[step].partners {
     if @has(partner) {
       late_by = max(late_by, @start_to_meet(rules, partner, step) - @starts[partner])
     }
@@ -67,16 +74,11 @@ pub fn Schedule.append(edit self, rules: Constraints, step: StepId) {
   }
 }
 
-// The first minute at which the brush is free, and all that `step` has to stay apart from is dry.
-fn Schedule.earliest_start(edit self, rules: Constraints, step: StepId) -> Int {
+// The first minute from `free_at` on at which all that `step` has to stay apart from is dry.
+fn Schedule.earliest_start(edit self, rules: Constraints, step: StepId, free_at: Int) -> Int {
   job = rules.jobs[step]
   position = @positions[step]
-  var start = job.earliest
-  if position > 0 {
-    previous = @order[position - 1]
-    start = max(start, @starts[previous] + rules.jobs[previous].minutes)
-  }
-
+  var start = max(job.earliest, free_at)
   for other in job.apart {
     if @positions[other] < position {
       start = max(start, @starts[other] + rules.jobs[other].wet_minutes)
@@ -97,12 +99,14 @@ fn Schedule.start_to_meet(self, rules: Constraints, partner: StepId, step: StepI
 fn Schedule.hold_back_partners(edit self, rules: Constraints) -> Bool {
   newest = @order.size - 1
   while @delay_dry_partners(rules) is some(first_moved) {
+    var free_at = rules.minute  // The first that moved is already clear of the step before it.
     for position in first_moved..=newest {
       step = @order[position]
-      start = max(@starts[step], @earliest_start(rules, step))
+      start = max(@starts[step], @earliest_start(rules, step, free_at))
       if position == newest and start > @starts[step] { return false }
       if rules.jobs[step].latest is some(latest) and start > latest { return false }
       @starts[step] = start
+      free_at = start + rules.jobs[step].minutes
     }
   }
 

@@ -105,18 +105,21 @@ fn is_acceptable(moved: Schedule, current: Schedule, tolerance: Int) -> Bool {
 fn with_random_move(rules: Constraints, order: [StepId], edit rng: random.Rng) -> List<StepId> {
   from = rng.below(order.size)
   size = if rng.chance(0.5) { 1 } else { rng.between(1, min(order.size - from, 8)) }
-  run = order[from..from + size]
-  rest = order[..from] + order[from + size..]
+  blocks = rules.layered.paired_with(order[from..from + size])
 
   var lowest = from, highest = from
-  while lowest > 0 and can_pass(rules, run, rest[lowest - 1]) { lowest -= 1 }
-  while highest < rest.size and can_pass(rules, run, rest[highest]) { highest += 1 }
+  while lowest > 0 and not blocks[order[lowest - 1]] { lowest -= 1 }
+  while highest + size < order.size and not blocks[order[highest + size]] { highest += 1 }
   to = rng.between(lowest, highest)
-  rest[..to] + run + rest[to..]
-}
 
-fn can_pass(rules: Constraints, run: [StepId], other: StepId) -> Bool {
-  not run.any(step => rules.layered.has(step, other))
+  var moved = copy order
+  if to < from {
+    moved[to..from + size].rotate_right(size)
+  } else {
+    moved[from..to + size].rotate_left(size)
+  }
+
+  moved
 }
 
 // Any order that makes every blend, however late it ends. If there's one, it's found unless the

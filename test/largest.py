@@ -42,6 +42,13 @@ def exercise(touches, blends):
     }
 
 
+def expect_agreement(now, plan):
+    first = plan["steps"][0]
+    assert now["status"] == ("wait" if first["wait_minutes"] else "paint")
+    assert (now["step"], now["start"]) == (first["step"], first["start"])
+    assert (now["end"], now["overrun_minutes"]) == (plan["end"], plan["overrun_minutes"])
+
+
 def try_routes(described, bleed_count, latest_end):
     exercise_id = call("POST", "/exercises", described)["id"]
     path = f"/exercises/{exercise_id}"
@@ -61,7 +68,9 @@ def try_routes(described, bleed_count, latest_end):
     assert len(call("GET", painting)["steps"]) == 50
     advice = call("GET", f"{painting}/next")
     assert len(advice["safe"]) + len(advice["wait"]) == 50
-    assert len(call("GET", f"{painting}/plan")["steps"]) == 50
+    rest = call("GET", f"{painting}/plan")
+    assert len(rest["steps"]) == 50
+    expect_agreement(call("GET", f"{painting}/now"), rest)
     return path, plan
 
 
@@ -74,11 +83,17 @@ def begin_painting(described, painted_count, percent=100):
     return painting
 
 
-def next_in_time(painting, minute=""):
+def get_in_time(path):
     began = time.monotonic()
-    advice = call("GET", f"{painting}/next?minute={minute}")
+    reply = call("GET", path)
     assert time.monotonic() - began < 2
-    return advice
+    return reply
+
+
+def next_in_time(painting, minute=""):
+    """Wherever `next` is timed, `now` is too."""
+    get_in_time(f"{painting}/now?minute={minute}")
+    return get_in_time(f"{painting}/next?minute={minute}")
 
 
 def plan_in_time(described, painted_count):
@@ -153,6 +168,7 @@ def try_skipping_a_layer():
     painting = begin_painting(described, 50)
     shown = next_in_time(painting)["safe"] + call("GET", f"{painting}/plan")["steps"]
     assert [each["belongs_under"] for each in shown] == [NAMES[49::-1]] * 100
+    assert call("GET", f"{painting}/now")["belongs_under"] == NAMES[49::-1]
 
 
 def try_the_dampest_room():
@@ -181,6 +197,7 @@ def try_checks():
 
     # These are the longest lists, and then the largest puddles that have something to name.
     assert to_touch(6000) == [NAMES[:50]] * 50
+    assert call("GET", f"{painting}/now?minute=6000")["check_first"] == NAMES[:50]
     for name in NAMES[1:50]:
         assert check(name, "wet", 6000) == 6003
     assert to_touch("") == [NAMES[:1]] * 50
@@ -206,8 +223,17 @@ def wait_until_up():
     raise SystemExit("the server didn't start")
 
 
+def with_server(scene):
+    server = subprocess.Popen([os.environ["PROGRAM"]], env={**os.environ, "ADMIN_TOKEN": TOKEN})
+    try:
+        wait_until_up()
+        scene()
+    finally:
+        server.terminate()
+        server.wait()
+
+
 def main():
-    wait_until_up()
     every_pair = COUNT * (COUNT - 1) // 2
 
     # Everything touches, so each step waits for the last to dry.
@@ -238,9 +264,5 @@ def main():
         assert all(each == plan for each in pool.map(call, ["GET"] * 24, [f"{path}/plan"] * 24))
 
 
-server = subprocess.Popen([os.environ["PROGRAM"]], env={**os.environ, "ADMIN_TOKEN": TOKEN})
-try:
-    main()
-finally:
-    server.terminate()
-    server.wait()
+if __name__ == "__main__":
+    with_server(main)

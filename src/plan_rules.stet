@@ -135,3 +135,27 @@ fn is_free_of_bleeds(exercise: Exercise, done: [Stroke], minute: Int, plan: [Str
 
   true
 }
+
+// The first stroke of a sound plan is safe by itself, whatever becomes of the rest.
+pub proof fn first_is_safe(exercise: Exercise, done: [Stroke], minute: Int, plan: [Stroke]) {
+  require is_sound(exercise, done, minute, plan) and plan.size > 0
+  claim every stroke in done { stroke.step != plan[0].step }
+  claim never_bleeds(exercise, done, [plan[0]])
+  claim every under: StepId {
+    if exercise.must_precede(under, plan[0].step) {
+      any stroke in done { stroke.step == under }
+    }
+  }
+
+  is_only_planned(exercise, done, plan, plan[0].step)
+}
+
+proof fn is_only_planned(exercise: Exercise, done: [Stroke], plan: [Stroke], step: Int) {
+  require has_each_step_once(exercise, done + plan) and 0 <= step < exercise.steps.size
+  require any stroke in plan { stroke.step == step }
+  claim every stroke in done { stroke.step != step }
+
+  prove (done + plan).count(stroke => stroke.step == step) == 1
+  prove plan.count(stroke => stroke.step == step) >= 1
+  prove done.count(stroke => stroke.step == step) == 0
+}

@@ -542,6 +542,17 @@ pub data FirstStep is Json {
   overrun_minutes: Int,
 }
 
+// Painted at its `start`, the step is safe, and says what to touch and what it would cover.
+spec fn FirstStep.can_be_followed(self, exercise: Exercise, progress: Progress) -> Bool {
+  any stroke: Stroke {
+    is_next(exercise, progress, @step, @start, stroke)
+      and is_safe(exercise, progress, stroke)
+      and is_enough_to_check(@check_first, exercise, progress, stroke)
+      and names_nothing_needless(@check_first, exercise, progress, stroke)
+      and names_work_over(@belongs_under else [], exercise, progress, stroke.step)
+  }
+}
+
 pub data Finished is Json { minute: Int, end: Int, overrun_minutes: Int }
 pub data Unplanned is Json { minute: Int }
 
@@ -555,6 +566,12 @@ pub Instruction is Json { tag = :member("status") }
 
 // The one thing to do at `minute`, by the plan for that minute.
 pub fn instruction(exercise: Exercise, progress: Progress, minute: Int) -> Instruction {
+  // Doing as it says never causes a bleed or covers work unawares, and never leaves a step out.
+  claim if result is :paint(it) | :wait(it) { it.can_be_followed(exercise, progress) }
+  claim if result is :done(_) {
+    every step in exercise.step_ids() { progress.has_painted(step) }
+  }
+
   :planned(plan) =
     planner.propose(exercise, progress, minute) else return :no_order_found(Unplanned { minute })
   strokes = progress.strokes + plan
@@ -562,6 +579,9 @@ pub fn instruction(exercise: Exercise, progress: Progress, minute: Int) -> Instr
   overrun_minutes = timeline.overrun_minutes(exercise, strokes)
   first = plan.first() else return :done(Finished { minute, end, overrun_minutes })
 
+  proof plan_rules.first_is_safe(exercise, progress.strokes, minute, plan)
+  prove is_next(exercise, progress, exercise.steps[first.step].name, first.start, first)
+  prove is_safe(exercise, progress, first)
   covered = work_over(exercise, progress, first.step)
   shown = FirstStep {
     minute,
@@ -574,4 +594,35 @@ pub fn instruction(exercise: Exercise, progress: Progress, minute: Int) -> Instr
   }
 
   if first.start == minute { :paint(shown) } else { :wait(shown) }
+}
+
+spec fn FirstStep.is_first_of(self, plan: Plan) -> Bool {
+  plan.steps.size > 0
+    and @step == plan.steps[0].step
+    and @start == plan.steps[0].start
+    and @end == plan.end
+    and @overrun_minutes == plan.overrun_minutes
+}
+
+// The instruction says just what the plan's own reply does.
+pub proof fn agrees_with_the_plan(exercise: Exercise, progress: Progress, minute: Int) {
+  claim if proposal(exercise, progress, minute) returns proposed
+      and instruction(exercise, progress, minute) returns told {
+    match told {
+      :paint(it) => proposed is :planned(plan)
+        and it.is_first_of(plan)
+        and it.minute == minute
+        and it.start == minute
+      :wait(it) => proposed is :planned(plan)
+        and it.is_first_of(plan)
+        and it.minute == minute
+        and it.start > minute
+      :done(it) => proposed is :planned(plan)
+        and plan.steps.is_empty()
+        and it.minute == minute
+        and it.end == plan.end
+        and it.overrun_minutes == plan.overrun_minutes
+      :no_order_found(it) => proposed is :no_order_found(_) and it.minute == minute
+    }
+  }
 }

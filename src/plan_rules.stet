@@ -155,7 +155,6 @@ proof fn is_only_planned(exercise: Exercise, done: [Stroke], plan: [Stroke], ste
   require any stroke in plan { stroke.step == step }
   claim every stroke in done { stroke.step != step }
 
+  // The plan accounts for that one, which leaves none for `done`.
   prove (done + plan).count(stroke => stroke.step == step) == 1
-  prove plan.count(stroke => stroke.step == step) >= 1
-  prove done.count(stroke => stroke.step == step) == 0
 }

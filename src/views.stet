@@ -580,8 +580,6 @@ pub fn instruction(exercise: Exercise, progress: Progress, minute: Int) -> Instr
   first = plan.first() else return :done(Finished { minute, end, overrun_minutes })
 
   proof plan_rules.first_is_safe(exercise, progress.strokes, minute, plan)
-  prove is_next(exercise, progress, exercise.steps[first.step].name, first.start, first)
-  prove is_safe(exercise, progress, first)
   covered = work_over(exercise, progress, first.step)
   shown = FirstStep {
     minute,

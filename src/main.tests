@@ -789,6 +789,18 @@ test "a check can reopen a blend or lose one, and is taken back with its stroke"
   })
 }
 
+test "a forecast's missed blends are as of the last stroke's end, even after a later check" {
+  with_server(() => {
+    (ann, painting) = student_painting(blended_lakeshore())
+    _ = report(ann, painting, "hill", 0)
+    expect_dry(touch(ann, painting, "hill", "dry", 8), 8)
+    expect ann.get(painting).json_at("missed_blends") == "[]"
+
+    _ = report(ann, painting, "boat", 8)
+    expect ann.get(painting).json_at("missed_blends") == `[["hill","lake"]]`
+  })
+}
+
 test "a check that can't be true is refused for its first fault, and changes nothing" {
   with_server(() => {
     (ann, painting) = student_painting(lakeshore())

@@ -1,6 +1,5 @@
 // Gives each step of an order its earliest start. That isn't always the first free minute: a step
 // is held back if it would otherwise dry before its partner in a blend can be painted.
-import hint
 import ./constraints { Constraints }
 import ./description { max_steps }
 import ./exercise { Exercise, StepId }
@@ -57,7 +56,6 @@ pub inline fn Schedule.append(edit self, rules: Constraints, step: StepId) {
 
 // Makes the newest step's blends with those before it, or else counts it as late.
 fn Schedule.meet_partners(edit self, rules: Constraints, step: StepId) {
-  hint.no_inline()  // A search appends millions of steps, and most have no partner.
   var late_by = 0
   for partner in rules.jobs[step].partners {
     if @has(partner) {

@@ -76,6 +76,7 @@ together. A step may have a `layer` (1 if not given), and `wait_minutes`, the te
 | `DELETE /paintings/:id/checks?step=` | its student | Takes back all of that step's checks. |
 | `GET /paintings/:id/next?minute=` | its student | Sorts the steps that are left into `safe`, `wait` and `later`. |
 | `GET /paintings/:id/plan?minute=` | its student | Proposes an order for them. |
+| `GET /paintings/:id/now?minute=` | its student | Gives the one thing to do, by that order. |
 | `GET /healthz` | anyone | Says that the server is up. |
 
 Lists come in pages: send a page's `next` as `?after=` to get the one that follows. To retry a write
@@ -112,6 +113,29 @@ bleed, reopen a blend or lose one.
 steps that are taken to be dry but haven't been found so, and that touch this step or any wet step that
 its color would reach. If all of those are really dry, the step doesn't bleed, however slowly the rest
 is drying. That only guards against bleeds: **a blend can still dry sooner than forecast.**
+
+## The one thing to do now
+
+With a wet brush in your hand, ask `now`. It goes by your plan for that minute, and changes nothing.
+
+```sh
+call POST /paintings '{"exercise_id": 1}'
+call GET /paintings/3/now
+# {"status":"paint","minute":0,"step":"sky","start":0,"check_first":[],"end":25,"overrun_minutes":3}
+call POST /paintings/3/strokes '{"step": "sky", "start": 0}'
+call POST /paintings/3/strokes '{"step": "lake", "start": 5}'
+call POST /paintings/3/strokes '{"step": "boat", "start": 10}'
+call GET /paintings/3/now
+# {"status":"wait","minute":15,"step":"hill","start":20,"check_first":["sky","lake"],"end":25,"overrun_minutes":3}
+call POST /paintings/3/strokes '{"step": "hill", "start": 20}'
+call GET '/paintings/3/now?minute=40'
+# {"status":"done","minute":40,"end":25,"overrun_minutes":3}
+```
+
+`step` and `start` are those of the plan's first step, and `end` and `overrun_minutes` are the whole
+plan's. At `start`, touch what `check_first` names, and paint if it's all dry. If the step would cover
+work that's already painted, the reply also has `belongs_under`. If the plan is `no_order_found`, the
+reply has just that status and the `minute`, and the plan names the blends that are in the way.
 
 ## How good a plan is
 
@@ -164,7 +188,7 @@ the teacher's time.
 Each entry of `safe` and `wait`, and each step of a plan, has `belongs_under`. It names the reported
 steps that the teacher's layers put after this one: later on the same area, or in a higher layer. They
 come in the teacher's order, whether they're wet or dry. The list is empty unless the student has
-skipped the step and painted over it.
+skipped the step and painted over it. `now` has it too, but leaves it out when it's empty.
 
 ## What's proved, and what's tested
 
@@ -204,6 +228,13 @@ error in place of a reply.
 - A plan's reply has the steps, times and pauses of the order that was checked. In a plan or a
   forecast, `end` and `dry` count all that's painted, and the overrun is exactly the minutes by which
   the last step ends after the class (src/views.stet).
+- `now` gives the same step, start, end and overrun as the plan for that minute. It's `paint` if that
+  step starts then, `wait` if it starts later, and `no_order_found` just if the plan is. It's `done` only
+  if every step is reported (src/views.stet). That a finished painting is always `done` is only tested.
+- The step that `now` gives is unpainted, skips no layer, and comes with all the work that it belongs
+  under. Painted at `start`, it doesn't bleed if all that `check_first` names is dry, however slowly the
+  rest is drying (src/views.stet). That rests on the check of the plan, below. That the list is the very
+  one that `next` would give is only tested.
 - A student who keeps to the plan is given one whenever they ask in time, and it ends no later than the
   exercise's, whatever the searches find (src/planner.stet). That the reply isn't an error is only
   tested, on exercises of 10 to 100 steps (src/planner.tests).
@@ -221,10 +252,10 @@ error in place of a reply.
 - The database refuses a second row for one step of a painting.
 
 **Only tested,** against a minute-by-minute model that calls none of the program (src/model.tests):
-- Each part of a forecast, of `next` and of a plan, on random exercises and careless paintings, with
-  checks and without (src/replies.tests). That includes `safe_at`, `blends_into`, the open and missed
-  blends, and the marks when there's no plan. The blends that `no_order_found` names are tested to be
-  real and still unmade, but not to be the fewest.
+- Each part of a forecast, of `next` and of a plan, and the step that `now` gives, on random exercises
+  and careless paintings, with checks and without (src/replies.tests). That includes `safe_at`,
+  `blends_into`, the open and missed blends, and the marks when there's no plan. The blends that
+  `no_order_found` names are tested to be real and still unmade, but not to be the fewest.
 - What "How good a plan is" says about up to eight steps left, and which of two equal orders is chosen
   (src/planner.tests). With more, a few plans are compared with a full search or a known best.
 - That a plan ends no later than a teacher's order that works, on exercises of 14 steps, and that it's
@@ -247,4 +278,5 @@ moved one counts as straying (src/planner.tests).
   the replies are compared with those for the whole list.
 - Which minute is asked about if none is given, and that an earlier one is refused.
 - That an exercise's forecast and plan at a percent are those of one that's written with such times.
-- Roles, quotas, retries, requests that arrive at once, and that the searches end in time.
+- Roles, quotas, retries, requests that arrive at once, and that the searches end in time. The longest
+  are timed by slow/longest_searches.py, which is run by hand.

@@ -159,14 +159,16 @@ another.
 ## Keeping to the plan
 
 A student *keeps to the plan* if, from their first step, they paint at just the times of the exercise's
-plan at their own percent, or of the last plan that they were given. Whenever they ask, from the end of
-one step up to the planned start of the next, they get a plan, and it ends no later than the exercise's.
-With over eight steps left, it's the rest of the exercise's plan. After that, its order may differ, and
-it may end sooner. No plan is saved, so it makes no difference whether they've asked before.
+plan at their own percent, or of a plan that they were given while they kept to it. Whenever they ask,
+from the end of one step up to the planned start of the next, they get a plan, and it ends no later than
+the exercise's. With over eight steps left, it's the rest of the exercise's plan. After that, its order
+may differ, and it may end sooner. No plan is saved, so it makes no difference whether they've asked
+before.
 
-A student who has strayed, even by a minute, is planned for afresh each time. Their end may shift from
-one question to the next, even if they follow each new plan. While checks have moved any dry minute, a
-student counts as having strayed. Checks that move none don't change the plan for a given minute.
+A student who has strayed, even by starting a minute late, is planned for afresh each time. Even if they
+follow each new plan, or `now`, their end may shift, and with over eight steps left **the next answer may
+be `no_order_found`.** While checks have moved any dry minute, a student counts as having strayed. Checks
+that move none don't change the plan for a given minute.
 
 ## Steps that miss a blend
 
@@ -192,81 +194,89 @@ skipped the step and painted over it. `now` has it too, but leaves it out when i
 
 ## What's proved, and what's tested
 
-**Proved,** from the teacher's description, the percent and the reported strokes and checks to the
-records that are sent as replies. The proofs cover the calls that return, so they don't rule out an
-error in place of a reply.
-- A description that's within the limits is accepted exactly when its names, layers and blends are
-  valid. Which steps touch, may mix, have to blend and lie over each other is then just what it says
+**Proved.** The proofs start from the teacher's description, the percent, and the reported strokes and
+checks, and end at what a reply says. They share three limits:
+- They don't rule out an error in place of a reply. Saving, loading and writing JSON are only tested.
+- "Wet" and "dry" go by the service's dry minutes, which real paper may not keep to.
+- That `bleeds`, `check_first` and `belongs_under` have no repeats, and that the last two are in the
+  teacher's order, is only tested.
+
+Exercises and progress:
+- A description within the limits is accepted exactly when its names, layers and blends are valid. Which
+  steps touch, may mix, have to blend and lie over each other is then just what it says
   (src/exercise.stet, against the definitions at the end of src/description.stet).
-- Without checks, a step is wet from its start until its drying time after its end, which is the
-  percent of the teacher's, rounded up. The teacher's own order is timed with just the teacher's pauses
-  (src/exercise.stet, src/wet.stet, src/timeline.stet).
-- A check puts its step's dry minute just where "Checks" says, and moves no other. So paint is never
-  taken as dry in a minute when it was found wet, or as wet once it's been found dry. A check is refused
-  just if its step isn't reported, if it's before that step's end, or if it contradicts another, in that
-  order, and then it changes nothing (src/checks.stet, src/progress.stet). The other rules here are
-  proved for any dry minutes.
+- Without checks, a step is wet from its start until its drying time after its end. That time is the
+  room's percent of the teacher's, rounded up. The teacher's own order is timed with just the teacher's
+  pauses (src/exercise.stet, src/wet.stet, src/timeline.stet).
+- A student's progress never has a step twice, or two steps at once. No other stroke is refused as a
+  conflict (src/progress.stet).
+- A check of the paper puts its step's dry minute just where "Checks" says, and moves no other. So paint
+  is never taken as dry in a minute when it was found wet, or as wet once it's been found dry
+  (src/checks.stet, src/progress.stet). The rules below hold however checks have moved the dry minutes,
+  apart from keeping to the plan.
+- A well-formed check is refused for the first of these, and for nothing else: its step isn't reported,
+  it's before that step's end, or it contradicts another. It then changes nothing (src/progress.stet).
+
+Forecasts:
 - Color never passes through a dry area, and reaches every wet area that it has a wet path to
   (src/wet.stet). Each area in a step's `reaches` has such a path. That none is left out of that list
   is only tested.
-- Any two colors that meet unintended, in any minute and by a path of any length, are listed in the
-  forecast. Each bleed that's listed has the right steps and colors, and a path of areas that's wet as
-  the step that it's listed under begins (src/bleeds.stet, src/views.stet). That it's listed once, and
-  under the first such step, is only tested.
-- `next` puts each step that's left in one of `safe`, `wait` and `later`. A safe step skips no layer,
-  and doesn't bleed if it's painted at that minute and nothing else is. A waiting step would be on the
-  bleed that's shown, and a later step lies over the unpainted one that's named (src/advice.stet,
-  src/views.stet).
-- If all that a safe step's `check_first` names is dry, the step doesn't bleed, even if everything else
-  that hasn't been found dry is still wet. Each step that it names is one that "What to touch" describes
-  (src/advice.stet, src/views.stet). That it names every such step, once and in the teacher's order, is
-  only tested.
-- Each `belongs_under` names all of the student's work that the layers put after its step, and nothing
-  else (src/views.stet). That each comes once, and in the teacher's order, is only tested.
-- A step that the plan starts at the minute asked about is never marked as missing a blend
-  (src/lookahead.stet, src/views.stet).
-- A plan's reply has the steps, times and pauses of the order that was checked. In a plan or a
-  forecast, `end` and `dry` count all that's painted, and the overrun is exactly the minutes by which
-  the last step ends after the class (src/views.stet).
-- `now` gives the same step, start, end and overrun as the plan for that minute. It's `paint` if that
-  step starts then, `wait` if it starts later, and `no_order_found` just if the plan is. It's `done` only
-  if every step is reported (src/views.stet). That a finished painting is always `done` is only tested.
-- The step that `now` gives is unpainted, skips no layer, and comes with all the work that it belongs
-  under. Painted at `start`, it doesn't bleed if all that `check_first` names is dry, however slowly the
-  rest is drying (src/views.stet). That rests on the check of the plan, below. That the list is the very
-  one that `next` would give is only tested.
-- A student who keeps to the plan is given one whenever they ask in time, and it ends no later than the
-  exercise's, whatever the searches find (src/planner.stet). That the reply isn't an error is only
-  tested, on exercises of 10 to 100 steps (src/planner.tests).
-- A student's progress never has a step twice, or two steps at once, and it takes any other stroke
-  (src/progress.stet).
+- Any two colors that meet unintended, in any minute and by a path of any length, are listed as a bleed.
+  Each bleed has the right steps and colors, and its path is wet as the step that it's listed under
+  begins (src/bleeds.stet, src/views.stet). That this is the first such step is only tested.
 
-**Checked on every call:**
-- A proposed order has every step exactly once, keeps the teacher's times, keeps the layers among the
-  steps that are left, makes each blend that's still possible while both areas are wet, and causes no
-  bleed. The check is proved to enforce that (src/plan_rules.stet). The search isn't, and an order that
-  failed the check would be an error, not a reply. Nothing checks a `no_order_found`, or that a plan is
-  short.
+`next` (src/advice.stet, src/lookahead.stet, src/views.stet):
+- Each step that's left is in one of `safe`, `wait` and `later`. A `safe` step has all that lies under it
+  painted, and doesn't bleed if it's painted at that minute and nothing else is. A `wait` step would be
+  part of the bleed that's shown. A `later` step lies over the unpainted step that's named.
+- If all that a safe step's `check_first` names is dry, the step doesn't bleed, even if everything else
+  that hasn't been found dry is still wet. The list names only steps that "What to touch" describes.
+  That it names all of those is only tested.
+- A step that the plan starts at the minute asked about is never marked as missing a blend.
+- Each `belongs_under`, here, in a plan and in `now`, names all of the student's work that the layers put
+  after its step, and nothing else.
+
+Plans and `now` (src/planner.stet, src/views.stet):
+- A plan's reply has just the steps, times and pauses of the order that was verified, as below.
+- In a plan or a forecast, `end` and `dry` count every step, painted or planned. The overrun is exactly
+  the minutes by which the last step ends after the class.
+- `now` gives the same step, start, end and overrun as the plan for that minute. It's `paint` if that
+  step starts then, `wait` if it starts later, and `no_order_found` exactly when the plan is. It's `done`
+  only if every step is reported. That a finished painting is always `done` is only tested.
+- The step that `now` gives is unpainted, and has all that lies under it painted. Painted at `start`, it
+  doesn't bleed if all that `check_first` names is dry, however slowly the rest is drying. That holds
+  because each order is verified. That the list is the very one that `next` would give is only tested.
+- If the exercise has a plan, a student who keeps to it gets one whenever they ask in time, and it ends
+  no later than the exercise's. That isn't promised to a student who has strayed, even if they then do
+  all that they're told. See "Keeping to the plan".
+
+**Checked on every call.** The search for an order isn't proved. So each order is verified before it's
+sent, by code that is proved (src/plan_rules.stet), and one that failed would be an error, not a reply.
+Nothing verifies a `no_order_found`, or that a plan is short.
+- A proposed order has each step that's left exactly once, takes the teacher's `minutes` for it, keeps
+  the layers among those steps, and causes no bleed.
+- It makes each blend while both areas are wet, if only by a minute. But it gives up a blend whose
+  painted step has already dried, and neither the plan nor `now` says so. `next` does.
 - When there's a plan, a step is marked `misses_a_blend: false` only if a whole order that paints it at
-  that minute has passed the same check (src/lookahead.stet, src/views.stet).
+  that minute has been verified (src/lookahead.stet, src/views.stet).
 - The database refuses a second row for one step of a painting.
 
 **Only tested,** against a minute-by-minute model that calls none of the program (src/model.tests):
 - Each part of a forecast, of `next` and of a plan, and the step that `now` gives, on random exercises
   and careless paintings, with checks and without (src/replies.tests). That includes `safe_at`,
-  `blends_into`, the open and missed blends, and the marks when there's no plan. The blends that
+  `blends_into`, the open and missed blends, and `misses_a_blend` when there's no plan. The blends that
   `no_order_found` names are tested to be real and still unmade, but not to be the fewest.
 - What "How good a plan is" says about up to eight steps left, and which of two equal orders is chosen
   (src/planner.tests). With more, a few plans are compared with a full search or a known best.
 - That a plan ends no later than a teacher's order that works, on exercises of 14 steps, and that it's
-  found for exercises of 30 and 100 steps that were drawn around an order (src/planner.tests). That the
-  groups have an order just when the whole does is compared with up to seven left (src/groups.tests).
-- That a step marked `misses_a_blend: true` really has no such order (src/views.tests). That's compared
-  on random paintings with up to five steps left, and on fixed ones with six to 12, and with 100 in
-  separate parts. With over eight left and tangled blends, only a cautious order has to be found.
+  found for exercises of 30 and 100 steps that were drawn around an order (src/planner.tests). That
+  planning in groups loses no order is tested with up to seven steps left (src/groups.tests).
+- That after a step marked `misses_a_blend: true`, no order really makes every blend (src/views.tests).
+  That's tested on random paintings with up to five steps left, and on fixed ones with six to 12, and
+  with 100 in separate parts. With over eight left and tangled blends, only cautious orders are counted.
 
-**Only tested,** on a few plans: that checks which move no dry minute don't change the plan, and that a
-moved one counts as straying (src/planner.tests).
+**Only tested,** on a few plans (src/planner.tests): that checks which move no dry minute don't change the
+plan, that a moved one counts as straying, and that a student who keeps to the plan gets no error.
 
 **Only tested,** on the running server (src/main.tests, test/largest.py):
 - That progress, percents and checks are private. Scenes are played twice, with a student's stroke,

@@ -1,10 +1,5 @@
 # Notes
 
-## Open questions
-1. May `now` have one more field than its ticket lists? It tells a student to paint a step, so by rule
-   10 it has to name the work that the step would cover. For now, `paint` and `wait` have
-   `belongs_under` just when there is such work. Otherwise they're exactly as the ticket gives them.
-
 ## Rules that must always hold
 In a painting, each of these holds by its student's own dry minutes.
 
@@ -97,6 +92,7 @@ In a painting, each of these holds by its student's own dry minutes.
   every step is reported, and `no_order_found` (200) if the plan is.
 - Its `end` and `overrun_minutes` are the whole plan's. Its `check_first` is what `next` would give for
   the step at its `start`, if nothing more were reported, so a `wait` may name paint that's still wet.
+- `paint` and `wait` have the step's `belongs_under`, and leave it out when it's empty.
 
 ### Access
 - One server is one school. Everyone who is signed in reads every exercise. A student's progress is

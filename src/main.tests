@@ -425,7 +425,7 @@ test "a student's plan starts from their progress, and gives up a blend only onc
 
     for (step, minute) in [("hill", 20), ("boat", 27)] { _ = report(ann, painting, step, minute) }
     expect ann.get("{painting}/plan?minute=60").body
-      == `{"status":"planned","steps":[],"end":32,"dry":37,"overrun_minutes":2}`
+      == `{"status":"planned","steps":[],"end":32,"dry":37,"overrun_minutes":2,"missed_blends":[["sky","hill"]]}`
   })
 }
 
@@ -984,14 +984,37 @@ test "`now` is done once every step is reported" {
   })
 }
 
-test "`now` finds no order until the blend that's in the way is given up" {
+test "`now` finds no order until the blend that's in the way is given up, and then names it" {
   with_server(() => {
     (ann, painting) = student_painting(blended_lakeshore())
     for (step, minute) in [("sky", 0), ("lake", 5)] { _ = report(ann, painting, step, minute) }
     stuck = ann.get("{painting}/now")
     expect stuck.status() == 200 and stuck.body == `{"status":"no_order_found","minute":10}`
     expect ann.get("{painting}/now?minute=20").body
-      == `{"status":"paint","minute":20,"step":"hill","start":20,"check_first":["sky","lake"],"end":30,"overrun_minutes":5}`
+      == `{"status":"paint","minute":20,"step":"hill","start":20,"check_first":["sky","lake"],"end":30,"overrun_minutes":5,"missed_blends":[["lake","hill"]]}`
+    expect ann.get("{painting}/plan?minute=20").json_at("missed_blends") == `[["lake","hill"]]`
+
+    for (step, minute) in [("hill", 20), ("boat", 25)] { _ = report(ann, painting, step, minute) }
+    expect ann.get("{painting}/now").body
+      == `{"status":"done","minute":30,"end":30,"overrun_minutes":5,"missed_blends":[["lake","hill"]]}`
+  })
+}
+
+test "`now` and the plan name a blend that a check has lost, until it's taken back" {
+  with_server(() => {
+    (ann, painting) = student_painting(blended_lakeshore())
+    (now, plan) = ("{painting}/now?minute=8", "{painting}/plan?minute=8")
+    _ = report(ann, painting, "lake", 0)
+    in_time = `{"status":"paint","minute":8,"step":"hill","start":8,"check_first":[],"end":28,"overrun_minutes":3}`
+    expect ann.get(now).body == in_time and not ann.get(plan).contains("missed_blends")
+
+    _ = touch(ann, painting, "lake", "dry", 8)
+    expect ann.get(now).body
+      == `{"status":"paint","minute":8,"step":"hill","start":8,"check_first":[],"end":28,"overrun_minutes":3,"missed_blends":[["lake","hill"]]}`
+    expect ann.get(plan).json_at("missed_blends") == `[["lake","hill"]]`
+
+    _ = ann.delete("{painting}/checks?step=lake")
+    expect ann.get(now).body == in_time and not ann.get(plan).contains("missed_blends")
   })
 }
 

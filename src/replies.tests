@@ -2,6 +2,7 @@
 import ./description { Description }
 import ./exercise { Exercise }
 import ./model { Painted }
+import ./progress { Progress }
 import ./samples { careless_painting, progress_of, random_exercise, tangled_exercise, with_checks }
 import ./timeline
 import ./views { Advice, BleedView, Finished, FirstStep, Forecast, Instruction, Plan, Unplanned }
@@ -256,6 +257,8 @@ fn expect_model_follows(described: Description, done: [Painted], minute: Int, pl
   expect model.steps_left(described, painted).is_empty()
   expect plan.end == painted[painted.size - 1].end and plan.dry == model.horizon(described, painted)
   expect plan.overrun_minutes == max(plan.end - described.class_minutes, 0)
+  expect pairs_named(described, plan.missed_blends else [])
+    == model.missed_blends(described, painted, plan.end)
 }
 
 // They're the teacher's blends, and none is already made or missed.
@@ -272,15 +275,29 @@ fn expect_blends_in_the_way(
   )
 }
 
+// The list that `next` gives, or none if that's empty.
+fn missed_by_next(exercise: Exercise, progress: Progress, minute: Int) -> List<List<Text>>? {
+  missed = Advice(exercise, progress, minute).missed_blends
+  if missed.is_empty() { none } else { missed }
+}
+
 test "the model can follow a student's plan, and gets the same blends and totals" (seed: u64) {
   set_time_limit(120s)
   ask_throughout(seed, 7, (described, painted, minute) => {
     exercise = Exercise(described)
-    match views.proposal(exercise, progress_of(exercise, painted), minute) {
-      :planned(plan) => expect_model_follows(described, painted, minute, plan)
-      :no_order_found(refusal) =>
+    progress = progress_of(exercise, painted)
+    missed_blends = match views.proposal(exercise, progress, minute) {
+      :planned(plan) => {
+        expect_model_follows(described, painted, minute, plan)
+        plan.missed_blends
+      }
+      :no_order_found(refusal) => {
         expect_blends_in_the_way(described, painted, minute, refusal.blends)
+        refusal.missed_blends
+      }
     }
+
+    expect missed_blends == missed_by_next(exercise, progress, minute)
   })
 }
 
@@ -291,12 +308,18 @@ fn by_plan_and_next(described: Description, painted: [Painted], minute: Int) -> 
   exercise = Exercise(described)
   progress = progress_of(exercise, painted)
   proposal = views.proposal(exercise, progress, minute)
+  missed_blends = missed_by_next(exercise, progress, minute)
   if model.steps_left(described, painted).is_empty() {
     :planned(plan) = proposal else panic("a finished painting has a plan")
-    return :done(Finished { minute, end: plan.end, overrun_minutes: plan.overrun_minutes })
+    return :done(Finished {
+      minute,
+      end: plan.end,
+      overrun_minutes: plan.overrun_minutes,
+      missed_blends,
+    })
   }
 
-  :planned(plan) = proposal else return :no_order_found(Unplanned { minute })
+  :planned(plan) = proposal else return :no_order_found(Unplanned { minute, missed_blends })
   first = plan.steps[0]
   advice = Advice(exercise, progress, first.start)
   safe = advice.safe.first_where(it => it.step == first.step) else panic("a planned step is safe")
@@ -308,6 +331,7 @@ fn by_plan_and_next(described: Description, painted: [Painted], minute: Int) -> 
     check_first: safe.check_first,
     end: plan.end,
     overrun_minutes: plan.overrun_minutes,
+    missed_blends,
   }
 
   if first.wait_minutes == 0 { :paint(shown) } else { :wait(shown) }

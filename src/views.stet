@@ -452,8 +452,15 @@ pub data PlannedStep is Json {
   belongs_under: List<Text>,
 }
 
-pub data Plan is Json { steps: List<PlannedStep>, end: Int, dry: Int, overrun_minutes: Int }
-pub data NoOrder is Json { blends: List<List<Text>> }
+pub data Plan is Json {
+  steps: List<PlannedStep>,
+  end: Int,
+  dry: Int,
+  overrun_minutes: Int,
+  missed_blends: List<List<Text>>? = none,
+}
+
+pub data NoOrder is Json { blends: List<List<Text>>, missed_blends: List<List<Text>>? = none }
 
 pub type ProposalView = planned(Plan) | no_order_found(NoOrder)
 pub ProposalView is Json { tag = :member("status") }
@@ -477,6 +484,23 @@ spec fn Plan.has_totals_of(self, exercise: Exercise, strokes: [Stroke]) -> Bool 
     and @overrun_minutes == max(@end - exercise.class_minutes, 0)
 }
 
+// In the whole painting, each two steps that should blend are wet together, or else are `listed`.
+spec fn names_blends_given_up(listed: [List<Text>], exercise: Exercise, whole: [Stroke]) -> Bool {
+  every first in whole {
+    every second in whole {
+      if exercise.must_blend(first.step, second.step) and first.dry <= second.start {
+        any pair in listed {
+          first.step < exercise.steps.size
+            and second.step < exercise.steps.size
+            and pair.size == 2
+            and pair[0] == exercise.steps[first.step].name
+            and pair[1] == exercise.steps[second.step].name
+        }
+      }
+    }
+  }
+}
+
 // Plans what's left, from `minute` on. The totals count what's already painted too.
 pub fn proposal(exercise: Exercise, progress: Progress, minute: Int) -> ProposalView {
   claim if planner.propose(exercise, progress, minute) is :planned(order) {
@@ -484,6 +508,7 @@ pub fn proposal(exercise: Exercise, progress: Progress, minute: Int) -> Proposal
       and result is :planned(shown)
       and lists(shown.steps, exercise, minute, order)
       and shown.has_totals_of(exercise, progress.strokes + order)
+      and names_blends_given_up(shown.missed_blends else [], exercise, progress.strokes + order)
   } else {
     result is :no_order_found(_)
   }
@@ -540,6 +565,7 @@ pub data FirstStep is Json {
   check_first: List<Text>,
   end: Int,
   overrun_minutes: Int,
+  missed_blends: List<List<Text>>? = none,
 }
 
 // Painted at its `start`, the step is safe, and says what to touch and what it would cover.
@@ -553,8 +579,14 @@ spec fn FirstStep.can_be_followed(self, exercise: Exercise, progress: Progress) 
   }
 }
 
-pub data Finished is Json { minute: Int, end: Int, overrun_minutes: Int }
-pub data Unplanned is Json { minute: Int }
+pub data Finished is Json {
+  minute: Int,
+  end: Int,
+  overrun_minutes: Int,
+  missed_blends: List<List<Text>>? = none,
+}
+
+pub data Unplanned is Json { minute: Int, missed_blends: List<List<Text>>? = none }
 
 pub type Instruction =
   | paint(FirstStep)
@@ -600,6 +632,7 @@ spec fn FirstStep.is_first_of(self, plan: Plan) -> Bool {
     and @start == plan.steps[0].start
     and @end == plan.end
     and @overrun_minutes == plan.overrun_minutes
+    and @missed_blends == plan.missed_blends
 }
 
 // The instruction says just what the plan's own reply does.
@@ -620,7 +653,10 @@ pub proof fn agrees_with_the_plan(exercise: Exercise, progress: Progress, minute
         and it.minute == minute
         and it.end == plan.end
         and it.overrun_minutes == plan.overrun_minutes
-      :no_order_found(it) => proposed is :no_order_found(_) and it.minute == minute
+        and it.missed_blends == plan.missed_blends
+      :no_order_found(it) => proposed is :no_order_found(refusal)
+        and it.minute == minute
+        and it.missed_blends == refusal.missed_blends
     }
   }
 }

@@ -23,6 +23,7 @@ In a painting, each of these holds by its student's own dry minutes.
 13. `now` gives the same step, start, end and overrun as my plan for that minute.
 14. If I paint the step that `now` gives at its `start`, and all that its `check_first` names is really
     dry, it doesn't bleed.
+15. No plan or instruction gives up a blend without naming it.
 
 ## Other rules
 
@@ -58,6 +59,8 @@ In a painting, each of these holds by its student's own dry minutes.
   and the minute at which everything is dry is given beside it.
 - A student's plan gives up a blend only once its painted step has dried. Its totals count what's
   already painted.
+- A painting's plan and `now`, whatever their status, have the `missed_blends` that `next` gives for
+  that minute, and leave it out when it's empty.
 
 ### Progress
 - The server has no clock for the class. The student says which minute it is.

@@ -135,7 +135,11 @@ call GET '/paintings/3/now?minute=40'
 `step` and `start` are those of the plan's first step, and `end` and `overrun_minutes` are the whole
 plan's. At `start`, touch what `check_first` names, and paint if it's all dry. If the step would cover
 work that's already painted, the reply also has `belongs_under`. If the plan is `no_order_found`, the
-reply has just that status and the `minute`, and the plan names the blends that are in the way.
+reply has that status and the `minute`, and the plan names the blends that are in the way.
+
+A blend is given up once its first half has dried. From then on `now` and the plan, whatever their
+status, name it in `missed_blends`, such as `[["lake", "hill"]]`. That's the list that `next` gives for
+the same minute, but they leave it out when it's empty.
 
 ## How good a plan is
 
@@ -240,6 +244,9 @@ Plans and `now` (src/planner.stet, src/views.stet):
 - A plan's reply has just the steps, times and pauses of the order that was verified, as below.
 - In a plan or a forecast, `end` and `dry` count every step, painted or planned. The overrun is exactly
   the minutes by which the last step ends after the class.
+- In a painting that's finished by its plan, any two steps that should blend are wet together, or are in
+  the plan's `missed_blends`. The plan and `now` always have the same list as `next`. That it names no
+  other pair is only tested.
 - `now` gives the same step, start, end and overrun as the plan for that minute. It's `paint` if that
   step starts then, `wait` if it starts later, and `no_order_found` exactly when the plan is. It's `done`
   only if every step is reported. That a finished painting is always `done` is only tested.
@@ -255,8 +262,8 @@ sent, by code that is proved (src/plan_rules.stet), and one that failed would be
 Nothing verifies a `no_order_found`, or that a plan is short.
 - A proposed order has each step that's left exactly once, takes the teacher's `minutes` for it, keeps
   the layers among those steps, and causes no bleed.
-- It makes each blend while both areas are wet, if only by a minute. But it gives up a blend whose
-  painted step has already dried, and neither the plan nor `now` says so. `next` does.
+- It makes each blend while both areas are wet, if only by a minute. It gives up only a blend whose
+  painted step has already dried.
 - When there's a plan, a step is marked `misses_a_blend: false` only if a whole order that paints it at
   that minute has been verified (src/lookahead.stet, src/views.stet).
 - The database refuses a second row for one step of a painting.

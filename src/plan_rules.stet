@@ -2,6 +2,7 @@
 // In each rule, `plan` is the strokes that are proposed, and `done` those already painted.
 import ./bleeds { first_bleed, has_wanted_ends, is_clean, wet_since_newest }
 import ./exercise { Exercise, StepId }
+import ./timeline { is_too_late }
 import ./wet { Stroke, is_wet_path }
 
 pub spec fn is_sound(exercise: Exercise, done: [Stroke], minute: Int, plan: [Stroke]) -> Bool {
@@ -148,6 +149,36 @@ pub proof fn first_is_safe(exercise: Exercise, done: [Stroke], minute: Int, plan
   }
 
   is_only_planned(exercise, done, plan, plan[0].step)
+}
+
+// A blend that isn't made in the whole painting was already missed when the plan was given.
+pub proof fn gives_up_only_missed_blends(
+  exercise: Exercise,
+  done: [Stroke],
+  minute: Int,
+  plan: [Stroke],
+) {
+  require is_sound(exercise, done, minute, plan)
+  require every stroke in done { stroke.start < minute }
+  require every one in done {
+    every other in done {
+      if one.step == other.step { one == other }
+    }
+  }
+
+  claim every first in done + plan {
+    every second in done + plan {
+      if exercise.must_blend(first.step, second.step) and first.dry <= second.start {
+        done.has(first) and is_too_late(done, minute, first, second.step)
+      }
+    }
+  }
+
+  prove every planned in plan {
+    every stroke in done { stroke.step != planned.step }
+  } by {
+    is_only_planned(exercise, done, plan, planned.step)
+  }
 }
 
 proof fn is_only_planned(exercise: Exercise, done: [Stroke], plan: [Stroke], step: Int) {

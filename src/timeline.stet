@@ -56,9 +56,30 @@ pub fn overrun_minutes(exercise: Exercise, strokes: [Stroke]) -> Int {
   max(end_of(strokes) - exercise.class_minutes, 0)
 }
 
+// `first` dried before `second` began. If that's still unpainted, it can't begin before `minute`.
+pub spec fn is_too_late(strokes: [Stroke], minute: Int, first: Stroke, second: StepId) -> Bool {
+  if any stroke in strokes { stroke.step == second } {
+    every stroke in strokes {
+      if stroke.step == second { first.dry <= stroke.start }
+    }
+  } else {
+    first.dry <= minute
+  }
+}
+
 // The blends that can no longer be made at this minute, because one step dried before the other
 // began. The step that dried comes first.
 pub fn missed_blends(exercise: Exercise, strokes: [Stroke], minute: Int) -> List<(StepId, StepId)> {
+  claim every first in strokes {
+    every second: StepId {
+      if second < exercise.steps.size
+          and exercise.must_blend(first.step, second)
+          and is_too_late(strokes, minute, first, second) {
+        result.has((first.step, second))
+      }
+    }
+  }
+
   var missed = List<(StepId, StepId)>()
   for first in strokes {
     for second in exercise.step_ids() {

@@ -43,8 +43,43 @@ fn names(exercise: Exercise, steps: [StepId]) -> List<Text> {
   steps.map(step => Text(exercise.steps[step].name))
 }
 
+spec fn names_pair(
+  listed: [List<Text>],
+  exercise: Exercise,
+  first: StepId,
+  second: StepId,
+) -> Bool {
+  first < exercise.steps.size and second < exercise.steps.size and any pair in listed {
+    pair.size == 2
+      and pair[0] == exercise.steps[first].name
+      and pair[1] == exercise.steps[second].name
+  }
+}
+
 pub fn blend_names(exercise: Exercise, blends: [(StepId, StepId)]) -> List<List<Text>> {
+  claim every blend in blends { names_pair(result, exercise, blend.0, blend.1) }
+
   blends.map(((first, second)) => names(exercise, [first, second]))
+}
+
+// A reply leaves out a field that's none.
+fn unless_empty<T>(take items: List<T>) -> List<T>? {
+  if items.is_empty() { none } else { items }
+}
+
+// The blends that the student can no longer make at this minute.
+fn blends_missed(exercise: Exercise, progress: Progress, minute: Int) -> List<List<Text>> {
+  claim every first in progress.strokes {
+    every second: StepId {
+      if second < exercise.steps.size
+          and exercise.must_blend(first.step, second)
+          and timeline.is_too_late(progress.strokes, minute, first, second) {
+        names_pair(result, exercise, first.step, second)
+      }
+    }
+  }
+
+  blend_names(exercise, timeline.missed_blends(exercise, progress.strokes, minute))
 }
 
 // What happens as one step is painted.
@@ -333,6 +368,7 @@ pub fn Advice.new(exercise: Exercise, progress: Progress, minute: Int) -> Advice
   require every stroke in progress.strokes { stroke.end <= minute }
   require every check in progress.checks { check.minute <= minute }  // What was found dry is dry.
   claim result.minute == minute
+  claim result.missed_blends == blends_missed(exercise, progress, minute)
   claim result.safe.size + result.wait.size + result.later.size == progress.remaining(exercise).size
   claim every id in progress.remaining(exercise) {
     (any shown in result.safe { shown.step == exercise.steps[id].name })
@@ -435,10 +471,7 @@ pub fn Advice.new(exercise: Exercise, progress: Progress, minute: Int) -> Advice
       into: exercise.steps[blend.wet.step].name,
       start_by: blend.wet.dry - 1,
     }),
-    missed_blends: blend_names(
-      exercise,
-      timeline.missed_blends(exercise, progress.strokes, minute),
-    ),
+    missed_blends: blends_missed(exercise, progress, minute),
   }
 }
 
@@ -457,10 +490,10 @@ pub data Plan is Json {
   end: Int,
   dry: Int,
   overrun_minutes: Int,
-  missed_blends: List<List<Text>>? = none,
+  missed_blends: List<List<Text>>?,
 }
 
-pub data NoOrder is Json { blends: List<List<Text>>, missed_blends: List<List<Text>>? = none }
+pub data NoOrder is Json { blends: List<List<Text>>, missed_blends: List<List<Text>>? }
 
 pub type ProposalView = planned(Plan) | no_order_found(NoOrder)
 pub ProposalView is Json { tag = :member("status") }
@@ -488,14 +521,10 @@ spec fn Plan.has_totals_of(self, exercise: Exercise, strokes: [Stroke]) -> Bool 
 spec fn names_blends_given_up(listed: [List<Text>], exercise: Exercise, whole: [Stroke]) -> Bool {
   every first in whole {
     every second in whole {
-      if exercise.must_blend(first.step, second.step) and first.dry <= second.start {
-        any pair in listed {
-          first.step < exercise.steps.size
-            and second.step < exercise.steps.size
-            and pair.size == 2
-            and pair[0] == exercise.steps[first.step].name
-            and pair[1] == exercise.steps[second.step].name
-        }
+      if max(first.step, second.step) < exercise.steps.size
+          and exercise.must_blend(first.step, second.step)
+          and first.dry <= second.start {
+        names_pair(listed, exercise, first.step, second.step)
       }
     }
   }
@@ -513,6 +542,12 @@ pub fn proposal(exercise: Exercise, progress: Progress, minute: Int) -> Proposal
     result is :no_order_found(_)
   }
 
+  // With an order or without, it lists the missed blends that `Advice` does.
+  claim unless_empty(blends_missed(exercise, progress, minute)) == match result {
+    :planned(it) => it.missed_blends
+    :no_order_found(it) => it.missed_blends
+  }
+
   // No step is planned without all the work that it would cover.
   claim if result is :planned(reply) {
     every shown in reply.steps {
@@ -523,11 +558,14 @@ pub fn proposal(exercise: Exercise, progress: Progress, minute: Int) -> Proposal
     }
   }
 
+  missed_blends = unless_empty(blends_missed(exercise, progress, minute))
   plan = match planner.propose(exercise, progress, minute) {
     :planned(plan) => plan
-    :no_order(blends) => return :no_order_found(NoOrder { blends: blend_names(exercise, blends) })
+    :no_order(blends) =>
+      return :no_order_found(NoOrder { blends: blend_names(exercise, blends), missed_blends })
   }
 
+  proof plan_rules.gives_up_only_missed_blends(exercise, progress.strokes, minute, plan)
   strokes = progress.strokes + plan
   var steps = List<PlannedStep>()
   for at, stroke in plan {
@@ -553,6 +591,7 @@ pub fn proposal(exercise: Exercise, progress: Progress, minute: Int) -> Proposal
     end: timeline.end_of(strokes),
     dry: timeline.all_dry_at(strokes),
     overrun_minutes: timeline.overrun_minutes(exercise, strokes),
+    missed_blends,
   })
 }
 
@@ -565,7 +604,7 @@ pub data FirstStep is Json {
   check_first: List<Text>,
   end: Int,
   overrun_minutes: Int,
-  missed_blends: List<List<Text>>? = none,
+  missed_blends: List<List<Text>>?,
 }
 
 // Painted at its `start`, the step is safe, and says what to touch and what it would cover.
@@ -583,10 +622,10 @@ pub data Finished is Json {
   minute: Int,
   end: Int,
   overrun_minutes: Int,
-  missed_blends: List<List<Text>>? = none,
+  missed_blends: List<List<Text>>?,
 }
 
-pub data Unplanned is Json { minute: Int, missed_blends: List<List<Text>>? = none }
+pub data Unplanned is Json { minute: Int, missed_blends: List<List<Text>>? }
 
 pub type Instruction =
   | paint(FirstStep)
@@ -604,23 +643,30 @@ pub fn instruction(exercise: Exercise, progress: Progress, minute: Int) -> Instr
     every step in exercise.step_ids() { progress.has_painted(step) }
   }
 
-  :planned(plan) =
-    planner.propose(exercise, progress, minute) else return :no_order_found(Unplanned { minute })
+  claim unless_empty(blends_missed(exercise, progress, minute)) == match result {
+    :paint(it) | :wait(it) => it.missed_blends
+    :done(it) => it.missed_blends
+    :no_order_found(it) => it.missed_blends
+  }
+
+  missed_blends = unless_empty(blends_missed(exercise, progress, minute))
+  :planned(plan) = planner.propose(exercise, progress, minute)
+    else return :no_order_found(Unplanned { minute, missed_blends })
   strokes = progress.strokes + plan
   end = timeline.end_of(strokes)
   overrun_minutes = timeline.overrun_minutes(exercise, strokes)
-  first = plan.first() else return :done(Finished { minute, end, overrun_minutes })
+  first = plan.first() else return :done(Finished { minute, end, overrun_minutes, missed_blends })
 
   proof plan_rules.first_is_safe(exercise, progress.strokes, minute, plan)
-  covered = work_over(exercise, progress, first.step)
   shown = FirstStep {
     minute,
     step: exercise.steps[first.step].name,
     start: first.start,
-    belongs_under: if covered.is_empty() { none } else { covered },
+    belongs_under: unless_empty(work_over(exercise, progress, first.step)),
     check_first: to_check(exercise, progress, first),
     end,
     overrun_minutes,
+    missed_blends,
   }
 
   if first.start == minute { :paint(shown) } else { :wait(shown) }

@@ -14,7 +14,7 @@ import ./exercise { Exercise }
 import ./model { Painted }
 import ./progress { Progress }
 import ./samples {
-  coat, hill, lake, landscape, progress_of, random_exercise, row_of_bands, seascape,
+  boat, coat, hill, lake, landscape, progress_of, random_exercise, row_of_bands, seascape, sky,
   tangled_exercise, working_bands,
 }
 import ./timeline
@@ -1044,6 +1044,64 @@ test "`now` never gives a skipped step without the work that it would cover" {
     _ = report(ann, painting, "wash", 13)
     expect ann.get("{painting}/now").body
       == `{"status":"wait","minute":18,"step":"hill","start":28,"belongs_under":["birds"],"check_first":["wash","clouds","birds"],"end":33,"overrun_minutes":0}`
+  })
+}
+
+// ## Marks without a plan
+
+// The boat and the sail should blend, but each is dry before the other can begin.
+fn sail() -> Description {
+  var described = blended_lakeshore()
+  described.areas.push(Area { name: "sail", touches: ["boat"] })
+  described.steps.push(coat("sail", "white", 5, 0))
+  described.steps[boat].drying_minutes = 0
+  described.blends.push(["boat", "sail"])
+  described
+}
+
+test "an impossible blend is set aside, and the marks still guard the others" {
+  with_server(() => {
+    (ann, painting) = student_painting(sail())
+    _ = report(ann, painting, "sky", 0)
+    expect marks(ann, painting, 5) == "lake true, boat false, sail false"
+    expect marks(ann, painting, 6) == "lake false, boat false, sail false"
+    expect ann.get("{painting}/next?minute=5").json_at("blends_in_the_way") == `[["boat","sail"]]`
+
+    _ = report(ann, painting, "boat", 5)
+    expect not ann.get("{painting}/next?minute=10").contains("blends_in_the_way")
+    expect marks(ann, painting, 10) == "lake false, sail false"
+    for view in ["next", "plan", "now"] {
+      expect ann.get("{painting}/{view}?minute=10").json_at("missed_blends") == `[["boat","sail"]]`
+    }
+  })
+}
+
+test "without a plan, the marks guard an open blend until it's missed" {
+  with_server(() => {
+    (ann, painting) = student_painting(sail())
+    _ = report(ann, painting, "lake", 0)
+    expect marks(ann, painting, 5) == "sky true, hill false, boat false, sail false"
+    expect marks(ann, painting, 10) == "sky true, hill false, boat true, sail true"
+    expect marks(ann, painting, 15) == "sky false, hill false, boat false, sail false"
+    expect ann.get("{painting}/plan?minute=15").body
+      == `{"status":"no_order_found","blends":[["boat","sail"]],"missed_blends":[["lake","hill"]]}`
+    expect ann.get("{painting}/now?minute=15").body
+      == `{"status":"no_order_found","minute":15,"missed_blends":[["lake","hill"]]}`
+  })
+}
+
+test "in a dry room, one pair of a blend is set aside, and may still mix" {
+  with_server(() => {
+    var described = Description { ..lakeshore(), blends: [["sky", "hill", "lake"]] }
+    described.areas[0].touches.push("lake")
+    for step in [sky, hill, lake] { described.steps[step].drying_minutes = 8 }
+    (ann, _) = student_painting(described)
+    painting = "/paintings/{start_in_room(ann, 1, 60).int_at("id")}"
+    expect marks(ann, painting, 0) == "sky false, hill true, lake false, boat false"
+    expect ann.get("{painting}/next").json_at("blends_in_the_way") == `[["sky","lake"]]`
+
+    _ = report(ann, painting, "sky", 0)
+    expect marks(ann, painting, 5) == "hill false, lake true, boat true"
   })
 }
 

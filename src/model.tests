@@ -57,6 +57,11 @@ pub fn must_blend(described: Description, a: Int, b: Int) -> Bool {
   a != b and share_a_blend(described, a, b) and touch(described, a, b)
 }
 
+// The pairs that are set `aside`, either way around, may still mix but needn't blend.
+fn is_wanted(described: Description, aside: [(Int, Int)], a: Int, b: Int) -> Bool {
+  must_blend(described, a, b) and not aside.has((a, b)) and not aside.has((b, a))
+}
+
 pub fn wet_steps(described: Description, painted: [Painted], minute: Int) -> List<Int> {
   painted.filter(it => it.start <= minute and minute < dry_at(described, it)).map(it => it.step)
 }
@@ -181,13 +186,14 @@ pub fn allows(
   painted: [Painted],
   next: Painted,
   asked_at: Int = 0,
+  aside: [(Int, Int)] = [],
 ) -> Bool {
   if not unpainted_under(described, painted, next.step).is_empty() { return false }
 
   wet = wet_steps(described, painted + [next], next.start)
   for it in painted {
     if dry_at(described, it) <= asked_at { continue }
-    if must_blend(described, it.step, next.step) and not wet.has(it.step) { return false }
+    if is_wanted(described, aside, it.step, next.step) and not wet.has(it.step) { return false }
   }
 
   is_clean(described, painted, next)
@@ -242,11 +248,12 @@ fn has_lost_a_blend(
   painted: [Painted],
   asked_at: Int,
   minute: Int,
+  aside: [(Int, Int)] = [],
 ) -> Bool {
   left = steps_left(described, painted)
   painted.any(it => {
     asked_at < dry_at(described, it) <= minute
-      and left.any(step => must_blend(described, it.step, step))
+      and left.any(step => is_wanted(described, aside, it.step, step))
   })
 }
 
@@ -301,16 +308,17 @@ fn quickest_from(
 }
 
 // Whether the rest can be painted with no bleed, with the layers kept, and making every blend that
-// wasn't already missed at `asked_at`. This too tries every step at every minute.
+// wasn't already missed at `asked_at` or set `aside`. This too tries every step at every minute.
 pub fn can_finish(
   described: Description,
   painted: [Painted],
   asked_at: Int,
   apart: Set<(Int, Int)> = Set(),
+  aside: [(Int, Int)] = [],
 ) -> Bool {
   var tried = Set<Situation>()
   free_at = max(painted.last()?.end else 0, asked_at)
-  can_finish_from(described, painted, asked_at, apart, free_at, edit tried)
+  can_finish_from(described, painted, asked_at, apart, aside, free_at, edit tried)
 }
 
 fn can_finish_from(
@@ -318,22 +326,34 @@ fn can_finish_from(
   painted: [Painted],
   asked_at: Int,
   apart: Set<(Int, Int)>,
+  aside: [(Int, Int)],
   minute: Int,
   edit tried: Set<Situation>,
 ) -> Bool {
   if painted.size == described.steps.size { return true }
   now = situation(described, painted, minute)
-  if has_lost_a_blend(described, painted, asked_at, minute) or tried.has(now) { return false }
+  if has_lost_a_blend(described, painted, asked_at, minute, aside) or tried.has(now) {
+    return false
+  }
+
   tried.add(now)
 
   for step in steps_left(described, painted) {
     next = starting(described, step, minute)
-    if allows(described, painted, next, asked_at)
+    if allows(described, painted, next, asked_at, aside)
         and is_cautious(described, apart, painted, next)
-        and can_finish_from(described, painted + [next], asked_at, apart, next.end, edit tried) {
+        and can_finish_from(
+          described,
+          painted + [next],
+          asked_at,
+          apart,
+          aside,
+          next.end,
+          edit tried,
+        ) {
       return true
     }
   }
 
-  can_finish_from(described, painted, asked_at, apart, minute + 1, edit tried)
+  can_finish_from(described, painted, asked_at, apart, aside, minute + 1, edit tried)
 }

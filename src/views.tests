@@ -6,16 +6,27 @@ import ./samples {
   with_checks,
 }
 
+// The pairs that the plan's reply says are in the way, if it has no order.
+fn set_aside(exercise: Exercise, progress: Progress, minute: Int) -> List<(Int, Int)> {
+  :no_order_found(refusal) = proposal(exercise, progress, minute) else return []
+  refusal.blends.map(pair => (position(exercise, pair[0]), position(exercise, pair[1])))
+}
+
+fn position(exercise: Exercise, name: Str) -> Int {
+  exercise.find_step(name) else panic("no such step")
+}
+
 // Returns how many of the safe steps would cost a blend.
 fn expect_marks_match_model(described: Description, progress: Progress, minute: Int) -> Int {
   exercise = Exercise(described)
-  if planner.propose(exercise, progress, minute) is :no_order(_) { return 0 }
+  aside = set_aside(exercise, progress, minute)
   painted = progress.strokes.map(it => Painted { step: it.step, start: it.start, end: it.end })
   var costly = 0
   for safe in Advice(exercise, progress, minute).safe {
-    step = exercise.find_step(safe.step) else panic("no such step")
+    step = position(exercise, safe.step)
     next = Painted { step, start: minute, end: minute + described.steps[step].minutes }
-    expect safe.misses_a_blend == not model.can_finish(described, painted + [next], minute)
+    expect safe.misses_a_blend
+      == not model.can_finish(described, painted + [next], minute, aside: aside)
     if safe.misses_a_blend { costly += 1 }
   }
 
@@ -96,11 +107,11 @@ data Tally { cleared: Int = 0, costly: Int = 0, needless: Int = 0 }
 fn Tally.compare_marks(edit self, described: Description, painted: [Painted], minute: Int) {
   exercise = Exercise(described)
   progress = progress_of(exercise, painted)
-  if planner.propose(exercise, progress, minute) is :no_order(_) { return }
+  aside = set_aside(exercise, progress, minute)
   for safe in Advice(exercise, progress, minute).safe {
-    step = exercise.find_step(safe.step) else panic("no such step")
+    step = position(exercise, safe.step)
     next = model.starting(described, step, minute)
-    can_finish = model.can_finish(described, painted + [next], minute)
+    can_finish = model.can_finish(described, painted + [next], minute, aside: aside)
     if not safe.misses_a_blend {
       expect can_finish
       @cleared += 1
@@ -110,7 +121,7 @@ fn Tally.compare_marks(edit self, described: Description, painted: [Painted], mi
     @costly += 1
     if can_finish {
       apart = model.kept_apart(described, painted + [next], next.end)
-      expect not model.can_finish(described, painted + [next], minute, apart)
+      expect not model.can_finish(described, painted + [next], minute, apart, aside)
       @needless += 1
     }
   }

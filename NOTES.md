@@ -11,8 +11,8 @@ In a painting, each of these holds by its student's own dry minutes.
 6. A step that I'm told is safe doesn't bleed, and doesn't skip a layer.
 7. Nobody else sees or changes my progress, my percent or my checks, or can ask `now` about my
    painting. No step of mine is recorded twice.
-8. If there's a plan, and I paint a step marked `misses_a_blend: false` at once and in the teacher's
-   time, I can still make every blend that I hadn't already missed, without a bleed.
+8. If I paint a step marked `misses_a_blend: false` at once and in the teacher's time, I can still
+   make, without a bleed, every blend that the reply didn't list as missed or in the way.
 9. If I keep to the plan from the start, I'm never left without one, and never given a later end than
    the exercise's at my percent. While any dry minute is moved by checks, I count as having strayed.
 10. I'm never told to paint a step, or that it's safe to, without being told of all my work that it
@@ -71,6 +71,8 @@ In a painting, each of these holds by its student's own dry minutes.
 - Reports may come in any order, and one that bled or skipped a layer is kept. A step that's already
   painted, or that overlaps another in time, is refused (409).
 - "Safe" is about bleeds and layers. A step may be safe and still be marked `misses_a_blend`.
+- Just when the plan is `no_order_found`, `next` has its `blends` as `blends_in_the_way`. For the marks
+  alone, those pairs may mix but needn't blend.
 - A step that was skipped and then painted over is still to be done. It keeps its place and its times
   in `next` and in the plan, so it may be safe, and `belongs_under` names what it would cover.
 - A step that would join wet paint in which colors have already bled isn't safe.
@@ -114,4 +116,4 @@ In a painting, each of these holds by its student's own dry minutes.
 - A name or a title with the character U+0000 is refused (400), since Postgres can't store it.
 - A teacher keeps up to 1,000 exercises, and a student 1,000 paintings (409 `over_quota`).
 - A request's body is at most 4 MiB for an exercise, and otherwise 64 KiB.
-- With 100 steps, `next` and `now` each answer within about two seconds.
+- With 100 steps, `next` and `now` each answer within about two seconds, plan or no plan.

@@ -135,7 +135,8 @@ call GET '/paintings/3/now?minute=40'
 `step` and `start` are those of the plan's first step, and `end` and `overrun_minutes` are the whole
 plan's. At `start`, touch what `check_first` names, and paint if it's all dry. If the step would cover
 work that's already painted, the reply also has `belongs_under`. If the plan is `no_order_found`, the
-reply has that status and the `minute`, and the plan names the blends that are in the way.
+reply has that status and the `minute`, and no step. **With no plan, go by `next`,** as "Steps that miss
+a blend" says.
 
 A blend is given up once its first half has dried. From then on `now` and the plan, whatever their
 status, name it in `missed_blends`, such as `[["lake", "hill"]]`. That's the list that `next` gives for
@@ -186,8 +187,13 @@ the teacher's time.
 - The search can overlook an order with over eight steps left, or where the blends are tangled.
   There alone, a step for which no order is found may be `true` though one exists. Plans have a
   search of their own, so after a step marked `false`, a plan can still overlook the order that's left.
-- If the plan is `no_order_found`, the mark says only whether one more blend will have dried unmade
-  by the time that the step is finished.
+- If the plan is `no_order_found`, `next` has `blends_in_the_way`, which is the plan's `blends`. Those
+  pairs are set aside: they may still mix, but needn't blend. The mark then means the same for all the
+  other blends, with the same limits on the search. `open_blends` still lists a pair that's set aside.
+
+So **if you have no plan, go by `next`:** paint a safe step that's marked `false`, or wait and ask again
+if there's none. The pairs that are set aside are one choice. They needn't be the fewest, and they may
+change as you paint, so read the list each time.
 
 ## Steps that belong under what's painted
 
@@ -237,6 +243,7 @@ Forecasts:
   that hasn't been found dry is still wet. The list names only steps that "What to touch" describes.
   That it names all of those is only tested.
 - A step that the plan starts at the minute asked about is never marked as missing a blend.
+- `blends_in_the_way` is there exactly when the plan is `no_order_found`, and is that plan's `blends`.
 - Each `belongs_under`, here, in a plan and in `now`, names all of the student's work that the layers put
   after its step, and nothing else.
 
@@ -259,28 +266,30 @@ Plans and `now` (src/planner.stet, src/views.stet):
 
 **Checked on every call.** The search for an order isn't proved. So each order is verified before it's
 sent, by code that is proved (src/plan_rules.stet), and one that failed would be an error, not a reply.
-Nothing verifies a `no_order_found`, or that a plan is short.
+Nothing verifies that there's no order after a `no_order_found`, or that a plan is short.
 - A proposed order has each step that's left exactly once, takes the teacher's `minutes` for it, keeps
   the layers among those steps, and causes no bleed.
 - It makes each blend while both areas are wet, if only by a minute. It gives up only a blend whose
   painted step has already dried.
-- When there's a plan, a step is marked `misses_a_blend: false` only if a whole order that paints it at
-  that minute has been verified (src/lookahead.stet, src/views.stet).
+- A step is marked `misses_a_blend: false` only if a whole order that paints it at that minute has been
+  verified. With no plan, that order is let off just the pairs in `blends_in_the_way`
+  (src/lookahead.stet, src/views.stet).
 - The database refuses a second row for one step of a painting.
 
 **Only tested,** against a minute-by-minute model that calls none of the program (src/model.tests):
 - Each part of a forecast, of `next` and of a plan, and the step that `now` gives, on random exercises
   and careless paintings, with checks and without (src/replies.tests). That includes `safe_at`,
-  `blends_into`, the open and missed blends, and `misses_a_blend` when there's no plan. The blends that
-  `no_order_found` names are tested to be real and still unmade, but not to be the fewest.
+  `blends_into`, and the open and missed blends. The blends that `no_order_found` names are tested to
+  be real and still unmade, but not to be the fewest.
 - What "How good a plan is" says about up to eight steps left, and which of two equal orders is chosen
   (src/planner.tests). With more, a few plans are compared with a full search or a known best.
 - That a plan ends no later than a teacher's order that works, on exercises of 14 steps, and that it's
   found for exercises of 30 and 100 steps that were drawn around an order (src/planner.tests). That
   planning in groups loses no order is tested with up to seven steps left (src/groups.tests).
-- That after a step marked `misses_a_blend: true`, no order really makes every blend (src/views.tests).
-  That's tested on random paintings with up to five steps left, and on fixed ones with six to 12, and
-  with 100 in separate parts. With over eight left and tangled blends, only cautious orders are counted.
+- That after a step marked `misses_a_blend: true`, no order really makes every blend that isn't set
+  aside (src/views.tests). That's tested on random paintings with up to five steps left, and on fixed
+  ones with six to 12, and with 100 in separate parts. With over eight left and tangled blends, only
+  cautious orders are counted.
 
 **Only tested,** on a few plans (src/planner.tests): that checks which move no dry minute don't change the
 plan, that a moved one counts as straying, and that a student who keeps to the plan gets no error.

@@ -1,5 +1,5 @@
 #!/usr/bin/env python3
-"""Times `now` on the exercises whose plans take longest to find: those in which few areas touch.
+"""Times `now` and `next` on the exercises with the longest searches: those in which few areas touch.
 
 They come too near the limit for a development build or a busy machine, so run this by hand:
 
@@ -28,6 +28,14 @@ def tangle():
     return described
 
 
+def crowded_wash():
+    """The wash dries too soon for all of its drops, so each search runs out of work."""
+    described = exercise(lambda at: NAMES[:15] if at == 0 else [], [NAMES[:15]])
+    for at, step in enumerate(described["steps"]):
+        step["drying_minutes"] = 0 if at else 12
+    return described
+
+
 def main():
     for described in [touching_next(range(99), []), touching_next([98], []), tangle()]:
         for painted_count in [1, 25, 50]:
@@ -36,6 +44,11 @@ def main():
             now = call("GET", f"{painting}/now")
             assert time.monotonic() - began < 2.5  # About two seconds.
             expect_agreement(now, call("GET", f"{painting}/plan"))
+
+    painting = begin_painting(crowded_wash(), 1)
+    began = time.monotonic()
+    assert call("GET", f"{painting}/next")["blends_in_the_way"]
+    assert time.monotonic() - began < 2.5
 
 
 with_server(main)

@@ -43,6 +43,7 @@ pub type Exercise {
   pub readonly drying_percent: DryingPercent,
   touching: Pairs,
   blended: Pairs,
+  set_aside: Pairs,
 }
 
 // How many minutes the step stays wet in this room, once it's finished.
@@ -60,7 +61,22 @@ pub fn Exercise.may_mix(self, a: StepId, b: StepId) -> Bool { a == b or @blended
 
 // Whether the two steps have to be wet at the same time.
 pub fn Exercise.must_blend(self, a: StepId, b: StepId) -> Bool {
-  a != b and @blended.has(a, b) and @touch(a, b)
+  a != b and @blended.has(a, b) and @touch(a, b) and not @set_aside.has(a, b)
+}
+
+// The same exercise, except that these pairs needn't blend. They may still mix.
+pub fn Exercise.setting_aside(self, pairs: [(StepId, StepId)]) -> Exercise {
+  claim identical(result, Exercise { ..self, set_aside: result.set_aside })
+  claim every a: StepId {
+    every b: StepId {
+      result.must_blend(a, b)
+        == (@must_blend(a, b) and not pairs.has((a, b)) and not pairs.has((b, a)))
+    }
+  }
+
+  var set_aside = copy @set_aside
+  for (a, b) in pairs { set_aside.add(a, b) }
+  Exercise { ..self, set_aside }
 }
 
 // Whether `a` lies under `b`, as an earlier coat on the same area or as part of an earlier layer.
@@ -110,6 +126,7 @@ pub fn Exercise.new(described: Description, drying_percent: DryingPercent = 100)
     drying_percent,
     touching,
     blended,
+    set_aside: Pairs(),
   }
 }
 

@@ -4,7 +4,6 @@ import ./constraints { Constraints }
 import ./exercise { Exercise, StepId }
 import ./groups
 import ./plan_rules { is_sound }
-import ./planner
 import ./progress { Progress }
 import ./search
 import ./timeline
@@ -26,33 +25,24 @@ pub spec fn keeps_every_blend(
   }
 }
 
-// Those of the `safe` steps that miss a blend if they're painted at this minute. If there's a plan,
-// a step is cleared only by a whole order that begins with it and passes the plan's own check.
+// Those of the `safe` steps that miss a blend if they're painted at this minute. A step is cleared
+// only by a whole order that begins with it and passes the plan's own check.
 pub fn costly_steps(
   exercise: Exercise,
   progress: Progress,
   minute: Int,
+  plan: [Stroke],
   safe: [StepId],
 ) -> List<StepId> {
   require every stroke in progress.strokes { stroke.end <= minute }
-  claim if planner.propose(exercise, progress, minute) is :planned(_) {
-    every step in safe {
-      result.has(step) or keeps_every_blend(exercise, progress.strokes, minute, step)
-    }
+  proved require is_sound(exercise, progress.strokes, minute, plan)
+  claim every step in safe {
+    result.has(step) or keeps_every_blend(exercise, progress.strokes, minute, step)
   }
 
   // Following the plan is never warned against.
-  claim if planner.propose(exercise, progress, minute) is :planned(proposed) {
-    every stroke in proposed {
-      if stroke.start == minute { not result.has(stroke.step) }
-    }
-  }
-
-  :planned(plan) = planner.propose(exercise, progress, minute) else {
-    // Some blend may be lost whatever is painted, so a step is only blamed for those it outlasts.
-    return safe.filter(step => {
-      advice.outlasts_a_blend(exercise, progress, Stroke.starting(exercise, step, minute))
-    })
+  claim every stroke in plan {
+    if stroke.start == minute { not result.has(stroke.step) }
   }
 
   var costly = List<StepId>()

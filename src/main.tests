@@ -331,16 +331,18 @@ test "a step misses a blend that it begins before the coat under the second half
   })
 }
 
-test "without a plan, a step misses only a blend that dries before it's finished" {
+test "without a plan, no step is blamed for the blend that's in the way" {
   with_server(() => {
     (ann, painting) = student_painting(blended_landscape())
     for (step, minute) in [("sky", 0), ("lake", 5)] { _ = report(ann, painting, step, minute) }
     for minute in [10, 15] {
       expect ann.get("{painting}/plan?minute={minute}").text_at("status") == "no_order_found"
+      next = ann.get("{painting}/next?minute={minute}")
+      expect next.json_at("blends_in_the_way") == `[["sky","hill"]]`
+      expect next.json_at("open_blends") == `[{"step":"hill","into":"sky","start_by":19}]`
+      expect marks(ann, painting, minute) == "boat false"
     }
 
-    expect marks(ann, painting, 10) == "boat false"
-    expect marks(ann, painting, 15) == "boat true"
     expect marks(ann, painting, 20) == "hill false, boat false"
   })
 }

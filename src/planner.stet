@@ -16,11 +16,14 @@ const work_limit = 100_000_000
 
 pub type Proposal =
   | planned(List<Stroke>)
-  | no_order(List<(StepId, StepId)>)  // The blends that the closest order would have missed.
+  | no_order(blends: List<(StepId, StepId)>, closest: List<Stroke>)  // `closest` misses `blends`.
 
 pub fn propose(exercise: Exercise, progress: Progress, minute: Int) -> Proposal {
   require every stroke in progress.strokes { stroke.end <= minute }
   claim if result is :planned(plan) { is_sound(exercise, progress.strokes, minute, plan) }
+  claim if result is :no_order(blends, closest) {
+    is_sound(exercise.setting_aside(blends), progress.strokes, minute, closest)
+  }
 
   // The exercise's own plan is the `original`, and counts as promised. Whoever follows a promised
   // plan is given another, so however often they ask, they never get a later end than it has.
@@ -47,11 +50,13 @@ pub fn propose(exercise: Exercise, progress: Progress, minute: Int) -> Proposal 
     afresh(exercise, progress, minute)
   }
 
-  if proposal is :planned(plan)
-      and not plan_rules.passes(exercise, progress.strokes, minute, plan) {
-    panic("the search proposed an order that breaks a rule")
+  passes = match proposal {
+    :planned(plan) => plan_rules.passes(exercise, progress.strokes, minute, plan)
+    :no_order(blends, closest) =>
+      plan_rules.passes(exercise.setting_aside(blends), progress.strokes, minute, closest)
   }
 
+  if not passes { panic("the search proposed an order that breaks a rule") }
   proposal
 }
 
@@ -194,7 +199,7 @@ fn afresh(exercise: Exercise, progress: Progress, minute: Int) -> Proposal {
 
   already_missed = timeline.missed_blends(exercise, progress.strokes, minute)
   missed = timeline.missed_blends(exercise, progress.strokes + plan, best.end)
-  :no_order(missed.filter(blend => not already_missed.has(blend)))
+  :no_order(blends: missed.filter(blend => not already_missed.has(blend)), closest: plan)
 }
 
 // The cautious search is quick, and is usually all that's needed. The others make up for what it

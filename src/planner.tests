@@ -36,7 +36,8 @@ test "a blend that no order can make is named" {
   var described = Description { ..landscape(), blends: [["sky", "hill"]] }
   described.steps[sky].drying_minutes = 0
   described.steps[hill].drying_minutes = 0
-  expect propose(Exercise(described), Progress(), 0) == :no_order([(sky, hill)])
+  expect propose(Exercise(described), Progress(), 0) is :no_order(blends, _)
+    and blends == [(sky, hill)]
 }
 
 fn expect_model_allows(described: Description, plan: [Stroke]) {
@@ -163,7 +164,7 @@ test "there's an answer whatever a student has done" (seed: u64) {
     minute = end + rng.below(3)
     match propose(exercise, progress, minute) {
       :planned(plan) => expect plan.size == progress.remaining(exercise).size
-      :no_order(blends) => expect not blends.is_empty()
+      :no_order(blends, _) => expect not blends.is_empty()
     }
   }
 }

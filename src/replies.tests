@@ -206,16 +206,7 @@ fn expect_blends_match_model(described: Description, painted: [Painted], advice:
   expect shown.sorted() == open.sorted() and shown.map(blend => blend.0).is_sorted()
 }
 
-// views.tests compares the marks when there's a plan.
-fn expect_marks_without_a_plan(described: Description, painted: [Painted], advice: Advice) {
-  missed = model.missed_blends(described, painted, advice.minute)
-  for shown in advice.safe {
-    next = model.starting(described, position(described, shown.step), advice.minute)
-    missed_after = model.missed_blends(described, painted + [next], next.end)
-    expect shown.misses_a_blend == not missed.has_all(missed_after)
-  }
-}
-
+// views.tests compares the marks.
 test "each step's place in the advice, and the reason for it, are the model's" (seed: u64) {
   set_time_limit(120s)
   ask_throughout(seed, 7, (described, painted, minute) => {
@@ -228,8 +219,9 @@ test "each step's place in the advice, and the reason for it, are the model's" (
     expect_later_work_named(described, painted, advice)
     expect_true_steps_to_check(described, painted, advice)
     expect_blends_match_model(described, painted, advice)
-    if views.proposal(exercise, progress, minute) is :no_order_found(_) {
-      expect_marks_without_a_plan(described, painted, advice)
+    match views.proposal(exercise, progress, minute) {
+      :planned(_) => expect advice.blends_in_the_way is none
+      :no_order_found(refusal) => expect advice.blends_in_the_way == refusal.blends
     }
   })
 }

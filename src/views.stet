@@ -3,7 +3,7 @@ import json { Json }
 import ./advice { could_be_wet_path, is_worth_checking }
 import ./bleeds { Bleed, has_wanted_ends, is_bleed_of, is_real }
 import ./exercise { Exercise, StepId }
-import ./lookahead { keeps_every_blend }
+import ./lookahead { costly_steps, keeps_every_blend }
 import ./plan_rules { is_sound, never_bleeds }
 import ./planner
 import ./progress { Progress }
@@ -317,6 +317,7 @@ pub data Advice is Json {
   later: List<LaterStep>,
   open_blends: List<OpenBlendView>,
   missed_blends: List<List<Text>>,
+  blends_in_the_way: List<List<Text>>?,  // Only if there's no plan. The marks set these aside.
 }
 
 // `stroke` paints the step of this name, which is still to do, at `minute` and in the teacher's
@@ -378,16 +379,28 @@ pub fn Advice.new(exercise: Exercise, progress: Progress, minute: Int) -> Advice
   claim every shown in result.wait { shown.is_true(exercise, progress, minute) }
   claim every shown in result.later { shown.is_true(exercise, progress) }
 
-  // A safe step never bleeds, and skips no layer. If there's a plan, its mark can be trusted too.
+  // A safe step never bleeds, and skips no layer. Its mark can be trusted, plan or no plan.
   claim every shown in result.safe {
     any stroke: Stroke {
       is_next(exercise, progress, shown.step, minute, stroke)
         and is_safe(exercise, progress, stroke)
-        and if not shown.misses_a_blend
-            and planner.propose(exercise, progress, minute) is :planned(_) {
-              keeps_every_blend(exercise, progress.strokes, minute, stroke.step)
-            }
+        and if not shown.misses_a_blend {
+          match planner.propose(exercise, progress, minute) {
+            :planned(_) => keeps_every_blend(exercise, progress.strokes, minute, stroke.step)
+            :no_order(blends, _) => keeps_every_blend(
+              exercise.setting_aside(blends),
+              progress.strokes,
+              minute,
+              stroke.step,
+            )
+          }
+        }
     }
+  }
+
+  claim match planner.propose(exercise, progress, minute) {
+    :planned(_) => result.blends_in_the_way is none
+    :no_order(blends, _) => result.blends_in_the_way == blend_names(exercise, blends)
   }
 
   // Nor does it bleed on paper that's drying more slowly, if all that `check_first` names is dry.
@@ -455,7 +468,13 @@ pub fn Advice.new(exercise: Exercise, progress: Progress, minute: Int) -> Advice
     }
   }
 
-  costly = lookahead.costly_steps(exercise, progress, minute, safe)
+  proposed = planner.propose(exercise, progress, minute)
+  costly = match proposed {
+    :planned(plan) => costly_steps(exercise, progress, minute, plan, safe)
+    :no_order(blends, closest) =>
+      costly_steps(exercise.setting_aside(blends), progress, minute, closest, safe)
+  }
+
   Advice {
     minute,
     safe: safe.map(id => SafeStep {
@@ -472,6 +491,10 @@ pub fn Advice.new(exercise: Exercise, progress: Progress, minute: Int) -> Advice
       start_by: blend.wet.dry - 1,
     }),
     missed_blends: blends_missed(exercise, progress, minute),
+    blends_in_the_way: match proposed {
+      :planned(_) => none
+      :no_order(blends, _) => blend_names(exercise, blends)
+    },
   }
 }
 
@@ -542,6 +565,10 @@ pub fn proposal(exercise: Exercise, progress: Progress, minute: Int) -> Proposal
     result is :no_order_found(_)
   }
 
+  claim if planner.propose(exercise, progress, minute) is :no_order(blends, _) {
+    result is :no_order_found(refusal) and refusal.blends == blend_names(exercise, blends)
+  }
+
   // With an order or without, it lists the missed blends that `Advice` does.
   claim unless_empty(blends_missed(exercise, progress, minute)) == match result {
     :planned(it) => it.missed_blends
@@ -561,7 +588,7 @@ pub fn proposal(exercise: Exercise, progress: Progress, minute: Int) -> Proposal
   missed_blends = unless_empty(blends_missed(exercise, progress, minute))
   plan = match planner.propose(exercise, progress, minute) {
     :planned(plan) => plan
-    :no_order(blends) =>
+    :no_order(blends, _) =>
       return :no_order_found(NoOrder { blends: blend_names(exercise, blends), missed_blends })
   }
 

@@ -129,6 +129,35 @@ def try_marks(row, chain):
     expect_marks(drops, 1, NAMES[1:9])
 
 
+def try_marks_without_a_plan(row, chain):
+    def with_an_impossible_blend(described):
+        for step in described["steps"][-2:]:
+            step["drying_minutes"] = 0
+        return described
+
+    # The chain's last link is set aside. Step 98 dries at once, so that end is begun at step 97.
+    ends = [NAMES[0], NAMES[97], NAMES[99]]
+    expect_marks(with_an_impossible_blend(exercise(row, chain)), 0, ends)
+
+    # The eight drops still have to come first, and each other step has a search that fails.
+    drops = exercise(lambda at: NAMES[:9] if at < 9 else row(at) if at == 98 else [], [])
+    drops["blends"] = [NAMES[:9], NAMES[-2:]]
+    drops["steps"][0]["drying_minutes"] = 8
+    expect_marks(with_an_impossible_blend(drops), 1, NAMES[1:9])
+
+    # Everything blends and dries at once, which makes the longest lists of blends.
+    instant = exercise(lambda at: NAMES, [NAMES])
+    for step in instant["steps"]:
+        step["drying_minutes"] = 0
+    painting = begin_painting(instant, 0)
+    assert len(next_in_time(painting)["blends_in_the_way"]) == 4950
+    painting = begin_painting(instant, 99)
+    missed = next_in_time(painting)["missed_blends"]
+    assert len(missed) == 4950
+    for view in ["plan", "now"]:
+        assert call("GET", f"{painting}/{view}")["missed_blends"] == missed
+
+
 def try_later_searches(row):
     # Every third band dries slowly, and each three in turn are a blend. It works as it's written.
     bands = exercise(row, [NAMES[at : at + 3] for at in range(COUNT - 2)])
@@ -253,6 +282,7 @@ def main():
     try_routes(exercise(row, chain), every_pair - 99, 49 * 1441 + 2)
 
     try_marks(row, chain)
+    try_marks_without_a_plan(row, chain)
     try_later_searches(row)
     try_keeping_to_the_plan(row)
     try_skipping_a_layer()

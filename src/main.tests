@@ -1107,6 +1107,40 @@ test "in a dry room, one pair of a blend is set aside, and may still mix" {
   })
 }
 
+// ## Queries
+
+fn expect_unknown_name(reply: Reply, name: Str) {
+  expect_bad_field(reply, name)
+  expect reply.text_at("code") == "unknown_name"
+}
+
+test "a slip in the query is refused, and changes nothing" {
+  with_server(() => {
+    (ann, painting) = student_painting(lakeshore())
+    _ = report(ann, painting, "sky", 0)
+    _ = touch(ann, painting, "sky", "wet", 20)
+    expect_unknown_name(ann.delete("{painting}?step=sky"), "step")
+    expect_unknown_name(ann.delete("{painting}/checks?step=sky&minute=3"), "minute")
+    expect_unknown_name(ann.post("{painting}/strokes?end=9", `{"step":"lake","start":5}`), "end")
+    forecast = ann.get(painting)
+    expect forecast.int_at("steps.size") == 1 and forecast.int_at("steps.0.dry") == 23
+
+    bo = add_account("bo", "student")
+    for query in ["minutes=25", "minutes"] {
+      for student in [ann, bo] {
+        expect_unknown_name(student.get("{painting}/now?{query}"), "minutes")
+      }
+
+      expect anonymous().get("{painting}/now?{query}").status() == 401
+    }
+
+    expect_unknown_name(ann.get("/exercises/1/plan?drying_precent=400"), "drying_precent")
+    for path in ["{painting}/now?", "/exercises?limit=1", "/healthz?x=1"] {
+      expect ann.get(path).status() == 200
+    }
+  })
+}
+
 // ## The server against a plain list
 
 // Sends a report, or takes one back, and does the same to `painted` unless that has to be refused.

@@ -6,7 +6,7 @@ import sql
 import tasks
 import server/access_test { Customer }
 import server/db { Schema }
-import server/scenarios { Reply, TestClient, anonymous, as_user, kill, start }
+import server/scenarios { Reply, TestClient, anonymous, as_user, kill, served_routes, start }
 import server/test_db
 import server/two_worlds
 import ./description { Area, Description, Name, Step }
@@ -1138,6 +1138,66 @@ test "a slip in the query is refused, and changes nothing" {
     for path in ["{painting}/now?", "/exercises?limit=1", "/healthz?x=1"] {
       expect ann.get(path).status() == 200
     }
+  })
+}
+
+// Each query name that README.md gives, and the routes that take it.
+const documented_names: List<(Text, List<Text>)> = [
+  ("after", ["GET /exercises", "GET /paintings"]),
+  ("limit", ["GET /exercises", "GET /paintings"]),
+  ("drying_percent", ["GET /exercises/:id/forecast", "GET /exercises/:id/plan"]),
+  ("step", ["DELETE /paintings/:id/strokes", "DELETE /paintings/:id/checks"]),
+  ("minute", ["GET /paintings/:id/next", "GET /paintings/:id/plan", "GET /paintings/:id/now"]),
+  ("id", []),
+]
+
+// A body that the route would otherwise act on.
+fn body_for(route: Str) -> Text {
+  match route {
+    "POST /accounts" => `{"name":"cy","role":"student"}`
+    "POST /exercises" => json.encode(lakeshore())
+    "POST /paintings" => `{"exercise_id":1}`
+    "POST /paintings/:id/strokes" => `{"step":"lake","start":5}`
+    "POST /paintings/:id/checks" => `{"step":"sky","minute":30,"found":"dry"}`
+    else => ""
+  }
+}
+
+// This finds each route by itself, so it covers one that's added later.
+test "each route refuses just the query names that it doesn't take, whatever its id refers to" {
+  set_time_limit(120s)
+  with_server(() => {
+    // Painting 1 is the caller's own, 2 is a student's, and 3 doesn't exist.
+    for _ in 0..2 { _ = add_exercise(admin(), lakeshore()) }
+    for painter in [admin(), add_account("ann", "student")] {
+      painting = start_painting(painter, 1)
+      _ = report(painter, painting, "sky", 0)
+      _ = touch(painter, painting, "sky", "wet", 20)
+    }
+
+    before = test_db.read_rows()
+    routes = served_routes().filter(((_, pattern)) => pattern != "/healthz")
+    expect routes.size >= 19
+    for (method, pattern) in routes {
+      route = "{method} {pattern}"
+      for (name, taken_by) in documented_names {
+        path = pattern.replace(":id", "1")
+        if taken_by.has(route) {
+          expect not admin().call(method, "{path}?{name}=1", "").contains("unknown_name")
+          expect_unknown_name(admin().call(method, "{path}?{name}=1&z=1&a=1", ""), "z")
+          continue
+        }
+
+        for (id, value) in [("1", "=sky"), ("1", ""), ("2", "="), ("3", "=1")] {
+          address = "{pattern.replace(":id", id)}?{name}{value}"
+          expect_unknown_name(admin().call(method, address, body_for(route)), name)
+        }
+
+        expect anonymous().call(method, "{path}?{name}", body_for(route)).status() == 401
+      }
+    }
+
+    expect test_db.read_rows() == before
   })
 }
 

@@ -24,6 +24,7 @@ In a painting, each of these holds by its student's own dry minutes.
 14. If I paint the step that `now` gives at its `start`, and all that its `check_first` names is really
     dry, it doesn't bleed.
 15. No plan or instruction gives up a blend without naming it.
+16. A request with a query name that its route doesn't take changes nothing.
 
 ## Other rules
 
@@ -98,6 +99,11 @@ In a painting, each of these holds by its student's own dry minutes.
 - Its `end` and `overrun_minutes` are the whole plan's. Its `check_first` is what `next` would give for
   the step at its `start`, if nothing more were reported, so a `wait` may name paint that's still wet.
 - `paint` and `wait` have the step's `belongs_under`, and leave it out when it's empty.
+
+### Requests
+- Every route but `/healthz` refuses a query name that it doesn't take, with or without a value: 400,
+  code `unknown_name`, and the first such name as the `field`. A bare `?` is fine.
+- That comes after 401 and 403, and before the id, the body or any value is looked at.
 
 ### Access
 - One server is one school. Everyone who is signed in reads every exercise. A student's progress is

@@ -79,8 +79,9 @@ together. A step may have a `layer` (1 if not given), and `wait_minutes`, the te
 | `GET /paintings/:id/now?minute=` | its student | Gives the one thing to do, by that order. |
 | `GET /healthz` | anyone | Says that the server is up. |
 
-Lists come in pages: send a page's `next` as `?after=` to get the one that follows. To retry a write
-safely, send it with an `Idempotency-Key` header.
+Lists come in pages of up to 100, or of `?limit=`: send a page's `next` as `?after=` to get the one that
+follows. To retry a write safely, send it with an `Idempotency-Key` header. Every route but `/healthz`
+refuses any other query name, as it does an unknown field in a body, with 400 and the code `unknown_name`.
 
 ## Going by your own paper
 
@@ -302,6 +303,7 @@ plan, that a moved one counts as straying, and that a student who keeps to the p
 - That the routes save and load the right strokes, percents and checks, and send the right records as
   JSON. Of a step's checks, only the latest wet one and the earliest and latest dry ones are saved, and
   the replies are compared with those for the whole list.
+- That each route refuses a query name that it doesn't take, and then changes nothing.
 - Which minute is asked about if none is given, and that an earlier one is refused.
 - That an exercise's forecast and plan at a percent are those of one that's written with such times.
 - Roles, quotas, retries, requests that arrive at once, and that the searches end in time. The longest

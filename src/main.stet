@@ -13,6 +13,7 @@ import ./accounts
 import ./database
 import ./exercises
 import ./paintings
+import ./queries
 
 fn add_routes(edit router: http.Router<Text>) {
   accounts.add_routes(edit router)
@@ -52,6 +53,7 @@ fn main() {
         request => access.sign_in(request, admin_token),
         http.json_errors,
         add_routes,
+        order: queries.KnownNamesOnly {},
       )
     }
   })

@@ -1141,6 +1141,18 @@ test "a slip in the query is refused, and changes nothing" {
   })
 }
 
+test "a query's names are read decoded, after the caller's role, and for HEAD as for GET" {
+  with_server(() => {
+    (ann, painting) = student_painting(lakeshore())
+    expect ann.get("{painting}/now?&%6Dinute=4&").int_at("minute") == 4
+    expect_unknown_name(ann.get("{painting}/now?Minute=4"), "Minute")
+    expect ann.delete("{painting}?=sky").text_at("code") == "unknown_name"
+    expect ann.delete("/exercises/1?step=sky").status() == 403
+    expect ann.call("HEAD", "{painting}/now?minute=4", "").status() == 200
+    expect ann.call("HEAD", "{painting}/now?minutes=4", "").status() == 400
+  })
+}
+
 // Each query name that README.md gives, and the routes that take it.
 const documented_names: List<(Text, List<Text>)> = [
   ("after", ["GET /exercises", "GET /paintings"]),

@@ -6,7 +6,9 @@ import sql
 import tasks
 import server/access_test { Customer }
 import server/db { Schema }
-import server/scenarios { Reply, TestClient, anonymous, as_user, kill, served_routes, start }
+import server/scenarios {
+  Reply, TestClient, anonymous, as_user, becomes_true, kill, served_routes, set_peer, start, wait,
+}
 import server/test_db
 import server/two_worlds
 import ./description { Area, Description, Name, Step }
@@ -1210,6 +1212,23 @@ test "each route refuses just the query names that it doesn't take, whatever its
     }
 
     expect test_db.read_rows() == before
+  })
+}
+
+// ## Health
+
+fn health() -> Int { anonymous().get("/healthz").status() }
+
+test "/healthz gives 503 while the database is stopped, and ok once it's back" {
+  with_server(() => {
+    expect health() == 200
+    set_peer("sql", :down)
+    wait(5s)
+    expect health() == 503
+
+    set_peer("sql", :ok)
+    expect becomes_true(1m, () => admin().get("/exercises").status() == 200)
+    expect becomes_true(5s, () => health() == 200) and anonymous().get("/healthz").body == "ok"
   })
 }
 

@@ -104,6 +104,7 @@ In a painting, each of these holds by its student's own dry minutes.
 - Every route but `/healthz` refuses a query name that it doesn't take, with or without a value: 400,
   code `unknown_name`, and the first such name as the `field`. A bare `?` is fine.
 - That comes after 401 and 403, and before the id, the body or any value is looked at.
+- `/healthz` gives 503 unless the database answers within two seconds, and recovers with no restart.
 
 ### Access
 - One server is one school. Everyone who is signed in reads every exercise. A student's progress is

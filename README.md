@@ -77,7 +77,7 @@ together. A step may have a `layer` (1 if not given), and `wait_minutes`, the te
 | `GET /paintings/:id/next?minute=` | its student | Sorts the steps that are left into `safe`, `wait` and `later`. |
 | `GET /paintings/:id/plan?minute=` | its student | Proposes an order for them. |
 | `GET /paintings/:id/now?minute=` | its student | Gives the one thing to do, by that order. |
-| `GET /healthz` | anyone | Says that the server is up. |
+| `GET /healthz` | anyone | Says `ok`, or gives 503 within about five seconds while the database is down or hung. |
 
 Lists come in pages of up to 100, or of `?limit=`: send a page's `next` as `?after=` to get the one that
 follows. To retry a write safely, send it with an `Idempotency-Key` header. Every route but `/healthz`
@@ -304,6 +304,7 @@ plan, that a moved one counts as straying, and that a student who keeps to the p
   JSON. Of a step's checks, only the latest wet one and the earliest and latest dry ones are saved, and
   the replies are compared with those for the whole list.
 - That each route refuses a query name that it doesn't take, and then changes nothing.
+- That `/healthz` gives 503 while the database is down or hung, and `ok` again once it's back.
 - Which minute is asked about if none is given, and that an earlier one is refused.
 - That an exercise's forecast and plan at a percent are those of one that's written with such times.
 - Roles, quotas, retries, requests that arrive at once, and that the searches end in time. The longest

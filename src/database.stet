@@ -1,4 +1,5 @@
-// The tables.
+// The tables, and whether the database is there.
+import tasks
 import server/db
 import server/idempotency_sql
 
@@ -75,4 +76,11 @@ pub Migrations is db.Schema {
         """,
     ),
   ]
+}
+
+// A health check may first have to wait for another, and both have to fit in five seconds.
+const health_timeout = 2s
+
+pub fn is_answering() -> Bool {
+  tasks.limit_waits(health_timeout, () => db.one<Int>("select 1") == 1) catch _ { false }
 }

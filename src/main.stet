@@ -19,7 +19,7 @@ fn add_routes(edit router: http.Router<Text>) {
   accounts.add_routes(edit router)
   exercises.add_routes(edit router)
   paintings.add_routes(edit router)
-  router.health("/healthz", () => true)
+  router.health("/healthz", database.is_answering)
 }
 
 // HOSTS lists the names that the server answers to, and DATABASE_URL names the database.

@@ -222,6 +222,19 @@ test "a report that can't be true is refused" {
   })
 }
 
+test "a step can't end after the last minute, even if its report has no end" {
+  with_server(() => {
+    (ann, painting) = student_painting(lakeshore())
+    expect_bad_field(report(ann, painting, "sky", 999_996), "end")
+    expect ann.get(painting).int_at("steps.size") == 0
+
+    expect report(ann, painting, "sky", 999_995).status() == 201
+    now = ann.get("{painting}/now")
+    expect now.int_at("minute") == 1_000_000
+    expect now.body == ann.get("{painting}/now?minute=1000000").body
+  })
+}
+
 test "two paintings of one exercise keep their strokes apart" {
   with_server(() => {
     (ann, first) = student_painting(landscape())

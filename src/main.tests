@@ -235,6 +235,41 @@ test "a step can't end after the last minute, even if its report has no end" {
   })
 }
 
+test "whatever is reported near the last minute, the minute that's answered for can be asked for" {
+  set_time_limit(120s)
+  seed = u64(each(0..4))
+  with_server(() => {
+    described = random_exercise(seed, 4)
+    (ann, painting) = student_painting(described)
+    var rng = random.new(seed)
+    for _ in 0..25 {
+      (step, minute) = (described.steps[rng.below(4)], 1_000_000 - rng.below(8))
+      var body = json.object().text("step", step.name).int("start", minute)
+      var end = minute + step.minutes
+      if rng.chance(0.3) {
+        end = minute + rng.between(1, 4)
+        body = body.int("end", end)
+      }
+
+      reply = ann.post("{painting}/strokes", body.finish())
+      if rng.chance(0.3) {
+        _ = touch(ann, painting, step.name, "wet", end + rng.below(3))
+      }
+
+      for view in ["next", "now"] {
+        answer = ann.get("{painting}/{view}")
+        expect ann.get("{painting}/{view}?minute={answer.int_at("minute")}").body == answer.body
+      }
+
+      if end > 1_000_000 {
+        expect_bad_field(reply, "end")
+      } else {
+        expect ann.delete("{painting}/strokes?step={step.name.percent_encode()}").status() == 204
+      }
+    }
+  })
+}
+
 test "two paintings of one exercise keep their strokes apart" {
   with_server(() => {
     (ann, first) = student_painting(landscape())

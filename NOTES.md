@@ -1,5 +1,9 @@
 # Notes
 
+## Open questions
+1. Should a plan stop at minute 1,000,000? For now it doesn't, so near that minute a plan, `now` or
+   `safe_at` may give a step or a start that then can't be reported or asked about.
+
 ## Rules that must always hold
 In a painting, each of these holds by its student's own dry minutes.
 
@@ -118,6 +122,8 @@ In a painting, each of these holds by its student's own dry minutes.
 ### Limits
 - An exercise has up to 100 areas, 100 steps and 200 blends. A name has up to 64 bytes, a title 200
   characters, and a duration 1,440 minutes. A reported minute is at most 1,000,000.
+- A report whose step would end after that is refused (400, field `end`), whether or not it gives its
+  `end`. A painting that already has such a stroke still opens.
 - `drying_percent` is a whole number from 25 to 400, and may take a drying time past 1,440 minutes.
   A null or an empty one is refused (400).
 - A name or a title with the character U+0000 is refused (400), since Postgres can't store it.

@@ -70,7 +70,7 @@ together. A step may have a `layer` (1 if not given), and `wait_minutes`, the te
 | `POST /paintings`, `GET /paintings` | any account | Starts a painting of `{exercise_id, drying_percent}`, or lists one's own. |
 | `GET /paintings/:id` | its student | Gives the forecast of what has been reported. |
 | `DELETE /paintings/:id` | its student | Deletes it. |
-| `POST /paintings/:id/strokes` | its student | Reports `{step, start, end}`. `end` may be left out. |
+| `POST /paintings/:id/strokes` | its student | Reports `{step, start, end}`. `end` may be left out. The step has to end by minute 1,000,000. |
 | `DELETE /paintings/:id/strokes?step=` | its student | Takes a report back, with its checks. |
 | `POST /paintings/:id/checks` | its student | Reports `{step, minute, found}`, and gives the step's `dry` minute. |
 | `DELETE /paintings/:id/checks?step=` | its student | Takes back all of that step's checks. |

@@ -270,6 +270,22 @@ test "whatever is reported near the last minute, the minute that's answered for 
   })
 }
 
+test "a painting that already has a stroke past the last minute still opens, and can be mended" {
+  inserts: [Sql] = [
+    `insert into exercise (teacher_id, title, description) values (1, 'Old', '{"title":"Old","class_minutes":9,"areas":[{"name":"sky"}],"steps":[{"name":"sky","area":"sky","color":"blue","minutes":5,"drying_minutes":15}]}')`,
+    "insert into painting (student_id, exercise_id) values (1, 1)",
+    "insert into stroke values (1, 0, 1000000, 1000005)",
+  ]
+  test_db.run(main, database.Migrations.steps, inserts: inserts, () => {
+    for view in ["", "/plan", "/now"] {
+      expect admin().get("/paintings/1{view}").int_at("end") == 1_000_005
+    }
+
+    expect admin().get("/paintings/1/next").int_at("minute") == 1_000_005
+    expect admin().delete("/paintings/1/strokes?step=sky").status() == 204
+  })
+}
+
 test "two paintings of one exercise keep their strokes apart" {
   with_server(() => {
     (ann, first) = student_painting(landscape())

@@ -98,8 +98,9 @@ fn show_painting(student: SignedIn<Text>, request: http.Request, id: Int) -> For
   request.compute(() => Forecast(exercise, progress.strokes))
 }
 
-// A minute of the class. The limit leaves room for the slowest exercise that can be described.
-type ClassMinute = Int where 0 <= it <= 1_000_000
+const last_minute = 1_000_000  // This leaves room for the slowest exercise that can be described.
+
+type ClassMinute = Int where 0 <= it <= last_minute
 
 // Without an `end`, the step took as long as the teacher says.
 data Report is Json { step: Name, start: ClassMinute, end: ClassMinute? = none }
@@ -116,6 +117,10 @@ fn report_stroke(
   end = report.end else (report.start + exercise.steps[step].minutes)
   if end <= report.start {
     fail error.with_field(error.bad_request("must be after start"), "end")
+  }
+
+  if end > last_minute {
+    fail error.with_field(error.bad_request("would be after minute {last_minute}"), "end")
   }
 
   stroke = Stroke(exercise, step, report.start, end)

@@ -81,7 +81,8 @@ together. A step may have a `layer` (1 if not given), and `wait_minutes`, the te
 
 Lists come in pages of up to 100, or of `?limit=`: send a page's `next` as `?after=` to get the one that
 follows. To retry a write safely, send it with an `Idempotency-Key` header. Every route but `/healthz`
-refuses any other query name, as it does an unknown field in a body, with 400 and the code `unknown_name`.
+refuses a query name that it doesn't take, as it does an unknown field in a body, with 400 and the code
+`unknown_name`.
 
 ## Going by your own paper
 
@@ -253,8 +254,8 @@ Plans and `now` (src/planner.stet, src/views.stet):
 - In a plan or a forecast, `end` and `dry` count every step, painted or planned. The overrun is exactly
   the minutes by which the last step ends after the class.
 - In a painting that's finished by its plan, any two steps that should blend are wet together, or are in
-  the plan's `missed_blends`. The plan and `now` always have the same list as `next`. That it names no
-  other pair is only tested.
+  the plan's `missed_blends`. That holds because each order is verified. The plan and `now` always have
+  the same list as `next`. That it names no other pair is only tested.
 - `now` gives the same step, start, end and overrun as the plan for that minute. It's `paint` if that
   step starts then, `wait` if it starts later, and `no_order_found` exactly when the plan is. It's `done`
   only if every step is reported. That a finished painting is always `done` is only tested.
@@ -273,7 +274,7 @@ Nothing verifies that there's no order after a `no_order_found`, or that a plan 
 - It makes each blend while both areas are wet, if only by a minute. It gives up only a blend whose
   painted step has already dried.
 - A step is marked `misses_a_blend: false` only if a whole order that paints it at that minute has been
-  verified. With no plan, that order is let off just the pairs in `blends_in_the_way`
+  verified. With no plan, that order also gives up the pairs in `blends_in_the_way`, and no others
   (src/lookahead.stet, src/views.stet).
 - The database refuses a second row for one step of a painting.
 

@@ -130,6 +130,40 @@ test "a mistake in an exercise is refused, with where it is" {
   })
 }
 
+test "a name's length is counted in bytes, and a title's in characters" {
+  with_server(() => {
+    tess = add_account("tess", "teacher")
+    body = json.encode(lakeshore())
+    (boat_step, title) = (`"name":"boat","area"`, lakeshore().title)
+    longest_name = body.replace(boat_step, boat_step.replace("boat", "é".repeat(32)))
+    expect tess.post("/exercises", longest_name).status() == 201
+    long_name = body.replace(boat_step, boat_step.replace("boat", "é".repeat(33)))
+    expect_bad_field(tess.post("/exercises", long_name), "steps[3].name")
+
+    expect tess.post("/exercises", body.replace(title, "é".repeat(200))).status() == 201
+    expect_bad_field(tess.post("/exercises", body.replace(title, "é".repeat(201))), "title")
+  })
+}
+
+test "a repeated blend, an area that touches itself and one with no step change no answer" {
+  with_server(() => {
+    tess = add_account("tess", "teacher")
+    var described = Description { ..lakeshore(), blends: [["sky", "hill"]] }
+    plain = "/exercises/{add_exercise(tess, described)}"
+    expect starts(tess.get("{plain}/plan")) == "hill 0, sky 5, boat 10, lake 15"
+
+    described.blends.push(["hill", "sky"])
+    described.areas[boat].touches.push("boat")
+    described.areas.push(Area { name: "moon", touches: ["sky", "boat"] })
+    added = tess.post("/exercises", json.encode(described))
+    expect added.status() == 201
+    for view in ["forecast", "plan"] {
+      reply = tess.get("/exercises/{added.int_at("id")}/{view}")
+      expect reply.status() == 200 and reply.body == tess.get("{plain}/{view}").body
+    }
+  })
+}
+
 test "the forecast follows the teacher's order, and reports each unwanted path" {
   with_server(() => {
     tess = add_account("tess", "teacher")
@@ -190,6 +224,47 @@ fn report(student: TestClient, painting: Str, step: Str, minute: Int) -> Reply {
   student.post("{painting}/strokes", json.object().text("step", step).int("start", minute).finish())
 }
 
+test "paintings are listed a page at a time, and a page has 1 to 100" {
+  with_server(() => {
+    (ann, _) = student_painting(lakeshore())
+    for _ in 0..2 { _ = start_painting(ann, 1) }
+    first = ann.get("/paintings?limit=2")
+    expect first.int_at("items.size") == 2
+    expect first.int_at("items.0.id") == 1 and first.int_at("items.1.id") == 2
+
+    last = ann.get("/paintings?limit=2&after={first.text_at("next")}")
+    expect last.body == `{"items":[{"id":3,"exercise_id":1,"drying_percent":100}]}`
+    for limit in [0, 101] {
+      expect_bad_field(ann.get("/paintings?limit={limit}"), "limit")
+    }
+  })
+}
+
+test "two coats on one area bleed, even in one color and reported out of order" {
+  with_server(() => {
+    var described = lakeshore()
+    described.steps.push(Step { ..coat("sky", "blue", 2, 5), name: "glaze" })
+    (ann, painting) = student_painting(described)
+    for (step, minute) in [("glaze", 5), ("sky", 0)] { _ = report(ann, painting, step, minute) }
+    forecast = ann.get(painting)
+    expect forecast.text_at("steps.0.step") == "sky" and forecast.json_at("steps.0.bleeds") == "[]"
+    expect forecast.json_at("steps.1.reaches") == `["sky"]`
+    expect forecast.json_at("steps.1.bleeds")
+      == `[{"steps":["glaze","sky"],"colors":["blue","blue"],"path":["sky"]}]`
+    expect forecast.int_at("end") == 7 and forecast.int_at("dry") == 20
+  })
+}
+
+test "a null end and an empty minute count as left out" {
+  with_server(() => {
+    (ann, painting) = student_painting(lakeshore())
+    recorded = ann.post("{painting}/strokes", `{"step":"sky","start":0,"end":null}`)
+    expect recorded.status() == 201 and recorded.int_at("end") == 5
+    now = ann.get("{painting}/now?minute=")
+    expect now.status() == 200 and now.body == ann.get("{painting}/now").body
+  })
+}
+
 test "a student's reports show what bled, outlast a restart, and can be taken back" {
   with_server(() => {
     (ann, painting) = student_painting(landscape())
@@ -232,6 +307,17 @@ test "a step can't end after the last minute, even if its report has no end" {
     now = ann.get("{painting}/now")
     expect now.int_at("minute") == 1_000_000
     expect now.body == ann.get("{painting}/now?minute=1000000").body
+  })
+}
+
+test "a plan goes on past the last minute, though its steps can't be reported" {
+  with_server(() => {
+    (ann, painting) = student_painting(lakeshore())
+    _ = report(ann, painting, "sky", 999_995)
+    expect ann.get("{painting}/now").body
+      == `{"status":"paint","minute":1000000,"step":"lake","start":1000000,"check_first":[],"end":1000020,"overrun_minutes":999995}`
+    expect_bad_field(report(ann, painting, "lake", 1_000_000), "end")
+    expect_bad_field(report(ann, painting, "lake", 1_000_001), "start")
   })
 }
 
@@ -339,6 +425,24 @@ test "a student learns what's safe, what has to wait and why, and which blend is
     expect late.text_at("safe.0.step") == "hill"
     expect late.json_at("missed_blends") == `[["sky","hill"]]`
     expect ann.get("{painting}/next?minute=9").text_at("field") == "minute"
+  })
+}
+
+test "open blends are listed most urgent first, and one that's missed no longer costs a mark" {
+  with_server(() => {
+    var described = Description { ..lakeshore(), blends: [["sky", "hill", "lake"]] }
+    described.steps[lake].drying_minutes = 4
+    (ann, painting) = student_painting(described)
+    for (step, minute) in [("sky", 0), ("lake", 5)] { _ = report(ann, painting, step, minute) }
+    expect ann.get("{painting}/next?minute=10").json_at("open_blends")
+      == `[{"step":"hill","into":"lake","start_by":13},{"step":"hill","into":"sky","start_by":19}]`
+    expect marks(ann, painting, 10) == "hill false, boat true"
+
+    expect ann.get("{painting}/next?minute=14").json_at("open_blends")
+      == `[{"step":"hill","into":"sky","start_by":19}]`
+    expect marks(ann, painting, 14) == "hill false, boat false"
+    expect ann.get("{painting}/now?minute=14").body
+      == `{"status":"paint","minute":14,"step":"hill","start":14,"check_first":["lake"],"end":24,"overrun_minutes":0,"missed_blends":[["lake","hill"]]}`
   })
 }
 
@@ -748,6 +852,15 @@ test "a percent has to be a whole number from 25 to 400" {
   })
 }
 
+test "a percent can't be null or empty" {
+  with_server(() => {
+    (ann, _) = student_painting(lakeshore())
+    body = `{"exercise_id":1,"drying_percent":null}`
+    expect_bad_field(ann.post("/paintings", body), "drying_percent")
+    expect_bad_field(ann.get("/exercises/1/plan?drying_percent="), "drying_percent")
+  })
+}
+
 fn expect_bad_field(reply: Reply, field: Str) {
   expect reply.status() == 400 and reply.text_at("field") == field
 }
@@ -989,6 +1102,17 @@ test "it names a coat on its own area, and goes by the teacher's order" {
     (ann, painting) = student_painting(dusk())
     for (step, minute) in [("hill", 0), ("wash", 15)] { _ = report(ann, painting, step, minute) }
     expect to_touch(ann, painting, 30) == `clouds ["wash","hill"], boat []`
+  })
+}
+
+test "a step is to be touched first even if it dries at once and may mix with the next" {
+  with_server(() => {
+    var described = Description { ..lakeshore(), blends: [["sky", "hill"]] }
+    described.steps[sky].drying_minutes = 0
+    (ann, painting) = student_painting(described)
+    _ = report(ann, painting, "sky", 0)
+    expect ann.get("{painting}/now").body
+      == `{"status":"paint","minute":5,"step":"hill","start":5,"check_first":["sky"],"end":25,"overrun_minutes":0,"missed_blends":[["sky","hill"]]}`
   })
 }
 

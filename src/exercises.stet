@@ -13,7 +13,8 @@ import ./description { Description }
 import ./exercise { DryingPercent, Exercise, Fault }
 import ./progress { Progress }
 import ./timeline
-import ./views { Forecast, ProposalView }
+import ./views/forecast { Forecast }
+import ./views/plan { ProposalView, proposal }
 
 const max_per_teacher = 1000
 
@@ -95,7 +96,7 @@ fn show_forecast(reader: SignedIn<Text>, request: http.Request, id: Int, room: R
 
 fn show_plan(reader: SignedIn<Text>, request: http.Request, id: Int, room: Room) -> ProposalView {
   exercise = db.snapshot(tx => load(reader, edit tx, id, room.drying_percent))
-  request.compute(() => views.proposal(exercise, Progress(), 0))
+  request.compute(() => proposal(exercise, Progress(), 0))
 }
 
 // While a student has a painting of it, the foreign key refuses this with 409.

@@ -21,7 +21,10 @@ import ./samples {
   tangled_exercise, working_bands,
 }
 import ./timeline
-import ./views { Advice, Forecast }
+import ./views/forecast { Forecast }
+import ./views/next { Advice }
+import ./views/now { instruction }
+import ./views/plan { proposal }
 
 with scenarios
 
@@ -1530,9 +1533,9 @@ fn expect_views_of(
   expect student.get("{painting}/next{query}").body
     == json.encode(Advice(exercise, progress, end + pause))
   expect student.get("{painting}/plan{query}").body
-    == json.encode(views.proposal(exercise, progress, end + pause))
+    == json.encode(proposal(exercise, progress, end + pause))
   expect student.get("{painting}/now{query}").body
-    == json.encode(views.instruction(exercise, progress, end + pause))
+    == json.encode(instruction(exercise, progress, end + pause))
 }
 
 test "each painting's replies are about just the reports that its student has kept" {
@@ -1547,7 +1550,7 @@ test "each painting's replies are about just the reports that its student has ke
       expect tess.get("/exercises/{at + 1}/forecast").body
         == json.encode(Forecast(exercise, timeline.as_written(exercise)))
       expect tess.get("/exercises/{at + 1}/plan").body
-        == json.encode(views.proposal(exercise, Progress(), 0))
+        == json.encode(proposal(exercise, Progress(), 0))
     }
 
     // Each student paints both exercises.

@@ -14,7 +14,10 @@ import ./exercise { DryingPercent, Exercise, StepId }
 import ./exercises
 import ./progress { Progress }
 import ./timeline
-import ./views { Advice, Forecast, Instruction, ProposalView }
+import ./views/forecast { Forecast }
+import ./views/next { Advice }
+import ./views/now { Instruction, instruction }
+import ./views/plan { ProposalView, proposal }
 import ./wet { Stroke }
 
 const max_per_student = 1000
@@ -224,7 +227,7 @@ fn show_advice(student: SignedIn<Text>, request: http.Request, id: Int, when: Wh
 fn show_plan(student: SignedIn<Text>, request: http.Request, id: Int, when: When) -> ProposalView {
   (exercise, progress) = db.snapshot(tx => load(student, edit tx, id))
   minute = when.minute_after(progress)
-  request.compute(() => views.proposal(exercise, progress, minute))
+  request.compute(() => proposal(exercise, progress, minute))
 }
 
 fn show_instruction(
@@ -235,5 +238,5 @@ fn show_instruction(
 ) -> Instruction {
   (exercise, progress) = db.snapshot(tx => load(student, edit tx, id))
   minute = when.minute_after(progress)
-  request.compute(() => views.instruction(exercise, progress, minute))
+  request.compute(() => instruction(exercise, progress, minute))
 }

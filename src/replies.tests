@@ -5,7 +5,11 @@ import ./model { Painted }
 import ./progress { Progress }
 import ./samples { careless_painting, progress_of, random_exercise, tangled_exercise, with_checks }
 import ./timeline
-import ./views { Advice, BleedView, Finished, FirstStep, Forecast, Instruction, Plan, Unplanned }
+import ./views/forecast { Forecast }
+import ./views/names { BleedView }
+import ./views/next { Advice }
+import ./views/now { Finished, FirstStep, Instruction, Unplanned, instruction }
+import ./views/plan { Plan, proposal }
 
 fn position(described: Description, name: Str) -> Int {
   described.steps.find_where(step => step.name == name) else panic("no such step")
@@ -206,7 +210,7 @@ fn expect_blends_match_model(described: Description, painted: [Painted], advice:
   expect shown.sorted() == open.sorted() and shown.map(blend => blend.0).is_sorted()
 }
 
-// views.tests compares the marks.
+// lookahead.tests compares the marks.
 test "each step's place in the advice, and the reason for it, are the model's" (seed: u64) {
   set_time_limit(120s)
   ask_throughout(seed, 7, (described, painted, minute) => {
@@ -219,7 +223,7 @@ test "each step's place in the advice, and the reason for it, are the model's" (
     expect_later_work_named(described, painted, advice)
     expect_true_steps_to_check(described, painted, advice)
     expect_blends_match_model(described, painted, advice)
-    match views.proposal(exercise, progress, minute) {
+    match proposal(exercise, progress, minute) {
       :planned(_) => expect advice.blends_in_the_way is none
       :no_order_found(refusal) => expect advice.blends_in_the_way == refusal.blends
     }
@@ -278,7 +282,7 @@ test "the model can follow a student's plan, and gets the same blends and totals
   ask_throughout(seed, 7, (described, painted, minute) => {
     exercise = Exercise(described)
     progress = progress_of(exercise, painted)
-    missed_blends = match views.proposal(exercise, progress, minute) {
+    missed_blends = match proposal(exercise, progress, minute) {
       :planned(plan) => {
         expect_model_follows(described, painted, minute, plan)
         plan.missed_blends
@@ -299,10 +303,10 @@ test "the model can follow a student's plan, and gets the same blends and totals
 fn by_plan_and_next(described: Description, painted: [Painted], minute: Int) -> Instruction {
   exercise = Exercise(described)
   progress = progress_of(exercise, painted)
-  proposal = views.proposal(exercise, progress, minute)
+  proposed = proposal(exercise, progress, minute)
   missed_blends = missed_by_next(exercise, progress, minute)
   if model.steps_left(described, painted).is_empty() {
-    :planned(plan) = proposal else panic("a finished painting has a plan")
+    :planned(plan) = proposed else panic("a finished painting has a plan")
     return :done(Finished {
       minute,
       end: plan.end,
@@ -311,7 +315,7 @@ fn by_plan_and_next(described: Description, painted: [Painted], minute: Int) -> 
     })
   }
 
-  :planned(plan) = proposal else return :no_order_found(Unplanned { minute, missed_blends })
+  :planned(plan) = proposed else return :no_order_found(Unplanned { minute, missed_blends })
   first = plan.steps[0]
   advice = Advice(exercise, progress, first.start)
   safe = advice.safe.first_where(it => it.step == first.step) else panic("a planned step is safe")
@@ -335,9 +339,9 @@ test "the instruction is what the plan and `next` come to, and the model can fol
   set_time_limit(120s)
   ask_throughout(seed, 7, (described, painted, minute) => {
     exercise = Exercise(described)
-    instruction = views.instruction(exercise, progress_of(exercise, painted), minute)
-    expect instruction == by_plan_and_next(described, painted, minute)
-    if instruction is :paint(shown) | :wait(shown) {
+    told = instruction(exercise, progress_of(exercise, painted), minute)
+    expect told == by_plan_and_next(described, painted, minute)
+    if told is :paint(shown) | :wait(shown) {
       next = model.starting(described, position(described, shown.step), shown.start)
       expect model.allows(described, painted, next, minute)
       expect_true_check_first(described, painted, next, shown.check_first)

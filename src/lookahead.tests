@@ -1,10 +1,13 @@
 import random
 import ./description { Area, Description, Name, Step }
 import ./model { Painted }
+import ./planner
 import ./samples {
   careless_painting, cottage, landscape, progress_of, random_exercise, shore, tangled_exercise,
   with_checks,
 }
+import ./views/next { Advice }
+import ./views/plan { proposal }
 
 // The pairs that the plan's reply says are in the way, if it has no order.
 fn set_aside(exercise: Exercise, progress: Progress, minute: Int) -> List<(Int, Int)> {
@@ -198,8 +201,8 @@ test "the marks of 100 steps match the model's for each of their separate parts"
   (whole, expected) = separate_parts(each(0, 1000, 2000, 3000, 4000))
   exercise = Exercise(whole)
   expect planner.propose(exercise, Progress(), 0) is :planned(_)  // Each part has an order.
-  advice = Advice(exercise, Progress(), 0)
-  expect advice.safe.map(safe => (safe.step, safe.misses_a_blend)) == expected
+  next = Advice(exercise, Progress(), 0)
+  expect next.safe.map(safe => (safe.step, safe.misses_a_blend)) == expected
 }
 
 // ## Orders that the planner's caution rules out

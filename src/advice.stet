@@ -107,7 +107,7 @@ pub spec fn could_be_wet_path(
 
 // The steps that are only supposed to be dry, and that `stroke`'s color would run into if they
 // weren't. They're in the teacher's order.
-pub fn steps_to_check(exercise: Exercise, progress: Progress, stroke: Stroke) -> List<StepId> {
+pub fn check_first(exercise: Exercise, progress: Progress, stroke: Stroke) -> List<StepId> {
   require stroke.start < stroke.dry
     and every other in progress.strokes { other.start <= stroke.start }
   claim result.is_sorted()
@@ -153,7 +153,7 @@ proof fn stays_in_puddle(
   progress: Progress,
   stroke: Stroke,
   puddle: [Run],
-  to_check: [StepId],
+  listed: [StepId],
   path: [Stroke],
   from: Int,
   to: Int,
@@ -165,19 +165,19 @@ proof fn stays_in_puddle(
       if other.dry <= stroke.start
           and not progress.has_found_dry(other.step)
           and exercise.touch(run.to.step, other.step) {
-        to_check.has(other.step)
+        listed.has(other.step)
       }
     }
   }
 
-  require could_be_wet_path(exercise, progress, stroke, to_check, path)
+  require could_be_wet_path(exercise, progress, stroke, listed, path)
   require 0 <= from < path.size and 0 <= to < path.size and reaches(puddle, path[from])
   claim reaches(puddle, path[to])
   decreases (to - from).abs()
 
   if from != to {
     next = if from < to { from + 1 } else { from - 1 }
-    stays_in_puddle(exercise, progress, stroke, puddle, to_check, path, next, to)
+    stays_in_puddle(exercise, progress, stroke, puddle, listed, path, next, to)
   }
 }
 

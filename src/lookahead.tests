@@ -12,7 +12,7 @@ import ./views/plan { proposal }
 // The pairs that the plan's reply says are in the way, if it has no order.
 fn set_aside(exercise: Exercise, progress: Progress, minute: Int) -> List<(Int, Int)> {
   :no_order_found(refusal) = proposal(exercise, progress, minute) else return []
-  refusal.blends.map(pair => (position(exercise, pair[0]), position(exercise, pair[1])))
+  refusal.blends.map(pair => (position(exercise, pair.0), position(exercise, pair.1)))
 }
 
 fn position(exercise: Exercise, name: Str) -> Int {

@@ -6,7 +6,7 @@ import ./progress { Progress }
 import ./samples { careless_painting, progress_of, random_exercise, tangled_exercise, with_checks }
 import ./timeline
 import ./views/forecast { Forecast }
-import ./views/names { BleedView }
+import ./views/names { BleedView, NamedBlend }
 import ./views/next { Advice }
 import ./views/now { Finished, FirstStep, Instruction, Unplanned, instruction }
 import ./views/plan { Plan, proposal }
@@ -16,9 +16,8 @@ fn position(described: Description, name: Str) -> Int {
 }
 
 // Also expects that no pair is listed twice.
-fn pairs_named(described: Description, pairs: [List<Text>]) -> Set<(Int, Int)> {
-  expect pairs.all(pair => pair.size == 2)
-  found = Set.of(pairs.map(pair => (position(described, pair[0]), position(described, pair[1]))))
+fn pairs_named(described: Description, pairs: [NamedBlend]) -> Set<(Int, Int)> {
+  found = Set.of(pairs.map(pair => (position(described, pair.0), position(described, pair.1))))
   expect found.size == pairs.size
   found
 }
@@ -151,7 +150,7 @@ fn expect_true_reasons(described: Description, painted: [Painted], advice: Advic
   }
 }
 
-fn expect_later_work_named(described: Description, painted: [Painted], advice: Advice) {
+fn expect_each_belongs_under_true(described: Description, painted: [Painted], advice: Advice) {
   for shown in advice.safe {
     expect shown.belongs_under
       == model.painted_over(described, painted, position(described, shown.step))
@@ -182,7 +181,7 @@ fn expect_true_check_first(
   expect model.is_clean(described, at_worst, next)
 }
 
-fn expect_true_steps_to_check(described: Description, painted: [Painted], advice: Advice) {
+fn expect_each_check_first_true(described: Description, painted: [Painted], advice: Advice) {
   for shown in advice.safe {
     next = model.starting(described, position(described, shown.step), advice.minute)
     expect_true_check_first(described, painted, next, shown.check_first)
@@ -220,8 +219,8 @@ test "each step's place in the advice, and the reason for it, are the model's" (
     expect advice.minute == minute
     expect_sorted_as_in_model(described, painted, advice)
     expect_true_reasons(described, painted, advice)
-    expect_later_work_named(described, painted, advice)
-    expect_true_steps_to_check(described, painted, advice)
+    expect_each_belongs_under_true(described, painted, advice)
+    expect_each_check_first_true(described, painted, advice)
     expect_blends_match_model(described, painted, advice)
     match proposal(exercise, progress, minute) {
       :planned(_) => expect advice.blends_in_the_way is none
@@ -262,7 +261,7 @@ fn expect_blends_in_the_way(
   described: Description,
   painted: [Painted],
   minute: Int,
-  blends: [List<Text>],
+  blends: [NamedBlend],
 ) {
   (named, left) = (pairs_named(described, blends), model.steps_left(described, painted))
   expect not named.is_empty() and not named.has_any(model.missed_blends(described, painted, minute))
@@ -272,7 +271,7 @@ fn expect_blends_in_the_way(
 }
 
 // The list that `next` gives, or none if that's empty.
-fn missed_by_next(exercise: Exercise, progress: Progress, minute: Int) -> List<List<Text>>? {
+fn missed_by_next(exercise: Exercise, progress: Progress, minute: Int) -> List<NamedBlend>? {
   missed = Advice(exercise, progress, minute).missed_blends
   if missed.is_empty() { none } else { missed }
 }

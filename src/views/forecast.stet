@@ -4,7 +4,7 @@ import ../bleeds { Bleed, has_wanted_ends, is_real }
 import ../exercise { Exercise }
 import ../timeline
 import ../wet { Run, Stroke, is_run_from, is_wet_path }
-import ./names { BleedView, blend_names }
+import ./names { NamedBlend, BleedView, blend_names }
 
 // What happens as one step is painted.
 pub data StrokeView is Json {
@@ -59,7 +59,7 @@ fn StrokeView.new(
 
 pub data Forecast is Json {
   steps: List<StrokeView>,
-  missed_blends: List<List<Text>>,
+  missed_blends: List<NamedBlend>,
   end: Int,
   dry: Int,
   overrun_minutes: Int,

@@ -7,27 +7,30 @@ import ../progress { Progress }
 import ../timeline
 import ../wet { Stroke }
 
-internal fn names(exercise: Exercise, steps: [StepId]) -> List<Text> {
+internal fn step_names(exercise: Exercise, steps: [StepId]) -> List<Text> {
   steps.map(step => Text(exercise.steps[step].name))
 }
 
+// Two steps that should be wet together. The one that's painted first comes first.
+pub type NamedBlend = (Text, Text)
+
 internal spec fn names_pair(
-  listed: [List<Text>],
+  listed: [NamedBlend],
   exercise: Exercise,
   first: StepId,
   second: StepId,
 ) -> Bool {
   first < exercise.steps.size and second < exercise.steps.size and any pair in listed {
-    pair.size == 2
-      and pair[0] == exercise.steps[first].name
-      and pair[1] == exercise.steps[second].name
+    pair.0 == exercise.steps[first].name and pair.1 == exercise.steps[second].name
   }
 }
 
-pub fn blend_names(exercise: Exercise, blends: [(StepId, StepId)]) -> List<List<Text>> {
+internal fn blend_names(exercise: Exercise, blends: [(StepId, StepId)]) -> List<NamedBlend> {
   claim every blend in blends { names_pair(result, exercise, blend.0, blend.1) }
 
-  blends.map(((first, second)) => names(exercise, [first, second]))
+  blends.map(((first, second)) => {
+    (Text(exercise.steps[first].name), Text(exercise.steps[second].name))
+  })
 }
 
 // A reply leaves out a field that's none.
@@ -36,7 +39,7 @@ internal fn unless_empty<T>(take items: List<T>) -> List<T>? {
 }
 
 // The blends that the student can no longer make at this minute.
-internal fn blends_missed(exercise: Exercise, progress: Progress, minute: Int) -> List<List<Text>> {
+internal fn missed_blends(exercise: Exercise, progress: Progress, minute: Int) -> List<NamedBlend> {
   claim every first in progress.strokes {
     every second: StepId {
       if second < exercise.steps.size
@@ -73,7 +76,7 @@ pub fn BleedView.new(exercise: Exercise, bleed: Bleed) -> BleedView {
   var path = bleed.path.map(stroke => Text(exercise.steps[stroke.step].area))
   path.dedup()  // Two coats on one area are one place.
   BleedView {
-    steps: names(exercise, ends),
+    steps: step_names(exercise, ends),
     colors: ends.map(step => Text(exercise.steps[step].color)),
     path,
   }

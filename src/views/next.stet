@@ -7,10 +7,9 @@ import ../lookahead { costly_steps, keeps_every_blend }
 import ../planner
 import ../progress { Progress }
 import ../wet { Stroke }
-import ./names { BleedView, blend_names, blends_missed }
+import ./names { NamedBlend, BleedView, blend_names }
 import ./warnings {
-  is_enough_to_check, is_next, is_safe, names_nothing_needless, names_work_over, to_check,
-  work_over,
+  is_enough_to_check, is_next, is_safe, names_nothing_needless, names_all_it_belongs_under,
 }
 
 pub data SafeStep is Json {
@@ -37,8 +36,8 @@ pub data Advice is Json {
   wait: List<WaitingStep>,
   later: List<LaterStep>,
   open_blends: List<OpenBlendView>,
-  missed_blends: List<List<Text>>,
-  blends_in_the_way: List<List<Text>>?,  // Only if there's no plan. The marks set these aside.
+  missed_blends: List<NamedBlend>,
+  blends_in_the_way: List<NamedBlend>?,  // Only if there's no plan. The marks set these aside.
 }
 
 // Painted at `minute`, the step would show this bleed.
@@ -69,7 +68,7 @@ pub fn Advice.new(exercise: Exercise, progress: Progress, minute: Int) -> Advice
   require every stroke in progress.strokes { stroke.end <= minute }
   require every check in progress.checks { check.minute <= minute }  // What was found dry is dry.
   claim result.minute == minute
-  claim result.missed_blends == blends_missed(exercise, progress, minute)
+  claim result.missed_blends == names.missed_blends(exercise, progress, minute)
   claim result.safe.size + result.wait.size + result.later.size == progress.remaining(exercise).size
   claim every id in progress.remaining(exercise) {
     (any shown in result.safe { shown.step == exercise.steps[id].name })
@@ -116,14 +115,14 @@ pub fn Advice.new(exercise: Exercise, progress: Progress, minute: Int) -> Advice
   claim every shown in result.safe {
     any id in progress.remaining(exercise) {
       shown.step == exercise.steps[id].name
-        and names_work_over(shown.belongs_under, exercise, progress, id)
+        and names_all_it_belongs_under(shown.belongs_under, exercise, progress, id)
     }
   }
 
   claim every shown in result.wait {
     any id in progress.remaining(exercise) {
       shown.step == exercise.steps[id].name
-        and names_work_over(shown.belongs_under, exercise, progress, id)
+        and names_all_it_belongs_under(shown.belongs_under, exercise, progress, id)
     }
   }
 
@@ -162,7 +161,7 @@ pub fn Advice.new(exercise: Exercise, progress: Progress, minute: Int) -> Advice
         step,
         safe_at: advice.clean_from(exercise, progress, id, minute),
         bleed: BleedView(exercise, bleed),
-        belongs_under: work_over(exercise, progress, id),
+        belongs_under: warnings.belongs_under(exercise, progress, id),
       })
       :too_early(under) => later.push(LaterStep { step, after: exercise.steps[under].name })
     }
@@ -180,8 +179,8 @@ pub fn Advice.new(exercise: Exercise, progress: Progress, minute: Int) -> Advice
     safe: safe.map(id => SafeStep {
       step: exercise.steps[id].name,
       misses_a_blend: costly.has(id),
-      belongs_under: work_over(exercise, progress, id),
-      check_first: to_check(exercise, progress, Stroke.starting(exercise, id, minute)),
+      belongs_under: warnings.belongs_under(exercise, progress, id),
+      check_first: warnings.check_first(exercise, progress, Stroke.starting(exercise, id, minute)),
     }),
     wait,
     later,
@@ -190,7 +189,7 @@ pub fn Advice.new(exercise: Exercise, progress: Progress, minute: Int) -> Advice
       into: exercise.steps[blend.wet.step].name,
       start_by: blend.wet.dry - 1,
     }),
-    missed_blends: blends_missed(exercise, progress, minute),
+    missed_blends: names.missed_blends(exercise, progress, minute),
     blends_in_the_way: match proposed {
       :planned(_) => none
       :no_order(blends, _) => blend_names(exercise, blends)

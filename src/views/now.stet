@@ -6,11 +6,10 @@ import ../planner
 import ../progress { Progress }
 import ../timeline
 import ../wet { Stroke }
-import ./names { blends_missed, unless_empty }
+import ./names { NamedBlend, unless_empty }
 import ./plan { Plan, proposal }
 import ./warnings {
-  is_enough_to_check, is_next, is_safe, names_nothing_needless, names_work_over, to_check,
-  work_over,
+  is_enough_to_check, is_next, is_safe, names_nothing_needless, names_all_it_belongs_under,
 }
 
 // The plan's first step, and the whole plan's totals.
@@ -22,7 +21,7 @@ pub data FirstStep is Json {
   check_first: List<Text>,
   end: Int,
   overrun_minutes: Int,
-  missed_blends: List<List<Text>>?,
+  missed_blends: List<NamedBlend>?,
 }
 
 // Painted at its `start`, the step is safe, and says what to touch and what it would cover.
@@ -32,7 +31,7 @@ spec fn FirstStep.can_be_followed(self, exercise: Exercise, progress: Progress) 
       and is_safe(exercise, progress, stroke)
       and is_enough_to_check(@check_first, exercise, progress, stroke)
       and names_nothing_needless(@check_first, exercise, progress, stroke)
-      and names_work_over(@belongs_under else [], exercise, progress, stroke.step)
+      and names_all_it_belongs_under(@belongs_under else [], exercise, progress, stroke.step)
   }
 }
 
@@ -40,10 +39,10 @@ pub data Finished is Json {
   minute: Int,
   end: Int,
   overrun_minutes: Int,
-  missed_blends: List<List<Text>>?,
+  missed_blends: List<NamedBlend>?,
 }
 
-pub data Unplanned is Json { minute: Int, missed_blends: List<List<Text>>? }
+pub data Unplanned is Json { minute: Int, missed_blends: List<NamedBlend>? }
 
 pub type Instruction =
   | paint(FirstStep)
@@ -61,13 +60,13 @@ pub fn instruction(exercise: Exercise, progress: Progress, minute: Int) -> Instr
     every step in exercise.step_ids() { progress.has_painted(step) }
   }
 
-  claim unless_empty(blends_missed(exercise, progress, minute)) == match result {
+  claim unless_empty(names.missed_blends(exercise, progress, minute)) == match result {
     :paint(it) | :wait(it) => it.missed_blends
     :done(it) => it.missed_blends
     :no_order_found(it) => it.missed_blends
   }
 
-  missed_blends = unless_empty(blends_missed(exercise, progress, minute))
+  missed_blends = unless_empty(names.missed_blends(exercise, progress, minute))
   :planned(plan) = planner.propose(exercise, progress, minute)
     else return :no_order_found(Unplanned { minute, missed_blends })
   strokes = progress.strokes + plan
@@ -80,8 +79,8 @@ pub fn instruction(exercise: Exercise, progress: Progress, minute: Int) -> Instr
     minute,
     step: exercise.steps[first.step].name,
     start: first.start,
-    belongs_under: unless_empty(work_over(exercise, progress, first.step)),
-    check_first: to_check(exercise, progress, first),
+    belongs_under: unless_empty(warnings.belongs_under(exercise, progress, first.step)),
+    check_first: warnings.check_first(exercise, progress, first),
     end,
     overrun_minutes,
     missed_blends,

@@ -6,8 +6,8 @@ import ../planner
 import ../progress { Progress }
 import ../timeline
 import ../wet { Stroke }
-import ./names { blend_names, blends_missed, names, names_pair, unless_empty }
-import ./warnings { names_work_over, work_over }
+import ./names { NamedBlend, blend_names, step_names, names_pair, unless_empty }
+import ./warnings { names_all_it_belongs_under }
 
 pub data PlannedStep is Json {
   step: Text,
@@ -24,10 +24,10 @@ pub data Plan is Json {
   end: Int,
   dry: Int,
   overrun_minutes: Int,
-  missed_blends: List<List<Text>>?,
+  missed_blends: List<NamedBlend>?,
 }
 
-pub data NoOrder is Json { blends: List<List<Text>>, missed_blends: List<List<Text>>? }
+pub data NoOrder is Json { blends: List<NamedBlend>, missed_blends: List<NamedBlend>? }
 
 pub type ProposalView = planned(Plan) | no_order_found(NoOrder)
 pub ProposalView is Json { tag = :member("status") }
@@ -52,7 +52,7 @@ spec fn Plan.has_totals_of(self, exercise: Exercise, strokes: [Stroke]) -> Bool 
 }
 
 // In the whole painting, each two steps that should blend are wet together, or else are `listed`.
-spec fn names_blends_given_up(listed: [List<Text>], exercise: Exercise, whole: [Stroke]) -> Bool {
+spec fn names_blends_given_up(listed: [NamedBlend], exercise: Exercise, whole: [Stroke]) -> Bool {
   every first in whole {
     every second in whole {
       if max(first.step, second.step) < exercise.steps.size
@@ -81,7 +81,7 @@ pub fn proposal(exercise: Exercise, progress: Progress, minute: Int) -> Proposal
   }
 
   // With an order or without, it lists the missed blends that `Advice` does.
-  claim unless_empty(blends_missed(exercise, progress, minute)) == match result {
+  claim unless_empty(names.missed_blends(exercise, progress, minute)) == match result {
     :planned(it) => it.missed_blends
     :no_order_found(it) => it.missed_blends
   }
@@ -91,12 +91,12 @@ pub fn proposal(exercise: Exercise, progress: Progress, minute: Int) -> Proposal
     every shown in reply.steps {
       any id in exercise.step_ids() {
         shown.step == exercise.steps[id].name
-          and names_work_over(shown.belongs_under, exercise, progress, id)
+          and names_all_it_belongs_under(shown.belongs_under, exercise, progress, id)
       }
     }
   }
 
-  missed_blends = unless_empty(blends_missed(exercise, progress, minute))
+  missed_blends = unless_empty(names.missed_blends(exercise, progress, minute))
   plan = match planner.propose(exercise, progress, minute) {
     :planned(plan) => plan
     :no_order(blends, _) =>
@@ -119,8 +119,8 @@ pub fn proposal(exercise: Exercise, progress: Progress, minute: Int) -> Proposal
       start: stroke.start,
       end: stroke.end,
       dry: stroke.dry,
-      blends_into: names(exercise, partners.map(partner => partner.step)),
-      belongs_under: work_over(exercise, progress, stroke.step),
+      blends_into: step_names(exercise, partners.map(partner => partner.step)),
+      belongs_under: warnings.belongs_under(exercise, progress, stroke.step),
     })
   }
 

@@ -6,7 +6,7 @@ import ../exercise { Exercise, StepId }
 import ../plan_rules { never_bleeds }
 import ../progress { Progress }
 import ../wet { Stroke, takes_its_time }
-import ./names { names }
+import ./names { step_names }
 
 // `stroke` paints the step of this name, which is still to do, at `minute` and in the teacher's
 // time.
@@ -30,7 +30,7 @@ internal spec fn is_safe(exercise: Exercise, progress: Progress, stroke: Stroke)
 }
 
 // `listed` names all of the student's work that the layers put after `step`, and nothing else.
-internal spec fn names_work_over(
+internal spec fn names_all_it_belongs_under(
   listed: [Text],
   exercise: Exercise,
   progress: Progress,
@@ -47,10 +47,10 @@ internal spec fn names_work_over(
 }
 
 // The painted steps that `step` would cover, in the teacher's order.
-internal fn work_over(exercise: Exercise, progress: Progress, step: StepId) -> List<Text> {
-  claim names_work_over(result, exercise, progress, step)
+internal fn belongs_under(exercise: Exercise, progress: Progress, step: StepId) -> List<Text> {
+  claim names_all_it_belongs_under(result, exercise, progress, step)
 
-  names(
+  step_names(
     exercise,
     exercise.step_ids()
       .filter(over => exercise.must_precede(step, over) and progress.has_painted(over)),
@@ -93,12 +93,12 @@ internal spec fn names_nothing_needless(
 }
 
 // What the student should touch before painting `stroke`.
-internal fn to_check(exercise: Exercise, progress: Progress, stroke: Stroke) -> List<Text> {
+internal fn check_first(exercise: Exercise, progress: Progress, stroke: Stroke) -> List<Text> {
   claim if is_safe(exercise, progress, stroke) {
     is_enough_to_check(result, exercise, progress, stroke)
   }
 
   claim names_nothing_needless(result, exercise, progress, stroke)
 
-  names(exercise, advice.steps_to_check(exercise, progress, stroke))
+  step_names(exercise, advice.check_first(exercise, progress, stroke))
 }

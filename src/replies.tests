@@ -63,8 +63,9 @@ fn expect_forecast_matches_model(described: Description, painted: [Painted], for
   end = painted.last()?.end else 0
   expect pairs_named(described, forecast.missed_blends)
     == model.missed_blends(described, painted, end)
-  expect forecast.end == end and forecast.dry == model.horizon(described, painted)
-  expect forecast.overrun_minutes == max(end - described.class_minutes, 0)
+  totals = forecast.totals.value
+  expect totals.end == end and totals.dry == model.horizon(described, painted)
+  expect totals.overrun_minutes == max(end - described.class_minutes, 0)
 }
 
 test "the forecast of the teacher's order is the model's" (seed: u64) {
@@ -250,10 +251,12 @@ fn expect_model_follows(described: Description, done: [Painted], minute: Int, pl
   }
 
   expect model.steps_left(described, painted).is_empty()
-  expect plan.end == painted[painted.size - 1].end and plan.dry == model.horizon(described, painted)
-  expect plan.overrun_minutes == max(plan.end - described.class_minutes, 0)
+  totals = plan.totals.value
+  expect totals.end == painted[painted.size - 1].end
+    and totals.dry == model.horizon(described, painted)
+  expect totals.overrun_minutes == max(totals.end - described.class_minutes, 0)
   expect pairs_named(described, plan.missed_blends else [])
-    == model.missed_blends(described, painted, plan.end)
+    == model.missed_blends(described, painted, totals.end)
 }
 
 // They're the teacher's blends, and none is already made or missed.
@@ -308,8 +311,8 @@ fn by_plan_and_next(described: Description, painted: [Painted], minute: Int) -> 
     :planned(plan) = proposed else panic("a finished painting has a plan")
     return :done(Finished {
       minute,
-      end: plan.end,
-      overrun_minutes: plan.overrun_minutes,
+      end: plan.totals.value.end,
+      overrun_minutes: plan.totals.value.overrun_minutes,
       missed_blends,
     })
   }
@@ -324,8 +327,8 @@ fn by_plan_and_next(described: Description, painted: [Painted], minute: Int) -> 
     start: first.start,
     belongs_under: if first.belongs_under.is_empty() { none } else { first.belongs_under },
     check_first: safe.check_first,
-    end: plan.end,
-    overrun_minutes: plan.overrun_minutes,
+    end: plan.totals.value.end,
+    overrun_minutes: plan.totals.value.overrun_minutes,
     missed_blends,
   }
 

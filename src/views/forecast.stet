@@ -1,10 +1,12 @@
 // The forecast, of the teacher's order or of a painting: where each step's color runs.
+import format { Flat }
 import json { Json }
 import ../bleeds { Bleed, has_wanted_ends, is_real }
 import ../exercise { Exercise }
 import ../timeline
 import ../wet { Run, Stroke, is_run_from, is_wet_path }
 import ./names { NamedBlend, BleedView, blend_names }
+import ./totals { Totals }
 
 // What happens as one step is painted.
 pub data StrokeView is Json {
@@ -60,9 +62,7 @@ fn StrokeView.new(
 pub data Forecast is Json {
   steps: List<StrokeView>,
   missed_blends: List<NamedBlend>,
-  end: Int,
-  dry: Int,
-  overrun_minutes: Int,
+  totals: Flat<Totals>,
 }
 
 // Some step lists a bleed between the steps with these two names.
@@ -80,8 +80,11 @@ spec fn Forecast.warns_of(self, one: Str, other: Str) -> Bool {
 pub fn Forecast.new(exercise: Exercise, strokes: [Stroke]) -> Forecast {
   claim result.steps.size == strokes.size
   claim every at, stroke in strokes { result.steps[at].shows(exercise, stroke) }
-  claim result.end == timeline.end_of(strokes) and result.dry == timeline.all_dry_at(strokes)
-  claim result.overrun_minutes == max(result.end - exercise.class_minutes, 0)
+  claim if strokes.is_empty() {
+    result.totals.value == Totals { end: 0, dry: 0, overrun_minutes: 0 }
+  } else {
+    result.totals.value.are_of(exercise, strokes)
+  }
 
   // A color is never said to have passed through a dry area.
   claim every at, stroke in strokes {
@@ -112,13 +115,11 @@ pub fn Forecast.new(exercise: Exercise, strokes: [Stroke]) -> Forecast {
   }
 
   found = bleeds.all_bleeds(exercise, strokes)
-  end = timeline.end_of(strokes)
+  totals = Totals(exercise, strokes)
   Forecast {
     steps: strokes.map(stroke => StrokeView(exercise, strokes, found, stroke)),
-    missed_blends: blend_names(exercise, timeline.missed_blends(exercise, strokes, end)),
-    end,
-    dry: timeline.all_dry_at(strokes),
-    overrun_minutes: timeline.overrun_minutes(exercise, strokes),
+    missed_blends: blend_names(exercise, timeline.missed_blends(exercise, strokes, totals.end)),
+    totals: Flat(totals),
   }
 }
 

@@ -4,10 +4,10 @@ import ../exercise { Exercise }
 import ../plan_rules
 import ../planner
 import ../progress { Progress }
-import ../timeline
 import ../wet { Stroke }
 import ./names { NamedBlend, unless_empty }
 import ./plan { Plan, proposal }
+import ./totals { Totals }
 import ./warnings {
   is_enough_to_check, is_next, is_safe, names_nothing_needless, names_all_it_belongs_under,
 }
@@ -69,9 +69,7 @@ pub fn instruction(exercise: Exercise, progress: Progress, minute: Int) -> Instr
   missed_blends = unless_empty(names.missed_blends(exercise, progress, minute))
   :planned(plan) = planner.propose(exercise, progress, minute)
     else return :no_order_found(Unplanned { minute, missed_blends })
-  strokes = progress.strokes + plan
-  end = timeline.end_of(strokes)
-  overrun_minutes = timeline.overrun_minutes(exercise, strokes)
+  Totals { end, overrun_minutes, .. } = Totals(exercise, progress.strokes + plan)
   first = plan.first() else return :done(Finished { minute, end, overrun_minutes, missed_blends })
 
   proof plan_rules.first_is_safe(exercise, progress.strokes, minute, plan)
@@ -93,8 +91,8 @@ spec fn FirstStep.is_first_of(self, plan: Plan) -> Bool {
   plan.steps.size > 0
     and @step == plan.steps[0].step
     and @start == plan.steps[0].start
-    and @end == plan.end
-    and @overrun_minutes == plan.overrun_minutes
+    and @end == plan.totals.value.end
+    and @overrun_minutes == plan.totals.value.overrun_minutes
     and @missed_blends == plan.missed_blends
 }
 
@@ -114,8 +112,8 @@ pub proof fn agrees_with_the_plan(exercise: Exercise, progress: Progress, minute
       :done(it) => proposed is :planned(plan)
         and plan.steps.is_empty()
         and it.minute == minute
-        and it.end == plan.end
-        and it.overrun_minutes == plan.overrun_minutes
+        and it.end == plan.totals.value.end
+        and it.overrun_minutes == plan.totals.value.overrun_minutes
         and it.missed_blends == plan.missed_blends
       :no_order_found(it) => proposed is :no_order_found(refusal)
         and it.minute == minute

@@ -1,12 +1,13 @@
 // The reply to `plan`, for an exercise or a painting: an order for the steps that are left.
+import format { Flat }
 import json { Json }
 import ../exercise { Exercise }
 import ../plan_rules { is_sound }
 import ../planner
 import ../progress { Progress }
-import ../timeline
 import ../wet { Stroke }
 import ./names { NamedBlend, blend_names, step_names, names_pair, unless_empty }
+import ./totals { Totals }
 import ./warnings { names_all_it_belongs_under }
 
 pub data PlannedStep is Json {
@@ -21,9 +22,7 @@ pub data PlannedStep is Json {
 
 pub data Plan is Json {
   steps: List<PlannedStep>,
-  end: Int,
-  dry: Int,
-  overrun_minutes: Int,
+  totals: Flat<Totals>,
   missed_blends: List<NamedBlend>?,
 }
 
@@ -42,13 +41,6 @@ spec fn lists(shown: [PlannedStep], exercise: Exercise, minute: Int, plan: [Stro
       and shown[at].dry == stroke.dry
       and shown[at].wait_minutes == stroke.start - if at == 0 { minute } else { plan[at - 1].end }
   }
-}
-
-spec fn Plan.has_totals_of(self, exercise: Exercise, strokes: [Stroke]) -> Bool {
-  (every stroke in strokes { stroke.end <= @end and stroke.dry <= @dry })
-    and (any stroke in strokes { stroke.end == @end })
-    and (any stroke in strokes { stroke.dry == @dry })
-    and @overrun_minutes == max(@end - exercise.class_minutes, 0)
 }
 
 // In the whole painting, each two steps that should blend are wet together, or else are `listed`.
@@ -70,7 +62,7 @@ pub fn proposal(exercise: Exercise, progress: Progress, minute: Int) -> Proposal
     is_sound(exercise, progress.strokes, minute, order)
       and result is :planned(shown)
       and lists(shown.steps, exercise, minute, order)
-      and shown.has_totals_of(exercise, progress.strokes + order)
+      and shown.totals.value.are_of(exercise, progress.strokes + order)
       and names_blends_given_up(shown.missed_blends else [], exercise, progress.strokes + order)
   } else {
     result is :no_order_found(_)
@@ -124,11 +116,5 @@ pub fn proposal(exercise: Exercise, progress: Progress, minute: Int) -> Proposal
     })
   }
 
-  :planned(Plan {
-    steps,
-    end: timeline.end_of(strokes),
-    dry: timeline.all_dry_at(strokes),
-    overrun_minutes: timeline.overrun_minutes(exercise, strokes),
-    missed_blends,
-  })
+  :planned(Plan { steps, totals: Flat(Totals(exercise, strokes)), missed_blends })
 }

@@ -4,6 +4,7 @@ import ./constraints { Constraints }
 import ./exercise { Exercise, StepId }
 import ./groups
 import ./plan_rules { is_sound }
+import ./planner
 import ./progress { Progress }
 import ./search
 import ./timeline
@@ -25,9 +26,26 @@ pub spec fn keeps_every_blend(
   }
 }
 
+// The steps to mark `misses_a_blend`, and the blends that were set aside if there's no plan.
+pub data Marks { costly: List<StepId>, blends_in_the_way: List<(StepId, StepId)>? }
+
+// With no plan, every step would be costly. So the marks then guard just the other blends.
+pub fn Marks.new(exercise: Exercise, progress: Progress, minute: Int, safe: [StepId]) -> Marks {
+  match planner.propose(exercise, progress, minute) {
+    :planned(plan) => Marks {
+      costly: costly_steps(exercise, progress, minute, plan, safe),
+      blends_in_the_way: none,
+    }
+    :no_order(blends, closest) => Marks {
+      costly: costly_steps(exercise.setting_aside(blends), progress, minute, closest, safe),
+      blends_in_the_way: blends,
+    }
+  }
+}
+
 // Those of the `safe` steps that miss a blend if they're painted at this minute. A step is cleared
 // only by a whole order that begins with it and passes the plan's own check.
-pub fn costly_steps(
+fn costly_steps(
   exercise: Exercise,
   progress: Progress,
   minute: Int,

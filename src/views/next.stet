@@ -1,33 +1,16 @@
 // The reply to `next`: which of the steps that are left are safe, and why the others aren't.
 import json { Json }
-import ../advice
+import ../advice { OpenBlend }
 import ../bleeds { Bleed, is_bleed_of }
 import ../exercise { Exercise, StepId }
-import ../lookahead { costly_steps, keeps_every_blend }
+import ../lookahead { Marks, keeps_every_blend }
 import ../planner
 import ../progress { Progress }
 import ../wet { Stroke }
-import ./names { NamedBlend, BleedView, blend_names }
+import ./names { BleedView, NamedBlend, blend_names }
 import ./warnings {
-  is_enough_to_check, is_next, is_safe, names_nothing_needless, names_all_it_belongs_under,
+  is_enough_to_check, is_next, is_safe, names_all_it_belongs_under, names_nothing_needless,
 }
-
-pub data SafeStep is Json {
-  step: Text,
-  misses_a_blend: Bool,
-  belongs_under: List<Text>,
-  check_first: List<Text>,
-}
-
-pub data WaitingStep is Json {
-  step: Text,
-  safe_at: Int,
-  bleed: BleedView,
-  belongs_under: List<Text>,
-}
-
-pub data LaterStep is Json { step: Text, after: Text }
-pub data OpenBlendView is Json { step: Text, into: Text, start_by: Int }
 
 // Each step that's left is in one of `safe`, `wait` and `later`.
 pub data Advice is Json {
@@ -38,30 +21,6 @@ pub data Advice is Json {
   open_blends: List<OpenBlendView>,
   missed_blends: List<NamedBlend>,
   blends_in_the_way: List<NamedBlend>?,  // Only if there's no plan. The marks set these aside.
-}
-
-// Painted at `minute`, the step would show this bleed.
-spec fn WaitingStep.is_true(self, exercise: Exercise, progress: Progress, minute: Int) -> Bool {
-  any stroke: Stroke {
-    is_next(exercise, progress, @step, minute, stroke) and any bleed: Bleed {
-      is_bleed_of(exercise, progress.strokes + [stroke], stroke, bleed)
-        and @bleed.shows(exercise, bleed.path)
-    }
-  }
-}
-
-spec fn LaterStep.is_true(self, exercise: Exercise, progress: Progress) -> Bool {
-  any over in 0..exercise.steps.size {
-    exercise.steps[over].name == @step and any under in 0..over {
-      exercise.steps[under].name == @after
-        and exercise.must_precede(under, over)
-        and not progress.has_painted(under)
-    }
-  }
-}
-
-spec fn is_held_back(wait: [WaitingStep], later: [LaterStep], name: Str) -> Bool {
-  (any shown in wait { shown.step == name }) or any shown in later { shown.step == name }
 }
 
 pub fn Advice.new(exercise: Exercise, progress: Progress, minute: Int) -> Advice {
@@ -78,63 +37,56 @@ pub fn Advice.new(exercise: Exercise, progress: Progress, minute: Int) -> Advice
   claim every shown in result.wait { shown.is_true(exercise, progress, minute) }
   claim every shown in result.later { shown.is_true(exercise, progress) }
 
-  // A safe step never bleeds, and skips no layer. Its mark can be trusted, plan or no plan.
-  claim every shown in result.safe {
-    any stroke: Stroke {
-      is_next(exercise, progress, shown.step, minute, stroke)
-        and is_safe(exercise, progress, stroke)
-        and if not shown.misses_a_blend {
-          match planner.propose(exercise, progress, minute) {
-            :planned(_) => keeps_every_blend(exercise, progress.strokes, minute, stroke.step)
-            :no_order(blends, _) => keeps_every_blend(
-              exercise.setting_aside(blends),
-              progress.strokes,
-              minute,
-              stroke.step,
-            )
-          }
-        }
-    }
-  }
-
+  // A safe step and its mark can be trusted, plan or no plan.
   claim match planner.propose(exercise, progress, minute) {
-    :planned(_) => result.blends_in_the_way is none
+    :planned(plan) => result.blends_in_the_way is none and every shown in result.safe {
+      shown.is_true(exercise, progress, minute, exercise)
+        and shown.is_cleared_if_planned(exercise, progress, minute, plan)
+    }
     :no_order(blends, _) => result.blends_in_the_way == blend_names(exercise, blends)
-  }
-
-  // Nor does it bleed on paper that's drying more slowly, if all that `check_first` names is dry.
-  claim every shown in result.safe {
-    any stroke: Stroke {
-      is_next(exercise, progress, shown.step, minute, stroke)
-        and is_enough_to_check(shown.check_first, exercise, progress, stroke)
-        and names_nothing_needless(shown.check_first, exercise, progress, stroke)
-    }
-  }
-
-  // No step is offered, now or after a wait, without all the work that it would cover.
-  claim every shown in result.safe {
-    any id in progress.remaining(exercise) {
-      shown.step == exercise.steps[id].name
-        and names_all_it_belongs_under(shown.belongs_under, exercise, progress, id)
-    }
-  }
-
-  claim every shown in result.wait {
-    any id in progress.remaining(exercise) {
-      shown.step == exercise.steps[id].name
-        and names_all_it_belongs_under(shown.belongs_under, exercise, progress, id)
-    }
-  }
-
-  // The step that the plan starts at this minute is never warned against.
-  claim if planner.propose(exercise, progress, minute) is :planned(plan) {
-    every shown in result.safe {
-      any stroke: Stroke {
-        is_next(exercise, progress, shown.step, minute, stroke)
-          and not (shown.misses_a_blend and plan.has(stroke))
+      and every shown in result.safe {
+        shown.is_true(exercise, progress, minute, exercise.setting_aside(blends))
       }
-    }
   }
+
+  StepsLeft { safe, wait, later } = StepsLeft(exercise, progress, minute)
+  marks = Marks(exercise, progress, minute, safe)
+  Advice {
+    minute,
+    safe: safe.map(id => SafeStep(exercise, progress, minute, id, marks.costly.has(id))),
+    wait,
+    later,
+    open_blends: advice.open_blends(exercise, progress, minute)
+      .map(blend => OpenBlendView(exercise, blend)),
+    missed_blends: names.missed_blends(exercise, progress, minute),
+    blends_in_the_way: marks.blends_in_the_way.map(blends => blend_names(exercise, blends)),
+  }
+}
+
+// ## Sorting the steps
+
+// The safe steps aren't named yet, since their marks are worked out for all of them together.
+data StepsLeft { safe: List<StepId>, wait: List<WaitingStep>, later: List<LaterStep> }
+
+spec fn is_held_back(wait: [WaitingStep], later: [LaterStep], name: Str) -> Bool {
+  (any shown in wait { shown.step == name }) or any shown in later { shown.step == name }
+}
+
+fn StepsLeft.new(exercise: Exercise, progress: Progress, minute: Int) -> StepsLeft {
+  proved require every stroke in progress.strokes { stroke.end <= minute }
+  claim result.safe.size + result.wait.size + result.later.size == progress.remaining(exercise).size
+  claim every id in progress.remaining(exercise) {
+    result.safe.has(id) or is_held_back(result.wait, result.later, exercise.steps[id].name)
+  }
+
+  claim every id in result.safe {
+    id < exercise.steps.size
+      and not progress.has_painted(id)
+      and is_safe(exercise, progress, Stroke.starting(exercise, id, minute))
+  }
+
+  claim every shown in result.wait { shown.is_true(exercise, progress, minute) }
+  claim every shown in result.later { shown.is_true(exercise, progress) }
 
   var safe = List<StepId>(), wait = List<WaitingStep>(), later = List<LaterStep>()
   remaining = progress.remaining(exercise)
@@ -167,32 +119,105 @@ pub fn Advice.new(exercise: Exercise, progress: Progress, minute: Int) -> Advice
     }
   }
 
-  proposed = planner.propose(exercise, progress, minute)
-  costly = match proposed {
-    :planned(plan) => costly_steps(exercise, progress, minute, plan, safe)
-    :no_order(blends, closest) =>
-      costly_steps(exercise.setting_aside(blends), progress, minute, closest, safe)
-  }
+  StepsLeft { safe, wait, later }
+}
 
-  Advice {
-    minute,
-    safe: safe.map(id => SafeStep {
-      step: exercise.steps[id].name,
-      misses_a_blend: costly.has(id),
-      belongs_under: warnings.belongs_under(exercise, progress, id),
-      check_first: warnings.check_first(exercise, progress, Stroke.starting(exercise, id, minute)),
-    }),
-    wait,
-    later,
-    open_blends: advice.open_blends(exercise, progress, minute).map(blend => OpenBlendView {
-      step: exercise.steps[blend.step].name,
-      into: exercise.steps[blend.wet.step].name,
-      start_by: blend.wet.dry - 1,
-    }),
-    missed_blends: names.missed_blends(exercise, progress, minute),
-    blends_in_the_way: match proposed {
-      :planned(_) => none
-      :no_order(blends, _) => blend_names(exercise, blends)
-    },
+// ## The entries of each list
+
+pub data SafeStep is Json {
+  step: Text,
+  misses_a_blend: Bool,
+  belongs_under: List<Text>,
+  check_first: List<Text>,
+}
+
+fn SafeStep.new(
+  exercise: Exercise,
+  progress: Progress,
+  minute: Int,
+  id: StepId,
+  misses_a_blend: Bool,
+) -> SafeStep {
+  SafeStep {
+    step: exercise.steps[id].name,
+    misses_a_blend,
+    belongs_under: warnings.belongs_under(exercise, progress, id),
+    check_first: warnings.check_first(exercise, progress, Stroke.starting(exercise, id, minute)),
+  }
+}
+
+// Painted at `minute`, the step skips no layer and doesn't bleed, even on paper that's drying more
+// slowly if all that `check_first` names is dry. It says what it would cover. Unless it's marked,
+// every blend of `attainable` can then still be made.
+spec fn SafeStep.is_true(
+  self,
+  exercise: Exercise,
+  progress: Progress,
+  minute: Int,
+  attainable: Exercise,
+) -> Bool {
+  any stroke: Stroke {
+    is_next(exercise, progress, @step, minute, stroke)
+      and is_safe(exercise, progress, stroke)
+      and is_enough_to_check(@check_first, exercise, progress, stroke)
+      and names_nothing_needless(@check_first, exercise, progress, stroke)
+      and names_all_it_belongs_under(@belongs_under, exercise, progress, stroke.step)
+      and (@misses_a_blend or keeps_every_blend(attainable, progress.strokes, minute, stroke.step))
+  }
+}
+
+// The step that the plan starts at this minute is never warned against.
+spec fn SafeStep.is_cleared_if_planned(
+  self,
+  exercise: Exercise,
+  progress: Progress,
+  minute: Int,
+  plan: [Stroke],
+) -> Bool {
+  any stroke: Stroke {
+    is_next(exercise, progress, @step, minute, stroke)
+      and not (@misses_a_blend and plan.has(stroke))
+  }
+}
+
+pub data WaitingStep is Json {
+  step: Text,
+  safe_at: Int,
+  bleed: BleedView,
+  belongs_under: List<Text>,
+}
+
+// Painted at `minute`, the step would show this bleed. It says what it would cover.
+spec fn WaitingStep.is_true(self, exercise: Exercise, progress: Progress, minute: Int) -> Bool {
+  any stroke: Stroke {
+    is_next(exercise, progress, @step, minute, stroke)
+      and names_all_it_belongs_under(@belongs_under, exercise, progress, stroke.step)
+      and any bleed: Bleed {
+        is_bleed_of(exercise, progress.strokes + [stroke], stroke, bleed)
+          and @bleed.shows(exercise, bleed.path)
+      }
+  }
+}
+
+pub data LaterStep is Json { step: Text, after: Text }
+
+// The step lies over the one that it comes `after`, which is unpainted.
+spec fn LaterStep.is_true(self, exercise: Exercise, progress: Progress) -> Bool {
+  any over in 0..exercise.steps.size {
+    exercise.steps[over].name == @step and any under in 0..over {
+      exercise.steps[under].name == @after
+        and exercise.must_precede(under, over)
+        and not progress.has_painted(under)
+    }
+  }
+}
+
+pub data OpenBlendView is Json { step: Text, into: Text, start_by: Int }
+
+fn OpenBlendView.new(exercise: Exercise, blend: OpenBlend) -> OpenBlendView {
+  OpenBlendView {
+    step: exercise.steps[blend.step].name,
+    into: exercise.steps[blend.wet.step].name,
+    start_by: blend.wet.dry - 1,
   }
 }

@@ -1,7 +1,7 @@
 import random
 import ./description { Description, Step }
 import ./model { Painted }
-import ./samples { boat, coat, hill, lake, landscape, random_exercise, sky }
+import ./samples { boat, coat, hill, lake, random_exercise, shore, sky }
 
 fn after(exercise: Exercise, starts: [(StepId, Int)]) -> Progress {
   var progress = Progress()
@@ -10,7 +10,7 @@ fn after(exercise: Exercise, starts: [(StepId, Int)]) -> Progress {
 }
 
 test "a step beside wet paint isn't safe until the last of it has dried" {
-  exercise = Exercise(landscape())
+  exercise = Exercise(shore())
   progress = after(exercise, [(sky, 0), (lake, 7)])
   expect judge(exercise, progress, Stroke.starting(exercise, boat, 12)) is :safe
   expect judge(exercise, progress, Stroke.starting(exercise, hill, 21)) is :bleeds(_)
@@ -18,7 +18,7 @@ test "a step beside wet paint isn't safe until the last of it has dried" {
 }
 
 test "a second coat waits for the first to be painted, and then to dry" {
-  var described = landscape()
+  var described = shore()
   described.steps.push(Step { ..coat("sky", "rose", 2, 5), name: "glaze" })
   (exercise, glaze) = (Exercise(described), 4)
   expect judge(exercise, Progress(), Stroke.starting(exercise, glaze, 0)) == :too_early(sky)
@@ -26,7 +26,7 @@ test "a second coat waits for the first to be painted, and then to dry" {
 }
 
 test "an open blend is missed by a step that outlasts it" {
-  exercise = Exercise(Description { ..landscape(), blends: [["sky", "hill"]] })
+  exercise = Exercise(shore(blends: [["sky", "hill"]]))
   progress = after(exercise, [(sky, 0)])
   expect open_blends(exercise, progress, 19).map(blend => blend.step) == [hill]
   expect open_blends(exercise, progress, 20).is_empty()

@@ -1,7 +1,7 @@
 import random
 import ./description { Description }
 import ./model { Painted }
-import ./samples { hill, lake, landscape, random_exercise, sky }
+import ./samples { hill, lake, random_exercise, shore, sky }
 
 // Each bleed's minute, and the steps along its path.
 fn bleeds_of(described: Description, starts: [(StepId, Int)]) -> List<(Int, List<StepId>)> {
@@ -11,21 +11,21 @@ fn bleeds_of(described: Description, starts: [(StepId, Int)]) -> List<(Int, List
 }
 
 test "each two colors are reported once, when they first meet" {
-  expect bleeds_of(landscape(), [(sky, 0), (hill, 5), (lake, 10)])
+  expect bleeds_of(shore(), [(sky, 0), (hill, 5), (lake, 10)])
     == [(5, [hill, sky]), (10, [lake, hill]), (10, [lake, hill, sky])]
 }
 
 test "a stroke between two wet areas joins them, though it blends with each" {
-  described = Description { ..landscape(), blends: [["sky", "hill"], ["hill", "lake"]] }
+  described = shore(blends: [["sky", "hill"], ["hill", "lake"]])
   expect bleeds_of(described, [(sky, 0), (lake, 5), (hill, 10)]) == [(10, [sky, hill, lake])]
 }
 
 test "the steps of one blend may all meet" {
-  described = Description { ..landscape(), blends: [["sky", "hill", "lake"]] }
+  described = shore(blends: [["sky", "hill", "lake"]])
   expect bleeds_of(described, [(sky, 0), (lake, 5), (hill, 10)]).is_empty()
 }
 
-expect bleeds_of(landscape(), []).is_empty()
+expect bleeds_of(shore(), []).is_empty()
 
 test "the bleeds are those that the model finds, at the same minutes" (seed: u64) {
   described = random_exercise(seed, 7)

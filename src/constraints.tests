@@ -1,5 +1,5 @@
 import ./description { Area, Description }
-import ./samples { boat, hill, lake, landscape, seascape, sky }
+import ./samples { boat, hill, lake, seascape, shore, sky }
 
 fn jobs_after(described: Description, starts: [(StepId, Int)], minute: Int) -> List<Job> {
   exercise = Exercise(described)
@@ -9,13 +9,13 @@ fn jobs_after(described: Description, starts: [(StepId, Int)], minute: Int) -> L
 }
 
 test "steps that touch are partners if they blend, and are otherwise kept apart" {
-  jobs = jobs_after(Description { ..landscape(), blends: [["sky", "hill"]] }, [], 0)
+  jobs = jobs_after(shore(blends: [["sky", "hill"]]), [], 0)
   expect jobs[hill].partners == [sky] and jobs[hill].apart == [lake]
   expect jobs[sky].apart.is_empty() and jobs[boat].apart.is_empty()
 }
 
 test "steps are kept apart if a blend with each would join them" {
-  chained = Description { ..landscape(), blends: [["sky", "hill"], ["hill", "lake"]] }
+  chained = shore(blends: [["sky", "hill"], ["hill", "lake"]])
   expect jobs_after(chained, [], 0)[sky].apart == [lake]
 
   // Once the hill has dried, it joins nothing.
@@ -23,7 +23,7 @@ test "steps are kept apart if a blend with each would join them" {
 }
 
 test "wet paint holds its neighbors back, and hurries its partners" {
-  described = Description { ..landscape(), blends: [["sky", "hill"]] }
+  described = shore(blends: [["sky", "hill"]])
   jobs = jobs_after(described, [(hill, 0)], 5)
   expect jobs[lake].earliest == 15 and jobs[boat].earliest == 5
   expect jobs[sky].earliest == 5 and jobs[sky].latest == 14
@@ -31,7 +31,7 @@ test "wet paint holds its neighbors back, and hurries its partners" {
 }
 
 test "two steps don't bridge wet areas that the student should have kept apart" {
-  var described = landscape()
+  var described = shore()
   described.areas[boat] = Area { name: "boat", touches: ["lake"] }
   described.blends = [["sky", "hill", "lake"], ["hill", "lake", "boat"]]
   jobs = jobs_after(described, [(sky, 0), (boat, 5)], 10)
@@ -39,7 +39,7 @@ test "two steps don't bridge wet areas that the student should have kept apart" 
 }
 
 test "loose rules keep two steps apart only if they'd be sure to bleed" {
-  chained = Exercise(Description { ..landscape(), blends: [["sky", "hill"], ["hill", "lake"]] })
+  chained = Exercise(shore(blends: [["sky", "hill"], ["hill", "lake"]]))
   cautious = Constraints(chained, Progress(), 0)
   expect cautious.loosened(chained, Progress()) == cautious
 

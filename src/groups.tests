@@ -1,14 +1,12 @@
-import ./description { Description }
 import ./model
 import ./plan_rules
 import ./samples {
-  boat, careless_painting, hill, lake, landscape, progress_of, random_exercise, sky,
-  tangled_exercise,
+  boat, careless_painting, hill, lake, progress_of, random_exercise, shore, sky, tangled_exercise,
 }
 import ./search
 
 test "steps that blend are one group, which comes after those that it lies over" {
-  var described = Description { ..landscape(), blends: [["sky", "hill"]] }
+  var described = shore(blends: [["sky", "hill"]])
   described.steps[boat].layer = 2
   exercise = Exercise(described)
   var progress = Progress()

@@ -3,7 +3,7 @@ import ./description { Area, Description, Name, Step }
 import ./model { Painted }
 import ./planner
 import ./samples {
-  careless_painting, cottage, landscape, progress_of, random_exercise, shore, tangled_exercise,
+  careless_painting, cottage, progress_of, random_exercise, shore, sunlit_pond, tangled_exercise,
   with_checks,
 }
 import ./views/next { Advice }
@@ -170,7 +170,7 @@ fn add_beside(edit whole: Description, part: Description, prefix: Str) {
 // But parts that don't touch can be painted one after another, so a step has the mark that it would
 // have if its part were the whole exercise.
 fn separate_parts(first_seed: Int) -> (Description, List<(Text, Bool)>) {
-  var whole = landscape(), seed = first_seed
+  var whole = shore(), seed = first_seed
   var expected = whole.steps.map(step => (Text(step.name), false))
   while whole.steps.size < 100 {
     seed += 1
@@ -218,7 +218,7 @@ fn marks_after(described: Description, count: Int) -> List<(Text, Bool)> {
 }
 
 test "a blend isn't missed for a bleed elsewhere, between steps that it may mix with" {
-  expect marks_after(shore(), 4) == [("halo", false), ("sun", false)]
+  expect marks_after(sunlit_pond(), 4) == [("halo", false), ("sun", false)]
 }
 
 test "two steps that a chain of blends could join may be wet together, if part of it is dry" {

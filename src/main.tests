@@ -17,7 +17,7 @@ import ./exercise { Exercise }
 import ./model { Painted }
 import ./progress { Progress }
 import ./samples {
-  boat, coat, hill, lake, landscape, progress_of, random_exercise, row_of_bands, seascape, sky,
+  boat, coat, hill, lake, progress_of, random_exercise, row_of_bands, seascape, shore, sky,
   tangled_exercise, working_bands,
 }
 import ./timeline
@@ -103,11 +103,11 @@ test "a teacher adds an exercise, everyone reads it, and only its teacher delete
   with_server(() => {
     (tess, tom) = (add_account("tess", "teacher"), add_account("tom", "teacher"))
     ann = add_account("ann", "student")
-    expect ann.post("/exercises", json.encode(landscape())).status() == 403
+    expect ann.post("/exercises", json.encode(shore())).status() == 403
 
-    path = "/exercises/{add_exercise(tess, landscape())}"
-    expect json.decode<Description>(ann.get(path).body) == landscape()
-    expect ann.get("/exercises").text_at("items.0.title") == "Lake at dusk"
+    path = "/exercises/{add_exercise(tess, shore())}"
+    expect json.decode<Description>(ann.get(path).body) == shore()
+    expect ann.get("/exercises").text_at("items.0.title") == "Shore"
     expect anonymous().get(path).status() == 401
 
     expect ann.delete(path).status() == 403 and tom.delete(path).status() == 404
@@ -118,16 +118,15 @@ test "a teacher adds an exercise, everyone reads it, and only its teacher delete
 test "a mistake in an exercise is refused, with where it is" {
   with_server(() => {
     tess = add_account("tess", "teacher")
-    reply =
-      tess.post("/exercises", json.encode(Description { ..landscape(), blends: [["sky", "sea"]] }))
+    reply = tess.post("/exercises", json.encode(shore(blends: [["sky", "sea"]])))
     expect reply.status() == 400 and reply.text_at("code") == "unknown_step"
     expect reply.text_at("field") == "blends[0][1]"
 
-    backward = json.encode(landscape()).replace(`"drying_minutes":15`, `"drying_minutes":-1`)
+    backward = json.encode(shore()).replace(`"drying_minutes":15`, `"drying_minutes":-1`)
     expect tess.post("/exercises", backward).text_at("field") == "steps[0].drying_minutes"
 
     // Postgres can't store this character.
-    unstorable = json.encode(landscape()).replace("violet", `\u0000`)
+    unstorable = json.encode(shore()).replace("violet", `\u0000`)
     expect tess.post("/exercises", unstorable).status() == 400
     expect tess.get("/exercises").int_at("items.size") == 0
   })
@@ -136,8 +135,8 @@ test "a mistake in an exercise is refused, with where it is" {
 test "a name's length is counted in bytes, and a title's in characters" {
   with_server(() => {
     tess = add_account("tess", "teacher")
-    body = json.encode(lakeshore())
-    (boat_step, title) = (`"name":"boat","area"`, lakeshore().title)
+    body = json.encode(shore())
+    (boat_step, title) = (`"name":"boat","area"`, shore().title)
     longest_name = body.replace(boat_step, boat_step.replace("boat", "é".repeat(32)))
     expect tess.post("/exercises", longest_name).status() == 201
     long_name = body.replace(boat_step, boat_step.replace("boat", "é".repeat(33)))
@@ -151,7 +150,7 @@ test "a name's length is counted in bytes, and a title's in characters" {
 test "a repeated blend, an area that touches itself and one with no step change no answer" {
   with_server(() => {
     tess = add_account("tess", "teacher")
-    var described = Description { ..lakeshore(), blends: [["sky", "hill"]] }
+    var described = shore(blends: [["sky", "hill"]])
     plain = "/exercises/{add_exercise(tess, described)}"
     expect starts(tess.get("{plain}/plan")) == "hill 0, sky 5, boat 10, lake 15"
 
@@ -170,7 +169,7 @@ test "a repeated blend, an area that touches itself and one with no step change 
 test "the forecast follows the teacher's order, and reports each unwanted path" {
   with_server(() => {
     tess = add_account("tess", "teacher")
-    var described = Description { ..landscape(), class_minutes: 18, blends: [["sky", "hill"]] }
+    var described = Description { ..shore(blends: [["sky", "hill"]]), class_minutes: 18 }
     forecast = tess.get("/exercises/{add_exercise(tess, described)}/forecast")
     expect forecast.json_at("steps.1")
       == `{"step":"hill","start":5,"end":10,"dry":20,"reaches":["hill","sky"],"bleeds":[]}`
@@ -200,7 +199,7 @@ test "a painting is its student's alone, and keeps its exercise from being delet
   with_server(() => {
     tess = add_account("tess", "teacher")
     (ann, bo) = (add_account("ann", "student"), add_account("bo", "student"))
-    exercise_id = add_exercise(tess, landscape())
+    exercise_id = add_exercise(tess, shore())
     painting = start_painting(ann, exercise_id)
     expect ann.get("/paintings").int_at("items.0.exercise_id") == exercise_id
     expect ann.post("/paintings", `{"exercise_id":99}`).status() == 404
@@ -229,7 +228,7 @@ fn report(student: TestClient, painting: Str, step: Str, minute: Int) -> Reply {
 
 test "paintings are listed a page at a time, and a page has 1 to 100" {
   with_server(() => {
-    (ann, _) = student_painting(lakeshore())
+    (ann, _) = student_painting(shore())
     for _ in 0..2 { _ = start_painting(ann, 1) }
     first = ann.get("/paintings?limit=2")
     expect first.int_at("items.size") == 2
@@ -245,7 +244,7 @@ test "paintings are listed a page at a time, and a page has 1 to 100" {
 
 test "two coats on one area bleed, even in one color and reported out of order" {
   with_server(() => {
-    var described = lakeshore()
+    var described = shore()
     described.steps.push(Step { ..coat("sky", "blue", 2, 5), name: "glaze" })
     (ann, painting) = student_painting(described)
     for (step, minute) in [("glaze", 5), ("sky", 0)] { _ = report(ann, painting, step, minute) }
@@ -260,7 +259,7 @@ test "two coats on one area bleed, even in one color and reported out of order" 
 
 test "a null end and an empty minute count as left out" {
   with_server(() => {
-    (ann, painting) = student_painting(lakeshore())
+    (ann, painting) = student_painting(shore())
     recorded = ann.post("{painting}/strokes", `{"step":"sky","start":0,"end":null}`)
     expect recorded.status() == 201 and recorded.int_at("end") == 5
     now = ann.get("{painting}/now?minute=")
@@ -270,7 +269,7 @@ test "a null end and an empty minute count as left out" {
 
 test "a student's reports show what bled, outlast a restart, and can be taken back" {
   with_server(() => {
-    (ann, painting) = student_painting(landscape())
+    (ann, painting) = student_painting(shore())
     expect report(ann, painting, "sky", 0).body == `{"start":0,"end":5,"dry":20}`
     expect ann.post("{painting}/strokes", `{"step":"hill","start":6,"end":14}`).int_at("dry") == 24
 
@@ -288,7 +287,7 @@ test "a student's reports show what bled, outlast a restart, and can be taken ba
 
 test "a report that can't be true is refused" {
   with_server(() => {
-    (ann, painting) = student_painting(landscape())
+    (ann, painting) = student_painting(shore())
     expect report(ann, painting, "sky", 0).status() == 201
     expect report(ann, painting, "sky", 30).text_at("code") == "already_painted"
     expect report(ann, painting, "boat", 4).text_at("code") == "overlaps_another_step"
@@ -302,7 +301,7 @@ test "a report that can't be true is refused" {
 
 test "a step can't end after the last minute, even if its report has no end" {
   with_server(() => {
-    (ann, painting) = student_painting(lakeshore())
+    (ann, painting) = student_painting(shore())
     expect_bad_field(report(ann, painting, "sky", 999_996), "end")
     expect ann.get(painting).int_at("steps.size") == 0
 
@@ -315,7 +314,7 @@ test "a step can't end after the last minute, even if its report has no end" {
 
 test "a plan goes on past the last minute, though its steps can't be reported" {
   with_server(() => {
-    (ann, painting) = student_painting(lakeshore())
+    (ann, painting) = student_painting(shore())
     _ = report(ann, painting, "sky", 999_995)
     expect ann.get("{painting}/now").body
       == `{"status":"paint","minute":1000000,"step":"lake","start":1000000,"check_first":[],"end":1000020,"overrun_minutes":999995}`
@@ -377,7 +376,7 @@ test "a painting that already has a stroke past the last minute still opens, and
 
 test "two paintings of one exercise keep their strokes apart" {
   with_server(() => {
-    (ann, first) = student_painting(landscape())
+    (ann, first) = student_painting(shore())
     second = start_painting(ann, 1)
     for painting in [first, second] { expect report(ann, painting, "sky", 0).status() == 201 }
     expect ann.delete("{first}/strokes?step=sky").status() == 204
@@ -387,7 +386,7 @@ test "two paintings of one exercise keep their strokes apart" {
 
 test "of the reports that are sent at once for the same minutes, only one is kept" {
   with_server(() => {
-    (ann, painting) = student_painting(landscape())
+    (ann, painting) = student_painting(shore())
     steps = ["sky", "sky", "boat", "lake"]
     statuses = tasks.map_index(steps.size, at => report(ann, painting, steps[at], at).status())
     expect statuses.sorted() == [201, 409, 409, 409]
@@ -397,7 +396,7 @@ test "of the reports that are sent at once for the same minutes, only one is kep
 
 test "a retry doesn't record a step twice, even if a reply is lost" {
   with_server(() => {
-    (ann, painting) = student_painting(landscape())
+    (ann, painting) = student_painting(shore())
     retrying = ann.with_header("idempotency-key", "k")
     _ = simulate(only: [:lost_reply], () => report(retrying, painting, "sky", 0))
     expect report(retrying, painting, "sky", 0).status() == 201
@@ -407,7 +406,7 @@ test "a retry doesn't record a step twice, even if a reply is lost" {
 
 test "a student learns what's safe, what has to wait and why, and which blend is drying" {
   with_server(() => {
-    var described = Description { ..landscape(), blends: [["sky", "hill"]] }
+    var described = shore(blends: [["sky", "hill"]])
     described.steps[3].layer = 2
     (ann, painting) = student_painting(described)
     expect ann.get("{painting}/next").int_at("safe.size") == 3
@@ -433,7 +432,7 @@ test "a student learns what's safe, what has to wait and why, and which blend is
 
 test "open blends are listed most urgent first, and one that's missed no longer costs a mark" {
   with_server(() => {
-    var described = Description { ..lakeshore(), blends: [["sky", "hill", "lake"]] }
+    var described = shore(blends: [["sky", "hill", "lake"]])
     described.steps[lake].drying_minutes = 4
     (ann, painting) = student_painting(described)
     for (step, minute) in [("sky", 0), ("lake", 5)] { _ = report(ann, painting, step, minute) }
@@ -451,8 +450,6 @@ test "open blends are listed most urgent first, and one that's missed no longer 
 
 // ## Steps that miss a blend
 
-fn blended_landscape() -> Description { Description { ..landscape(), blends: [["sky", "hill"]] } }
-
 // Each safe step with its `misses_a_blend`, as in "hill false, lake true".
 fn marks(student: TestClient, painting: Str, minute: Int) -> Text {
   next = student.get("{painting}/next?minute={minute}")
@@ -465,7 +462,7 @@ fn marks(student: TestClient, painting: Str, minute: Int) -> Text {
 
 test "a step misses a blend if it keeps the second half waiting until the first is dry" {
   with_server(() => {
-    (ann, painting) = student_painting(blended_landscape())
+    (ann, painting) = student_painting(shore(blends: [["sky", "hill"]]))
     _ = report(ann, painting, "sky", 0)
     expect marks(ann, painting, 5) == "hill false, lake true, boat false"
   })
@@ -473,7 +470,7 @@ test "a step misses a blend if it keeps the second half waiting until the first 
 
 test "a step misses no blend if it dries with a minute to spare" {
   with_server(() => {
-    var described = blended_landscape()
+    var described = shore(blends: [["sky", "hill"]])
     described.steps[lake].drying_minutes = 9
     (ann, painting) = student_painting(described)
     _ = report(ann, painting, "sky", 0)
@@ -484,7 +481,7 @@ test "a step misses no blend if it dries with a minute to spare" {
 
 test "a step misses a blend that it begins while a neighbor has too long to dry" {
   with_server(() => {
-    var described = blended_landscape()
+    var described = shore(blends: [["sky", "hill"]])
     described.steps[lake].drying_minutes = 30
     (ann, painting) = student_painting(described)
     _ = report(ann, painting, "lake", 0)
@@ -498,7 +495,7 @@ test "a step misses a blend that it begins while a neighbor has too long to dry"
 
 test "a step misses a blend that it begins before the coat under the second half" {
   with_server(() => {
-    var described = blended_landscape()
+    var described = shore(blends: [["sky", "hill"]])
     described.steps.insert(hill, Step { ..coat("hill", "ochre", 5, 10), name: "hill base" })
     (ann, painting) = student_painting(described)
     expect marks(ann, painting, 0) == "sky true, hill base false, lake false, boat false"
@@ -507,7 +504,7 @@ test "a step misses a blend that it begins before the coat under the second half
 
 test "without a plan, no step is blamed for the blend that's in the way" {
   with_server(() => {
-    (ann, painting) = student_painting(blended_landscape())
+    (ann, painting) = student_painting(shore(blends: [["sky", "hill"]]))
     for (step, minute) in [("sky", 0), ("lake", 5)] { _ = report(ann, painting, step, minute) }
     for minute in [10, 15] {
       expect ann.get("{painting}/plan?minute={minute}").text_at("status") == "no_order_found"
@@ -524,7 +521,7 @@ test "without a plan, no step is blamed for the blend that's in the way" {
 test "of 99 safe steps, just the one that misses a blend is marked" {
   set_time_limit(120s)
   with_server(() => {
-    var described = blended_landscape(), expected = "hill false, lake true, boat false"
+    var described = shore(blends: [["sky", "hill"]]), expected = "hill false, lake true, boat false"
     for at in 0..96 {
       described.areas.push(Area { name: "star {at}" })
       described.steps.push(coat("star {at}", "gold", 1, 5))
@@ -542,9 +539,8 @@ test "of 99 safe steps, just the one that misses a blend is marked" {
 test "a plan fills the drying time, and says by how much it overruns the class" {
   with_server(() => {
     tess = add_account("tess", "teacher")
-    plan = tess.get(
-      "/exercises/{add_exercise(tess, Description { ..landscape(), class_minutes: 22 })}/plan"
-    )
+    plan =
+      tess.get("/exercises/{add_exercise(tess, Description { ..shore(), class_minutes: 22 })}/plan")
     expect plan.text_at("status") == "planned"
     expect [0, 1, 2].map(at => plan.text_at("steps.{at}.step")) == ["sky", "lake", "boat"]
     expect plan.json_at("steps.3")
@@ -577,7 +573,7 @@ test "an exercise that fits the class as it's written isn't planned to overrun" 
 test "a blend that can't be made gets no plan, but its name" {
   with_server(() => {
     tess = add_account("tess", "teacher")
-    var described = Description { ..landscape(), blends: [["sky", "hill"]] }
+    var described = shore(blends: [["sky", "hill"]])
     for edit step in described.steps { step.drying_minutes = 0 }
     expect tess.get("/exercises/{add_exercise(tess, described)}/plan").body
       == `{"status":"no_order_found","blends":[["sky","hill"]]}`
@@ -586,7 +582,8 @@ test "a blend that can't be made gets no plan, but its name" {
 
 test "a student's plan starts from their progress, and gives up a blend only once it has dried" {
   with_server(() => {
-    (ann, painting) = student_painting(Description { ..landscape(), blends: [["sky", "hill"]] })
+    (ann, painting) =
+      student_painting(Description { ..shore(blends: [["sky", "hill"]]), class_minutes: 30 })
     _ = report(ann, painting, "sky", 0)
     in_time = ann.get("{painting}/plan?minute=19")
     expect in_time.json_at("steps.0")
@@ -766,13 +763,10 @@ test "a step may both blend into a later coat and belong under it" {
 
 // ## The room
 
-// This is the exercise that the cases for percents and checks call Shore.
-fn lakeshore() -> Description { Description { ..landscape(), class_minutes: 25 } }
-
 test "an exercise's forecast and plan allow for the room" {
   with_server(() => {
     tess = add_account("tess", "teacher")
-    path = "/exercises/{add_exercise(tess, lakeshore())}"
+    path = "/exercises/{add_exercise(tess, shore())}"
     usual = tess.get("{path}/plan")
     expect starts(usual) == "sky 0, lake 5, boat 10, hill 20" and usual.int_at("end") == 25
 
@@ -782,7 +776,7 @@ test "an exercise's forecast and plan allow for the room" {
 
     forecast = tess.get("{path}/forecast?drying_percent=150")
     expect [0, 1, 2, 3].map(at => forecast.int_at("steps.{at}.dry")) == [28, 25, 30, 28]
-    expect json.decode<Description>(tess.get(path).body) == lakeshore()
+    expect json.decode<Description>(tess.get(path).body) == shore()
   })
 }
 
@@ -811,7 +805,7 @@ fn start_in_room(student: TestClient, exercise_id: Int, percent: Int) -> Reply {
 
 test "a painting shows its percent, and dries and is planned by it" {
   with_server(() => {
-    (ann, usual) = student_painting(lakeshore())
+    (ann, usual) = student_painting(shore())
     damp = `{"id":2,"exercise_id":1,"drying_percent":150}`
     expect start_in_room(ann, 1, 150).body == damp
     kill()
@@ -841,7 +835,7 @@ test "a painting from before there were percents is at 100" {
 
 test "a percent has to be a whole number from 25 to 400" {
   with_server(() => {
-    (ann, _) = student_painting(lakeshore())
+    (ann, _) = student_painting(shore())
     for percent in ["24", "401", "1.5", "100.5", "-100"] {
       body = `{"exercise_id":1,"drying_percent":N}`.replace("N", percent)
       expect_bad_field(ann.post("/paintings", body), "drying_percent")
@@ -857,7 +851,7 @@ test "a percent has to be a whole number from 25 to 400" {
 
 test "a percent can't be null or empty" {
   with_server(() => {
-    (ann, _) = student_painting(lakeshore())
+    (ann, _) = student_painting(shore())
     body = `{"exercise_id":1,"drying_percent":null}`
     expect_bad_field(ann.post("/paintings", body), "drying_percent")
     expect_bad_field(ann.get("/exercises/1/plan?drying_percent="), "drying_percent")
@@ -885,7 +879,7 @@ fn expect_conflict(reply: Reply, code: Str) {
 
 test "paint that's found wet holds its neighbor back, until it's found dry" {
   with_server(() => {
-    (ann, painting) = student_painting(lakeshore())
+    (ann, painting) = student_painting(shore())
     for (step, minute) in [("sky", 0), ("lake", 5), ("boat", 10)] {
       _ = report(ann, painting, step, minute)
     }
@@ -911,7 +905,7 @@ test "paint that's found wet holds its neighbor back, until it's found dry" {
 
 test "paint that's found dry frees its neighbor, and can't then have been wet" {
   with_server(() => {
-    (ann, painting) = student_painting(lakeshore())
+    (ann, painting) = student_painting(shore())
     _ = report(ann, painting, "sky", 0)
     expect_dry(touch(ann, painting, "sky", "wet", 6), 20)
     expect_dry(touch(ann, painting, "sky", "dry", 8), 8)
@@ -928,7 +922,7 @@ test "paint that's found dry frees its neighbor, and can't then have been wet" {
 
 test "a check can reveal a bleed, which outlasts a restart and goes when it's taken back" {
   with_server(() => {
-    (ann, painting) = student_painting(lakeshore())
+    (ann, painting) = student_painting(shore())
     for (step, minute) in [("sky", 0), ("hill", 20)] { _ = report(ann, painting, step, minute) }
     before = ann.get(painting)
     expect before.json_at("steps.0.bleeds") == "[]" and before.json_at("steps.1.bleeds") == "[]"
@@ -949,11 +943,9 @@ test "a check can reveal a bleed, which outlasts a restart and goes when it's ta
   })
 }
 
-fn blended_lakeshore() -> Description { Description { ..lakeshore(), blends: [["hill", "lake"]] } }
-
 test "a check can reopen a blend or lose one, and is taken back with its stroke" {
   with_server(() => {
-    (ann, painting) = student_painting(blended_lakeshore())
+    (ann, painting) = student_painting(shore(blends: [["hill", "lake"]]))
     _ = report(ann, painting, "hill", 0)
     expect ann.get("{painting}/next?minute=16").json_at("missed_blends") == `[["hill","lake"]]`
 
@@ -976,7 +968,7 @@ test "a check can reopen a blend or lose one, and is taken back with its stroke"
 
 test "a forecast's missed blends are as of the last stroke's end, even after a later check" {
   with_server(() => {
-    (ann, painting) = student_painting(blended_lakeshore())
+    (ann, painting) = student_painting(shore(blends: [["hill", "lake"]]))
     _ = report(ann, painting, "hill", 0)
     expect_dry(touch(ann, painting, "hill", "dry", 8), 8)
     expect ann.get(painting).json_at("missed_blends") == "[]"
@@ -988,7 +980,7 @@ test "a forecast's missed blends are as of the last stroke's end, even after a l
 
 test "a check that can't be true is refused for its first fault, and changes nothing" {
   with_server(() => {
-    (ann, painting) = student_painting(lakeshore())
+    (ann, painting) = student_painting(shore())
     _ = report(ann, painting, "sky", 0)
     before = ann.get("{painting}/next").body
     expect_bad_field(touch(ann, painting, "sea", "dry", 9), "step")
@@ -1013,7 +1005,7 @@ test "a check that can't be true is refused for its first fault, and changes not
 
 test "the latest check is the minute that's asked about, even if it moved nothing" {
   with_server(() => {
-    (ann, painting) = student_painting(lakeshore())
+    (ann, painting) = student_painting(shore())
     _ = report(ann, painting, "sky", 0)
     for minute in [30, 40, 25] { expect_dry(touch(ann, painting, "sky", "dry", minute), 20) }
     expect ann.get("{painting}/next").int_at("minute") == 40
@@ -1027,7 +1019,7 @@ test "the latest check is the minute that's asked about, even if it moved nothin
 
 test "of two checks that are sent at once and contradict each other, only one is kept" {
   with_server(() => {
-    (ann, painting) = student_painting(lakeshore())
+    (ann, painting) = student_painting(shore())
     _ = report(ann, painting, "sky", 0)
     found = ["wet", "dry"]
     statuses = tasks.map_index(2, at => touch(ann, painting, "sky", found[at], 18).status())
@@ -1038,7 +1030,7 @@ test "of two checks that are sent at once and contradict each other, only one is
 
 test "of the checks that are sent at once and agree, none is lost" {
   with_server(() => {
-    (ann, painting) = student_painting(lakeshore())
+    (ann, painting) = student_painting(shore())
     _ = report(ann, painting, "sky", 0)
     sent = [("wet", 30), ("dry", 50), ("wet", 25), ("dry", 32)]
     statuses =
@@ -1062,7 +1054,7 @@ fn to_touch(student: TestClient, painting: Str, minute: Int) -> Text {
 
 test "a safe step names its neighbors, until each has been found dry" {
   with_server(() => {
-    (ann, painting) = student_painting(lakeshore())
+    (ann, painting) = student_painting(shore())
     for (step, minute) in [("sky", 0), ("lake", 5), ("boat", 10)] {
       _ = report(ann, painting, step, minute)
     }
@@ -1078,7 +1070,7 @@ test "a safe step names its neighbors, until each has been found dry" {
 
 test "paint that's found dry early needn't be touched again" {
   with_server(() => {
-    (ann, painting) = student_painting(lakeshore())
+    (ann, painting) = student_painting(shore())
     _ = report(ann, painting, "sky", 0)
     for (found, minute) in [("wet", 6), ("dry", 8)] {
       _ = touch(ann, painting, "sky", found, minute)
@@ -1090,7 +1082,7 @@ test "paint that's found dry early needn't be touched again" {
 
 test "a safe step also names what touches the wet paint that it blends into" {
   with_server(() => {
-    (ann, painting) = student_painting(blended_lakeshore())
+    (ann, painting) = student_painting(shore(blends: [["hill", "lake"]]))
     for (step, minute) in [("sky", 0), ("hill", 20)] { _ = report(ann, painting, step, minute) }
     expect to_touch(ann, painting, 25) == `lake ["sky"], boat []`
 
@@ -1110,7 +1102,7 @@ test "it names a coat on its own area, and goes by the teacher's order" {
 
 test "a step is to be touched first even if it dries at once and may mix with the next" {
   with_server(() => {
-    var described = Description { ..lakeshore(), blends: [["sky", "hill"]] }
+    var described = shore(blends: [["sky", "hill"]])
     described.steps[sky].drying_minutes = 0
     (ann, painting) = student_painting(described)
     _ = report(ann, painting, "sky", 0)
@@ -1121,9 +1113,9 @@ test "a step is to be touched first even if it dries at once and may mix with th
 
 // ## The one thing to do now
 
-// Returns a student who has painted all of the lakeshore but its hill, and the painting's path.
+// Returns a student who has painted all of Shore but its hill, and the painting's path.
 fn all_but_the_hill() -> (TestClient, Text) {
-  (ann, painting) = student_painting(lakeshore())
+  (ann, painting) = student_painting(shore())
   for (step, minute) in [("sky", 0), ("lake", 5), ("boat", 10)] {
     _ = report(ann, painting, step, minute)
   }
@@ -1133,7 +1125,7 @@ fn all_but_the_hill() -> (TestClient, Text) {
 
 test "`now` begins with the first step of the plan at the student's own percent" {
   with_server(() => {
-    (ann, painting) = student_painting(lakeshore())
+    (ann, painting) = student_painting(shore())
     expect ann.get("{painting}/now").body
       == `{"status":"paint","minute":0,"step":"sky","start":0,"check_first":[],"end":25,"overrun_minutes":0}`
     expect ann.get("/paintings/{start_in_room(ann, 1, 150).int_at("id")}/now").body
@@ -1182,7 +1174,7 @@ test "`now` is done once every step is reported" {
 
 test "`now` finds no order until the blend that's in the way is given up, and then names it" {
   with_server(() => {
-    (ann, painting) = student_painting(blended_lakeshore())
+    (ann, painting) = student_painting(shore(blends: [["hill", "lake"]]))
     for (step, minute) in [("sky", 0), ("lake", 5)] { _ = report(ann, painting, step, minute) }
     stuck = ann.get("{painting}/now")
     expect stuck.status() == 200 and stuck.body == `{"status":"no_order_found","minute":10}`
@@ -1198,7 +1190,7 @@ test "`now` finds no order until the blend that's in the way is given up, and th
 
 test "`now` and the plan name a blend that a check has lost, until it's taken back" {
   with_server(() => {
-    (ann, painting) = student_painting(blended_lakeshore())
+    (ann, painting) = student_painting(shore(blends: [["hill", "lake"]]))
     (now, plan) = ("{painting}/now?minute=8", "{painting}/plan?minute=8")
     _ = report(ann, painting, "lake", 0)
     in_time = `{"status":"paint","minute":8,"step":"hill","start":8,"check_first":[],"end":28,"overrun_minutes":3}`
@@ -1247,7 +1239,7 @@ test "`now` never gives a skipped step without the work that it would cover" {
 
 // The boat and the sail should blend, but each is dry before the other can begin.
 fn sail() -> Description {
-  var described = blended_lakeshore()
+  var described = shore(blends: [["hill", "lake"]])
   described.areas.push(Area { name: "sail", touches: ["boat"] })
   described.steps.push(coat("sail", "white", 5, 0))
   described.steps[boat].drying_minutes = 0
@@ -1288,7 +1280,7 @@ test "without a plan, the marks guard an open blend until it's missed" {
 
 test "in a dry room, one pair of a blend is set aside, and may still mix" {
   with_server(() => {
-    var described = Description { ..lakeshore(), blends: [["sky", "hill", "lake"]] }
+    var described = shore(blends: [["sky", "hill", "lake"]])
     described.areas[0].touches.push("lake")
     for step in [sky, hill, lake] { described.steps[step].drying_minutes = 8 }
     (ann, _) = student_painting(described)
@@ -1310,7 +1302,7 @@ fn expect_unknown_name(reply: Reply, name: Str) {
 
 test "a slip in the query is refused, and changes nothing" {
   with_server(() => {
-    (ann, painting) = student_painting(lakeshore())
+    (ann, painting) = student_painting(shore())
     _ = report(ann, painting, "sky", 0)
     _ = touch(ann, painting, "sky", "wet", 20)
     expect_unknown_name(ann.delete("{painting}?step=sky"), "step")
@@ -1337,7 +1329,7 @@ test "a slip in the query is refused, and changes nothing" {
 
 test "a query's names are read decoded, after the caller's role, and for HEAD as for GET" {
   with_server(() => {
-    (ann, painting) = student_painting(lakeshore())
+    (ann, painting) = student_painting(shore())
     expect ann.get("{painting}/now?&%6Dinute=4&").int_at("minute") == 4
     expect_unknown_name(ann.get("{painting}/now?Minute=4"), "Minute")
     expect ann.delete("{painting}?=sky").text_at("code") == "unknown_name"
@@ -1361,7 +1353,7 @@ const documented_names: List<(Text, List<Text>)> = [
 fn body_for(route: Str) -> Text {
   match route {
     "POST /accounts" => `{"name":"cy","role":"student"}`
-    "POST /exercises" => json.encode(lakeshore())
+    "POST /exercises" => json.encode(shore())
     "POST /paintings" => `{"exercise_id":1}`
     "POST /paintings/:id/strokes" => `{"step":"lake","start":5}`
     "POST /paintings/:id/checks" => `{"step":"sky","minute":30,"found":"dry"}`
@@ -1374,7 +1366,7 @@ test "each route refuses just the query names that it doesn't take, whatever its
   set_time_limit(120s)
   with_server(() => {
     // Painting 1 is the caller's own, 2 is a student's, and 3 doesn't exist.
-    for _ in 0..2 { _ = add_exercise(admin(), lakeshore()) }
+    for _ in 0..2 { _ = add_exercise(admin(), shore()) }
     for painter in [admin(), add_account("ann", "student")] {
       painting = start_painting(painter, 1)
       _ = report(painter, painting, "sky", 0)
@@ -1428,7 +1420,7 @@ test "however the database fails, each monitor soon gets 503, and ok once the cl
   fault: PeerResponse = each(:down, :drop, :stall, :slow(1m))
   busy_students = each(0, 30)  // Thirty take up all of the database's connections.
   with_server(() => {
-    (ann, painting) = student_painting(lakeshore())
+    (ann, painting) = student_painting(shore())
     _ = tasks.map_index(20, _ => ann.get(painting))
     set_peer("sql", fault)
     wait(1s)
@@ -1615,7 +1607,7 @@ test "the database itself allows one row for each step of a painting" {
 // A teacher who also paints, so that one person can use every route.
 fn set_up_painter(name: Str) -> Customer {
   painter = add_account(name, "teacher")
-  var described = Description { ..landscape(), title: "Lake of {name}" }
+  var described = Description { ..shore(), title: "Lake of {name}" }
   described.blends = [["sky", "hill"], ["hill", "lake"]]
 
   // The test knows a leak by this name, which each view of a painting then shows.
@@ -1655,7 +1647,7 @@ test "each route keeps people apart" {
 test "nobody else reads or changes a student's progress, not even the exercise's teacher" {
   with_server(() => {
     (tess, ann) = (add_account("tess", "teacher"), add_account("ann", "student"))
-    painting = start_painting(ann, add_exercise(tess, landscape()))
+    painting = start_painting(ann, add_exercise(tess, shore()))
     _ = report(ann, painting, "sky", 0)
     before = ann.get(painting).body
 
@@ -1683,7 +1675,7 @@ test "nobody else reads or changes a student's progress, not even the exercise's
 test "nobody else adds or takes back a student's checks, or is told anything new after them" {
   with_server(() => {
     (tess, ann) = (add_account("tess", "teacher"), add_account("ann", "student"))
-    painting = start_painting(ann, add_exercise(tess, lakeshore()))
+    painting = start_painting(ann, add_exercise(tess, shore()))
     bo = add_account("bo", "student")
     beside = start_painting(bo, 1)
     _ = report(ann, painting, "sky", 0)
@@ -1709,7 +1701,7 @@ test "nobody else adds or takes back a student's checks, or is told anything new
 
 test "someone who repeats a student's request and its idempotency key isn't sent their reply" {
   with_server(() => {
-    (ann, painting) = student_painting(landscape())
+    (ann, painting) = student_painting(shore())
     expect report(ann.with_header("idempotency-key", "k"), painting, "sky", 0).status() == 201
     bo = add_account("bo", "student").with_header("idempotency-key", "k")
     expect report(bo, painting, "sky", 0).status() == 404
@@ -1720,7 +1712,7 @@ test "someone who repeats a student's request and its idempotency key isn't sent
 // admin and a stranger.
 fn set_up_class() -> (TestClient, List<TestClient>) {
   (tess, bo) = (add_account("tess", "teacher"), add_account("bo", "student"))
-  exercise_id = add_exercise(tess, blended_landscape())
+  exercise_id = add_exercise(tess, shore(blends: [["sky", "hill"]]))
   for painter in [tess, bo] {
     _ = report(painter, start_painting(painter, exercise_id), "lake", 0)
   }
@@ -1812,8 +1804,8 @@ test "a person's exercises and paintings stop at their quota" {
     "insert into painting (student_id, exercise_id) select 1, 1 from generate_series(1, 999)",
   ]
   test_db.run(main, database.Migrations.steps, inserts: inserts, () => {
-    exercise_id = add_exercise(admin(), landscape())
-    expect admin().post("/exercises", json.encode(landscape())).text_at("code") == "over_quota"
+    exercise_id = add_exercise(admin(), shore())
+    expect admin().post("/exercises", json.encode(shore())).text_at("code") == "over_quota"
     _ = start_painting(admin(), exercise_id)
     body = json.object().int("exercise_id", exercise_id).finish()
     expect admin().post("/paintings", body).text_at("code") == "over_quota"

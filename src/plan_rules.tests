@@ -1,9 +1,8 @@
-import ./description { Description }
-import ./samples { boat, hill, lake, landscape, sky }
+import ./samples { boat, hill, lake, shore, sky }
 
 // The sky blends into the hill, and the boat is a second layer.
 fn lesson() -> Exercise {
-  var described = Description { ..landscape(), blends: [["sky", "hill"]] }
+  var described = shore(blends: [["sky", "hill"]])
   described.steps[boat].layer = 2
   Exercise(described)
 }

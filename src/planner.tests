@@ -3,8 +3,8 @@ import ./checks { Check }
 import ./description { Area, Description, Name, Step }
 import ./model { Painted, Way }
 import ./samples {
-  boat, careless_painting, coat, cottage, hill, lake, landscape, progress_of, random_exercise,
-  relisted, shore, sky, tangled_exercise, with_checks, working_bands, working_exercise,
+  boat, careless_painting, coat, cottage, hill, lake, progress_of, random_exercise, relisted, shore,
+  sky, sunlit_pond, tangled_exercise, with_checks, working_bands, working_exercise,
 }
 import ./schedule { Schedule }
 
@@ -18,22 +18,22 @@ fn starts_for(described: Description) -> List<(StepId, Int)> {
 }
 
 test "other areas are painted while the sky dries" {
-  expect starts_for(landscape()) == [(sky, 0), (lake, 5), (boat, 10), (hill, 20)]
+  expect starts_for(shore()) == [(sky, 0), (lake, 5), (boat, 10), (hill, 20)]
 }
 
 test "the teacher's order is kept if none is quicker" {
-  described = Description { ..landscape(), blends: [["sky", "hill", "lake"]] }
+  described = shore(blends: [["sky", "hill", "lake"]])
   expect starts_for(described) == [(sky, 0), (hill, 5), (lake, 10), (boat, 15)]
 }
 
 test "a layer isn't brought forward to fill a wait" {
-  var described = landscape()
+  var described = shore()
   described.steps[boat].layer = 2
   expect starts_for(described) == [(sky, 0), (lake, 5), (hill, 20), (boat, 25)]
 }
 
 test "a blend that no order can make is named" {
-  var described = Description { ..landscape(), blends: [["sky", "hill"]] }
+  var described = shore(blends: [["sky", "hill"]])
   described.steps[sky].drying_minutes = 0
   described.steps[hill].drying_minutes = 0
   expect propose(Exercise(described), Progress(), 0) is :no_order(blends, _)
@@ -148,9 +148,9 @@ test "the only order is found, though it needs a chain of blends to be partly dr
 }
 
 test "a plan doesn't wait for two steps that have bled, if it can't reach them" {
-  painted = [0, 1, 2, 3].map(step => model.starting(shore(), step, step))
-  expect planned_way(shore(), painted, 4).map(way => 4 + way.0) == 6
-  expect model.quickest_way(shore(), painted, 4).map(way => 4 + way.0) == 6
+  painted = [0, 1, 2, 3].map(step => model.starting(sunlit_pond(), step, step))
+  expect planned_way(sunlit_pond(), painted, 4).map(way => 4 + way.0) == 6
+  expect model.quickest_way(sunlit_pond(), painted, 4).map(way => 4 + way.0) == 6
 }
 
 // The planner panics if its answer breaks a rule, so this only has to ask.
@@ -185,7 +185,7 @@ test "a student who follows the plan is always given the same end" (seed: u64) {
 // A row of petals, each touching the next. Each tip blends into its petal, but the teacher has
 // listed all the petals first, so that their order bleeds everywhere and makes no blend.
 fn garland(petal_count: Int) -> Description {
-  var described = Description { ..landscape(), class_minutes: 180 }
+  var described = Description { ..shore(), class_minutes: 180 }
   for at in 0..petal_count {
     neighbor: Name = if at == 0 { "boat" } else { "petal {at - 1}" }
     described.areas.push(Area { name: "petal {at}", touches: [neighbor, "tip {at}"] })
@@ -231,7 +231,7 @@ test "a row of slow-drying stripes is painted in two rounds" {
     steps.push(coat("stripe {at}", "blue", 1, 1440))
   }
 
-  plan = plan_for(Description { ..landscape(), areas, steps }) else panic("no order")
+  plan = plan_for(Description { ..shore(), areas, steps }) else panic("no order")
   expect timeline.end_of(plan) <= 1440 + 52  // The best possible is a minute less.
 }
 

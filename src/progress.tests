@@ -1,8 +1,8 @@
 import ./checks { Found }
-import ./samples { boat, hill, lake, landscape, sky }
+import ./samples { boat, hill, lake, shore, sky }
 
 test "strokes are kept in order of time, whatever order they're reported in" {
-  exercise = Exercise(landscape())
+  exercise = Exercise(shore())
   var progress = Progress()
   for (step, start) in [(lake, 10), (sky, 0), (boat, 5)] {
     progress.record(Stroke.starting(exercise, step, start))
@@ -13,7 +13,7 @@ test "strokes are kept in order of time, whatever order they're reported in" {
 }
 
 test "a step is painted once, and one step at a time" {
-  exercise = Exercise(landscape())
+  exercise = Exercise(shore())
   var progress = Progress()
   progress.record(Stroke(exercise, sky, 10, 15))
   expect progress.record(Stroke(exercise, sky, 20, 25)) fails :already_painted
@@ -25,7 +25,7 @@ test "a step is painted once, and one step at a time" {
 
 // Gives the sky's dry minute after these checks. It ends at 5, and would be dry at 20.
 fn dry_after(found: [(Found, Int)]) -> Int {
-  exercise = Exercise(landscape())
+  exercise = Exercise(shore())
   var progress = Progress()
   progress.record(Stroke.starting(exercise, sky, 0))
   for (how, minute) in found {
@@ -54,5 +54,5 @@ test "a check is refused before the step is finished, or if paint would get wet 
 
   var progress = Progress()
   check = Check { step: hill, minute: 0, found: :dry }
-  expect progress.record_check(Exercise(landscape()), check) fails :not_painted
+  expect progress.record_check(Exercise(shore()), check) fails :not_painted
 }

@@ -13,10 +13,10 @@ pub fn coat(area: Str, color: Str, minutes: Int, drying_minutes: Int) -> Step {
 }
 
 // The sky touches the hill, which touches the lake. The boat touches nothing.
-pub fn landscape() -> Description {
+pub fn shore(blends: Blends = []) -> Description {
   Description {
-    title: "Lake at dusk",
-    class_minutes: 30,
+    title: "Shore",
+    class_minutes: 25,
     areas: [
       Area { name: "sky", touches: ["hill"] },
       Area { name: "hill", touches: ["lake"] },
@@ -29,10 +29,11 @@ pub fn landscape() -> Description {
       coat("lake", "violet", 5, 10),
       coat("boat", "red", 5, 5),
     ],
+    blends,
   }
 }
 
-// The positions of the landscape's steps.
+// The positions of Shore's steps.
 pub const sky = 0
 pub const hill = 1
 pub const lake = 2
@@ -42,7 +43,8 @@ pub const boat = 3
 // the areas that it touches.
 pub fn patchwork(patches: [(Str, Int, List<Name>)], blends: Blends) -> Description {
   Description {
-    ..landscape(),
+    title: "Patchwork",
+    class_minutes: 30,
     areas: patches.map(((name, _, touches)) => Area { name, touches }),
     steps: patches.map(((name, drying_minutes, _)) => coat(name, name, 1, drying_minutes)),
     blends,
@@ -50,7 +52,7 @@ pub fn patchwork(patches: [(Str, Int, List<Name>)], blends: Blends) -> Descripti
 }
 
 // The sand and the pond touch and may not mix, though each may mix with the sun.
-pub fn shore() -> Description {
+pub fn sunlit_pond() -> Description {
   patchwork(
     [
       ("dune", 0, ["sun"]),
@@ -214,13 +216,13 @@ fn puddle_of(described: Description, painted: [Painted], next: Painted) -> List<
 
 // A row of bands, b1 and onward, in which each three in turn are a blend.
 pub fn row_of_bands(step_count: Int) -> Description {
-  var described = landscape()
   bands = List.filled_by(step_count, at => Name("b{at + 1}"))
-  described.areas = List.filled_by(step_count, at => {
+  areas = List.filled_by(step_count, at => {
     Area { name: bands[at], touches: bands[max(at - 1, 0)..at] }
   })
 
-  described.steps = bands.map(band => coat(band, "blue", 1, 0))
+  steps = bands.map(band => coat(band, "blue", 1, 0))
+  var described = Description { title: "Bands", class_minutes: 30, areas, steps }
   for at in 2..step_count { described.blends.push(bands[at - 2..=at]) }
   described
 }

@@ -1,8 +1,8 @@
 import ./description { Description }
-import ./samples { hill, lake, landscape, sky }
+import ./samples { hill, lake, shore, sky }
 
 test "the teacher's order runs step after step, apart from the teacher's pauses" {
-  var described = landscape()
+  var described = shore()
   described.steps[2].wait_minutes = 10
   strokes = as_written(Exercise(described))
   expect strokes.map(stroke => stroke.start) == [0, 5, 20, 25]
@@ -11,12 +11,12 @@ test "the teacher's order runs step after step, apart from the teacher's pauses"
 
 test "the overrun counts to the end of the last step" {
   (class_minutes, overrun) = each((21, 0), (20, 0), (19, 1), (1, 19))
-  exercise = Exercise(Description { ..landscape(), class_minutes })
+  exercise = Exercise(Description { ..shore(), class_minutes })
   expect overrun_minutes(exercise, as_written(exercise)) == overrun
 }
 
 test "a blend is missed from the minute that its first step is dry" {
-  exercise = Exercise(Description { ..landscape(), blends: [["sky", "hill", "lake"]] })
+  exercise = Exercise(shore(blends: [["sky", "hill", "lake"]]))
   first = Stroke.starting(exercise, sky, 0)
   expect missed_blends(exercise, [first], 19).is_empty()
   expect missed_blends(exercise, [first], 20) == [(sky, hill)]

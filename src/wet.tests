@@ -1,8 +1,8 @@
-import ./samples { boat, hill, lake, landscape, sky }
+import ./samples { boat, hill, lake, shore, sky }
 
 // The steps along the path to each stroke that the last of these reaches.
 fn paths(starts: [(StepId, Int)]) -> List<List<StepId>> {
-  exercise = Exercise(landscape())
+  exercise = Exercise(shore())
   strokes = starts.map(((step, start)) => Stroke.starting(exercise, step, start))
   runs = runs_from(exercise, strokes, strokes[strokes.size - 1])
   runs.map(run => run.path.map(stroke => stroke.step))

@@ -36,6 +36,17 @@ with Keys, KeyChecks =
 
 fn with_server(scene: fn()) { test_db.run(main, database.Migrations.steps, scene) }
 
+// The server starts on a database that has had these `migrations`. In it, the admin has painting 1,
+// of an exercise with just a sky, and that painting has this `stroke`.
+fn with_old_painting(migrations: [db.Step], stroke: Sql, scene: fn()) {
+  inserts: [Sql] = [
+    `insert into exercise (teacher_id, title, description) values (1, 'Old', '{"title":"Old","class_minutes":9,"areas":[{"name":"sky"}],"steps":[{"name":"sky","area":"sky","color":"blue","minutes":5,"drying_minutes":15}]}')`,
+    "insert into painting (student_id, exercise_id) values (1, 1)",
+    stroke,
+  ]
+  test_db.run(main, migrations, inserts: inserts, scene)
+}
+
 fn with_token(name: Str, token: Str) -> TestClient {
   as_user(name).with_header("authorization", "Bearer {token}")
 }
@@ -189,10 +200,16 @@ test "the forecast follows the teacher's order, and reports each unwanted path" 
 
 // ## Paintings
 
+// With no `percent`, the request leaves it out.
+fn post_painting(student: TestClient, exercise_id: Int, percent: Int? = none) -> Reply {
+  var body = json.object().int("exercise_id", exercise_id)
+  if percent is some(given) { body = body.int("drying_percent", given) }
+  student.post("/paintings", body.finish())
+}
+
 // Returns the new painting's path.
-fn start_painting(student: TestClient, exercise_id: Int) -> Text {
-  body = json.object().int("exercise_id", exercise_id).finish()
-  "/paintings/{student.post("/paintings", body).int_at("id")}"
+fn start_painting(student: TestClient, exercise_id: Int, percent: Int? = none) -> Text {
+  "/paintings/{post_painting(student, exercise_id, percent).int_at("id")}"
 }
 
 test "a painting is its student's alone, and keeps its exercise from being deleted" {
@@ -202,7 +219,7 @@ test "a painting is its student's alone, and keeps its exercise from being delet
     exercise_id = add_exercise(tess, shore())
     painting = start_painting(ann, exercise_id)
     expect ann.get("/paintings").int_at("items.0.exercise_id") == exercise_id
-    expect ann.post("/paintings", `{"exercise_id":99}`).status() == 404
+    expect post_painting(ann, 99).status() == 404
 
     for other in [bo, tess, admin()] {
       expect other.get("/paintings").int_at("items.size") == 0
@@ -226,6 +243,35 @@ fn report(student: TestClient, painting: Str, step: Str, minute: Int) -> Reply {
   student.post("{painting}/strokes", json.object().text("step", step).int("start", minute).finish())
 }
 
+// Reports each step at its minute.
+fn report_all(student: TestClient, painting: Str, starts: [(Str, Int)]) {
+  for (step, minute) in starts {
+    expect report(student, painting, step, minute).status() == 201
+  }
+}
+
+// Each step in one of a reply's lists with one of its fields, as in `wash ["clouds"], hill []`.
+fn steps_with(reply: Reply, list: Str, field: Str) -> Text {
+  entries = List.filled_by(reply.int_at("{list}.size"), at => {
+    "{reply.text_at("{list}.{at}.step")} {reply.json_at("{list}.{at}.{field}")}"
+  })
+
+  entries.join(", ")
+}
+
+// Each step of a plan with its start, as in "sky 0, hill 5".
+fn starts(plan: Reply) -> Text { steps_with(plan, "steps", "start") }
+
+// Each step that's safe at this minute with its mark, as in "hill false, lake true".
+fn marks(student: TestClient, painting: Str, minute: Int) -> Text {
+  steps_with(student.get("{painting}/next?minute={minute}"), "safe", "misses_a_blend")
+}
+
+// The same, with each one's `check_first`.
+fn check_first(student: TestClient, painting: Str, minute: Int) -> Text {
+  steps_with(student.get("{painting}/next?minute={minute}"), "safe", "check_first")
+}
+
 test "paintings are listed a page at a time, and a page has 1 to 100" {
   with_server(() => {
     (ann, _) = student_painting(shore())
@@ -247,7 +293,7 @@ test "two coats on one area bleed, even in one color and reported out of order" 
     var described = shore()
     described.steps.push(Step { ..coat("sky", "blue", 2, 5), name: "glaze" })
     (ann, painting) = student_painting(described)
-    for (step, minute) in [("glaze", 5), ("sky", 0)] { _ = report(ann, painting, step, minute) }
+    report_all(ann, painting, [("glaze", 5), ("sky", 0)])
     forecast = ann.get(painting)
     expect forecast.text_at("steps.0.step") == "sky" and forecast.json_at("steps.0.bleeds") == "[]"
     expect forecast.json_at("steps.1.reaches") == `["sky"]`
@@ -359,19 +405,18 @@ test "whatever is reported near the last minute, the minute that's answered for 
 }
 
 test "a painting that already has a stroke past the last minute still opens, and can be mended" {
-  inserts: [Sql] = [
-    `insert into exercise (teacher_id, title, description) values (1, 'Old', '{"title":"Old","class_minutes":9,"areas":[{"name":"sky"}],"steps":[{"name":"sky","area":"sky","color":"blue","minutes":5,"drying_minutes":15}]}')`,
-    "insert into painting (student_id, exercise_id) values (1, 1)",
+  with_old_painting(
+    database.Migrations.steps,
     "insert into stroke values (1, 0, 1000000, 1000005)",
-  ]
-  test_db.run(main, database.Migrations.steps, inserts: inserts, () => {
-    for view in ["", "/plan", "/now"] {
-      expect admin().get("/paintings/1{view}").int_at("end") == 1_000_005
-    }
+    () => {
+      for view in ["", "/plan", "/now"] {
+        expect admin().get("/paintings/1{view}").int_at("end") == 1_000_005
+      }
 
-    expect admin().get("/paintings/1/next").int_at("minute") == 1_000_005
-    expect admin().delete("/paintings/1/strokes?step=sky").status() == 204
-  })
+      expect admin().get("/paintings/1/next").int_at("minute") == 1_000_005
+      expect admin().delete("/paintings/1/strokes?step=sky").status() == 204
+    },
+  )
 }
 
 test "two paintings of one exercise keep their strokes apart" {
@@ -435,7 +480,7 @@ test "open blends are listed most urgent first, and one that's missed no longer 
     var described = shore(blends: [["sky", "hill", "lake"]])
     described.steps[lake].drying_minutes = 4
     (ann, painting) = student_painting(described)
-    for (step, minute) in [("sky", 0), ("lake", 5)] { _ = report(ann, painting, step, minute) }
+    report_all(ann, painting, [("sky", 0), ("lake", 5)])
     expect ann.get("{painting}/next?minute=10").json_at("open_blends")
       == `[{"step":"hill","into":"lake","start_by":13},{"step":"hill","into":"sky","start_by":19}]`
     expect marks(ann, painting, 10) == "hill false, boat true"
@@ -449,16 +494,6 @@ test "open blends are listed most urgent first, and one that's missed no longer 
 }
 
 // ## Steps that miss a blend
-
-// Each safe step with its `misses_a_blend`, as in "hill false, lake true".
-fn marks(student: TestClient, painting: Str, minute: Int) -> Text {
-  next = student.get("{painting}/next?minute={minute}")
-  List
-    .filled_by(next.int_at("safe.size"), at => {
-      "{next.text_at("safe.{at}.step")} {next.json_at("safe.{at}.misses_a_blend")}"
-    })
-    .join(", ")
-}
 
 test "a step misses a blend if it keeps the second half waiting until the first is dry" {
   with_server(() => {
@@ -505,7 +540,7 @@ test "a step misses a blend that it begins before the coat under the second half
 test "without a plan, no step is blamed for the blend that's in the way" {
   with_server(() => {
     (ann, painting) = student_painting(shore(blends: [["sky", "hill"]]))
-    for (step, minute) in [("sky", 0), ("lake", 5)] { _ = report(ann, painting, step, minute) }
+    report_all(ann, painting, [("sky", 0), ("lake", 5)])
     for minute in [10, 15] {
       expect ann.get("{painting}/plan?minute={minute}").text_at("status") == "no_order_found"
       next = ann.get("{painting}/next?minute={minute}")
@@ -518,16 +553,19 @@ test "without a plan, no step is blamed for the blend that's in the way" {
   })
 }
 
+fn add_stars(edit described: Description, count: Int) {
+  for at in 0..count {
+    described.areas.push(Area { name: "star {at}" })
+    described.steps.push(coat("star {at}", "gold", 1, 5))
+  }
+}
+
 test "of 99 safe steps, just the one that misses a blend is marked" {
   set_time_limit(120s)
   with_server(() => {
     var described = shore(blends: [["sky", "hill"]]), expected = "hill false, lake true, boat false"
-    for at in 0..96 {
-      described.areas.push(Area { name: "star {at}" })
-      described.steps.push(coat("star {at}", "gold", 1, 5))
-      expected.add(", star {at} false")
-    }
-
+    add_stars(edit described, 96)
+    for at in 0..96 { expected.add(", star {at} false") }
     (ann, painting) = student_painting(described)
     _ = report(ann, painting, "sky", 0)
     expect marks(ann, painting, 5) == expected
@@ -555,11 +593,7 @@ test "an exercise that fits the class as it's written isn't planned to overrun" 
   with_server(() => {
     tess = add_account("tess", "teacher")
     var described = seascape()
-    for at in 0..stars {
-      described.areas.push(Area { name: "star {at}" })
-      described.steps.push(coat("star {at}", "gold", 1, 5))
-    }
-
+    add_stars(edit described, stars)
     path = "/exercises/{add_exercise(tess, described)}"
     forecast = tess.get("{path}/forecast")
     expect [0, 1, 2, 3].all(at => forecast.int_at("steps.{at}.bleeds.size") == 0)
@@ -596,7 +630,7 @@ test "a student's plan starts from their progress, and gives up a blend only onc
     expect ann.get("{painting}/plan").text_at("status") == "no_order_found"
     expect ann.get("{painting}/plan?minute=20").text_at("status") == "planned"
 
-    for (step, minute) in [("hill", 20), ("boat", 27)] { _ = report(ann, painting, step, minute) }
+    report_all(ann, painting, [("hill", 20), ("boat", 27)])
     expect ann.get("{painting}/plan?minute=60").body
       == `{"status":"planned","steps":[],"end":32,"dry":37,"overrun_minutes":2,"missed_blends":[["sky","hill"]]}`
   })
@@ -613,15 +647,6 @@ fn timed_bands(minutes: [Int], drying_minutes: [Int], wait_minutes: [Int]) -> De
   }
 
   described
-}
-
-// Each step of a plan with its start, as in "sky 0, hill 5".
-fn starts(plan: Reply) -> Text {
-  List
-    .filled_by(plan.int_at("steps.size"), at => {
-      "{plan.text_at("steps.{at}.step")} {plan.int_at("steps.{at}.start")}"
-    })
-    .join(", ")
 }
 
 test "a student who keeps painting their plan's first step is always given the exercise's end" {
@@ -670,7 +695,7 @@ test "keeping to the plan means the exercise's plan at the student's own percent
   percent = each(60, 150)
   with_server(() => {
     (ann, _) = student_painting(working_bands(1, 12))
-    painting = "/paintings/{start_in_room(ann, 1, percent).int_at("id")}"
+    painting = start_painting(ann, 1, percent: percent)
     original = ann.get("/exercises/1/plan?drying_percent={percent}")
     for count in 1..=3 {
       step = original.text_at("steps.{count - 1}.step")
@@ -700,46 +725,41 @@ fn dusk() -> Description {
   }
 }
 
-// Each step in one of a reply's lists with its `belongs_under`, as in `wash ["clouds"], hill []`.
-fn under(reply: Reply, list: Str) -> Text {
-  List
-    .filled_by(reply.int_at("{list}.size"), at => {
-      "{reply.text_at("{list}.{at}.step")} {reply.json_at("{list}.{at}.belongs_under")}"
-    })
-    .join(", ")
-}
-
 test "a skipped step keeps its place, and names the later coat that it would cover, wet or dry" {
   with_server(() => {
     (ann, painting) = student_painting(dusk())
     _ = report(ann, painting, "clouds", 0)
     next = ann.get("{painting}/next?minute=3")
-    expect under(next, "safe") == "boat []" and under(next, "wait") == `wash ["clouds"], hill []`
+    expect steps_with(next, "safe", "belongs_under") == "boat []"
+      and steps_with(next, "wait", "belongs_under") == `wash ["clouds"], hill []`
     expect next.int_at("wait.0.safe_at") == 8 and next.int_at("wait.1.safe_at") == 8
     expect next.json_at("later") == `[{"step":"birds","after":"wash"}]`
 
-    expect under(ann.get("{painting}/next?minute=8"), "safe") == `wash ["clouds"], hill [], boat []`
+    expect steps_with(ann.get("{painting}/next?minute=8"), "safe", "belongs_under")
+      == `wash ["clouds"], hill [], boat []`
     plan = ann.get("{painting}/plan?minute=8")
     expect starts(plan) == "wash 8, hill 23, boat 28, birds 38"
-    expect under(plan, "steps") == `wash ["clouds"], hill [], boat [], birds []`
+    expect steps_with(plan, "steps", "belongs_under")
+      == `wash ["clouds"], hill [], boat [], birds []`
   })
 }
 
 test "higher layers are named too, in the teacher's order, until they're taken back" {
   with_server(() => {
     (ann, painting) = student_painting(dusk())
-    for (step, minute) in [("birds", 0), ("clouds", 5)] { _ = report(ann, painting, step, minute) }
+    report_all(ann, painting, [("birds", 0), ("clouds", 5)])
     (next, plan) = ("{painting}/next?minute=13", "{painting}/plan?minute=13")
-    expect under(ann.get(next), "safe") == `wash ["clouds","birds"], hill ["birds"], boat ["birds"]`
+    expect steps_with(ann.get(next), "safe", "belongs_under")
+      == `wash ["clouds","birds"], hill ["birds"], boat ["birds"]`
     expect starts(ann.get(plan)) == "wash 13, boat 18, hill 28"
-    expect under(ann.get(plan), "steps")
+    expect steps_with(ann.get(plan), "steps", "belongs_under")
       == `wash ["clouds","birds"], boat ["birds"], hill ["birds"]`
 
     _ = ann.delete("{painting}/strokes?step=birds")
-    expect under(ann.get(next), "safe") == `wash ["clouds"], hill [], boat []`
+    expect steps_with(ann.get(next), "safe", "belongs_under") == `wash ["clouds"], hill [], boat []`
 
     _ = ann.delete("{painting}/strokes?step=clouds")
-    expect under(ann.get(next), "safe") == "wash [], hill [], boat []"
+    expect steps_with(ann.get(next), "safe", "belongs_under") == "wash [], hill [], boat []"
     for path in [plan, "/exercises/1/plan"] {
       reply = ann.get(path)
       expect [0, 1, 2, 3, 4].all(at => reply.json_at("steps.{at}.belongs_under") == "[]")
@@ -798,16 +818,11 @@ test "they answer as if the teacher had written the room's times" {
   })
 }
 
-fn start_in_room(student: TestClient, exercise_id: Int, percent: Int) -> Reply {
-  body = json.object().int("exercise_id", exercise_id).int("drying_percent", percent).finish()
-  student.post("/paintings", body)
-}
-
 test "a painting shows its percent, and dries and is planned by it" {
   with_server(() => {
     (ann, usual) = student_painting(shore())
     damp = `{"id":2,"exercise_id":1,"drying_percent":150}`
-    expect start_in_room(ann, 1, 150).body == damp
+    expect post_painting(ann, 1, percent: 150).body == damp
     kill()
     start([])
     expect ann.get("/paintings").json_at("items.1") == damp
@@ -821,16 +836,15 @@ test "a painting shows its percent, and dries and is planned by it" {
 }
 
 test "a painting from before there were percents is at 100" {
-  inserts: [Sql] = [
-    `insert into exercise (teacher_id, title, description) values (1, 'Old', '{"title":"Old","class_minutes":9,"areas":[{"name":"sky"}],"steps":[{"name":"sky","area":"sky","color":"blue","minutes":5,"drying_minutes":15}]}')`,
-    "insert into painting (student_id, exercise_id) values (1, 1)",
+  with_old_painting(
+    database.Migrations.steps[..6],
     "insert into stroke values (1, 0, 0, 5)",
-  ]
-  test_db.run(main, database.Migrations.steps[..6], inserts: inserts, () => {
-    expect admin().get("/paintings").int_at("items.0.drying_percent") == 100
-    expect admin().get("/paintings/1").int_at("steps.0.dry") == 20
-    expect_dry(touch(admin(), "/paintings/1", "sky", "wet", 20), 23)
-  })
+    () => {
+      expect admin().get("/paintings").int_at("items.0.drying_percent") == 100
+      expect admin().get("/paintings/1").int_at("steps.0.dry") == 20
+      expect_dry(touch(admin(), "/paintings/1", "sky", "wet", 20), 23)
+    },
+  )
 }
 
 test "a percent has to be a whole number from 25 to 400" {
@@ -845,7 +859,9 @@ test "a percent has to be a whole number from 25 to 400" {
     }
 
     expect ann.get("/paintings").int_at("items.size") == 1
-    for percent in [25, 400] { expect start_in_room(ann, 1, percent).status() == 201 }
+    for percent in [25, 400] {
+      expect post_painting(ann, 1, percent: percent).status() == 201
+    }
   })
 }
 
@@ -879,11 +895,7 @@ fn expect_conflict(reply: Reply, code: Str) {
 
 test "paint that's found wet holds its neighbor back, until it's found dry" {
   with_server(() => {
-    (ann, painting) = student_painting(shore())
-    for (step, minute) in [("sky", 0), ("lake", 5), ("boat", 10)] {
-      _ = report(ann, painting, step, minute)
-    }
-
+    (ann, painting) = all_but_the_hill()
     expect marks(ann, painting, 20) == "hill false"
     expect_dry(touch(ann, painting, "lake", "dry", 20), 20)
     expect_dry(touch(ann, painting, "sky", "wet", 20), 23)
@@ -923,7 +935,7 @@ test "paint that's found dry frees its neighbor, and can't then have been wet" {
 test "a check can reveal a bleed, which outlasts a restart and goes when it's taken back" {
   with_server(() => {
     (ann, painting) = student_painting(shore())
-    for (step, minute) in [("sky", 0), ("hill", 20)] { _ = report(ann, painting, step, minute) }
+    report_all(ann, painting, [("sky", 0), ("hill", 20)])
     before = ann.get(painting)
     expect before.json_at("steps.0.bleeds") == "[]" and before.json_at("steps.1.bleeds") == "[]"
     expect before.int_at("steps.0.dry") == 20
@@ -1042,29 +1054,15 @@ test "of the checks that are sent at once and agree, none is lost" {
 
 // ## What to touch
 
-// Each safe step with its `check_first`, as in `hill ["sky"], boat []`.
-fn to_touch(student: TestClient, painting: Str, minute: Int) -> Text {
-  next = student.get("{painting}/next?minute={minute}")
-  List
-    .filled_by(next.int_at("safe.size"), at => {
-      "{next.text_at("safe.{at}.step")} {next.json_at("safe.{at}.check_first")}"
-    })
-    .join(", ")
-}
-
 test "a safe step names its neighbors, until each has been found dry" {
   with_server(() => {
-    (ann, painting) = student_painting(shore())
-    for (step, minute) in [("sky", 0), ("lake", 5), ("boat", 10)] {
-      _ = report(ann, painting, step, minute)
-    }
-
-    expect to_touch(ann, painting, 20) == `hill ["sky","lake"]`
+    (ann, painting) = all_but_the_hill()
+    expect check_first(ann, painting, 20) == `hill ["sky","lake"]`
     _ = touch(ann, painting, "lake", "dry", 20)
     _ = touch(ann, painting, "sky", "wet", 20)
-    expect to_touch(ann, painting, 23) == `hill ["sky"]`
+    expect check_first(ann, painting, 23) == `hill ["sky"]`
     _ = touch(ann, painting, "sky", "dry", 22)
-    expect to_touch(ann, painting, 22) == "hill []"
+    expect check_first(ann, painting, 22) == "hill []"
   })
 }
 
@@ -1076,15 +1074,15 @@ test "paint that's found dry early needn't be touched again" {
       _ = touch(ann, painting, "sky", found, minute)
     }
 
-    expect to_touch(ann, painting, 8) == "hill [], lake [], boat []"
+    expect check_first(ann, painting, 8) == "hill [], lake [], boat []"
   })
 }
 
 test "a safe step also names what touches the wet paint that it blends into" {
   with_server(() => {
     (ann, painting) = student_painting(shore(blends: [["hill", "lake"]]))
-    for (step, minute) in [("sky", 0), ("hill", 20)] { _ = report(ann, painting, step, minute) }
-    expect to_touch(ann, painting, 25) == `lake ["sky"], boat []`
+    report_all(ann, painting, [("sky", 0), ("hill", 20)])
+    expect check_first(ann, painting, 25) == `lake ["sky"], boat []`
 
     _ = touch(ann, painting, "sky", "wet", 25)
     next = ann.get("{painting}/next")
@@ -1095,8 +1093,8 @@ test "a safe step also names what touches the wet paint that it blends into" {
 test "it names a coat on its own area, and goes by the teacher's order" {
   with_server(() => {
     (ann, painting) = student_painting(dusk())
-    for (step, minute) in [("hill", 0), ("wash", 15)] { _ = report(ann, painting, step, minute) }
-    expect to_touch(ann, painting, 30) == `clouds ["wash","hill"], boat []`
+    report_all(ann, painting, [("hill", 0), ("wash", 15)])
+    expect check_first(ann, painting, 30) == `clouds ["wash","hill"], boat []`
   })
 }
 
@@ -1116,10 +1114,7 @@ test "a step is to be touched first even if it dries at once and may mix with th
 // Returns a student who has painted all of Shore but its hill, and the painting's path.
 fn all_but_the_hill() -> (TestClient, Text) {
   (ann, painting) = student_painting(shore())
-  for (step, minute) in [("sky", 0), ("lake", 5), ("boat", 10)] {
-    _ = report(ann, painting, step, minute)
-  }
-
+  report_all(ann, painting, [("sky", 0), ("lake", 5), ("boat", 10)])
   (ann, painting)
 }
 
@@ -1128,7 +1123,7 @@ test "`now` begins with the first step of the plan at the student's own percent"
     (ann, painting) = student_painting(shore())
     expect ann.get("{painting}/now").body
       == `{"status":"paint","minute":0,"step":"sky","start":0,"check_first":[],"end":25,"overrun_minutes":0}`
-    expect ann.get("/paintings/{start_in_room(ann, 1, 150).int_at("id")}/now").body
+    expect ann.get("{start_painting(ann, 1, percent: 150)}/now").body
       == `{"status":"paint","minute":0,"step":"hill","start":0,"check_first":[],"end":30,"overrun_minutes":5}`
   })
 }
@@ -1175,14 +1170,14 @@ test "`now` is done once every step is reported" {
 test "`now` finds no order until the blend that's in the way is given up, and then names it" {
   with_server(() => {
     (ann, painting) = student_painting(shore(blends: [["hill", "lake"]]))
-    for (step, minute) in [("sky", 0), ("lake", 5)] { _ = report(ann, painting, step, minute) }
+    report_all(ann, painting, [("sky", 0), ("lake", 5)])
     stuck = ann.get("{painting}/now")
     expect stuck.status() == 200 and stuck.body == `{"status":"no_order_found","minute":10}`
     expect ann.get("{painting}/now?minute=20").body
       == `{"status":"paint","minute":20,"step":"hill","start":20,"check_first":["sky","lake"],"end":30,"overrun_minutes":5,"missed_blends":[["lake","hill"]]}`
     expect ann.get("{painting}/plan?minute=20").json_at("missed_blends") == `[["lake","hill"]]`
 
-    for (step, minute) in [("hill", 20), ("boat", 25)] { _ = report(ann, painting, step, minute) }
+    report_all(ann, painting, [("hill", 20), ("boat", 25)])
     expect ann.get("{painting}/now").body
       == `{"status":"done","minute":30,"end":30,"overrun_minutes":5,"missed_blends":[["lake","hill"]]}`
   })
@@ -1222,10 +1217,7 @@ test "`now` refuses a minute just as the plan does, and a painting that doesn't 
 test "`now` never gives a skipped step without the work that it would cover" {
   with_server(() => {
     (ann, painting) = student_painting(dusk())
-    for (step, minute) in [("birds", 0), ("clouds", 5), ("boat", 8)] {
-      _ = report(ann, painting, step, minute)
-    }
-
+    report_all(ann, painting, [("birds", 0), ("clouds", 5), ("boat", 8)])
     expect ann.get("{painting}/now").body
       == `{"status":"paint","minute":13,"step":"wash","start":13,"belongs_under":["clouds","birds"],"check_first":["clouds","birds"],"end":33,"overrun_minutes":0}`
 
@@ -1284,7 +1276,7 @@ test "in a dry room, one pair of a blend is set aside, and may still mix" {
     described.areas[0].touches.push("lake")
     for step in [sky, hill, lake] { described.steps[step].drying_minutes = 8 }
     (ann, _) = student_painting(described)
-    painting = "/paintings/{start_in_room(ann, 1, 60).int_at("id")}"
+    painting = start_painting(ann, 1, percent: 60)
     expect marks(ann, painting, 0) == "sky false, hill true, lake false, boat false"
     expect ann.get("{painting}/next").json_at("blends_in_the_way") == `[["sky","lake"]]`
 
@@ -1571,9 +1563,7 @@ test "they go by its own percent, and by just the checks that its student has ke
     _ = add_exercise(add_account("tess", "teacher"), described)
     students = [add_account("ann", "student"), add_account("bo", "student")]
     percents = [100, 45, 170]
-    paintings = [0, 1, 2].map(
-      at => "/paintings/{start_in_room(students[at / 2], 1, percents[at]).int_at("id")}"
-    )
+    paintings = [0, 1, 2].map(at => start_painting(students[at / 2], 1, percent: percents[at]))
     var rng = random.new(seed), kept = List.filled(3, List<Painted>())
     for turn in 0..36 {
       at = rng.below(3)
@@ -1774,8 +1764,8 @@ test "nor on a student's percent" {
     _ = worlds.secretly_either(
       owner: ann,
       outsiders: outsiders,
-      () => start_in_room(ann, 1, 100),
-      () => start_in_room(ann, 1, 250),
+      () => post_painting(ann, 1, percent: 100),
+      () => post_painting(ann, 1, percent: 250),
     )
   })
 }
@@ -1787,11 +1777,7 @@ test "someone else's painting can't be told from one that doesn't exist" {
     with_server,
     worlds => {
       (ann, outsiders) = set_up_class()
-      _ = worlds.secretly(
-        owner: ann,
-        outsiders: outsiders,
-        () => ann.post("/paintings", `{"exercise_id":1}`),
-      )
+      _ = worlds.secretly(owner: ann, outsiders: outsiders, () => post_painting(ann, 1))
       worlds.also_get(early_questions)
     },
     except: ["POST /paintings"],
@@ -1807,8 +1793,7 @@ test "a person's exercises and paintings stop at their quota" {
     exercise_id = add_exercise(admin(), shore())
     expect admin().post("/exercises", json.encode(shore())).text_at("code") == "over_quota"
     _ = start_painting(admin(), exercise_id)
-    body = json.object().int("exercise_id", exercise_id).finish()
-    expect admin().post("/paintings", body).text_at("code") == "over_quota"
-    expect add_account("ann", "student").post("/paintings", body).status() == 201
+    expect post_painting(admin(), exercise_id).text_at("code") == "over_quota"
+    expect post_painting(add_account("ann", "student"), exercise_id).status() == 201
   })
 }

@@ -744,7 +744,7 @@ test "a skipped step keeps its place, and names the later coat that it would cov
   })
 }
 
-test "higher layers are named too, in the teacher's order, until they're taken back" {
+test "`belongs_under` names higher layers, in the teacher's order, until they're taken back" {
   with_server(() => {
     (ann, painting) = student_painting(dusk())
     report_all(ann, painting, [("birds", 0), ("clouds", 5)])
@@ -800,7 +800,7 @@ test "an exercise's forecast and plan allow for the room" {
   })
 }
 
-test "they answer as if the teacher had written the room's times" {
+test "a forecast and a plan at a percent are as if the teacher had written the room's times" {
   set_time_limit(120s)
   with_server(() => {
     tess = add_account("tess", "teacher")
@@ -1054,7 +1054,7 @@ test "of the checks that are sent at once and agree, none is lost" {
 
 // ## What to touch
 
-test "a safe step names its neighbors, until each has been found dry" {
+test "`check_first` names a safe step's neighbors, until each has been found dry" {
   with_server(() => {
     (ann, painting) = all_but_the_hill()
     expect check_first(ann, painting, 20) == `hill ["sky","lake"]`
@@ -1078,7 +1078,7 @@ test "paint that's found dry early needn't be touched again" {
   })
 }
 
-test "a safe step also names what touches the wet paint that it blends into" {
+test "`check_first` names what touches the wet paint that a safe step blends into" {
   with_server(() => {
     (ann, painting) = student_painting(shore(blends: [["hill", "lake"]]))
     report_all(ann, painting, [("sky", 0), ("hill", 20)])
@@ -1090,7 +1090,7 @@ test "a safe step also names what touches the wet paint that it blends into" {
   })
 }
 
-test "it names a coat on its own area, and goes by the teacher's order" {
+test "`check_first` names a coat on the step's own area, and goes by the teacher's order" {
   with_server(() => {
     (ann, painting) = student_painting(dusk())
     report_all(ann, painting, [("hill", 0), ("wash", 15)])
@@ -1555,7 +1555,7 @@ test "each painting's replies are about just the reports that its student has ke
   })
 }
 
-test "they go by its own percent, and by just the checks that its student has kept" {
+test "each painting's replies go by its own percent, and by just the checks that are kept" {
   set_time_limit(120s)
   seed = u64(each(0..6))
   with_server(() => {
@@ -1725,7 +1725,7 @@ test "no reply to anyone else depends on whether a student has painted a step" {
   })
 }
 
-test "nor on which step it was, or when" {
+test "no reply to anyone else depends on which step a student has painted, or when" {
   set_time_limit(5m)
   two_worlds.run(with_server, worlds => {
     (ann, outsiders) = set_up_class()
@@ -1740,7 +1740,7 @@ test "nor on which step it was, or when" {
   })
 }
 
-test "nor on whether a student has checked the paper" {
+test "no reply to anyone else depends on whether a student has checked the paper" {
   set_time_limit(5m)
   two_worlds.run(with_server, worlds => {
     (ann, outsiders) = set_up_class()
@@ -1757,7 +1757,7 @@ test "nor on whether a student has checked the paper" {
   })
 }
 
-test "nor on a student's percent" {
+test "no reply to anyone else depends on a student's percent" {
   set_time_limit(5m)
   two_worlds.run(with_server, worlds => {
     (ann, outsiders) = set_up_class()

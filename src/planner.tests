@@ -108,7 +108,7 @@ test "a student's plan is the model's quickest order, and is found if there's on
   tally.compare_plans(tangled_exercise(seed, 8), seed, 5)
 }
 
-test "that holds by a student's own dry minutes too" (seed: u64) {
+test "a student's plan is the model's quickest order by their own dry minutes" (seed: u64) {
   set_time_limit(120s)
   (described, whole) =
     (each(random_exercise(seed, 8), tangled_exercise(seed, 8)), careless_painting(seed, 8))
@@ -141,7 +141,7 @@ test "plans match the model on tangled exercises, where caution would sometimes 
   expect tally.incautious >= 10
 }
 
-test "the only order is found, though it needs a chain of blends to be partly dry" {
+test "an exercise's only order is found, though it needs a chain of blends to be partly dry" {
   door = [model.starting(cottage(), 2, 0)]
   expect planned_way(cottage(), door, 1).map(way => 1 + way.0) == 7
   expect model.quickest_way(cottage(), door, 1).map(way => 1 + way.0) == 7
@@ -154,7 +154,7 @@ test "a plan doesn't wait for two steps that have bled, if it can't reach them" 
 }
 
 // The planner panics if its answer breaks a rule, so this only has to ask.
-test "there's an answer whatever a student has done" (seed: u64) {
+test "the planner has an answer whatever a student has done" (seed: u64) {
   exercise = Exercise(random_exercise(seed, 8))
   var rng = random.new(seed), order = exercise.step_ids(), progress = Progress(), minute = 0
   rng.shuffle(edit order)
@@ -298,7 +298,7 @@ test "a student who keeps to the plan always has one, and it's never later than 
   keep_to_the_plan(described, seed, 0.6)
 }
 
-test "that holds for 100 steps too" {
+test "a student who keeps to a plan of 100 steps always has one, and it's never later" {
   set_time_limit(240s)
   seed = u64(each(0..2))
   described = each(working_bands(seed, 100), relisted(working_exercise(seed, 100), seed))

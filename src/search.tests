@@ -26,7 +26,9 @@ fn plain_move(rules: Constraints, order: [StepId], edit rng: random.Rng) -> List
   rest[..to] + run + rest[to..]
 }
 
-test "a random move is the plain one" (seed: u64) {
+test "a random move is the one that's made by asking about each pair that it would pass" (
+  seed: u64,
+) {
   rules = Constraints(Exercise(random_exercise(seed, each(9, 100))), Progress(), 0)
   var order = copy rules.remaining, rng = random.new(seed), same_rng = random.new(seed)
   for _ in 0..50 {

@@ -1,114 +1,35 @@
-// These tests run the real server beside an empty database, on a simulated network and clock.
 import json
-import keys { FakeKeys }
+import keys { KeyChecks }
 import random
 import sql
 import tasks
 import server/access_test { Customer }
 import server/db { Schema }
-import server/scenarios {
-  PeerResponse, Reply, TestClient, anonymous, as_user, becomes_true, kill, served_routes, set_peer,
-  start, wait,
-}
+import server/scenarios { Reply, TestClient, anonymous, kill, served_routes, start }
 import server/test_db
 import server/two_worlds
+import ./database
 import ./description { Area, Description, Name, Step }
 import ./exercise { Exercise }
 import ./model { Painted }
 import ./progress { Progress }
 import ./samples {
-  boat, coat, hill, lake, progress_of, random_exercise, row_of_bands, seascape, shore, sky,
-  tangled_exercise, working_bands,
+  add_stars, boat, coat, dusk, hill, lake, progress_of, random_exercise, row_of_bands, seascape,
+  shore, sky, tangled_exercise, working_bands,
 }
 import ./timeline
 import ./views/forecast { Forecast }
 import ./views/next { Advice }
 import ./views/now { instruction }
 import ./views/plan { proposal }
+import ./scenes/school {
+  add_account, add_exercise, admin, all_but_the_hill, check_first, expect_bad_field,
+  expect_conflict, expect_dry, marks, post_painting, report, report_all, server_keys,
+  start_painting, starts, steps_with, student_painting, touch, with_old_painting, with_server,
+}
 
 with scenarios
-
-const admin_token: Str = "the admin's token for tests"
-
-// The test database accepts any client, so its password is empty.
-with Keys, KeyChecks =
-  FakeKeys.with_keys([("DATABASE_URL", "".bytes), ("ADMIN_TOKEN", admin_token.bytes)])
-
-fn with_server(scene: fn()) { test_db.run(main, database.Migrations.steps, scene) }
-
-// The server starts on a database that has had these `migrations`. In it, the admin has painting 1,
-// of an exercise with just a sky, and that painting has this `stroke`.
-fn with_old_painting(migrations: [db.Step], stroke: Sql, scene: fn()) {
-  inserts: [Sql] = [
-    `insert into exercise (teacher_id, title, description) values (1, 'Old', '{"title":"Old","class_minutes":9,"areas":[{"name":"sky"}],"steps":[{"name":"sky","area":"sky","color":"blue","minutes":5,"drying_minutes":15}]}')`,
-    "insert into painting (student_id, exercise_id) values (1, 1)",
-    stroke,
-  ]
-  test_db.run(main, migrations, inserts: inserts, scene)
-}
-
-fn with_token(name: Str, token: Str) -> TestClient {
-  as_user(name).with_header("authorization", "Bearer {token}")
-}
-
-fn admin() -> TestClient { with_token("admin", admin_token) }
-
-fn add_account(name: Str, role: Str) -> TestClient {
-  body = json.object().text("name", name).text("role", role).finish()
-  id = admin().post("/accounts", body).int_at("id")
-  with_token(name, admin().post("/accounts/{id}/token", "").text_at("token"))
-}
-
-test "only the admin adds accounts" {
-  with_server(() => {
-    body = `{"name":"ann","role":"student"}`
-    expect anonymous().post("/accounts", body).status() == 401
-    expect admin().post("/accounts", body).int_at("id") == 2
-    expect admin().post("/accounts", `{"name":"bo","role":"model"}`).status() == 400
-  })
-}
-
-test "only the admin hands out tokens, and a new token ends the last one" {
-  with_server(() => {
-    tess = add_account("tess", "teacher")
-    expect tess.post("/accounts/2/token", "").status() == 403
-    expect admin().post("/accounts/2/token", "").status() == 201
-    expect tess.post("/accounts/2/token", "").status() == 401
-    expect admin().post("/accounts/3/token", "").status() == 404
-  })
-}
-
-test "a new ADMIN_TOKEN ends only the old one, and an account's token lasts until it's replaced" {
-  with_server(() => {
-    deputy = with_token("deputy", admin().post("/accounts/1/token", "").text_at("token"))
-    Keys.put("ADMIN_TOKEN", "the admin's second token".bytes)
-    start([])
-    expect admin().get("/exercises").status() == 401
-    expect deputy.post("/accounts", `{"name":"ann","role":"student"}`).status() == 201
-
-    renewed = with_token("admin", "the admin's second token")
-    expect renewed.post("/accounts/1/token", "").status() == 201
-    expect deputy.get("/exercises").status() == 401 and renewed.get("/exercises").status() == 200
-  })
-}
-
-test "the statement that README.md gives ends every account's token, and not the ADMIN_TOKEN" {
-  with_server(() => {
-    deputy = add_account("deputy", "admin")
-    expect deputy.get("/exercises").status() == 200
-    with db.Pool = db.new_pool(), db.Db = test_db.of_scene() {
-      db.transaction(tx => { _ = tx.execute("update account set token_hash = null") })
-    }
-
-    expect deputy.get("/exercises").status() == 401 and admin().get("/exercises").status() == 200
-  })
-}
-
-// ## Exercises
-
-fn add_exercise(teacher: TestClient, described: Description) -> Int {
-  teacher.post("/exercises", json.encode(described)).int_at("id")
-}
+with Keys, KeyChecks = server_keys()
 
 test "a teacher adds an exercise, everyone reads it, and only its teacher deletes it" {
   with_server(() => {
@@ -198,20 +119,6 @@ test "the forecast follows the teacher's order, and reports each unwanted path" 
   })
 }
 
-// ## Paintings
-
-// With no `percent`, the request leaves it out.
-fn post_painting(student: TestClient, exercise_id: Int, percent: Int? = none) -> Reply {
-  var body = json.object().int("exercise_id", exercise_id)
-  if percent is some(given) { body = body.int("drying_percent", given) }
-  student.post("/paintings", body.finish())
-}
-
-// Returns the new painting's path.
-fn start_painting(student: TestClient, exercise_id: Int, percent: Int? = none) -> Text {
-  "/paintings/{post_painting(student, exercise_id, percent).int_at("id")}"
-}
-
 test "a painting is its student's alone, and keeps its exercise from being deleted" {
   with_server(() => {
     tess = add_account("tess", "teacher")
@@ -230,46 +137,6 @@ test "a painting is its student's alone, and keeps its exercise from being delet
     expect ann.delete(painting).status() == 204
     expect tess.delete("/exercises/{exercise_id}").status() == 204
   })
-}
-
-// Returns a student, and the path of their new painting of this exercise.
-fn student_painting(described: Description) -> (TestClient, Text) {
-  exercise_id = add_exercise(add_account("tess", "teacher"), described)
-  ann = add_account("ann", "student")
-  (ann, start_painting(ann, exercise_id))
-}
-
-fn report(student: TestClient, painting: Str, step: Str, minute: Int) -> Reply {
-  student.post("{painting}/strokes", json.object().text("step", step).int("start", minute).finish())
-}
-
-// Reports each step at its minute.
-fn report_all(student: TestClient, painting: Str, starts: [(Str, Int)]) {
-  for (step, minute) in starts {
-    expect report(student, painting, step, minute).status() == 201
-  }
-}
-
-// Each step in one of a reply's lists with one of its fields, as in `wash ["clouds"], hill []`.
-fn steps_with(reply: Reply, list: Str, field: Str) -> Text {
-  entries = List.filled_by(reply.int_at("{list}.size"), at => {
-    "{reply.text_at("{list}.{at}.step")} {reply.json_at("{list}.{at}.{field}")}"
-  })
-
-  entries.join(", ")
-}
-
-// Each step of a plan with its start, as in "sky 0, hill 5".
-fn starts(plan: Reply) -> Text { steps_with(plan, "steps", "start") }
-
-// Each step that's safe at this minute with its mark, as in "hill false, lake true".
-fn marks(student: TestClient, painting: Str, minute: Int) -> Text {
-  steps_with(student.get("{painting}/next?minute={minute}"), "safe", "misses_a_blend")
-}
-
-// The same, with each one's `check_first`.
-fn check_first(student: TestClient, painting: Str, minute: Int) -> Text {
-  steps_with(student.get("{painting}/next?minute={minute}"), "safe", "check_first")
 }
 
 test "paintings are listed a page at a time, and a page has 1 to 100" {
@@ -493,8 +360,6 @@ test "open blends are listed most urgent first, and one that's missed no longer 
   })
 }
 
-// ## Steps that miss a blend
-
 test "a step misses a blend if it keeps the second half waiting until the first is dry" {
   with_server(() => {
     (ann, painting) = student_painting(shore(blends: [["sky", "hill"]]))
@@ -553,13 +418,6 @@ test "without a plan, no step is blamed for the blend that's in the way" {
   })
 }
 
-fn add_stars(edit described: Description, count: Int) {
-  for at in 0..count {
-    described.areas.push(Area { name: "star {at}" })
-    described.steps.push(coat("star {at}", "gold", 1, 5))
-  }
-}
-
 test "of 99 safe steps, just the one that misses a blend is marked" {
   set_time_limit(120s)
   with_server(() => {
@@ -571,8 +429,6 @@ test "of 99 safe steps, just the one that misses a blend is marked" {
     expect marks(ann, painting, 5) == expected
   })
 }
-
-// ## Plans
 
 test "a plan fills the drying time, and says by how much it overruns the class" {
   with_server(() => {
@@ -635,8 +491,6 @@ test "a student's plan starts from their progress, and gives up a blend only onc
       == `{"status":"planned","steps":[],"end":32,"dry":37,"overrun_minutes":2,"missed_blends":[["sky","hill"]]}`
   })
 }
-
-// ## Keeping to the plan
 
 fn timed_bands(minutes: [Int], drying_minutes: [Int], wait_minutes: [Int]) -> Description {
   var described = row_of_bands(minutes.size)
@@ -708,23 +562,6 @@ test "keeping to the plan means the exercise's plan at the student's own percent
   })
 }
 
-// ## Steps that belong under what's painted
-
-fn dusk() -> Description {
-  Description {
-    title: "Dusk",
-    class_minutes: 40,
-    areas: [Area { name: "sky", touches: ["hill"] }, Area { name: "hill" }, Area { name: "boat" }],
-    steps: [
-      Step { ..coat("sky", "blue", 5, 10), name: "wash" },
-      Step { ..coat("sky", "gray", 3, 5), name: "clouds" },
-      coat("hill", "green", 5, 10),
-      coat("boat", "red", 5, 5),
-      Step { ..coat("sky", "black", 2, 3), name: "birds", layer: 2 },
-    ],
-  }
-}
-
 test "a skipped step keeps its place, and names the later coat that it would cover, wet or dry" {
   with_server(() => {
     (ann, painting) = student_painting(dusk())
@@ -780,8 +617,6 @@ test "a step may both blend into a later coat and belong under it" {
     expect plan.json_at("steps.0.belongs_under") == `["clouds"]`
   })
 }
-
-// ## The room
 
 test "an exercise's forecast and plan allow for the room" {
   with_server(() => {
@@ -872,25 +707,6 @@ test "a percent can't be null or empty" {
     expect_bad_field(ann.post("/paintings", body), "drying_percent")
     expect_bad_field(ann.get("/exercises/1/plan?drying_percent="), "drying_percent")
   })
-}
-
-fn expect_bad_field(reply: Reply, field: Str) {
-  expect reply.status() == 400 and reply.text_at("field") == field
-}
-
-// ## Checks
-
-fn touch(student: TestClient, painting: Str, step: Str, found: Str, minute: Int) -> Reply {
-  body = json.object().text("step", step).int("minute", minute).text("found", found).finish()
-  student.post("{painting}/checks", body)
-}
-
-fn expect_dry(reply: Reply, minute: Int) {
-  expect reply.status() == 201 and reply.body == json.object().int("dry", minute).finish()
-}
-
-fn expect_conflict(reply: Reply, code: Str) {
-  expect reply.status() == 409 and reply.text_at("code") == code
 }
 
 test "paint that's found wet holds its neighbor back, until it's found dry" {
@@ -1052,8 +868,6 @@ test "of the checks that are sent at once and agree, none is lost" {
   })
 }
 
-// ## What to touch
-
 test "`check_first` names a safe step's neighbors, until each has been found dry" {
   with_server(() => {
     (ann, painting) = all_but_the_hill()
@@ -1107,15 +921,6 @@ test "a step is to be touched first even if it dries at once and may mix with th
     expect ann.get("{painting}/now").body
       == `{"status":"paint","minute":5,"step":"hill","start":5,"check_first":["sky"],"end":25,"overrun_minutes":0,"missed_blends":[["sky","hill"]]}`
   })
-}
-
-// ## The one thing to do now
-
-// Returns a student who has painted all of Shore but its hill, and the painting's path.
-fn all_but_the_hill() -> (TestClient, Text) {
-  (ann, painting) = student_painting(shore())
-  report_all(ann, painting, [("sky", 0), ("lake", 5), ("boat", 10)])
-  (ann, painting)
 }
 
 test "`now` begins with the first step of the plan at the student's own percent" {
@@ -1227,8 +1032,6 @@ test "`now` never gives a skipped step without the work that it would cover" {
   })
 }
 
-// ## Marks without a plan
-
 // The boat and the sail should blend, but each is dry before the other can begin.
 fn sail() -> Description {
   var described = shore(blends: [["hill", "lake"]])
@@ -1284,8 +1087,6 @@ test "in a dry room, one pair of a blend is set aside, and may still mix" {
     expect marks(ann, painting, 5) == "hill false, lake true, boat true"
   })
 }
-
-// ## Queries
 
 fn expect_unknown_name(reply: Reply, name: Str) {
   expect_bad_field(reply, name)
@@ -1390,52 +1191,6 @@ test "each route refuses just the query names that it doesn't take, whatever its
     expect test_db.read_rows() == before
   })
 }
-
-// ## Health
-
-fn health() -> Int { anonymous().get("/healthz").status() }
-
-test "/healthz gives 503 while the database is stopped, and ok once it's back" {
-  with_server(() => {
-    expect health() == 200
-    set_peer("sql", :down)
-    wait(5s)
-    expect health() == 503
-
-    set_peer("sql", :ok)
-    expect becomes_true(1m, () => admin().get("/exercises").status() == 200)
-    expect becomes_true(5s, () => health() == 200) and anonymous().get("/healthz").body == "ok"
-  })
-}
-
-test "however the database fails, each monitor soon gets 503, and ok once the class can work" {
-  fault: PeerResponse = each(:down, :drop, :stall, :slow(1m))
-  busy_students = each(0, 30)  // Thirty take up all of the database's connections.
-  with_server(() => {
-    (ann, painting) = student_painting(shore())
-    _ = tasks.map_index(20, _ => ann.get(painting))
-    set_peer("sql", fault)
-    wait(1s)
-
-    // The monitors ask in turn, while the students' requests are stuck. One has a token.
-    tasks.each_index(6 + busy_students, at => {
-      if at >= 6 {
-        _ = ann.get(painting)
-        return
-      }
-
-      wait(700ms * at)
-      monitor = if at == 1 { ann } else { anonymous() }
-      expect monitor.with_timeout(5s).get("/healthz").end is :status(503)
-    })
-
-    set_peer("sql", :ok)
-    expect becomes_true(2m, () => ann.get(painting).status() == 200)
-    expect becomes_true(5s, () => health() == 200)
-  })
-}
-
-// ## The server against a plain list
 
 // Sends a report, or takes one back, and does the same to `painted` unless that has to be refused.
 fn act_at_random(
@@ -1591,8 +1346,6 @@ test "the database itself allows one row for each step of a painting" {
     expect test_db.rows(constraints).any(row => row[0] == "PRIMARY KEY (painting_id, step)")
   })
 }
-
-// ## Access
 
 // A teacher who also paints, so that one person can use every route.
 fn set_up_painter(name: Str) -> Customer {

@@ -39,6 +39,30 @@ pub const hill = 1
 pub const lake = 2
 pub const boat = 3
 
+// The sky has two coats, and the birds are a second layer over everything.
+pub fn dusk() -> Description {
+  Description {
+    title: "Dusk",
+    class_minutes: 40,
+    areas: [Area { name: "sky", touches: ["hill"] }, Area { name: "hill" }, Area { name: "boat" }],
+    steps: [
+      Step { ..coat("sky", "blue", 5, 10), name: "wash" },
+      Step { ..coat("sky", "gray", 3, 5), name: "clouds" },
+      coat("hill", "green", 5, 10),
+      coat("boat", "red", 5, 5),
+      Step { ..coat("sky", "black", 2, 3), name: "birds", layer: 2 },
+    ],
+  }
+}
+
+// Each star takes a minute, and touches nothing.
+pub fn add_stars(edit described: Description, count: Int) {
+  for at in 0..count {
+    described.areas.push(Area { name: "star {at}" })
+    described.steps.push(coat("star {at}", "gold", 1, 5))
+  }
+}
+
 // Each step takes a minute, on an area of its own, and is given as its name, its drying time and
 // the areas that it touches.
 pub fn patchwork(patches: [(Str, Int, List<Name>)], blends: Blends) -> Description {

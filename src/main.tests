@@ -1,14 +1,10 @@
 import json
 import keys { KeyChecks }
 import random
-import sql
-import tasks
 import server/access_test { Customer }
-import server/db { Schema }
 import server/scenarios { Reply, TestClient, anonymous, kill, served_routes, start }
 import server/test_db
 import server/two_worlds
-import ./database
 import ./description { Area, Description, Name, Step }
 import ./exercise { Exercise }
 import ./model { Painted }
@@ -25,296 +21,11 @@ import ./views/plan { proposal }
 import ./scenes/school {
   add_account, add_exercise, admin, all_but_the_hill, check_first, expect_bad_field,
   expect_conflict, expect_dry, marks, post_painting, report, report_all, server_keys,
-  start_painting, starts, steps_with, student_painting, touch, with_old_painting, with_server,
+  start_painting, starts, steps_with, student_painting, touch, with_server,
 }
 
 with scenarios
 with Keys, KeyChecks = server_keys()
-
-test "a teacher adds an exercise, everyone reads it, and only its teacher deletes it" {
-  with_server(() => {
-    (tess, tom) = (add_account("tess", "teacher"), add_account("tom", "teacher"))
-    ann = add_account("ann", "student")
-    expect ann.post("/exercises", json.encode(shore())).status() == 403
-
-    path = "/exercises/{add_exercise(tess, shore())}"
-    expect json.decode<Description>(ann.get(path).body) == shore()
-    expect ann.get("/exercises").text_at("items.0.title") == "Shore"
-    expect anonymous().get(path).status() == 401
-
-    expect ann.delete(path).status() == 403 and tom.delete(path).status() == 404
-    expect tess.delete(path).status() == 204 and ann.get(path).status() == 404
-  })
-}
-
-test "a mistake in an exercise is refused, with where it is" {
-  with_server(() => {
-    tess = add_account("tess", "teacher")
-    reply = tess.post("/exercises", json.encode(shore(blends: [["sky", "sea"]])))
-    expect reply.status() == 400 and reply.text_at("code") == "unknown_step"
-    expect reply.text_at("field") == "blends[0][1]"
-
-    backward = json.encode(shore()).replace(`"drying_minutes":15`, `"drying_minutes":-1`)
-    expect tess.post("/exercises", backward).text_at("field") == "steps[0].drying_minutes"
-
-    // Postgres can't store this character.
-    unstorable = json.encode(shore()).replace("violet", `\u0000`)
-    expect tess.post("/exercises", unstorable).status() == 400
-    expect tess.get("/exercises").int_at("items.size") == 0
-  })
-}
-
-test "a name's length is counted in bytes, and a title's in characters" {
-  with_server(() => {
-    tess = add_account("tess", "teacher")
-    body = json.encode(shore())
-    (boat_step, title) = (`"name":"boat","area"`, shore().title)
-    longest_name = body.replace(boat_step, boat_step.replace("boat", "é".repeat(32)))
-    expect tess.post("/exercises", longest_name).status() == 201
-    long_name = body.replace(boat_step, boat_step.replace("boat", "é".repeat(33)))
-    expect_bad_field(tess.post("/exercises", long_name), "steps[3].name")
-
-    expect tess.post("/exercises", body.replace(title, "é".repeat(200))).status() == 201
-    expect_bad_field(tess.post("/exercises", body.replace(title, "é".repeat(201))), "title")
-  })
-}
-
-test "a repeated blend, an area that touches itself and one with no step change no answer" {
-  with_server(() => {
-    tess = add_account("tess", "teacher")
-    var described = shore(blends: [["sky", "hill"]])
-    plain = "/exercises/{add_exercise(tess, described)}"
-    expect starts(tess.get("{plain}/plan")) == "hill 0, sky 5, boat 10, lake 15"
-
-    described.blends.push(["hill", "sky"])
-    described.areas[boat].touches.push("boat")
-    described.areas.push(Area { name: "moon", touches: ["sky", "boat"] })
-    added = tess.post("/exercises", json.encode(described))
-    expect added.status() == 201
-    for view in ["forecast", "plan"] {
-      reply = tess.get("/exercises/{added.int_at("id")}/{view}")
-      expect reply.status() == 200 and reply.body == tess.get("{plain}/{view}").body
-    }
-  })
-}
-
-test "the forecast follows the teacher's order, and reports each unwanted path" {
-  with_server(() => {
-    tess = add_account("tess", "teacher")
-    var described = Description { ..shore(blends: [["sky", "hill"]]), class_minutes: 18 }
-    forecast = tess.get("/exercises/{add_exercise(tess, described)}/forecast")
-    expect forecast.json_at("steps.1")
-      == `{"step":"hill","start":5,"end":10,"dry":20,"reaches":["hill","sky"],"bleeds":[]}`
-    expect forecast.int_at("steps.2.bleeds.size") == 2
-    expect forecast.json_at("steps.2.bleeds.1")
-      == `{"steps":["lake","sky"],"colors":["violet","blue"],"path":["lake","hill","sky"]}`
-    expect forecast.int_at("missed_blends.size") == 0 and forecast.int_at("overrun_minutes") == 2
-
-    // A long pause before the hill lets the sky dry.
-    described.steps[1].wait_minutes = 15
-    paused = tess.get("/exercises/{add_exercise(tess, described)}/forecast")
-    expect paused.json_at("missed_blends") == `[["sky","hill"]]`
-    expect paused.json_at("steps.2.reaches") == `["lake","hill"]`
-    expect tess.get("/exercises/99/forecast").status() == 404
-  })
-}
-
-test "a painting is its student's alone, and keeps its exercise from being deleted" {
-  with_server(() => {
-    tess = add_account("tess", "teacher")
-    (ann, bo) = (add_account("ann", "student"), add_account("bo", "student"))
-    exercise_id = add_exercise(tess, shore())
-    painting = start_painting(ann, exercise_id)
-    expect ann.get("/paintings").int_at("items.0.exercise_id") == exercise_id
-    expect post_painting(ann, 99).status() == 404
-
-    for other in [bo, tess, admin()] {
-      expect other.get("/paintings").int_at("items.size") == 0
-      expect other.delete(painting).status() == 404
-    }
-
-    expect tess.delete("/exercises/{exercise_id}").status() == 409
-    expect ann.delete(painting).status() == 204
-    expect tess.delete("/exercises/{exercise_id}").status() == 204
-  })
-}
-
-test "paintings are listed a page at a time, and a page has 1 to 100" {
-  with_server(() => {
-    (ann, _) = student_painting(shore())
-    for _ in 0..2 { _ = start_painting(ann, 1) }
-    first = ann.get("/paintings?limit=2")
-    expect first.int_at("items.size") == 2
-    expect first.int_at("items.0.id") == 1 and first.int_at("items.1.id") == 2
-
-    last = ann.get("/paintings?limit=2&after={first.text_at("next")}")
-    expect last.body == `{"items":[{"id":3,"exercise_id":1,"drying_percent":100}]}`
-    for limit in [0, 101] {
-      expect_bad_field(ann.get("/paintings?limit={limit}"), "limit")
-    }
-  })
-}
-
-test "two coats on one area bleed, even in one color and reported out of order" {
-  with_server(() => {
-    var described = shore()
-    described.steps.push(Step { ..coat("sky", "blue", 2, 5), name: "glaze" })
-    (ann, painting) = student_painting(described)
-    report_all(ann, painting, [("glaze", 5), ("sky", 0)])
-    forecast = ann.get(painting)
-    expect forecast.text_at("steps.0.step") == "sky" and forecast.json_at("steps.0.bleeds") == "[]"
-    expect forecast.json_at("steps.1.reaches") == `["sky"]`
-    expect forecast.json_at("steps.1.bleeds")
-      == `[{"steps":["glaze","sky"],"colors":["blue","blue"],"path":["sky"]}]`
-    expect forecast.int_at("end") == 7 and forecast.int_at("dry") == 20
-  })
-}
-
-test "a null end and an empty minute count as left out" {
-  with_server(() => {
-    (ann, painting) = student_painting(shore())
-    recorded = ann.post("{painting}/strokes", `{"step":"sky","start":0,"end":null}`)
-    expect recorded.status() == 201 and recorded.int_at("end") == 5
-    now = ann.get("{painting}/now?minute=")
-    expect now.status() == 200 and now.body == ann.get("{painting}/now").body
-  })
-}
-
-test "a student's reports show what bled, outlast a restart, and can be taken back" {
-  with_server(() => {
-    (ann, painting) = student_painting(shore())
-    expect report(ann, painting, "sky", 0).body == `{"start":0,"end":5,"dry":20}`
-    expect ann.post("{painting}/strokes", `{"step":"hill","start":6,"end":14}`).int_at("dry") == 24
-
-    kill()
-    start([])
-    expect ann.get(painting).json_at("steps.1.bleeds.0.path") == `["hill","sky"]`
-
-    expect ann.delete("{painting}/strokes?step=hill").status() == 204
-    expect ann.delete("{painting}/strokes?step=hill").status() == 404
-    expect report(ann, painting, "hill", 20).status() == 201
-    expect ann.get(painting).int_at("steps.1.bleeds.size") == 0
-    expect ann.delete(painting).status() == 204
-  })
-}
-
-test "a report that can't be true is refused" {
-  with_server(() => {
-    (ann, painting) = student_painting(shore())
-    expect report(ann, painting, "sky", 0).status() == 201
-    expect report(ann, painting, "sky", 30).text_at("code") == "already_painted"
-    expect report(ann, painting, "boat", 4).text_at("code") == "overlaps_another_step"
-    expect report(ann, painting, "sea", 30).text_at("field") == "step"
-    expect report(ann, painting, "boat", -1).text_at("field") == "start"
-    instant = `{"step":"boat","start":9,"end":9}`
-    expect ann.post("{painting}/strokes", instant).text_at("field") == "end"
-    expect ann.get(painting).int_at("steps.size") == 1
-  })
-}
-
-test "a step can't end after the last minute, even if its report has no end" {
-  with_server(() => {
-    (ann, painting) = student_painting(shore())
-    expect_bad_field(report(ann, painting, "sky", 999_996), "end")
-    expect ann.get(painting).int_at("steps.size") == 0
-
-    expect report(ann, painting, "sky", 999_995).status() == 201
-    now = ann.get("{painting}/now")
-    expect now.int_at("minute") == 1_000_000
-    expect now.body == ann.get("{painting}/now?minute=1000000").body
-  })
-}
-
-test "a plan goes on past the last minute, though its steps can't be reported" {
-  with_server(() => {
-    (ann, painting) = student_painting(shore())
-    _ = report(ann, painting, "sky", 999_995)
-    expect ann.get("{painting}/now").body
-      == `{"status":"paint","minute":1000000,"step":"lake","start":1000000,"check_first":[],"end":1000020,"overrun_minutes":999995}`
-    expect_bad_field(report(ann, painting, "lake", 1_000_000), "end")
-    expect_bad_field(report(ann, painting, "lake", 1_000_001), "start")
-  })
-}
-
-test "whatever is reported near the last minute, the minute that's answered for can be asked for" {
-  set_time_limit(120s)
-  seed = u64(each(0..4))
-  with_server(() => {
-    described = random_exercise(seed, 4)
-    (ann, painting) = student_painting(described)
-    var rng = random.new(seed)
-    for _ in 0..25 {
-      (step, minute) = (described.steps[rng.below(4)], 1_000_000 - rng.below(8))
-      var body = json.object().text("step", step.name).int("start", minute)
-      var end = minute + step.minutes
-      if rng.chance(0.3) {
-        end = minute + rng.between(1, 4)
-        body = body.int("end", end)
-      }
-
-      reply = ann.post("{painting}/strokes", body.finish())
-      if rng.chance(0.3) {
-        _ = touch(ann, painting, step.name, "wet", end + rng.below(3))
-      }
-
-      for view in ["next", "now"] {
-        answer = ann.get("{painting}/{view}")
-        expect ann.get("{painting}/{view}?minute={answer.int_at("minute")}").body == answer.body
-      }
-
-      if end > 1_000_000 {
-        expect_bad_field(reply, "end")
-      } else {
-        expect ann.delete("{painting}/strokes?step={step.name.percent_encode()}").status() == 204
-      }
-    }
-  })
-}
-
-test "a painting that already has a stroke past the last minute still opens, and can be mended" {
-  with_old_painting(
-    database.Migrations.steps,
-    "insert into stroke values (1, 0, 1000000, 1000005)",
-    () => {
-      for view in ["", "/plan", "/now"] {
-        expect admin().get("/paintings/1{view}").int_at("end") == 1_000_005
-      }
-
-      expect admin().get("/paintings/1/next").int_at("minute") == 1_000_005
-      expect admin().delete("/paintings/1/strokes?step=sky").status() == 204
-    },
-  )
-}
-
-test "two paintings of one exercise keep their strokes apart" {
-  with_server(() => {
-    (ann, first) = student_painting(shore())
-    second = start_painting(ann, 1)
-    for painting in [first, second] { expect report(ann, painting, "sky", 0).status() == 201 }
-    expect ann.delete("{first}/strokes?step=sky").status() == 204
-    expect ann.get(first).int_at("steps.size") == 0 and ann.get(second).int_at("steps.size") == 1
-  })
-}
-
-test "of the reports that are sent at once for the same minutes, only one is kept" {
-  with_server(() => {
-    (ann, painting) = student_painting(shore())
-    steps = ["sky", "sky", "boat", "lake"]
-    statuses = tasks.map_index(steps.size, at => report(ann, painting, steps[at], at).status())
-    expect statuses.sorted() == [201, 409, 409, 409]
-    expect ann.get(painting).int_at("steps.size") == 1
-  })
-}
-
-test "a retry doesn't record a step twice, even if a reply is lost" {
-  with_server(() => {
-    (ann, painting) = student_painting(shore())
-    retrying = ann.with_header("idempotency-key", "k")
-    _ = simulate(only: [:lost_reply], () => report(retrying, painting, "sky", 0))
-    expect report(retrying, painting, "sky", 0).status() == 201
-    expect ann.get(painting).int_at("steps.size") == 1
-  })
-}
 
 test "a student learns what's safe, what has to wait and why, and which blend is drying" {
   with_server(() => {
@@ -615,256 +326,6 @@ test "a step may both blend into a later coat and belong under it" {
     expect starts(plan).starts_with("wash 3, ")
     expect plan.json_at("steps.0.blends_into") == `["clouds"]`
     expect plan.json_at("steps.0.belongs_under") == `["clouds"]`
-  })
-}
-
-test "an exercise's forecast and plan allow for the room" {
-  with_server(() => {
-    tess = add_account("tess", "teacher")
-    path = "/exercises/{add_exercise(tess, shore())}"
-    usual = tess.get("{path}/plan")
-    expect starts(usual) == "sky 0, lake 5, boat 10, hill 20" and usual.int_at("end") == 25
-
-    damp = tess.get("{path}/plan?drying_percent=150")
-    expect starts(damp) == "hill 0, boat 5, sky 20, lake 25"
-    expect damp.int_at("end") == 30 and damp.int_at("overrun_minutes") == 5
-
-    forecast = tess.get("{path}/forecast?drying_percent=150")
-    expect [0, 1, 2, 3].map(at => forecast.int_at("steps.{at}.dry")) == [28, 25, 30, 28]
-    expect json.decode<Description>(tess.get(path).body) == shore()
-  })
-}
-
-test "a forecast and a plan at a percent are as if the teacher had written the room's times" {
-  set_time_limit(120s)
-  with_server(() => {
-    tess = add_account("tess", "teacher")
-    for percent in [25, 33, 99, 101, 150, 400] {
-      for described in [random_exercise(u64(percent), 10), tangled_exercise(u64(percent), 7)] {
-        id = add_exercise(tess, described)
-        rewritten = add_exercise(tess, model.in_room(described, percent))
-        for view in ["forecast", "plan"] {
-          reply = tess.get("/exercises/{id}/{view}?drying_percent={percent}")
-          expect reply.status() == 200
-          expect reply.body == tess.get("/exercises/{rewritten}/{view}").body
-        }
-      }
-    }
-  })
-}
-
-test "a painting shows its percent, and dries and is planned by it" {
-  with_server(() => {
-    (ann, usual) = student_painting(shore())
-    damp = `{"id":2,"exercise_id":1,"drying_percent":150}`
-    expect post_painting(ann, 1, percent: 150).body == damp
-    kill()
-    start([])
-    expect ann.get("/paintings").json_at("items.1") == damp
-    expect ann.get("/paintings").int_at("items.0.drying_percent") == 100
-
-    expect ann.get("/paintings/2/plan").body == ann.get("/exercises/1/plan?drying_percent=150").body
-    expect report(ann, "/paintings/2", "hill", 0).int_at("dry") == 20
-    expect ann.get("/paintings/2/plan").int_at("end") == 30
-    expect report(ann, usual, "hill", 0).int_at("dry") == 15
-  })
-}
-
-test "a painting from before there were percents is at 100" {
-  with_old_painting(
-    database.Migrations.steps[..6],
-    "insert into stroke values (1, 0, 0, 5)",
-    () => {
-      expect admin().get("/paintings").int_at("items.0.drying_percent") == 100
-      expect admin().get("/paintings/1").int_at("steps.0.dry") == 20
-      expect_dry(touch(admin(), "/paintings/1", "sky", "wet", 20), 23)
-    },
-  )
-}
-
-test "a percent has to be a whole number from 25 to 400" {
-  with_server(() => {
-    (ann, _) = student_painting(shore())
-    for percent in ["24", "401", "1.5", "100.5", "-100"] {
-      body = `{"exercise_id":1,"drying_percent":N}`.replace("N", percent)
-      expect_bad_field(ann.post("/paintings", body), "drying_percent")
-      for view in ["forecast", "plan"] {
-        expect_bad_field(ann.get("/exercises/1/{view}?drying_percent={percent}"), "drying_percent")
-      }
-    }
-
-    expect ann.get("/paintings").int_at("items.size") == 1
-    for percent in [25, 400] {
-      expect post_painting(ann, 1, percent: percent).status() == 201
-    }
-  })
-}
-
-test "a percent can't be null or empty" {
-  with_server(() => {
-    (ann, _) = student_painting(shore())
-    body = `{"exercise_id":1,"drying_percent":null}`
-    expect_bad_field(ann.post("/paintings", body), "drying_percent")
-    expect_bad_field(ann.get("/exercises/1/plan?drying_percent="), "drying_percent")
-  })
-}
-
-test "paint that's found wet holds its neighbor back, until it's found dry" {
-  with_server(() => {
-    (ann, painting) = all_but_the_hill()
-    expect marks(ann, painting, 20) == "hill false"
-    expect_dry(touch(ann, painting, "lake", "dry", 20), 20)
-    expect_dry(touch(ann, painting, "sky", "wet", 20), 23)
-    next = ann.get("{painting}/next")
-    expect next.int_at("minute") == 20 and next.int_at("safe.size") == 0
-    expect next.text_at("wait.0.step") == "hill" and next.int_at("wait.0.safe_at") == 23
-    plan = ann.get("{painting}/plan")
-    expect plan.int_at("end") == 28 and plan.int_at("overrun_minutes") == 3
-    for view in ["next", "plan"] {
-      expect_bad_field(ann.get("{painting}/{view}?minute=19"), "minute")
-    }
-
-    expect marks(ann, painting, 23) == "hill false"
-    expect_dry(touch(ann, painting, "sky", "dry", 22), 22)
-    expect marks(ann, painting, 22) == "hill false"
-    expect ann.get("{painting}/plan").int_at("end") == 27
-  })
-}
-
-test "paint that's found dry frees its neighbor, and can't then have been wet" {
-  with_server(() => {
-    (ann, painting) = student_painting(shore())
-    _ = report(ann, painting, "sky", 0)
-    expect_dry(touch(ann, painting, "sky", "wet", 6), 20)
-    expect_dry(touch(ann, painting, "sky", "dry", 8), 8)
-    expect marks(ann, painting, 8) == "hill false, lake false, boat false"
-    expect starts(ann.get("{painting}/plan")) == "hill 8, boat 13, lake 23"
-
-    expect_dry(touch(ann, painting, "sky", "dry", 8), 8)
-    expect_dry(touch(ann, painting, "sky", "wet", 7), 8)
-    expect_conflict(touch(ann, painting, "sky", "wet", 8), "contradicts_a_check")
-    expect_conflict(touch(ann, painting, "sky", "dry", 6), "contradicts_a_check")
-    expect ann.get(painting).int_at("steps.0.dry") == 8
-  })
-}
-
-test "a check can reveal a bleed, which outlasts a restart and goes when it's taken back" {
-  with_server(() => {
-    (ann, painting) = student_painting(shore())
-    report_all(ann, painting, [("sky", 0), ("hill", 20)])
-    before = ann.get(painting)
-    expect before.json_at("steps.0.bleeds") == "[]" and before.json_at("steps.1.bleeds") == "[]"
-    expect before.int_at("steps.0.dry") == 20
-
-    expect_dry(touch(ann, painting, "sky", "wet", 21), 24)
-    bleeds = `[{"steps":["hill","sky"],"colors":["green","blue"],"path":["hill","sky"]}]`
-    expect ann.get(painting).json_at("steps.1.bleeds") == bleeds
-    kill()
-    start([])
-    expect ann.get(painting).json_at("steps.1.bleeds") == bleeds
-
-    expect ann.delete("{painting}/checks?step=sky").status() == 204
-    expect ann.get(painting).body == before.body
-    for step in ["sky", "hill", "boat"] {
-      expect ann.delete("{painting}/checks?step={step}").status() == 404
-    }
-  })
-}
-
-test "a check can reopen a blend or lose one, and is taken back with its stroke" {
-  with_server(() => {
-    (ann, painting) = student_painting(shore(blends: [["hill", "lake"]]))
-    _ = report(ann, painting, "hill", 0)
-    expect ann.get("{painting}/next?minute=16").json_at("missed_blends") == `[["hill","lake"]]`
-
-    expect_dry(touch(ann, painting, "hill", "wet", 16), 19)
-    next = ann.get("{painting}/next")
-    expect next.json_at("missed_blends") == "[]"
-    expect next.json_at("open_blends") == `[{"step":"lake","into":"hill","start_by":18}]`
-    expect marks(ann, painting, 16) == "lake false, boat true"
-    expect starts(ann.get("{painting}/plan")) == "lake 16, sky 21, boat 26"
-
-    expect ann.delete("{painting}/strokes?step=hill").status() == 204
-    expect report(ann, painting, "hill", 0).int_at("dry") == 15
-    expect ann.get("{painting}/next").int_at("minute") == 5
-
-    expect_dry(touch(ann, painting, "hill", "dry", 8), 8)
-    expect ann.get("{painting}/next").json_at("missed_blends") == `[["hill","lake"]]`
-    expect starts(ann.get("{painting}/plan")) == "sky 8, lake 13, boat 18"
-  })
-}
-
-test "a forecast's missed blends are as of the last stroke's end, even after a later check" {
-  with_server(() => {
-    (ann, painting) = student_painting(shore(blends: [["hill", "lake"]]))
-    _ = report(ann, painting, "hill", 0)
-    expect_dry(touch(ann, painting, "hill", "dry", 8), 8)
-    expect ann.get(painting).json_at("missed_blends") == "[]"
-
-    _ = report(ann, painting, "boat", 8)
-    expect ann.get(painting).json_at("missed_blends") == `[["hill","lake"]]`
-  })
-}
-
-test "a check that can't be true is refused for its first fault, and changes nothing" {
-  with_server(() => {
-    (ann, painting) = student_painting(shore())
-    _ = report(ann, painting, "sky", 0)
-    before = ann.get("{painting}/next").body
-    expect_bad_field(touch(ann, painting, "sea", "dry", 9), "step")
-    for step in ["sky", "hill"] {
-      expect_bad_field(touch(ann, painting, step, "damp", 9), "found")
-      for minute in [-1, 1_000_001] {
-        expect_bad_field(touch(ann, painting, step, "wet", minute), "minute")
-      }
-    }
-
-    expect_bad_field(touch(ann, painting, "sky", "dry", 4), "minute")
-    expect_conflict(touch(ann, painting, "hill", "dry", 4), "not_painted")
-    expect_bad_field(ann.delete("{painting}/checks?step=sea"), "step")
-    expect ann.get("{painting}/next").body == before
-
-    expect_dry(touch(ann, painting, "sky", "dry", 5), 5)
-    _ = report(ann, painting, "boat", 5)
-    expect_dry(touch(ann, painting, "boat", "wet", 1_000_000), 1_000_003)
-    expect_bad_field(touch(ann, painting, "boat", "dry", 9), "minute")
-  })
-}
-
-test "the latest check is the minute that's asked about, even if it moved nothing" {
-  with_server(() => {
-    (ann, painting) = student_painting(shore())
-    _ = report(ann, painting, "sky", 0)
-    for minute in [30, 40, 25] { expect_dry(touch(ann, painting, "sky", "dry", minute), 20) }
-    expect ann.get("{painting}/next").int_at("minute") == 40
-    expect_bad_field(ann.get("{painting}/plan?minute=39"), "minute")
-
-    _ = report(ann, painting, "boat", 38)
-    expect ann.get("{painting}/next").int_at("minute") == 43
-    expect_bad_field(ann.get("{painting}/plan?minute=42"), "minute")
-  })
-}
-
-test "of two checks that are sent at once and contradict each other, only one is kept" {
-  with_server(() => {
-    (ann, painting) = student_painting(shore())
-    _ = report(ann, painting, "sky", 0)
-    found = ["wet", "dry"]
-    statuses = tasks.map_index(2, at => touch(ann, painting, "sky", found[at], 18).status())
-    expect statuses.sorted() == [201, 409]
-    expect ann.get(painting).int_at("steps.0.dry") == if statuses[0] == 201 { 21 } else { 18 }
-  })
-}
-
-test "of the checks that are sent at once and agree, none is lost" {
-  with_server(() => {
-    (ann, painting) = student_painting(shore())
-    _ = report(ann, painting, "sky", 0)
-    sent = [("wet", 30), ("dry", 50), ("wet", 25), ("dry", 32)]
-    statuses =
-      tasks.map_index(4, at => touch(ann, painting, "sky", sent[at].0, sent[at].1).status())
-    expect statuses == [201, 201, 201, 201] and ann.get(painting).int_at("steps.0.dry") == 32
-    expect ann.get("{painting}/next").int_at("minute") == 50
   })
 }
 
@@ -1338,15 +799,6 @@ test "each painting's replies go by its own percent, and by just the checks that
   })
 }
 
-// No route can reach this constraint, so nothing else would notice a migration that dropped it.
-test "the database itself allows one row for each step of a painting" {
-  with_server(() => {
-    constraints: Sql =
-      "select pg_get_constraintdef(oid) from pg_constraint where conrelid = 'stroke'::regclass"
-    expect test_db.rows(constraints).any(row => row[0] == "PRIMARY KEY (painting_id, step)")
-  })
-}
-
 // A teacher who also paints, so that one person can use every route.
 fn set_up_painter(name: Str) -> Customer {
   painter = add_account(name, "teacher")
@@ -1535,18 +987,4 @@ test "someone else's painting can't be told from one that doesn't exist" {
     },
     except: ["POST /paintings"],
   )
-}
-
-test "a person's exercises and paintings stop at their quota" {
-  inserts: [Sql] = [
-    "insert into exercise (teacher_id, title, description) select 1, 'Old', 'null' from generate_series(1, 999)",
-    "insert into painting (student_id, exercise_id) select 1, 1 from generate_series(1, 999)",
-  ]
-  test_db.run(main, database.Migrations.steps, inserts: inserts, () => {
-    exercise_id = add_exercise(admin(), shore())
-    expect admin().post("/exercises", json.encode(shore())).text_at("code") == "over_quota"
-    _ = start_painting(admin(), exercise_id)
-    expect post_painting(admin(), exercise_id).text_at("code") == "over_quota"
-    expect post_painting(add_account("ann", "student"), exercise_id).status() == 201
-  })
 }

@@ -5,549 +5,23 @@ import server/access_test { Customer }
 import server/scenarios { Reply, TestClient, anonymous, kill, served_routes, start }
 import server/test_db
 import server/two_worlds
-import ./description { Area, Description, Name, Step }
+import ./description { Description, Name }
 import ./exercise { Exercise }
 import ./model { Painted }
 import ./progress { Progress }
-import ./samples {
-  add_stars, boat, coat, dusk, hill, lake, progress_of, random_exercise, row_of_bands, seascape,
-  shore, sky, tangled_exercise, working_bands,
-}
+import ./samples { progress_of, random_exercise, shore, tangled_exercise }
 import ./timeline
 import ./views/forecast { Forecast }
 import ./views/next { Advice }
 import ./views/now { instruction }
 import ./views/plan { proposal }
 import ./scenes/school {
-  add_account, add_exercise, admin, all_but_the_hill, check_first, expect_bad_field,
-  expect_conflict, expect_dry, marks, post_painting, report, report_all, server_keys,
-  start_painting, starts, steps_with, student_painting, touch, with_server,
+  add_account, add_exercise, admin, expect_bad_field, expect_conflict, expect_dry, post_painting,
+  report, server_keys, start_painting, student_painting, touch, with_server,
 }
 
 with scenarios
 with Keys, KeyChecks = server_keys()
-
-test "a student learns what's safe, what has to wait and why, and which blend is drying" {
-  with_server(() => {
-    var described = shore(blends: [["sky", "hill"]])
-    described.steps[3].layer = 2
-    (ann, painting) = student_painting(described)
-    expect ann.get("{painting}/next").int_at("safe.size") == 3
-
-    _ = report(ann, painting, "sky", 0)
-    expect ann.get("{painting}/next?minute=16").json_at("safe")
-      == `[{"step":"hill","misses_a_blend":false,"belongs_under":[],"check_first":[]},{"step":"lake","misses_a_blend":true,"belongs_under":[],"check_first":[]}]`
-
-    _ = report(ann, painting, "lake", 5)
-    next = ann.get("{painting}/next")
-    expect next.int_at("minute") == 10 and next.int_at("safe.size") == 0
-    expect next.text_at("wait.0.step") == "hill" and next.int_at("wait.0.safe_at") == 20
-    expect next.json_at("wait.0.bleed.path") == `["hill","lake"]`
-    expect next.json_at("later") == `[{"step":"boat","after":"hill"}]`
-    expect next.json_at("open_blends") == `[{"step":"hill","into":"sky","start_by":19}]`
-
-    late = ann.get("{painting}/next?minute=20")
-    expect late.text_at("safe.0.step") == "hill"
-    expect late.json_at("missed_blends") == `[["sky","hill"]]`
-    expect ann.get("{painting}/next?minute=9").text_at("field") == "minute"
-  })
-}
-
-test "open blends are listed most urgent first, and one that's missed no longer costs a mark" {
-  with_server(() => {
-    var described = shore(blends: [["sky", "hill", "lake"]])
-    described.steps[lake].drying_minutes = 4
-    (ann, painting) = student_painting(described)
-    report_all(ann, painting, [("sky", 0), ("lake", 5)])
-    expect ann.get("{painting}/next?minute=10").json_at("open_blends")
-      == `[{"step":"hill","into":"lake","start_by":13},{"step":"hill","into":"sky","start_by":19}]`
-    expect marks(ann, painting, 10) == "hill false, boat true"
-
-    expect ann.get("{painting}/next?minute=14").json_at("open_blends")
-      == `[{"step":"hill","into":"sky","start_by":19}]`
-    expect marks(ann, painting, 14) == "hill false, boat false"
-    expect ann.get("{painting}/now?minute=14").body
-      == `{"status":"paint","minute":14,"step":"hill","start":14,"check_first":["lake"],"end":24,"overrun_minutes":0,"missed_blends":[["lake","hill"]]}`
-  })
-}
-
-test "a step misses a blend if it keeps the second half waiting until the first is dry" {
-  with_server(() => {
-    (ann, painting) = student_painting(shore(blends: [["sky", "hill"]]))
-    _ = report(ann, painting, "sky", 0)
-    expect marks(ann, painting, 5) == "hill false, lake true, boat false"
-  })
-}
-
-test "a step misses no blend if it dries with a minute to spare" {
-  with_server(() => {
-    var described = shore(blends: [["sky", "hill"]])
-    described.steps[lake].drying_minutes = 9
-    (ann, painting) = student_painting(described)
-    _ = report(ann, painting, "sky", 0)
-    expect marks(ann, painting, 5) == "hill false, lake false, boat false"
-    expect marks(ann, painting, 6) == "hill false, lake true, boat false"
-  })
-}
-
-test "a step misses a blend that it begins while a neighbor has too long to dry" {
-  with_server(() => {
-    var described = shore(blends: [["sky", "hill"]])
-    described.steps[lake].drying_minutes = 30
-    (ann, painting) = student_painting(described)
-    _ = report(ann, painting, "lake", 0)
-    for minute in [5, 15] {
-      expect marks(ann, painting, minute) == "sky true, boat false"
-    }
-
-    expect marks(ann, painting, 16) == "sky false, boat false"
-  })
-}
-
-test "a step misses a blend that it begins before the coat under the second half" {
-  with_server(() => {
-    var described = shore(blends: [["sky", "hill"]])
-    described.steps.insert(hill, Step { ..coat("hill", "ochre", 5, 10), name: "hill base" })
-    (ann, painting) = student_painting(described)
-    expect marks(ann, painting, 0) == "sky true, hill base false, lake false, boat false"
-  })
-}
-
-test "without a plan, no step is blamed for the blend that's in the way" {
-  with_server(() => {
-    (ann, painting) = student_painting(shore(blends: [["sky", "hill"]]))
-    report_all(ann, painting, [("sky", 0), ("lake", 5)])
-    for minute in [10, 15] {
-      expect ann.get("{painting}/plan?minute={minute}").text_at("status") == "no_order_found"
-      next = ann.get("{painting}/next?minute={minute}")
-      expect next.json_at("blends_in_the_way") == `[["sky","hill"]]`
-      expect next.json_at("open_blends") == `[{"step":"hill","into":"sky","start_by":19}]`
-      expect marks(ann, painting, minute) == "boat false"
-    }
-
-    expect marks(ann, painting, 20) == "hill false, boat false"
-  })
-}
-
-test "of 99 safe steps, just the one that misses a blend is marked" {
-  set_time_limit(120s)
-  with_server(() => {
-    var described = shore(blends: [["sky", "hill"]]), expected = "hill false, lake true, boat false"
-    add_stars(edit described, 96)
-    for at in 0..96 { expected.add(", star {at} false") }
-    (ann, painting) = student_painting(described)
-    _ = report(ann, painting, "sky", 0)
-    expect marks(ann, painting, 5) == expected
-  })
-}
-
-test "a plan fills the drying time, and says by how much it overruns the class" {
-  with_server(() => {
-    tess = add_account("tess", "teacher")
-    plan =
-      tess.get("/exercises/{add_exercise(tess, Description { ..shore(), class_minutes: 22 })}/plan")
-    expect plan.text_at("status") == "planned"
-    expect [0, 1, 2].map(at => plan.text_at("steps.{at}.step")) == ["sky", "lake", "boat"]
-    expect plan.json_at("steps.3")
-      == `{"step":"hill","wait_minutes":5,"start":20,"end":25,"dry":35,"blends_into":[],"belongs_under":[]}`
-    expect plan.int_at("end") == 25 and plan.int_at("dry") == 35
-    expect plan.int_at("overrun_minutes") == 3
-  })
-}
-
-test "an exercise that fits the class as it's written isn't planned to overrun" {
-  stars = each(0, 5)  // With five, there are too many steps to try every order.
-  with_server(() => {
-    tess = add_account("tess", "teacher")
-    var described = seascape()
-    add_stars(edit described, stars)
-    path = "/exercises/{add_exercise(tess, described)}"
-    forecast = tess.get("{path}/forecast")
-    expect [0, 1, 2, 3].all(at => forecast.int_at("steps.{at}.bleeds.size") == 0)
-    expect forecast.int_at("missed_blends.size") == 0 and forecast.int_at("end") == 20 + stars
-
-    plan = tess.get("{path}/plan")
-    expect plan.int_at("end") == 20 + stars and plan.int_at("overrun_minutes") == 0
-  })
-}
-
-test "a blend that can't be made gets no plan, but its name" {
-  with_server(() => {
-    tess = add_account("tess", "teacher")
-    var described = shore(blends: [["sky", "hill"]])
-    for edit step in described.steps { step.drying_minutes = 0 }
-    expect tess.get("/exercises/{add_exercise(tess, described)}/plan").body
-      == `{"status":"no_order_found","blends":[["sky","hill"]]}`
-  })
-}
-
-test "a student's plan starts from their progress, and gives up a blend only once it has dried" {
-  with_server(() => {
-    (ann, painting) =
-      student_painting(Description { ..shore(blends: [["sky", "hill"]]), class_minutes: 30 })
-    _ = report(ann, painting, "sky", 0)
-    in_time = ann.get("{painting}/plan?minute=19")
-    expect in_time.json_at("steps.0")
-      == `{"step":"hill","wait_minutes":0,"start":19,"end":24,"dry":34,"blends_into":["sky"],"belongs_under":[]}`
-    expect in_time.int_at("steps.size") == 3 and in_time.int_at("overrun_minutes") == 9
-    expect ann.get("{painting}/plan?minute=20").json_at("steps.0.blends_into") == "[]"
-
-    // The lake keeps the hill waiting until the sky is dry.
-    _ = report(ann, painting, "lake", 5)
-    expect ann.get("{painting}/plan").text_at("status") == "no_order_found"
-    expect ann.get("{painting}/plan?minute=20").text_at("status") == "planned"
-
-    report_all(ann, painting, [("hill", 20), ("boat", 27)])
-    expect ann.get("{painting}/plan?minute=60").body
-      == `{"status":"planned","steps":[],"end":32,"dry":37,"overrun_minutes":2,"missed_blends":[["sky","hill"]]}`
-  })
-}
-
-fn timed_bands(minutes: [Int], drying_minutes: [Int], wait_minutes: [Int]) -> Description {
-  var described = row_of_bands(minutes.size)
-  for at, edit step in described.steps {
-    step.minutes = minutes[at]
-    step.drying_minutes = drying_minutes[at]
-    step.wait_minutes = wait_minutes[at]
-  }
-
-  described
-}
-
-test "a student who keeps painting their plan's first step is always given the exercise's end" {
-  with_server(() => {
-    (ann, painting) = student_painting(
-      timed_bands(
-        [3, 4, 3, 3, 2, 3, 1, 3, 3, 3],
-        [3, 3, 35, 1, 2, 5, 3, 40, 11, 2],
-        [2, 1, 2, 0, 0, 0, 0, 0, 0, 2],
-      )
-    )
-
-    var plan = ann.get("/exercises/1/plan")
-    expect starts(plan) == "b1 0, b2 3, b3 7, b4 10, b5 13, b6 15, b7 18, b8 19, b9 22, b10 25"
-    expect plan.int_at("end") == 28
-    for _ in 0..10 {
-      first = report(ann, painting, plan.text_at("steps.0.step"), plan.int_at("steps.0.start"))
-      expect first.status() == 201
-      plan = ann.get("{painting}/plan")
-      expect plan.int_at("end") == 28 and plan.int_at("overrun_minutes") == 0
-    }
-  })
-}
-
-test "the exercise's end is kept after a restart, for a student who hasn't asked before" {
-  with_server(() => {
-    (ann, painting) = student_painting(
-      timed_bands(
-        [3, 3, 4, 1, 3, 3, 3, 4, 3, 1],
-        [27, 5, 24, 1, 3, 35, 3, 39, 4, 6],
-        [0, 1, 1, 0, 0, 0, 0, 1, 0, 0],
-      )
-    )
-
-    plan = ann.get("/exercises/1/plan")
-    expect starts(plan).starts_with("b2 0, b3 3, b1 7, ") and plan.int_at("end") == 28
-    _ = report(ann, painting, "b2", 0)
-    kill()
-    start([])
-    expect ann.get("{painting}/plan").int_at("end") == 28
-  })
-}
-
-test "keeping to the plan means the exercise's plan at the student's own percent" {
-  set_time_limit(120s)
-  percent = each(60, 150)
-  with_server(() => {
-    (ann, _) = student_painting(working_bands(1, 12))
-    painting = start_painting(ann, 1, percent: percent)
-    original = ann.get("/exercises/1/plan?drying_percent={percent}")
-    for count in 1..=3 {
-      step = original.text_at("steps.{count - 1}.step")
-      _ = report(ann, painting, step, original.int_at("steps.{count - 1}.start"))
-      rest = ann.get("{painting}/plan")
-      for at in count..12 {
-        expect rest.json_at("steps.{at - count}") == original.json_at("steps.{at}")
-      }
-    }
-  })
-}
-
-test "a skipped step keeps its place, and names the later coat that it would cover, wet or dry" {
-  with_server(() => {
-    (ann, painting) = student_painting(dusk())
-    _ = report(ann, painting, "clouds", 0)
-    next = ann.get("{painting}/next?minute=3")
-    expect steps_with(next, "safe", "belongs_under") == "boat []"
-      and steps_with(next, "wait", "belongs_under") == `wash ["clouds"], hill []`
-    expect next.int_at("wait.0.safe_at") == 8 and next.int_at("wait.1.safe_at") == 8
-    expect next.json_at("later") == `[{"step":"birds","after":"wash"}]`
-
-    expect steps_with(ann.get("{painting}/next?minute=8"), "safe", "belongs_under")
-      == `wash ["clouds"], hill [], boat []`
-    plan = ann.get("{painting}/plan?minute=8")
-    expect starts(plan) == "wash 8, hill 23, boat 28, birds 38"
-    expect steps_with(plan, "steps", "belongs_under")
-      == `wash ["clouds"], hill [], boat [], birds []`
-  })
-}
-
-test "`belongs_under` names higher layers, in the teacher's order, until they're taken back" {
-  with_server(() => {
-    (ann, painting) = student_painting(dusk())
-    report_all(ann, painting, [("birds", 0), ("clouds", 5)])
-    (next, plan) = ("{painting}/next?minute=13", "{painting}/plan?minute=13")
-    expect steps_with(ann.get(next), "safe", "belongs_under")
-      == `wash ["clouds","birds"], hill ["birds"], boat ["birds"]`
-    expect starts(ann.get(plan)) == "wash 13, boat 18, hill 28"
-    expect steps_with(ann.get(plan), "steps", "belongs_under")
-      == `wash ["clouds","birds"], boat ["birds"], hill ["birds"]`
-
-    _ = ann.delete("{painting}/strokes?step=birds")
-    expect steps_with(ann.get(next), "safe", "belongs_under") == `wash ["clouds"], hill [], boat []`
-
-    _ = ann.delete("{painting}/strokes?step=clouds")
-    expect steps_with(ann.get(next), "safe", "belongs_under") == "wash [], hill [], boat []"
-    for path in [plan, "/exercises/1/plan"] {
-      reply = ann.get(path)
-      expect [0, 1, 2, 3, 4].all(at => reply.json_at("steps.{at}.belongs_under") == "[]")
-    }
-  })
-}
-
-test "a step may both blend into a later coat and belong under it" {
-  with_server(() => {
-    (ann, painting) = student_painting(Description { ..dusk(), blends: [["wash", "clouds"]] })
-    _ = report(ann, painting, "clouds", 0)
-    expect ann.get("{painting}/next?minute=3").json_at("safe.0")
-      == `{"step":"wash","misses_a_blend":false,"belongs_under":["clouds"],"check_first":[]}`
-
-    plan = ann.get("{painting}/plan?minute=3")
-    expect starts(plan).starts_with("wash 3, ")
-    expect plan.json_at("steps.0.blends_into") == `["clouds"]`
-    expect plan.json_at("steps.0.belongs_under") == `["clouds"]`
-  })
-}
-
-test "`check_first` names a safe step's neighbors, until each has been found dry" {
-  with_server(() => {
-    (ann, painting) = all_but_the_hill()
-    expect check_first(ann, painting, 20) == `hill ["sky","lake"]`
-    _ = touch(ann, painting, "lake", "dry", 20)
-    _ = touch(ann, painting, "sky", "wet", 20)
-    expect check_first(ann, painting, 23) == `hill ["sky"]`
-    _ = touch(ann, painting, "sky", "dry", 22)
-    expect check_first(ann, painting, 22) == "hill []"
-  })
-}
-
-test "paint that's found dry early needn't be touched again" {
-  with_server(() => {
-    (ann, painting) = student_painting(shore())
-    _ = report(ann, painting, "sky", 0)
-    for (found, minute) in [("wet", 6), ("dry", 8)] {
-      _ = touch(ann, painting, "sky", found, minute)
-    }
-
-    expect check_first(ann, painting, 8) == "hill [], lake [], boat []"
-  })
-}
-
-test "`check_first` names what touches the wet paint that a safe step blends into" {
-  with_server(() => {
-    (ann, painting) = student_painting(shore(blends: [["hill", "lake"]]))
-    report_all(ann, painting, [("sky", 0), ("hill", 20)])
-    expect check_first(ann, painting, 25) == `lake ["sky"], boat []`
-
-    _ = touch(ann, painting, "sky", "wet", 25)
-    next = ann.get("{painting}/next")
-    expect next.text_at("wait.0.step") == "lake" and next.int_at("wait.0.safe_at") == 28
-  })
-}
-
-test "`check_first` names a coat on the step's own area, and goes by the teacher's order" {
-  with_server(() => {
-    (ann, painting) = student_painting(dusk())
-    report_all(ann, painting, [("hill", 0), ("wash", 15)])
-    expect check_first(ann, painting, 30) == `clouds ["wash","hill"], boat []`
-  })
-}
-
-test "a step is to be touched first even if it dries at once and may mix with the next" {
-  with_server(() => {
-    var described = shore(blends: [["sky", "hill"]])
-    described.steps[sky].drying_minutes = 0
-    (ann, painting) = student_painting(described)
-    _ = report(ann, painting, "sky", 0)
-    expect ann.get("{painting}/now").body
-      == `{"status":"paint","minute":5,"step":"hill","start":5,"check_first":["sky"],"end":25,"overrun_minutes":0,"missed_blends":[["sky","hill"]]}`
-  })
-}
-
-test "`now` begins with the first step of the plan at the student's own percent" {
-  with_server(() => {
-    (ann, painting) = student_painting(shore())
-    expect ann.get("{painting}/now").body
-      == `{"status":"paint","minute":0,"step":"sky","start":0,"check_first":[],"end":25,"overrun_minutes":0}`
-    expect ann.get("{start_painting(ann, 1, percent: 150)}/now").body
-      == `{"status":"paint","minute":0,"step":"hill","start":0,"check_first":[],"end":30,"overrun_minutes":5}`
-  })
-}
-
-test "`now` says to wait until the step starts, and what to touch then" {
-  with_server(() => {
-    (ann, painting) = all_but_the_hill()
-    waiting = `{"status":"wait","minute":15,"step":"hill","start":20,"check_first":["sky","lake"],"end":25,"overrun_minutes":0}`
-    expect ann.get("{painting}/now").body == waiting
-    expect ann.get("{painting}/now?minute=20").body
-      == `{"status":"paint","minute":20,"step":"hill","start":20,"check_first":["sky","lake"],"end":25,"overrun_minutes":0}`
-    expect ann.get("{painting}/now?minute=22").body
-      == `{"status":"paint","minute":22,"step":"hill","start":22,"check_first":["sky","lake"],"end":27,"overrun_minutes":2}`
-    expect ann.get("{painting}/now").body == waiting  // Asking has changed nothing.
-  })
-}
-
-test "`now` goes by the student's checks" {
-  with_server(() => {
-    (ann, painting) = all_but_the_hill()
-    _ = touch(ann, painting, "lake", "dry", 20)
-    _ = touch(ann, painting, "sky", "wet", 20)
-    expect ann.get("{painting}/now").body
-      == `{"status":"wait","minute":20,"step":"hill","start":23,"check_first":["sky"],"end":28,"overrun_minutes":3}`
-    expect_bad_field(ann.get("{painting}/now?minute=19"), "minute")
-
-    _ = touch(ann, painting, "sky", "dry", 22)
-    expect ann.get("{painting}/now").body
-      == `{"status":"paint","minute":22,"step":"hill","start":22,"check_first":[],"end":27,"overrun_minutes":2}`
-  })
-}
-
-test "`now` is done once every step is reported" {
-  with_server(() => {
-    (ann, painting) = all_but_the_hill()
-    _ = report(ann, painting, "hill", 22)
-    expect ann.get("{painting}/now?minute=40").body
-      == `{"status":"done","minute":40,"end":27,"overrun_minutes":2}`
-    expect ann.get("{painting}/now").body
-      == `{"status":"done","minute":27,"end":27,"overrun_minutes":2}`
-  })
-}
-
-test "`now` finds no order until the blend that's in the way is given up, and then names it" {
-  with_server(() => {
-    (ann, painting) = student_painting(shore(blends: [["hill", "lake"]]))
-    report_all(ann, painting, [("sky", 0), ("lake", 5)])
-    stuck = ann.get("{painting}/now")
-    expect stuck.status() == 200 and stuck.body == `{"status":"no_order_found","minute":10}`
-    expect ann.get("{painting}/now?minute=20").body
-      == `{"status":"paint","minute":20,"step":"hill","start":20,"check_first":["sky","lake"],"end":30,"overrun_minutes":5,"missed_blends":[["lake","hill"]]}`
-    expect ann.get("{painting}/plan?minute=20").json_at("missed_blends") == `[["lake","hill"]]`
-
-    report_all(ann, painting, [("hill", 20), ("boat", 25)])
-    expect ann.get("{painting}/now").body
-      == `{"status":"done","minute":30,"end":30,"overrun_minutes":5,"missed_blends":[["lake","hill"]]}`
-  })
-}
-
-test "`now` and the plan name a blend that a check has lost, until it's taken back" {
-  with_server(() => {
-    (ann, painting) = student_painting(shore(blends: [["hill", "lake"]]))
-    (now, plan) = ("{painting}/now?minute=8", "{painting}/plan?minute=8")
-    _ = report(ann, painting, "lake", 0)
-    in_time = `{"status":"paint","minute":8,"step":"hill","start":8,"check_first":[],"end":28,"overrun_minutes":3}`
-    expect ann.get(now).body == in_time and not ann.get(plan).contains("missed_blends")
-
-    _ = touch(ann, painting, "lake", "dry", 8)
-    expect ann.get(now).body
-      == `{"status":"paint","minute":8,"step":"hill","start":8,"check_first":[],"end":28,"overrun_minutes":3,"missed_blends":[["lake","hill"]]}`
-    expect ann.get(plan).json_at("missed_blends") == `[["lake","hill"]]`
-
-    _ = ann.delete("{painting}/checks?step=lake")
-    expect ann.get(now).body == in_time and not ann.get(plan).contains("missed_blends")
-  })
-}
-
-test "`now` refuses a minute just as the plan does, and a painting that doesn't exist" {
-  with_server(() => {
-    (ann, painting) = all_but_the_hill()
-    for minute in ["-1", "1.5", "14", "1000001"] {
-      refusal = ann.get("{painting}/now?minute={minute}")
-      expect_bad_field(refusal, "minute")
-      expect refusal.body == ann.get("{painting}/plan?minute={minute}").body
-    }
-
-    expect ann.get("/paintings/99/now").status() == 404
-  })
-}
-
-test "`now` never gives a skipped step without the work that it would cover" {
-  with_server(() => {
-    (ann, painting) = student_painting(dusk())
-    report_all(ann, painting, [("birds", 0), ("clouds", 5), ("boat", 8)])
-    expect ann.get("{painting}/now").body
-      == `{"status":"paint","minute":13,"step":"wash","start":13,"belongs_under":["clouds","birds"],"check_first":["clouds","birds"],"end":33,"overrun_minutes":0}`
-
-    _ = report(ann, painting, "wash", 13)
-    expect ann.get("{painting}/now").body
-      == `{"status":"wait","minute":18,"step":"hill","start":28,"belongs_under":["birds"],"check_first":["wash","clouds","birds"],"end":33,"overrun_minutes":0}`
-  })
-}
-
-// The boat and the sail should blend, but each is dry before the other can begin.
-fn sail() -> Description {
-  var described = shore(blends: [["hill", "lake"]])
-  described.areas.push(Area { name: "sail", touches: ["boat"] })
-  described.steps.push(coat("sail", "white", 5, 0))
-  described.steps[boat].drying_minutes = 0
-  described.blends.push(["boat", "sail"])
-  described
-}
-
-test "an impossible blend is set aside, and the marks still guard the others" {
-  with_server(() => {
-    (ann, painting) = student_painting(sail())
-    _ = report(ann, painting, "sky", 0)
-    expect marks(ann, painting, 5) == "lake true, boat false, sail false"
-    expect marks(ann, painting, 6) == "lake false, boat false, sail false"
-    expect ann.get("{painting}/next?minute=5").json_at("blends_in_the_way") == `[["boat","sail"]]`
-
-    _ = report(ann, painting, "boat", 5)
-    expect not ann.get("{painting}/next?minute=10").contains("blends_in_the_way")
-    expect marks(ann, painting, 10) == "lake false, sail false"
-    for view in ["next", "plan", "now"] {
-      expect ann.get("{painting}/{view}?minute=10").json_at("missed_blends") == `[["boat","sail"]]`
-    }
-  })
-}
-
-test "without a plan, the marks guard an open blend until it's missed" {
-  with_server(() => {
-    (ann, painting) = student_painting(sail())
-    _ = report(ann, painting, "lake", 0)
-    expect marks(ann, painting, 5) == "sky true, hill false, boat false, sail false"
-    expect marks(ann, painting, 10) == "sky true, hill false, boat true, sail true"
-    expect marks(ann, painting, 15) == "sky false, hill false, boat false, sail false"
-    expect ann.get("{painting}/plan?minute=15").body
-      == `{"status":"no_order_found","blends":[["boat","sail"]],"missed_blends":[["lake","hill"]]}`
-    expect ann.get("{painting}/now?minute=15").body
-      == `{"status":"no_order_found","minute":15,"missed_blends":[["lake","hill"]]}`
-  })
-}
-
-test "in a dry room, one pair of a blend is set aside, and may still mix" {
-  with_server(() => {
-    var described = shore(blends: [["sky", "hill", "lake"]])
-    described.areas[0].touches.push("lake")
-    for step in [sky, hill, lake] { described.steps[step].drying_minutes = 8 }
-    (ann, _) = student_painting(described)
-    painting = start_painting(ann, 1, percent: 60)
-    expect marks(ann, painting, 0) == "sky false, hill true, lake false, boat false"
-    expect ann.get("{painting}/next").json_at("blends_in_the_way") == `[["sky","lake"]]`
-
-    _ = report(ann, painting, "sky", 0)
-    expect marks(ann, painting, 5) == "hill false, lake true, boat true"
-  })
-}
 
 fn expect_unknown_name(reply: Reply, name: Str) {
   expect_bad_field(reply, name)

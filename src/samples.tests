@@ -39,6 +39,11 @@ pub const hill = 1
 pub const lake = 2
 pub const boat = 3
 
+// The position of any sample's step.
+pub fn position(described: Description, name: Str) -> Int {
+  described.steps.find_where(step => step.name == name) else panic("no such step")
+}
+
 // The sky has two coats, and the birds are a second layer over everything.
 pub fn dusk() -> Description {
   Description {

@@ -84,7 +84,7 @@ fn check_at_random(
   painted[at] = checked
 }
 
-// replies.tests compares these views with the model. This shows that the routes send them.
+// The tests in src/views compare these views with the model. This shows that the routes send them.
 fn expect_views_of(
   student: TestClient,
   painting: Str,

@@ -1,7 +1,7 @@
 import random
 import ./description { Description, Step }
 import ./model { Painted }
-import ./samples { boat, coat, hill, lake, random_exercise, shore, sky }
+import ./samples { as_painted, boat, coat, hill, lake, random_exercise, shore, sky }
 
 fn after(exercise: Exercise, starts: [(StepId, Int)]) -> Progress {
   var progress = Progress()
@@ -52,7 +52,7 @@ test "the model first bleeds when a step is judged to, and not after the wait" (
 
     stroke = Stroke.starting(exercise, step, clean)
     progress.record(stroke)
-    painted.push(Painted { step, start: stroke.start, end: stroke.end })
+    painted.push(as_painted(stroke))
     minute = stroke.end + rng.below(2)
   }
 }

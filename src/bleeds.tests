@@ -1,7 +1,8 @@
-import random
 import ./description { Description }
-import ./model { Painted }
-import ./samples { hill, lake, random_exercise, shore, sky }
+import ./model
+import ./samples {
+  careless_painting, hill, lake, progress_of, random_exercise, shore, sky, with_checks,
+}
 
 // Each bleed's minute, and the steps along its path.
 fn bleeds_of(described: Description, starts: [(StepId, Int)]) -> List<(Int, List<StepId>)> {
@@ -30,14 +31,8 @@ expect bleeds_of(shore(), []).is_empty()
 test "the bleeds are those that the model finds, at the same minutes" (seed: u64) {
   described = random_exercise(seed, 7)
   exercise = Exercise(described)
-  var rng = random.new(seed), order = exercise.step_ids()
-  rng.shuffle(edit order)
-  var strokes = List<Stroke>()
-  for step in order {
-    strokes.push(Stroke.starting(exercise, step, (strokes.last()?.end else 0) + rng.below(3)))
-  }
-
-  painted = strokes.map(it => Painted { step: it.step, start: it.start, end: it.end })
+  whole = careless_painting(seed, 7)
+  painted = each(copy whole, with_checks(whole, 50, seed))
   var expected = Map<(Int, Int), Int>()
   for minute in 0..model.horizon(described, painted) {
     for pair in model.unwanted_at(described, painted, minute) {
@@ -46,7 +41,7 @@ test "the bleeds are those that the model finds, at the same minutes" (seed: u64
   }
 
   var found = Map<(Int, Int), Int>()
-  for bleed in all_bleeds(exercise, strokes) {
+  for bleed in all_bleeds(exercise, progress_of(exercise, painted).strokes) {
     steps = bleed.path.map(stroke => Int(stroke.step))
     (a, b) = (steps[0], steps[steps.size - 1])
     expect Set.of(steps).size == steps.size and not found.has((min(a, b), max(a, b)))

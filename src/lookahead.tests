@@ -1,58 +1,60 @@
-import random
 import ./description { Area, Description, Name, Step }
 import ./model { Painted }
 import ./planner
 import ./samples {
-  careless_painting, cottage, progress_of, random_exercise, shore, sunlit_pond, tangled_exercise,
-  with_checks,
+  careless_painting, cottage, position, progress_of, random_exercise, shore, sunlit_pond,
+  tangled_exercise, with_checks,
 }
 import ./views/next { Advice }
 import ./views/plan { proposal }
 
 // The pairs that the plan's reply says are in the way, if it has no order.
-fn set_aside(exercise: Exercise, progress: Progress, minute: Int) -> List<(Int, Int)> {
-  :no_order_found(refusal) = proposal(exercise, progress, minute) else return []
-  refusal.blends.map(pair => (position(exercise, pair.0), position(exercise, pair.1)))
+fn set_aside(described: Description, progress: Progress, minute: Int) -> List<(Int, Int)> {
+  :no_order_found(refusal) = proposal(Exercise(described), progress, minute) else return []
+  refusal.blends.map(pair => (position(described, pair.0), position(described, pair.1)))
 }
 
-fn position(exercise: Exercise, name: Str) -> Int {
-  exercise.find_step(name) else panic("no such step")
-}
+// How many safe steps had each mark, and how many of the costly ones only caution ruled out.
+data Tally { cleared: Int = 0, costly: Int = 0, needless: Int = 0 }
 
-// Returns how many of the safe steps would cost a blend.
-fn expect_marks_match_model(described: Description, progress: Progress, minute: Int) -> Int {
+fn Tally.compare_marks(edit self, described: Description, painted: [Painted], minute: Int) {
   exercise = Exercise(described)
-  aside = set_aside(exercise, progress, minute)
-  painted = progress.strokes.map(it => Painted { step: it.step, start: it.start, end: it.end })
-  var costly = 0
+  progress = progress_of(exercise, painted)
+  aside = set_aside(described, progress, minute)
   for safe in Advice(exercise, progress, minute).safe {
-    step = position(exercise, safe.step)
-    next = Painted { step, start: minute, end: minute + described.steps[step].minutes }
-    expect safe.misses_a_blend
-      == not model.can_finish(described, painted + [next], minute, aside: aside)
-    if safe.misses_a_blend { costly += 1 }
-  }
+    next = model.starting(described, position(described, safe.step), minute)
+    can_finish = model.can_finish(described, painted + [next], minute, aside: aside)
+    if not safe.misses_a_blend {
+      expect can_finish
+      @cleared += 1
+      continue
+    }
 
-  costly
+    @costly += 1
+    if can_finish {
+      apart = model.kept_apart(described, painted + [next], next.end)
+      expect not model.can_finish(described, painted + [next], minute, apart, aside)
+      @needless += 1
+    }
+  }
 }
 
-// The student paints in any order and at any pace, whatever bleeds or dries, and keeps asking.
+// Here no mark may be needless. Returns how many of the safe steps would cost a blend.
+fn expect_marks_match_model(described: Description, painted: [Painted], minute: Int) -> Int {
+  var tally = Tally {}
+  tally.compare_marks(described, painted, minute)
+  expect tally.needless == 0
+  tally.costly
+}
+
+// The student asks before each of their last five strokes.
 fn follow_a_careless_student(seed: u64, step_count: Int) -> Int {
   var described = random_exercise(seed, step_count)
   for edit step in described.steps { step.drying_minutes /= 2 }  // The model tries every minute.
-  exercise = Exercise(described)
-  var rng = random.new(seed), order = exercise.step_ids(), progress = Progress(), minute = 0
-  rng.shuffle(edit order)
-
+  whole = careless_painting(seed, step_count)
   var costly = 0
-  for at, step in order {
-    if step_count - at <= 5 {
-      costly += expect_marks_match_model(described, progress, minute)
-    }
-
-    end = minute + rng.between(1, 3)
-    progress.record(Stroke(exercise, step, minute, end))
-    minute = end + rng.below(3)
+  for count in max(step_count - 5, 0)..step_count {
+    costly += expect_marks_match_model(described, whole[..count], whole[count].start)
   }
 
   costly
@@ -77,8 +79,7 @@ test "the marks match the model with six to eight steps left, however tangled th
     for described in [random_exercise(u64(seed), 10), tangled_exercise(u64(seed), 10)] {
       whole = careless_painting(u64(seed), 10)
       for count in 2..=4 {
-        progress = progress_of(Exercise(described), whole[..count])
-        costly += expect_marks_match_model(described, progress, whole[count].start)
+        costly += expect_marks_match_model(described, whole[..count], whole[count].start)
       }
     }
   }
@@ -103,32 +104,6 @@ test "the marks match the model by a student's own dry minutes" {
 // ## Over eight steps left
 // The search has a limit on its work here, so it may overlook an order. These tests have fixed
 // seeds, on which it overlooks none.
-
-// How many safe steps had each mark, and how many of the costly ones only caution ruled out.
-data Tally { cleared: Int = 0, costly: Int = 0, needless: Int = 0 }
-
-fn Tally.compare_marks(edit self, described: Description, painted: [Painted], minute: Int) {
-  exercise = Exercise(described)
-  progress = progress_of(exercise, painted)
-  aside = set_aside(exercise, progress, minute)
-  for safe in Advice(exercise, progress, minute).safe {
-    step = position(exercise, safe.step)
-    next = model.starting(described, step, minute)
-    can_finish = model.can_finish(described, painted + [next], minute, aside: aside)
-    if not safe.misses_a_blend {
-      expect can_finish
-      @cleared += 1
-      continue
-    }
-
-    @costly += 1
-    if can_finish {
-      apart = model.kept_apart(described, painted + [next], next.end)
-      expect not model.can_finish(described, painted + [next], minute, apart, aside)
-      @needless += 1
-    }
-  }
-}
 
 test "the marks match the model with 9 to 12 steps left" {
   set_time_limit(240s)
@@ -210,10 +185,10 @@ test "the marks of 100 steps match the model's for each of their separate parts"
 // Paints the first `count` steps, one each minute, and gives the marks in the minute after.
 fn marks_after(described: Description, count: Int) -> List<(Text, Bool)> {
   exercise = Exercise(described)
-  var progress = Progress()
-  for step in 0..count { progress.record(Stroke.starting(exercise, step, step)) }
+  painted = List.filled_by(count, step => model.starting(described, step, step))
+  progress = progress_of(exercise, painted)
   expect planner.propose(exercise, progress, count) is :planned(_)
-  _ = expect_marks_match_model(described, progress, count)
+  _ = expect_marks_match_model(described, painted, count)
   Advice(exercise, progress, count).safe.map(safe => (safe.step, safe.misses_a_blend))
 }
 

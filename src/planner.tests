@@ -3,8 +3,8 @@ import ./checks { Check }
 import ./description { Area, Description, Name, Step }
 import ./model { Painted, Way }
 import ./samples {
-  boat, careless_painting, coat, cottage, hill, lake, progress_of, random_exercise, relisted, shore,
-  sky, sunlit_pond, tangled_exercise, with_checks, working_bands, working_exercise,
+  as_painted, boat, careless_painting, coat, cottage, hill, lake, progress_of, random_exercise,
+  relisted, shore, sky, sunlit_pond, tangled_exercise, with_checks, working_bands, working_exercise,
 }
 import ./schedule { Schedule }
 
@@ -43,7 +43,7 @@ test "a blend that no order can make is named" {
 fn expect_model_allows(described: Description, plan: [Stroke]) {
   var painted = List<Painted>()
   for stroke in plan {
-    next = Painted { step: stroke.step, start: stroke.start, end: stroke.end }
+    next = as_painted(stroke)
     expect model.allows(described, painted, next)
     painted.push(next)
   }
@@ -156,15 +156,14 @@ test "a plan doesn't wait for two steps that have bled, if it can't reach them" 
 // The planner panics if its answer breaks a rule, so this only has to ask.
 test "the planner has an answer whatever a student has done" (seed: u64) {
   exercise = Exercise(random_exercise(seed, 8))
-  var rng = random.new(seed), order = exercise.step_ids(), progress = Progress(), minute = 0
-  rng.shuffle(edit order)
-  for step in order {
-    end = minute + rng.between(1, 3)
-    progress.record(Stroke(exercise, step, minute, end))
-    minute = end + rng.below(3)
-    match propose(exercise, progress, minute) {
-      :planned(plan) => expect plan.size == progress.remaining(exercise).size
-      :no_order(blends, _) => expect not blends.is_empty()
+  whole = careless_painting(seed, 8)
+  for at, last in whole {
+    progress = progress_of(exercise, whole[..=at])
+    for pause in 0..3 {
+      match propose(exercise, progress, last.end + pause) {
+        :planned(plan) => expect plan.size == progress.remaining(exercise).size
+        :no_order(blends, _) => expect not blends.is_empty()
+      }
     }
   }
 }
@@ -311,7 +310,7 @@ test "the last eight steps still get the quickest order, where the exercise's pl
   for seed in 0..6 {
     for described in [random_exercise(u64(seed), 10), tangled_exercise(u64(seed), 10)] {
       original = plan_for(described) else continue
-      painted = original.map(it => Painted { step: it.step, start: it.start, end: it.end })
+      painted = original.map(as_painted)
       for (count, minute) in [(2, painted[1].end), (5, painted[5].start)] {
         way = planned_way(described, painted[..count], minute)
         expect merit(way) == merit(model.quickest_way(described, painted[..count], minute))

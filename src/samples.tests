@@ -318,6 +318,11 @@ pub fn with_checks(painted: [Painted], minute: Int, seed: u64) -> List<Painted> 
   checked
 }
 
+// The model's record of a stroke that has no checks.
+pub fn as_painted(stroke: Stroke) -> Painted {
+  Painted { step: stroke.step, start: stroke.start, end: stroke.end }
+}
+
 pub fn progress_of(exercise: Exercise, painted: [Painted]) -> Progress {
   var progress = Progress()
   for it in painted {

@@ -42,6 +42,19 @@ def exercise(touches, blends):
     }
 
 
+def add_exercise(described):
+    return call("POST", "/exercises", described)["id"]
+
+
+def begin_painting(described, painted_count, percent=100):
+    """Paints the first steps, a minute each, and returns the painting's path."""
+    new = {"exercise_id": add_exercise(described), "drying_percent": percent}
+    painting = f"/paintings/{call('POST', '/paintings', new)['id']}"
+    for minute, name in enumerate(NAMES[:painted_count]):
+        call("POST", f"{painting}/strokes", {"step": name, "start": minute})
+    return painting
+
+
 def expect_agreement(now, plan):
     first = plan["steps"][0]
     assert now["status"] == ("wait" if first["wait_minutes"] else "paint")
@@ -50,8 +63,7 @@ def expect_agreement(now, plan):
 
 
 def try_routes(described, bleed_count, latest_end):
-    exercise_id = call("POST", "/exercises", described)["id"]
-    path = f"/exercises/{exercise_id}"
+    path = f"/exercises/{add_exercise(described)}"
     assert len(call("GET", path)["steps"]) == COUNT
     forecast = call("GET", f"{path}/forecast")
     assert sum(len(step["bleeds"]) for step in forecast["steps"]) == bleed_count
@@ -62,9 +74,7 @@ def try_routes(described, bleed_count, latest_end):
     assert plan["overrun_minutes"] == max(plan["end"] - 120, 0)
 
     # A student paints the first half in the teacher's order, whatever bleeds.
-    painting = f"/paintings/{call('POST', '/paintings', {'exercise_id': exercise_id})['id']}"
-    for minute, name in enumerate(NAMES[:50]):
-        call("POST", f"{painting}/strokes", {"step": name, "start": minute})
+    painting = begin_painting(described, 50)
     assert len(call("GET", painting)["steps"]) == 50
     advice = call("GET", f"{painting}/next")
     assert len(advice["safe"]) + len(advice["wait"]) == 50
@@ -74,15 +84,6 @@ def try_routes(described, bleed_count, latest_end):
     return path, plan
 
 
-def begin_painting(described, painted_count, percent=100):
-    """Paints the first steps, a minute each, and returns the painting's path."""
-    new = {"exercise_id": call("POST", "/exercises", described)["id"], "drying_percent": percent}
-    painting = f"/paintings/{call('POST', '/paintings', new)['id']}"
-    for minute, name in enumerate(NAMES[:painted_count]):
-        call("POST", f"{painting}/strokes", {"step": name, "start": minute})
-    return painting
-
-
 def get_in_time(path):
     began = time.monotonic()
     reply = call("GET", path)
@@ -90,22 +91,21 @@ def get_in_time(path):
     return reply
 
 
-def next_in_time(painting, minute=""):
-    """Wherever `next` is timed, `now` is too."""
-    get_in_time(f"{painting}/now?minute={minute}")
-    return get_in_time(f"{painting}/next?minute={minute}")
+def answers_in_time(painting, minute=""):
+    """The replies to `now` and `next`, by name. Each has two seconds."""
+    return {view: get_in_time(f"{painting}/{view}?minute={minute}") for view in ["now", "next"]}
 
 
 def plan_in_time(described, painted_count):
-    """`next` makes the plan too, so it's the one that's timed."""
+    """`now` and `next` each make the plan too, so they're the ones that are timed."""
     painting = begin_painting(described, painted_count)
-    next_in_time(painting)
+    answers_in_time(painting)
     return call("GET", f"{painting}/plan")
 
 
 def expect_marks(described, painted_count, cleared):
     """After the first steps, just the `cleared` ones miss no blend."""
-    safe = next_in_time(begin_painting(described, painted_count))["safe"]
+    safe = answers_in_time(begin_painting(described, painted_count))["next"]["safe"]
     assert len(safe) == COUNT - painted_count
     assert [each["step"] for each in safe if not each["misses_a_blend"]] == cleared
 
@@ -150,9 +150,9 @@ def try_marks_without_a_plan(row, chain):
     for step in instant["steps"]:
         step["drying_minutes"] = 0
     painting = begin_painting(instant, 0)
-    assert len(next_in_time(painting)["blends_in_the_way"]) == 4950
+    assert len(answers_in_time(painting)["next"]["blends_in_the_way"]) == 4950
     painting = begin_painting(instant, 99)
-    missed = next_in_time(painting)["missed_blends"]
+    missed = answers_in_time(painting)["next"]["missed_blends"]
     assert len(missed) == 4950
     for view in ["plan", "now"]:
         assert call("GET", f"{painting}/{view}")["missed_blends"] == missed
@@ -182,8 +182,8 @@ def try_keeping_to_the_plan(row):
         first = plan["steps"].pop(0)
         call("POST", f"{painting}/strokes", {"step": first["step"], "start": first["start"]})
         if count in (1, 50, 92, 95):
-            next_in_time(painting)
-            next_in_time(painting, plan["steps"][0]["start"] + 1)  # This student has strayed.
+            answers_in_time(painting)
+            answers_in_time(painting, plan["steps"][0]["start"] + 1)  # This student has strayed.
             plan = call("GET", f"{painting}/plan")
             assert plan["end"] <= original["end"], (plan["end"], original["end"])
 
@@ -195,21 +195,22 @@ def try_skipping_a_layer():
         step["layer"] = 2
     described["steps"].reverse()
     painting = begin_painting(described, 50)
-    shown = next_in_time(painting)["safe"] + call("GET", f"{painting}/plan")["steps"]
+    answers = answers_in_time(painting)
+    shown = answers["next"]["safe"] + call("GET", f"{painting}/plan")["steps"]
     assert [each["belongs_under"] for each in shown] == [NAMES[49::-1]] * 100
-    assert call("GET", f"{painting}/now")["belongs_under"] == NAMES[49::-1]
+    assert answers["now"]["belongs_under"] == NAMES[49::-1]
 
 
 def try_the_dampest_room():
     """Everything touches, and each step stays wet for four days."""
     described = exercise(lambda at: NAMES, [])
-    path = f"/exercises/{call('POST', '/exercises', described)['id']}"
+    path = f"/exercises/{add_exercise(described)}"
     assert call("GET", f"{path}/forecast?drying_percent=400")["dry"] == COUNT + 5760
     plan = call("GET", f"{path}/plan?drying_percent=400")
     assert plan["end"] == 99 * 5761 + 1
 
     painting = begin_painting(described, 0, 400)
-    next_in_time(painting)
+    answers_in_time(painting)
     assert call("GET", f"{painting}/plan") == plan
 
 
@@ -221,15 +222,16 @@ def try_checks():
         body = {"step": name, "minute": minute, "found": found}
         return call("POST", f"{painting}/checks", body)["dry"]
 
-    def to_touch(minute):
-        return [each["check_first"] for each in next_in_time(painting, minute)["safe"]]
+    def check_first(minute):
+        safe = answers_in_time(painting, minute)["next"]["safe"]
+        return [each["check_first"] for each in safe]
 
     # These are the longest lists, and then the largest puddles that have something to name.
-    assert to_touch(6000) == [NAMES[:50]] * 50
+    assert check_first(6000) == [NAMES[:50]] * 50
     assert call("GET", f"{painting}/now?minute=6000")["check_first"] == NAMES[:50]
     for name in NAMES[1:50]:
         assert check(name, "wet", 6000) == 6003
-    assert to_touch("") == [NAMES[:1]] * 50
+    assert check_first("") == [NAMES[:1]] * 50
 
     # Every step is painted, and has all the checks that are kept.
     for minute, name in enumerate(NAMES[50:], 50):
@@ -237,7 +239,7 @@ def try_checks():
     for name in NAMES:
         sent = [("wet", 999_998), ("dry", 1_000_000), ("dry", 999_999)]
         assert [check(name, *each) for each in sent] == [1_000_001, 1_000_000, 999_999]
-    assert next_in_time(painting)["minute"] == 1_000_000
+    assert answers_in_time(painting)["next"]["minute"] == 1_000_000
     assert call("GET", painting)["dry"] == call("GET", f"{painting}/plan")["dry"] == 999_999
     call("DELETE", f"{painting}/checks?step={NAMES[0]}")
     assert call("GET", painting)["steps"][0]["dry"] == 5761

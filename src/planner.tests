@@ -1,17 +1,13 @@
-import random
-import ./checks { Check }
+import ./constraints { Constraints }
 import ./description { Area, Description, Name, Step }
-import ./model { Painted, Way }
+import ./exercise { StepId }
+import ./model { Painted }
+import ./proposing { merit, plan_for, planned_way }
 import ./samples {
   as_painted, boat, careless_painting, coat, cottage, hill, lake, progress_of, random_exercise,
   relisted, shore, sky, sunlit_pond, tangled_exercise, with_checks, working_bands, working_exercise,
 }
 import ./schedule { Schedule }
-
-fn plan_for(described: Description) -> List<Stroke>? {
-  :planned(plan) = propose(Exercise(described), Progress(), 0) else return none
-  plan
-}
 
 fn starts_for(described: Description) -> List<(StepId, Int)> {
   (plan_for(described) else panic("no order")).map(stroke => (stroke.step, stroke.start))
@@ -62,24 +58,6 @@ test "a plan ends as soon as the model's best, and there's one whenever the mode
   for edit step in described.steps { step.drying_minutes /= 2 }  // The model tries every minute.
   expect plan_for(described).map(plan => timeline.end_of(plan))
     == model.quickest_way(described, [], 0).map(way => way.0)
-}
-
-// How long the planner's order takes from `minute`, and its steps.
-fn planned_way(described: Description, painted: [Painted], minute: Int) -> Way? {
-  exercise = Exercise(described)
-  :planned(plan) = propose(exercise, progress_of(exercise, painted), minute) else return none
-  ((plan.last()?.end else minute) - minute, plan.map(stroke => Int(stroke.step)))
-}
-
-// How long it takes, and for how many steps it follows the teacher's order.
-fn merit(way: Way?) -> (Int, Int)? {
-  (minutes, order) = try way
-  as_listed = order.sorted()
-  (
-    minutes,
-    List.filled_by(order.size, at => at).find_where(at => order[at] != as_listed[at])
-      else order.size,
-  )
 }
 
 // How many plans there were, how often there was none, and how many were quicker than any order
@@ -168,19 +146,6 @@ test "the planner has an answer whatever a student has done" (seed: u64) {
   }
 }
 
-test "a student who follows the plan is always given the same end" (seed: u64) {
-  described = random_exercise(seed, 7)
-  exercise = Exercise(described)
-  var plan = plan_for(described) else return
-  var progress = Progress()
-  while plan.size > 1 {
-    progress.record(plan[0])
-    :planned(rest) = propose(exercise, progress, plan[0].end) else panic("the plan was lost")
-    expect timeline.end_of(rest) == timeline.end_of(plan)
-    plan = rest
-  }
-}
-
 // A row of petals, each touching the next. Each tip blends into its petal, but the teacher has
 // listed all the petals first, so that their order bleeds everywhere and makes no blend.
 fn garland(petal_count: Int) -> Description {
@@ -256,102 +221,4 @@ test "while a student keeps to a teacher's order that works, no plan ends later 
     (minutes, _) = planned_way(described, written[..count], minute) else panic("no order")
     expect minute + minutes <= written[written.size - 1].end
   }
-}
-
-// ## Keeping to the plan
-
-// The student paints by the last plan that they were given, or goes back to the exercise's while
-// that still fits. Between two steps they may ask several times, or not at all.
-fn keep_to_the_plan(described: Description, seed: u64, asking_chance: F64) {
-  exercise = Exercise(described)
-  original = plan_for(described) else return
-  var rng = random.new(seed), followed = copy original, progress = Progress()
-  for count in 0..original.size {
-    var minute = timeline.end_of(progress.strokes)
-    while rng.chance(asking_chance) {
-      minute = rng.between(minute, followed[count].start)
-      :planned(rest) = propose(exercise, progress, minute) else panic("the plan was lost")
-      expect timeline.end_of(rest) <= timeline.end_of(original)
-      followed = progress.strokes + rest
-    }
-
-    if progress.strokes == original[..count]
-        and minute <= original[count].start
-        and rng.chance(0.3) {
-      followed = original
-    }
-
-    progress.record(followed[count])
-  }
-}
-
-test "a student who keeps to the plan always has one, and it's never later than the exercise's" {
-  set_time_limit(240s)
-  seed = u64(each(0..10))
-  described = each(
-    working_bands(seed, 14),
-    relisted(working_bands(seed, 12), seed),
-    relisted(working_exercise(seed, 14), seed),
-    tangled_exercise(seed, 10),
-  )
-  keep_to_the_plan(described, seed, 0.6)
-}
-
-test "a student who keeps to a plan of 100 steps always has one, and it's never later" {
-  set_time_limit(240s)
-  seed = u64(each(0..2))
-  described = each(working_bands(seed, 100), relisted(working_exercise(seed, 100), seed))
-  keep_to_the_plan(described, seed, 0.1)
-}
-
-test "the last eight steps still get the quickest order, where the exercise's plan has another" {
-  set_time_limit(240s)
-  var detours = 0
-  for seed in 0..6 {
-    for described in [random_exercise(u64(seed), 10), tangled_exercise(u64(seed), 10)] {
-      original = plan_for(described) else continue
-      painted = original.map(as_painted)
-      for (count, minute) in [(2, painted[1].end), (5, painted[5].start)] {
-        way = planned_way(described, painted[..count], minute)
-        expect merit(way) == merit(model.quickest_way(described, painted[..count], minute))
-        if way?.1 != painted[count..].map(it => it.step) { detours += 1 }
-      }
-    }
-  }
-
-  expect detours >= 5
-}
-
-test "checks that move no dry minute don't change the plan, and any that does is straying" {
-  set_time_limit(240s)
-  seed = u64(each(0..3))
-  described = relisted(working_exercise(seed, 12), seed)
-  exercise = Exercise(described)
-  original = plan_for(described) else panic("no order")
-  count = each(2, 6)
-  var progress = Progress()
-  for stroke in original[..count] { progress.record(stroke) }
-  minute = original[count].start
-  before = propose(exercise, progress, minute)
-
-  for stroke in original[..count] {
-    if stroke.dry <= minute {
-      _ = progress.record_check(exercise, Check { step: stroke.step, minute, found: :dry })
-    }
-
-    if stroke.end + 3 <= stroke.dry {
-      _ = progress.record_check(exercise, Check {
-        step: stroke.step,
-        minute: stroke.end,
-        found: :wet,
-      })
-    }
-  }
-
-  expect not progress.checks.is_empty() and propose(exercise, progress, minute) == before
-
-  last = original[count - 1]
-  sooner = Check { step: last.step, minute: last.dry - 1, found: :dry }
-  _ = progress.record_check(exercise, sooner)
-  expect plan_to_keep(exercise, progress, minute) is none
 }

@@ -6,13 +6,9 @@ import ./groups
 import ./plan_rules { is_sound }
 import ./planner
 import ./progress { Progress }
-import ./search
+import ./strategy
 import ./timeline
-import ./untangle
 import ./wet { Stroke }
-
-// What the searches for one answer may do between them, as counted by `Schedule.work`.
-const work_limit = 120_000_000
 
 // Some sound order for all that's left paints `step` at this very minute.
 pub spec fn keeps_every_blend(
@@ -67,7 +63,7 @@ fn costly_steps(
   for step in safe {
     first = Stroke.starting(exercise, step, minute)
     if plan.has(first) { continue }
-    order = order_beginning_with(exercise, progress, plan, first, work_limit / safe.size) else {
+    order = order_beginning_with(exercise, progress, plan, first, safe.size) else {
       costly.push(step)
       continue
     }
@@ -87,7 +83,7 @@ fn order_beginning_with(
   progress: Progress,
   plan: [Stroke],
   first: Stroke,
-  work: Int,
+  mark_count: Int,
 ) -> List<Stroke>? {
   if advice.outlasts_a_blend(exercise, progress, first) { return none }
 
@@ -97,15 +93,7 @@ fn order_beginning_with(
   needed =
     groups.needed_for_open_blends(exercise, after, first.end, rest.map(stroke => stroke.step))
   rules = Constraints.for_steps(exercise, after, first.end, needed)
-
-  // With few steps left, every order is tried, and the share of work only limits the second search.
-  var work_left = work, unlimited = Int.max_value()
-  schedule = try if plan.size > search.max_for_full_search {
-    search.usable_order(rules, edit work_left)
-  } else {
-    search.usable_order(rules, edit unlimited)
-      else untangle.usable_order(exercise, after, rules.loosened(exercise, after), edit work_left)
-  }
+  schedule = try strategy.schedule_for_mark(exercise, after, rules, plan.size, mark_count)
 
   urgent = schedule.strokes(exercise)
   delay = timeline.all_dry_at(after.strokes + urgent) - first.start

@@ -1,4 +1,5 @@
 // Looks for an order that makes every blend: the one that ends soonest, or just any.
+// strategy.stet says when each search runs.
 import random
 import ./constraints { Constraints }
 import ./exercise { StepId }
@@ -7,9 +8,9 @@ import ./schedule { Schedule }
 // With more steps than this, there are too many orders to try them all.
 pub const max_for_full_search = 8
 
-// How long a longer search goes on, as counted by `Schedule.work`. It isn't a time, so that the
+// How long annealing goes on, as counted by `Schedule.work`. It isn't a time, so that the
 // same question always gets the same answer.
-const work_limit = 60_000_000
+const work_for_annealing = 60_000_000
 const max_moves_per_step = 10_000
 const work_per_copy = 50  // About what it takes to copy a Schedule.
 
@@ -76,16 +77,16 @@ fn best_by_annealing(rules: Constraints) -> Schedule {
   count = rules.remaining.size
   brush = brush_minutes(rules, rules.remaining)
   most_tolerance = rules.remaining.sum(step => rules.jobs[step].wet_minutes).ceil_div(2 * count)
-  least_work_per_move = work_limit / (max_moves_per_step * count)
+  least_work_per_move = work_for_annealing / (max_moves_per_step * count)
 
-  var rng = random.new(0), work_left = work_limit
+  var rng = random.new(0), work_left = work_for_annealing
   var current = Schedule.of(rules, rules.remaining)
   greedy = soonest_first(rules)
   if greedy.cost() < current.cost() { current = greedy }
   var best = current
   while work_left > 0 and best.cost() > (0, rules.minute + brush) {
     moved = Schedule.of(rules, with_random_move(rules, current.order, edit rng))
-    tolerance = rng.below(most_tolerance * work_left / work_limit + 2)
+    tolerance = rng.below(most_tolerance * work_left / work_for_annealing + 2)
     work_left -= max(moved.work, least_work_per_move)
     if moved.cost() < best.cost() { best = moved }
     if is_acceptable(moved, current, tolerance) { current = moved }

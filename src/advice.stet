@@ -3,7 +3,6 @@ import ./bleeds { Bleed, first_bleed, has_wanted_ends, is_bleed_of, is_clean, we
 import ./exercise { Exercise, StepId }
 import ./plan_rules { never_bleeds }
 import ./progress { Progress }
-import ./timeline
 import ./wet { Run, Stroke, is_run_from, is_wet_path, is_whole_puddle, reaches, runs_from }
 
 pub type Verdict =
@@ -196,11 +195,4 @@ pub fn open_blends(exercise: Exercise, progress: Progress, minute: Int) -> List<
   }
 
   open.sorted_by(blend => blend.wet.dry)
-}
-
-// Whether a blend that could still be made will have dried by the time that `stroke` is finished.
-pub fn outlasts_a_blend(exercise: Exercise, progress: Progress, stroke: Stroke) -> Bool {
-  missed_before = timeline.missed_blends(exercise, progress.strokes, stroke.start)
-  missed_after = timeline.missed_blends(exercise, progress.strokes + [stroke], stroke.end)
-  missed_after.size > missed_before.size
 }

@@ -25,16 +25,11 @@ test "a second coat waits for the first to be painted, and then to dry" {
   expect clean_from(exercise, after(exercise, [(sky, 0)]), glaze, 5) == 20
 }
 
-test "an open blend is missed by a step that outlasts it" {
+test "a blend is open until its painted step is dry" {
   exercise = Exercise(shore(blends: [["sky", "hill"]]))
   progress = after(exercise, [(sky, 0)])
   expect open_blends(exercise, progress, 19).map(blend => blend.step) == [hill]
   expect open_blends(exercise, progress, 20).is_empty()
-
-  expect not outlasts_a_blend(exercise, progress, Stroke.starting(exercise, boat, 14))
-  expect outlasts_a_blend(exercise, progress, Stroke.starting(exercise, boat, 15))
-  expect not outlasts_a_blend(exercise, progress, Stroke.starting(exercise, hill, 19))
-  expect not outlasts_a_blend(exercise, progress, Stroke.starting(exercise, boat, 20))
 }
 
 test "the model first bleeds when a step is judged to, and not after the wait" (seed: u64) {

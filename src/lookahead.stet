@@ -1,5 +1,4 @@
 // Which of the safe steps would cost a student a blend, however they went on afterward.
-import ./advice
 import ./constraints { Constraints }
 import ./exercise { Exercise, StepId }
 import ./groups
@@ -40,30 +39,31 @@ pub fn Marks.new(exercise: Exercise, progress: Progress, minute: Int, safe: [Ste
 }
 
 // Those of the `safe` steps that miss a blend if they're painted at this minute. A step is cleared
-// only by a whole order that begins with it and passes the plan's own check.
+// only by a whole order that begins with it and passes the plan's own check. `known_order` is a
+// sound order to go by: the plan, or with no plan, the closest that was found.
 fn costly_steps(
   exercise: Exercise,
   progress: Progress,
   minute: Int,
-  plan: [Stroke],
+  known_order: [Stroke],
   safe: [StepId],
 ) -> List<StepId> {
   require every stroke in progress.strokes { stroke.end <= minute }
-  proved require is_sound(exercise, progress.strokes, minute, plan)
+  proved require is_sound(exercise, progress.strokes, minute, known_order)
   claim every step in safe {
     result.has(step) or keeps_every_blend(exercise, progress.strokes, minute, step)
   }
 
-  // Following the plan is never warned against.
-  claim every stroke in plan {
+  // Following that order is never warned against.
+  claim every stroke in known_order {
     if stroke.start == minute { not result.has(stroke.step) }
   }
 
   var costly = List<StepId>()
   for step in safe {
     first = Stroke.starting(exercise, step, minute)
-    if plan.has(first) { continue }
-    order = order_beginning_with(exercise, progress, plan, first, safe.size) else {
+    if known_order.has(first) { continue }
+    order = order_beginning_with(exercise, progress, known_order, first, safe.size) else {
       costly.push(step)
       continue
     }
@@ -77,23 +77,25 @@ fn costly_steps(
 }
 
 // Only the blends that are open after `first` need a search. Once those are made and everything
-// has dried, the other steps can be painted just as in the plan, only later.
+// has dried, the other steps can be painted just as in `known_order`, only later.
 fn order_beginning_with(
   exercise: Exercise,
   progress: Progress,
-  plan: [Stroke],
+  known_order: [Stroke],
   first: Stroke,
   mark_count: Int,
 ) -> List<Stroke>? {
-  if advice.outlasts_a_blend(exercise, progress, first) { return none }
+  // The search begins when `first` ends, and lets off any blend that has dried by then. So it
+  // wouldn't notice one that dries while `first` is being painted.
+  if outlasts_a_blend(exercise, progress, first) { return none }
 
   var after = copy progress
   after.record(first) catch _ { panic("a safe step is unpainted, and begins after the last") }
-  rest = plan.filter(stroke => stroke.step != first.step)
+  rest = known_order.filter(stroke => stroke.step != first.step)
   needed =
     groups.needed_for_open_blends(exercise, after, first.end, rest.map(stroke => stroke.step))
   rules = Constraints.for_steps(exercise, after, first.end, needed)
-  schedule = try strategy.schedule_for_mark(exercise, after, rules, plan.size, mark_count)
+  schedule = try strategy.schedule_for_mark(exercise, after, rules, known_order.size, mark_count)
 
   urgent = schedule.strokes(exercise)
   delay = timeline.all_dry_at(after.strokes + urgent) - first.start
@@ -101,4 +103,11 @@ fn order_beginning_with(
     .filter(stroke => not needed.has(stroke.step))
     .map(stroke => Stroke.starting(exercise, stroke.step, stroke.start + delay))
   [first] + urgent + others
+}
+
+// Whether a blend that could still be made will have dried by the time that `stroke` is finished.
+fn outlasts_a_blend(exercise: Exercise, progress: Progress, stroke: Stroke) -> Bool {
+  missed_before = timeline.missed_blends(exercise, progress.strokes, stroke.start)
+  missed_after = timeline.missed_blends(exercise, progress.strokes + [stroke], stroke.end)
+  missed_after.size > missed_before.size
 }

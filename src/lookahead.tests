@@ -2,11 +2,20 @@ import ./description { Area, Description, Name, Step }
 import ./model { Painted }
 import ./planner
 import ./samples {
-  careless_painting, cottage, position, progress_of, random_exercise, shore, sunlit_pond,
-  tangled_exercise, with_checks,
+  boat, careless_painting, cottage, hill, position, progress_of, random_exercise, shore, sky,
+  sunlit_pond, tangled_exercise, with_checks,
 }
 import ./views/next { Advice }
 import ./views/plan { proposal }
+
+test "a step outlasts an open blend if the blend's painted step is dry by its end" {
+  exercise = Exercise(shore(blends: [["sky", "hill"]]))
+  progress = progress_of(exercise, [model.starting(shore(), sky, 0)])
+  expect not outlasts_a_blend(exercise, progress, Stroke.starting(exercise, boat, 14))
+  expect outlasts_a_blend(exercise, progress, Stroke.starting(exercise, boat, 15))
+  expect not outlasts_a_blend(exercise, progress, Stroke.starting(exercise, hill, 19))
+  expect not outlasts_a_blend(exercise, progress, Stroke.starting(exercise, boat, 20))
+}
 
 // The pairs that the plan's reply says are in the way, if it has no order.
 fn set_aside(described: Description, progress: Progress, minute: Int) -> List<(Int, Int)> {

@@ -5,13 +5,13 @@ import json { Json }
 import sql { Row }
 import server/db { Page, Tx }
 import server/http { Created, SignedIn }
-import server/owned
 import server/row
 import server/verbs { Verbs }
 import ./access { Teacher }
 import ./description { Description }
 import ./exercise { DryingPercent, Exercise, Fault }
 import ./progress { Progress }
+import ./queries { Paging, RouteQuery }
 import ./timeline
 import ./views/forecast { Forecast }
 import ./views/plan { ProposalView, proposal }
@@ -33,6 +33,13 @@ pub fn add_routes(edit router: http.Router<Text>) {
   router.with(planning, slow => slow.read("GET /exercises/:id/plan", show_plan))
   router.change("DELETE /exercises/:id", delete_exercise)
 }
+
+// Each of those routes that reads a query has to be listed here, or its names are refused.
+pub const route_queries: List<RouteQuery> = [
+  queries.reads<Paging>("GET /exercises"),
+  queries.reads<Room>("GET /exercises/:id/forecast"),
+  queries.reads<Room>("GET /exercises/:id/plan"),
+]
 
 data Added is Json, Row { id: Int }
 
@@ -66,7 +73,7 @@ fn refusal(fault: Fault) -> error.Error {
 
 data Listed is Json, Row { id: Int, teacher_id: Int, title: Text }
 
-fn list_exercises(reader: SignedIn<Text>, paging: owned.Wanted<100>) -> Page<Listed> {
+fn list_exercises(reader: SignedIn<Text>, paging: Paging) -> Page<Listed> {
   db.page<Listed>(access.all_exercises(reader), "id", paging.page())
 }
 

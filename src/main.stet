@@ -22,6 +22,8 @@ fn add_routes(edit router: http.Router<Text>) {
   router.health("/healthz", database.is_answering)
 }
 
+const route_queries = exercises.route_queries + paintings.route_queries
+
 // HOSTS lists the names that the server answers to, and DATABASE_URL names the database.
 fn main() {
   system.private_file_modes()  // so that this machine's other users can't read what it saves
@@ -53,7 +55,7 @@ fn main() {
         request => access.sign_in(request, admin_token),
         http.json_errors,
         add_routes,
-        order: queries.KnownNamesOnly {},
+        order: queries.KnownNamesOnly { listed: route_queries },
       )
     }
   })

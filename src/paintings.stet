@@ -4,7 +4,6 @@ import json { Json }
 import sql { Row }
 import server/db { Page, Tx }
 import server/http { Created, SignedIn }
-import server/owned
 import server/row
 import server/verbs { Verbs }
 import ./access
@@ -13,6 +12,7 @@ import ./description { Name }
 import ./exercise { DryingPercent, Exercise, StepId }
 import ./exercises
 import ./progress { Progress }
+import ./queries { Paging, RouteQuery }
 import ./timeline
 import ./views/forecast { Forecast }
 import ./views/next { Advice }
@@ -38,6 +38,16 @@ pub fn add_routes(edit router: http.Router<Text>) {
   })
 }
 
+// Each of those routes that reads a query has to be listed here, or its names are refused.
+pub const route_queries: List<RouteQuery> = [
+  queries.reads<Paging>("GET /paintings"),
+  queries.reads<WhichStep>("DELETE /paintings/:id/strokes"),
+  queries.reads<WhichStep>("DELETE /paintings/:id/checks"),
+  queries.reads<When>("GET /paintings/:id/next"),
+  queries.reads<When>("GET /paintings/:id/plan"),
+  queries.reads<When>("GET /paintings/:id/now"),
+]
+
 data NewPainting is Json { exercise_id: Int, drying_percent: DryingPercent = 100 }
 data Painting is Json, Row { id: Int, exercise_id: Int, drying_percent: DryingPercent }
 
@@ -54,7 +64,7 @@ fn start_painting(student: SignedIn<Text>, edit tx: Tx, new: NewPainting) -> Cre
     """)))
 }
 
-fn list_paintings(student: SignedIn<Text>, paging: owned.Wanted<100>) -> Page<Painting> {
+fn list_paintings(student: SignedIn<Text>, paging: Paging) -> Page<Painting> {
   db.page<Painting>(access.own_paintings(student), "id", paging.page())
 }
 

@@ -32,9 +32,9 @@ pub fn add_routes(edit router: http.Router<Text>) {
   router.change("POST /paintings/:id/checks", report_check)
   router.change("DELETE /paintings/:id/checks", take_back_checks)
   router.with(exercises.planning, slow => {
-    slow.read("GET /paintings/:id/next", show_advice)
+    slow.read("GET /paintings/:id/next", show_next)
     slow.read("GET /paintings/:id/plan", show_plan)
-    slow.read("GET /paintings/:id/now", show_instruction)
+    slow.read("GET /paintings/:id/now", show_now)
   })
 }
 
@@ -228,25 +228,27 @@ fn When.minute_after(self, progress: Progress) -> Int {
   minute
 }
 
-fn show_advice(student: SignedIn<Text>, request: http.Request, id: Int, when: When) -> Advice {
-  (exercise, progress) = db.snapshot(tx => load(student, edit tx, id))
-  minute = when.minute_after(progress)
-  request.compute(() => Advice(exercise, progress, minute))
-}
-
-fn show_plan(student: SignedIn<Text>, request: http.Request, id: Int, when: When) -> ProposalView {
-  (exercise, progress) = db.snapshot(tx => load(student, edit tx, id))
-  minute = when.minute_after(progress)
-  request.compute(() => proposal(exercise, progress, minute))
-}
-
-fn show_instruction(
+// Gives a `view` of the painting at the minute that's asked about.
+fn view_at<R: Copy + Owned>(
   student: SignedIn<Text>,
   request: http.Request,
   id: Int,
   when: When,
-) -> Instruction {
+  view: pure fn(Exercise, Progress, Int) -> R,
+) -> R {
   (exercise, progress) = db.snapshot(tx => load(student, edit tx, id))
   minute = when.minute_after(progress)
-  request.compute(() => instruction(exercise, progress, minute))
+  request.compute(() => view(exercise, progress, minute))
+}
+
+fn show_next(student: SignedIn<Text>, request: http.Request, id: Int, when: When) -> Advice {
+  view_at(student, request, id, when, Advice.new)
+}
+
+fn show_plan(student: SignedIn<Text>, request: http.Request, id: Int, when: When) -> ProposalView {
+  view_at(student, request, id, when, proposal)
+}
+
+fn show_now(student: SignedIn<Text>, request: http.Request, id: Int, when: When) -> Instruction {
+  view_at(student, request, id, when, instruction)
 }

@@ -1,6 +1,7 @@
 // What is safe for a student to paint next.
 import ./bleeds { Bleed, first_bleed, has_wanted_ends, is_bleed_of, is_clean, wet_since_newest }
-import ./exercise { Exercise, StepId }
+import ./description { StepId }
+import ./exercise { Exercise }
 import ./plan_rules { never_bleeds }
 import ./progress { Progress }
 import ./wet { Run, Stroke, is_run_from, is_wet_path, is_whole_puddle, reaches, runs_from }

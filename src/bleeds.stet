@@ -1,5 +1,6 @@
 // Colors that meet against the teacher's intent.
-import ./exercise { Exercise, StepId }
+import ./description { StepId }
+import ./exercise { Exercise }
 import ./wet { Run, Stroke, is_run_from, is_wet_path, is_whole_puddle, reaches, runs_from }
 
 // The colors at the two ends of `path` run into each other along it, from this minute.

@@ -1,6 +1,6 @@
 // What a student finds by touching the paper, and when a step is then taken to be dry.
 import json { Json }
-import ./exercise { StepId }
+import ./description { StepId }
 
 // How long paint that's found wet is taken to stay so, at least. It's a guess.
 const minutes_after_wet = 3

@@ -1,7 +1,9 @@
 // Boils the rules of wet paint down to limits on each step and on pairs of steps, so that a search
 // can time an order without following any color.
 import ./advice
-import ./exercise { Exercise, Pairs, StepId }
+import ./description { StepId }
+import ./exercise { Exercise }
+import ./pairs { Pairs }
 import ./progress { Progress }
 import ./wet { Stroke }
 

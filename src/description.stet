@@ -13,6 +13,9 @@ pub type Minutes = Int where 0 <= it <= minutes_in_a_day
 pub type PositiveMinutes = Int where 1 <= it <= minutes_in_a_day
 pub type Layer = Int where 1 <= it <= max_steps
 
+// A step's position in the teacher's list.
+pub type StepId = Int where 0 <= it < max_steps
+
 pub type Neighbors = List<Name> where it.size <= max_areas
 
 // Touching goes both ways, so only one of two areas has to name the other.

@@ -1,38 +1,8 @@
 // An exercise whose description has been checked, and what it says about each pair of steps.
 import ./description {
-  Areas, Blend, Description, PositiveMinutes, Steps, are_distinct, has_area, max_steps,
+  Areas, Blend, Description, PositiveMinutes, StepId, Steps, are_distinct, has_area,
 }
-
-// A step's position in the teacher's list.
-pub type StepId = Int where 0 <= it < max_steps
-
-// A set of pairs of steps, in which (a, b) is the same pair as (b, a).
-pub type Pairs { cells: [[Bool; max_steps]; max_steps] }
-
-pub fn Pairs.new() -> Pairs { Pairs { cells: [[false; max_steps]; max_steps] } }
-
-pub fn Pairs.has(self, a: StepId, b: StepId) -> Bool { @cells[min(a, b)][max(a, b)] }
-
-pub fn Pairs.add(edit self, a: StepId, b: StepId) {
-  claim every x: StepId {
-    every y: StepId {
-      @has(x, y) == ((old self).has(x, y) or (x == a and y == b) or (x == b and y == a))
-    }
-  }
-
-  @cells[a][b] = true
-  @cells[b][a] = true  // So a row has all that its step is paired with.
-}
-
-// By StepId, whether a step is in a pair with any of these.
-pub fn Pairs.paired_with(self, steps: [StepId]) -> [Bool; max_steps] {
-  var paired = [false; max_steps]
-  for step in steps {
-    for other in 0..max_steps { paired[other] |= @cells[step][other] }
-  }
-
-  paired
-}
+import ./pairs { Pairs }
 
 // How long paint takes to dry in some room, as a percent of the teacher's times.
 pub type DryingPercent = Int where 25 <= it <= 400
@@ -334,32 +304,4 @@ fn isolated_member(members: [StepId], touching: Pairs) -> Int? {
   members.find_where(
     member => not members.any(other => other != member and touching.has(member, other))
   )
-}
-
-fn Pairs.add_each_two(edit self, steps: [StepId]) {
-  claim every a: StepId {
-    every b: StepId {
-      if a != b {
-        @has(a, b) == ((old self).has(a, b) or (steps.has(a) and steps.has(b)))
-      }
-    }
-  }
-
-  for at, step in steps {
-    for place, other in steps[..at] {
-      invariant every a: StepId {
-        every b: StepId {
-          if a != b {
-            @has(a, b)
-              == ((old self).has(a, b)
-                or (steps[..at].has(a) and steps[..at].has(b))
-                or (a == step and steps[..place].has(b))
-                or (b == step and steps[..place].has(a)))
-          }
-        }
-      }
-
-      @add(step, other)
-    }
-  }
 }

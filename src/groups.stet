@@ -3,7 +3,8 @@
 // is much easier to find.
 import ./advice
 import ./constraints { Constraints }
-import ./exercise { Exercise, StepId }
+import ./description { StepId }
+import ./exercise { Exercise }
 import ./progress { Progress }
 import ./timeline
 import ./untangle

@@ -1,6 +1,7 @@
 // Which of the safe steps would cost a student a blend, however they went on afterward.
 import ./constraints { Constraints }
-import ./exercise { Exercise, StepId }
+import ./description { StepId }
+import ./exercise { Exercise }
 import ./groups
 import ./plan_rules { is_sound }
 import ./planner

@@ -8,8 +8,8 @@ import server/row
 import server/verbs { Verbs }
 import ./access
 import ./checks { Check, Found }
-import ./description { Name }
-import ./exercise { DryingPercent, Exercise, StepId }
+import ./description { Name, StepId }
+import ./exercise { DryingPercent, Exercise }
 import ./exercises
 import ./progress { Progress }
 import ./queries { Paging, RouteQuery }

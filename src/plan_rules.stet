@@ -1,7 +1,8 @@
 // What a proposed order has to satisfy, and the check that each one passes before anyone sees it.
 // In each rule, `plan` is the strokes that are proposed, and `done` those already painted.
 import ./bleeds { first_bleed, has_wanted_ends, is_clean, wet_since_newest }
-import ./exercise { Exercise, StepId }
+import ./description { StepId }
+import ./exercise { Exercise }
 import ./timeline { is_too_late }
 import ./wet { Stroke, is_wet_path }
 

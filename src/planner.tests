@@ -1,6 +1,5 @@
 import ./constraints { Constraints }
-import ./description { Area, Description, Name, Step }
-import ./exercise { StepId }
+import ./description { Area, Description, Name, Step, StepId }
 import ./model { Painted }
 import ./proposing { merit, plan_for, planned_way }
 import ./samples {

@@ -2,7 +2,8 @@
 // happened, so it takes a stroke that bled or skipped a layer, and refuses only what can't have
 // happened.
 import ./checks { Check, dry_minute, is_taken_as_wet }
-import ./exercise { Exercise, StepId }
+import ./description { StepId }
+import ./exercise { Exercise }
 import ./wet { Stroke }
 
 pub type Progress {

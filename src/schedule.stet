@@ -1,8 +1,8 @@
 // Gives each step of an order its earliest start. That isn't always the first free minute: a step
 // is held back if it would otherwise dry before its partner in a blend can be painted.
 import ./constraints { Constraints }
-import ./description { max_steps }
-import ./exercise { Exercise, StepId }
+import ./description { StepId, max_steps }
+import ./exercise { Exercise }
 import ./wet { Stroke }
 
 const unplaced = max_steps  // A position after every real one.

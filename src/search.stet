@@ -2,7 +2,7 @@
 // strategy.stet says when each search runs.
 import random
 import ./constraints { Constraints }
-import ./exercise { StepId }
+import ./description { StepId }
 import ./schedule { Schedule }
 
 // With more steps than this, there are too many orders to try them all.

@@ -17,7 +17,8 @@
 // 2. With few steps left and still no order, `untangle.usable_order` tries those that caution ruled
 //    out, within that share.
 import ./constraints { Constraints }
-import ./exercise { Exercise, StepId }
+import ./description { StepId }
+import ./exercise { Exercise }
 import ./groups
 import ./plan_rules
 import ./progress { Progress }

@@ -1,5 +1,6 @@
 // Questions about a whole painting, whose strokes are given in order of time.
-import ./exercise { Exercise, StepId }
+import ./description { StepId }
+import ./exercise { Exercise }
 import ./wet { Stroke, takes_its_time }
 
 // The strokes are the teacher's first steps, each begun after the last one and its own pause.

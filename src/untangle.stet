@@ -2,7 +2,8 @@
 // which may let an order bleed, and tightens them wherever one does.
 import ./bleeds { first_bleed }
 import ./constraints { Constraints }
-import ./exercise { Exercise, StepId }
+import ./description { StepId }
+import ./exercise { Exercise }
 import ./progress { Progress }
 import ./schedule { Schedule }
 import ./search

@@ -1,5 +1,6 @@
 // Where wet paint runs. Every time here is a whole number of minutes since the class began.
-import ./exercise { Exercise, StepId }
+import ./description { StepId }
+import ./exercise { Exercise }
 
 // A step as it's painted. The brush is at work from `start` to `end`, and the paint is wet from
 // `start` to `dry`. Neither range includes its last minute.

@@ -2,7 +2,8 @@
 // positions.
 import json { Json }
 import ../bleeds { Bleed }
-import ../exercise { Exercise, StepId }
+import ../description { StepId }
+import ../exercise { Exercise }
 import ../progress { Progress }
 import ../timeline
 import ../wet { Stroke }

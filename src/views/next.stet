@@ -2,7 +2,8 @@
 import json { Json }
 import ../advice { OpenBlend }
 import ../bleeds { Bleed, is_bleed_of }
-import ../exercise { Exercise, StepId }
+import ../description { StepId }
+import ../exercise { Exercise }
 import ../lookahead { Marks, keeps_every_blend }
 import ../planner
 import ../progress { Progress }

@@ -2,7 +2,8 @@
 // touch first.
 import ../advice { could_be_wet_path, is_worth_checking }
 import ../bleeds { has_wanted_ends }
-import ../exercise { Exercise, StepId }
+import ../description { StepId }
+import ../exercise { Exercise }
 import ../plan_rules { never_bleeds }
 import ../progress { Progress }
 import ../wet { Stroke, takes_its_time }

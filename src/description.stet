@@ -1,5 +1,5 @@
 // An exercise in the teacher's own words, as it's sent and saved. Its parts refer to each other by
-// name, and exercise.stet checks that those names fit together.
+// name, and validation.stet checks that those names fit together.
 import json { Json }
 
 pub const max_steps = 100

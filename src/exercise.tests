@@ -1,4 +1,4 @@
-import ./description { Area, Step }
+import ./description { Step }
 import ./samples { boat, coat, hill, lake, shore, sky }
 
 test "areas touch both ways, and only where the teacher says" {
@@ -37,19 +37,3 @@ test "a drying time is the room's percent of the teacher's, rounded up, even pas
   described.steps[sky].drying_minutes = written
   expect Exercise(described, percent).drying_time(sky) == expected
 }
-
-fn mistake_after(change: fn(edit Description)) -> Text {
-  var described = shore()
-  change(edit described)
-  _ = Exercise(described) catch e { return "{e.field} {e.fault}" }
-  "none"
-}
-
-expect mistake_after(it => it.areas.push(Area { name: "sky" })) == "areas[4].name repeated_name"
-expect mistake_after(it => it.areas[2].touches = ["sea"]) == "areas[2].touches[0] unknown_area"
-expect mistake_after(it => it.steps[1].name = "sky") == "steps[1].name repeated_name"
-expect mistake_after(it => it.steps[3].area = "sea") == "steps[3].area unknown_area"
-expect mistake_after(it => it.steps[1].layer = 2) == "steps[2].layer layer_out_of_order"
-expect mistake_after(it => it.blends = [["sky", "sea"]]) == "blends[0][1] unknown_step"
-expect mistake_after(it => it.blends = [["sky", "sky"]]) == "blends[0][1] repeated_name"
-expect mistake_after(it => it.blends = [["sky", "hill", "boat"]]) == "blends[0][2] isolated_step"

@@ -9,10 +9,11 @@ import server/row
 import server/verbs { Verbs }
 import ./access { Teacher }
 import ./description { Description }
-import ./exercise { DryingPercent, Exercise, Fault }
+import ./exercise { DryingPercent, Exercise }
 import ./progress { Progress }
 import ./queries { Paging, RouteQuery }
 import ./timeline
+import ./validation { Fault }
 import ./views/forecast { Forecast }
 import ./views/plan { ProposalView, proposal }
 

@@ -51,7 +51,15 @@ These are the ones that neither SPEC.md nor README.md gives.
 - A plan has one step at a time. It needn't keep the teacher's `wait_minutes`, and works out its own.
 - The same question always gets the same plan. With up to eight steps left, a tie goes to the order
   that follows the teacher's for longest.
-- `no_order_found` is an answer (200), not an error, in a plan and in `now`.
+- `no_order_found` is an answer (200), not an error. In `now` it has the `minute`, and no step.
+- `now` is `paint` if the plan's first step starts at that minute, `wait` if it starts later, and `done`
+  if every step is reported. No plan is saved, so asking for one, or for `now`, changes nothing.
+- A student who has kept to the times of a teacher's order that works, at their own percent and with no
+  dry minute moved, gets a plan that ends no later than that order.
+- A student who keeps to the plan gets the rest of the exercise's plan while over eight steps are left.
+  After that its order may differ, and it may end sooner. With tangled blends they may, very rarely, be
+  held to it though a quicker order exists.
+- Checks that move no dry minute don't change the plan for a given minute.
 - The painting needn't be dry when the class ends. The overrun counts to the end of the last step,
   and the minute at which everything is dry is given beside it.
 
@@ -67,6 +75,7 @@ These are the ones that neither SPEC.md nor README.md gives.
   been skipped and painted over.
 - A step that would join wet paint in which colors have already bled isn't safe.
 - `safe_at` assumes that nothing else is painted in the meantime.
+- For the marks alone, the `blends_in_the_way` may mix but needn't blend. `open_blends` still lists them.
 
 ### Checks
 - A check is refused for the first of these: a bad field (400), a step that isn't reported (409
@@ -104,4 +113,3 @@ These are the ones that neither SPEC.md nor README.md gives.
 - A name or a title with the character U+0000 is refused (400), since Postgres can't store it.
 - A teacher keeps up to 1,000 exercises, and a student 1,000 paintings (409 `over_quota`).
 - A request's body is at most 4 MiB for an exercise, and otherwise 64 KiB.
-- With 100 steps, `next` and `now` each answer a lone caller within about two seconds, plan or no plan.

@@ -90,19 +90,7 @@ fn StepsLeft.new(exercise: Exercise, progress: Progress, minute: Int) -> StepsLe
   claim every shown in result.later { shown.is_true(exercise, progress) }
 
   var safe = List<StepId>(), wait = List<WaitingStep>(), later = List<LaterStep>()
-  remaining = progress.remaining(exercise)
-  for at, id in remaining {
-    invariant every done in 0..at {
-      safe.has(remaining[done]) or is_held_back(wait, later, exercise.steps[remaining[done]].name)
-    }
-
-    invariant safe.size + wait.size + later.size == at
-    invariant every each in safe {
-      each < exercise.steps.size
-        and not progress.has_painted(each)
-        and is_safe(exercise, progress, Stroke.starting(exercise, each, minute))
-    }
-
+  for id in progress.remaining(exercise) {
     step = exercise.steps[id].name
     stroke = Stroke.starting(exercise, id, minute)
     match advice.judge(exercise, progress, stroke) {

@@ -1,4 +1,4 @@
-// A table of pairs of steps, which an exercise and a search each look things up in.
+// A table of pairs of steps, such as those that touch or those that are kept apart.
 import ./description { StepId, max_steps }
 
 // A set of pairs of steps, in which (a, b) is the same pair as (b, a).

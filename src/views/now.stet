@@ -9,7 +9,7 @@ import ./names { NamedBlend, unless_empty }
 import ./plan { Plan, proposal }
 import ./totals { Totals }
 import ./warnings {
-  is_enough_to_check, is_next, is_safe, names_nothing_needless, names_all_it_belongs_under,
+  is_enough_to_check, is_next, is_safe, names_all_it_belongs_under, names_nothing_needless,
 }
 
 // The plan's first step, and the whole plan's totals.

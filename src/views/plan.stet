@@ -6,7 +6,7 @@ import ../plan_rules { is_sound }
 import ../planner
 import ../progress { Progress }
 import ../wet { Stroke }
-import ./names { NamedBlend, blend_names, step_names, names_pair, unless_empty }
+import ./names { NamedBlend, blend_names, names_pair, step_names, unless_empty }
 import ./totals { Totals }
 import ./warnings { names_all_it_belongs_under }
 
